@@ -1,0 +1,56 @@
+// These tests run the real main on a simulated network, disk and clock.
+import server/scenarios { checkpoint, power_loss, send_sigterm, set_disk_fault, start, write_bytes }
+
+with scenarios
+
+const add_elm = "ADD Elm Ashby odd:1-19 even:2-20 0,0;100,0"
+
+fn with_server(scenario: fn()) {
+  scenarios.run(main, settings: ["--listen", "127.0.0.1:8090"], scenario)
+}
+
+// Sends a request on the named connection, which stays open, and returns what comes back.
+fn send(connection: Str, request: Str) -> Text {
+  write_bytes(connection, "{request}\n", 10s).bytes().utf8_lossy().trim_end()
+}
+
+test "a confirmed edit survives a power failure" {
+  with_server(() => {
+    expect send("ann", add_elm) == "OK 1"
+    shown = send("ann", "SHOW 1")
+    power_loss()
+    start([])
+    expect send("bo", "SHOW 1") == shown
+    expect send("bo", "ADD Oak Ashby none none 0,0;0,9") == "OK 2"
+  })
+}
+
+test "an edit that can't be saved is refused, and isn't seen" {
+  with_server(() => {
+    set_disk_fault(:full)
+    expect send("ann", add_elm) == "ERR unsaved"
+    expect send("bo", "SHOW 1") == "ERR missing"
+    set_disk_fault(:ok)
+    expect send("bo", add_elm) == "OK 1"
+  })
+}
+
+test "a line that isn't a command closes the connection, and later lines aren't run" {
+  with_server(() => {
+    (line, error) = each(("HELLO", "unknown"), ("SHOW" + " ".repeat(9_000), "too_long"))
+    reply = write_bytes("stranger", "{line}\n{add_elm}\n", 1s)
+    expect reply.bytes() == "ERR {error}\n"
+    expect reply.is_closed()
+    expect send("ann", "SHOW 1") == "ERR missing"
+  })
+}
+
+test "a shutdown doesn't wait for an idle client" {
+  with_server(() => {
+    expect send("ann", add_elm) == "OK 1"
+    since = checkpoint()
+    send_sigterm()
+    expect since.exit_codes() == [0]
+    expect checkpoint().at - since.at < 1000
+  })
+}

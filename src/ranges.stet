@@ -1,0 +1,19 @@
+// The range of house numbers on one side of a segment.
+
+pub type Number = Int where 1 <= it <= 999_999
+
+pub table Scheme | step: Int {
+  odd            | 2
+  even           | 2
+  mixed          | 1
+}
+
+pub table Scheme.allows(self, number: Int) -> Bool {
+  :odd   | _ => number % 2 == 1
+  :even  | _ => number % 2 == 0
+  :mixed | _ => true
+}
+
+// `first` is at the segment's start and `last` is at its end, so either may be the greater.
+pub data Range { scheme: Scheme, first: Number, last: Number }
+  where scheme.allows(first) and scheme.allows(last)

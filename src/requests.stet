@@ -1,0 +1,91 @@
+// Parses a line into a request. README.md lists the commands.
+import ./geometry { Coordinate, Point }
+import ./ranges { Number, Range, Scheme }
+import ./refusal { Refusal }
+import ./routes { Route }
+import ./segments { Segment, SegmentId }
+import ./streets { Name, Street }
+
+pub type Request = query(Query) | command(Command)
+
+pub type Query = | show(SegmentId)
+
+pub type Command = | add(Segment)
+
+pub fn parse(line: [u8]) -> Request {
+  (verb, rest) = line.cut(' ')
+  match verb.utf8() else fail Refusal.unknown {
+    "ADD" => {
+      [name, town, left, right, points] = arguments(rest)[..] else fail Refusal.bad
+      :command(:add(Segment {
+        street: parse_street(name, town),
+        route: parse_route(points),
+        left: parse_range(left),
+        right: parse_range(right),
+      }))
+    }
+    "SHOW" => {
+      [id] = arguments(rest)[..] else fail Refusal.bad
+      :query(:show(parse_id(id)))
+    }
+    else => fail Refusal.unknown
+  }
+}
+
+// Splits at spaces, apart from those between double quotes.
+fn arguments(bytes: [u8]?) -> List<Str> {
+  var rest = (bytes else return []).utf8() else fail Refusal.bad
+  var words = List<Str>()
+  loop {
+    rest = rest.trim_start()
+    if rest.is_empty() { return words }
+    if rest.strip_prefix("\"") is some(quoted) {
+      (word, after) = quoted.cut('"')
+      rest = after else fail Refusal.bad
+      if not (rest.is_empty() or rest.starts_with(" ")) { fail Refusal.bad }
+      words.push(word)
+    } else {
+      (word, after) = rest.cut(' ')
+      rest = after else ""
+      words.push(word)
+    }
+  }
+}
+
+fn parse_digits(word: Str) -> Int { word.parse_digits(10) else fail Refusal.bad }
+
+fn parse_id(word: Str) -> SegmentId { SegmentId(parse_digits(word)) }
+
+fn parse_name(word: Str) -> Name { Name.of(word) else fail Refusal.bad }
+
+fn parse_street(name: Str, town: Str) -> Street {
+  Street { name: parse_name(name), town: parse_name(town) }
+}
+
+fn parse_number(word: Str) -> Number { Number.of(parse_digits(word)) else fail Refusal.bad }
+
+// Reads "odd:1-99" or "none".
+fn parse_range(word: Str) -> Range? {
+  if word == "none" { return none }
+  [name, ends] = word.split(':').list()[..] else fail Refusal.bad
+  [from, to] = ends.split('-').list()[..] else fail Refusal.bad
+  scheme = Scheme.from_name(name) else fail Refusal.bad
+  (first, last) = (parse_number(from), parse_number(to))
+  if not (scheme.allows(first) and scheme.allows(last)) { fail Refusal.bad }
+  Range { scheme, first, last }
+}
+
+fn parse_coordinate(word: Str) -> Coordinate {
+  Coordinate.of(word.to_int() else fail Refusal.bad) else fail Refusal.bad
+}
+
+// Reads "10,-20".
+fn parse_point(word: Str) -> Point {
+  [x, y] = word.split(',').list()[..] else fail Refusal.bad
+  Point { x: parse_coordinate(x), y: parse_coordinate(y) }
+}
+
+// Reads "0,0;100,0;100,50".
+fn parse_route(word: Str) -> Route {
+  routes.through(word.split(';').list().map(point => parse_point(point))) else fail Refusal.bad
+}

@@ -1,0 +1,24 @@
+test "a malformed argument is refused" {
+  expect parse(
+    each(
+      "SHOW",
+      "SHOW -1",
+      "SHOW 1 2",
+      "SHOW 99999999999999999999",
+      `ADD "Elm Ashby none none 0,0;1,0`,
+      `ADD "Elm"Ashby none none 0,0;1,0`,
+      `ADD "" Ashby none none 0,0;1,0`,
+      "ADD Elm Ashby odd:2-9 none 0,0;1,0",
+      "ADD Elm Ashby none even:0-8 0,0;1,0",
+      "ADD Elm Ashby 1-9 none 0,0;1,0",
+      "ADD Elm Ashby none none 0,0",
+      "ADD Elm Ashby none none 0,0;0,0",
+      "ADD Elm Ashby none none 0,0;100000001,0",
+    )
+  ) fails Refusal.bad
+}
+
+test "no bytes make the parser panic" (bytes: List<u8>) {
+  verb = each("", "ADD ", "SHOW ")
+  _ = parse(concat([verb, bytes])) catch _ { return }
+}

@@ -1,0 +1,11 @@
+// A segment is a piece of one street, with a direction and a range of numbers on each side.
+import ./ranges { Range }
+import ./routes { Route }
+import ./streets { Street }
+
+pub const max_points = 200
+
+pub type SegmentId = distinct Int
+
+// A side with no range has no houses.
+pub data Segment { street: Street, route: Route, left: Range?, right: Range? }

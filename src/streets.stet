@@ -1,0 +1,33 @@
+// The names of streets and towns.
+import unicode
+
+const max_name_size = 120
+
+pub type Name = Text where is_name(it)
+
+// Words with one space between them. Characters that can't be seen are left out, since they would
+// let two addresses look the same. So is the quote, which ends a name in the protocol.
+fn is_name(text: Str) -> Bool {
+  text.size <= max_name_size
+    and text.split(' ').all(word => not word.is_empty() and word.char_list().all(is_name_char))
+}
+
+fn is_name_char(c: Char) -> Bool {
+  not (c == '"' or c.is_space() or c.is_unsafe_to_print() or unicode.is_default_ignorable(c))
+}
+
+pub data Street { name: Name, town: Name }
+
+// Two spellings of one street have the same key.
+pub data StreetKey { name: Text, town: Text }
+pub StreetKey is Ordered
+
+pub fn Street.key(self) -> StreetKey {
+  StreetKey { name: unicode.name_key(@name), town: unicode.name_key(@town) }
+}
+
+expect is_name("Rue de l'Église")
+expect not is_name(each("", " Elm", "Elm  St", "Elm\u{a0}St", "Elm\u{200b}", "Elm\r", "E\"lm"))
+
+expect Street { name: "ÉCOLE", town: "ash" }.key()
+  == Street { name: "e\u{301}cole", town: "Ash" }.key()
