@@ -17,3 +17,12 @@ pub table Scheme.allows(self, number: Int) -> Bool {
 // `first` is at the segment's start and `last` is at its end, so either may be the greater.
 pub data Range { scheme: Scheme, first: Number, last: Number }
   where scheme.allows(first) and scheme.allows(last)
+
+pub fn Range.low(self) -> Number { min(@first, @last) }
+pub fn Range.high(self) -> Number { max(@first, @last) }
+pub fn Range.counts_down(self) -> Bool { @first > @last }
+pub fn Range.reversed(self) -> Range { Range { scheme: @scheme, first: @last, last: @first } }
+
+pub fn Range.has(self, number: Int) -> Bool {
+  @low() <= number <= @high() and @scheme.allows(number)
+}

@@ -1,0 +1,71 @@
+// Chooses a number for a new house, from what lies on each side of it.
+import ./house_numbers { HouseNumber, Letter, max_letter }
+import ./ranges { Number, Range }
+
+pub type Room = Int where 0 <= it <= 1 << 40
+
+// What lies in one direction: some empty meters, and then a house or the end of the segment.
+pub data Edge { room: Room, house: HouseNumber? }
+
+// A place on one side of a segment. `before` is toward the segment's start.
+pub data Gap { range: Range, before: Edge, after: Edge }
+  where is_in_order(range, before.house, after.house)
+
+fn is_in_order(range: Range, before: HouseNumber?, after: HouseNumber?) -> Bool {
+  (near, far) = (before?.number else range.first, after?.number else range.last)
+  range.has(near) and range.has(far) and if range.counts_down() { near >= far } else { near <= far }
+}
+
+// The edges toward the lower and the higher numbers.
+fn Gap.lower(self) -> Edge {
+  if @range.counts_down() { @after } else { @before }
+}
+
+fn Gap.upper(self) -> Edge {
+  if @range.counts_down() { @before } else { @after }
+}
+
+// The least and greatest numbers that keep the side in order. A neighbor's own number does.
+pub fn Gap.low(self) -> Number { @lower().house?.number else @range.low() }
+pub fn Gap.high(self) -> Number { @upper().house?.number else @range.high() }
+
+pub fn Gap.fits(self, number: Int) -> Bool { @range.has(number) and @low() <= number <= @high() }
+
+// `taken` has the numbers from `low` to `high` that are in use anywhere on the street.
+pub fn Gap.propose(self, taken: Set<HouseNumber>) -> HouseNumber {
+  if @free_number(taken) is some(number) { return HouseNumber { number } }
+  match @lower().house {
+    some(neighbor) => with_free_letter(neighbor.number, neighbor.letter, taken)
+    none => with_free_letter(@upper().house?.number else @low(), 0, taken)
+  }
+}
+
+// Numbers are spread evenly over the empty meters, to leave some for later houses on both sides.
+// If the best one is taken, this returns the nearest that isn't.
+fn Gap.free_number(self, taken: Set<HouseNumber>) -> Number? {
+  step = @range.scheme.step
+  first = if @lower().house is none { @low() } else { @low() + step }
+  last = if @upper().house?.letter == 0 { @high() - step } else { @high() }  // 7 comes before 7A.
+  if first > last { return none }
+
+  count = (last - first) / step + 1
+  meters = @lower().room + 1 + @upper().room
+  best = first + step * (count * (2 * @lower().room + 1) / (2 * meters))
+  for distance in 0..count {
+    (down, up) = (best - step * distance, best + step * distance)
+    if down >= first and not taken.has(HouseNumber { number: down }) { return down }
+    if up <= last and not taken.has(HouseNumber { number: up }) { return up }
+  }
+
+  none
+}
+
+// Takes the first free letter after the neighbor's, going round to A after ZZZ.
+fn with_free_letter(number: Number, after: Letter, taken: Set<HouseNumber>) -> HouseNumber {
+  for tries in 0..max_letter {
+    lettered = HouseNumber { number, letter: (after + tries) % max_letter + 1 }
+    if not taken.has(lettered) { return lettered }
+  }
+
+  panic("a street has fewer houses than there are letters")
+}
