@@ -23,6 +23,11 @@ pub fn Line.length(self) -> Offset {
 
 pub fn Line.point_at(self, offset: Offset) -> Point { @point_at_fraction(offset, @length()) }
 
+// The middle of the meter that begins at `offset`.
+pub fn Line.middle_of_meter(self, offset: Offset) -> Point {
+  @point_at_fraction(2 * offset + 1, 2 * @length())
+}
+
 // Rounds to the nearest point of the grid.
 fn Line.point_at_fraction(self, part: Int, whole: Int) -> Point {
   Point {

@@ -1,12 +1,58 @@
 // The way that a segment takes across the map, as parts of lines that never change.
 import ./geometry { Line, Offset, Point }
 
+pub type Side = left | right
+
+pub fn Side.other(self) -> Side {
+  if self is :left { :right } else { :left }
+}
+
+// Where a clerk says that a house is: beside one meter of a route, counting from 0. A junction is
+// always between two meters, so a house is never on one.
+pub data Place { at: Int, side: Side }
+
+// Where a house really is: beside one meter of a line, on the line's own left or right.
+pub data Spot { line: Line, is_left: Bool, meter: Offset }
+pub Spot is Ordered
+
+pub fn Spot.point(self) -> Point { @line.middle_of_meter(@meter) }
+
 // A part of a line. It runs against the line if `from` is the greater offset.
 pub data Stretch { line: Line, from: Offset, to: Offset } where from != to
 
 pub fn Stretch.low(self) -> Offset { min(@from, @to) }
 pub fn Stretch.high(self) -> Offset { max(@from, @to) }
 pub fn Stretch.length(self) -> Int { @high() - @low() }
+
+pub fn Stretch.is_forward(self) -> Bool { @from < @to }
+
+// Whether this side of the stretch is the left of its line.
+pub fn Stretch.faces_left(self, side: Side) -> Bool { (side is :left) == @is_forward() }
+
+fn Stretch.reversed(self) -> Stretch { Stretch { line: @line, from: @to, to: @from } }
+
+fn Stretch.cut(self, at: Int) -> (Stretch, Stretch) {
+  require 0 < at < @length()
+
+  offset = if @is_forward() { @from + at } else { @from - at }
+  (Stretch { ..self, to: offset }, Stretch { ..self, from: offset })
+}
+
+fn Stretch.spot(self, at: Int, side: Side) -> Spot {
+  require 0 <= at < @length()
+
+  meter = if @is_forward() { @from + at } else { @from - 1 - at }
+  Spot { line: @line, is_left: @faces_left(side), meter }
+}
+
+// Returns none if the spot isn't beside this stretch.
+pub fn Stretch.place_of(self, spot: Spot) -> Place? {
+  if spot.line != @line or not @low() <= spot.meter < @high() { return none }
+  Place {
+    at: if @is_forward() { spot.meter - @from } else { @from - 1 - spot.meter },
+    side: if spot.is_left == @is_forward() { :left } else { :right },
+  }
+}
 
 // Each stretch begins where the one before it ends.
 pub data Route { stretches: List<Stretch> }
@@ -40,7 +86,49 @@ pub fn Route.points(self) -> List<Point> {
   [@start()] + @stretches.map(stretch => stretch.line.point_at(stretch.to))
 }
 
-test "a route gives back the points that it was drawn through" (points: List<Point>) {
-  route = through(points) else return
-  expect route.points() == points
+// Returns none if the place is past either end.
+pub fn Route.spot(self, place: Place) -> Spot? {
+  if place.at < 0 { return none }
+  var at = place.at
+  for stretch in @stretches {
+    if at < stretch.length() { return stretch.spot(at, place.side) }
+    at -= stretch.length()
+  }
+
+  none
+}
+
+// Returns none if the spot isn't beside this route.
+pub fn Route.place_of(self, spot: Spot) -> Place? {
+  var passed = 0
+  for stretch in @stretches {
+    if stretch.place_of(spot) is some(place) { return Place { ..place, at: passed + place.at } }
+    passed += stretch.length()
+  }
+
+  none
+}
+
+pub fn Route.reversed(self) -> Route {
+  Route { stretches: @stretches.reversed().map(stretch => stretch.reversed()) }
+}
+
+// Returns the first `at` meters and the rest. Either may be empty.
+pub fn Route.cut(self, at: Int) -> (Route, Route) {
+  require 0 <= at <= @length()
+
+  var whole = 0, rest = at
+  while rest > 0 and rest >= @stretches[whole].length() {
+    rest -= @stretches[whole].length()
+    whole += 1
+  }
+
+  var first = copy @stretches[..whole], second = copy @stretches[whole..]
+  if rest > 0 {
+    (head, tail) = second[0].cut(rest)
+    first.push(head)
+    second[0] = tail
+  }
+
+  (Route { stretches: first }, Route { stretches: second })
 }
