@@ -2,12 +2,18 @@
 import server/saved_state
 import server/store
 import ./geometry { Line, Offset }
+import ./house_numbers { HouseNumber, max_letter }
+import ./ranges { Number }
 import ./refusal { Refusal }
+import ./routes { Side, Spot, Stretch }
 import ./segments { Segment, SegmentId }
 import ./streets { Street, StreetKey }
 
 // A change to a whole street holds up all the others, so a street's size has a limit.
 const max_segments_per_street = 1_000
+const max_houses_per_street = 10_000
+
+expect max_houses_per_street < max_letter  // So every number has a free letter.
 
 data SegmentIndexes { street: store.Index<StreetKey>, stretch: store.Index<(Line, Offset)> }
 
@@ -18,9 +24,22 @@ SegmentIndexes is store.Indexes<SegmentId, Segment> {
   }
 }
 
+pub data House { street: Street, number: HouseNumber }
+
+data HouseIndexes { address: store.Index<(StreetKey, HouseNumber)> }
+
+HouseIndexes is store.Indexes<Spot, House> {
+  fn add_keys(edit self, _spot: Spot, house: House) {
+    @address.add_unique((house.street.key(), house.number))
+  }
+}
+
+// A house is kept under its spot, and doesn't say which segment it's on. So no edit to segments has
+// to touch it.
 pub type Atlas {
   last_id: Int = 0,
   segments: store.Table<SegmentId, Segment, store.InMemory, SegmentIndexes> = store.Table(),
+  houses: store.Table<Spot, House, store.InMemory, HouseIndexes> = store.Table(),
 }
 
 pub Atlas is store.Tables
@@ -30,7 +49,14 @@ pub const database = saved_state.Database<Atlas>.new()
 pub fn Atlas.new() -> Atlas { Atlas {} }
 
 pub Atlas is saved_state.Stored {
-  fn rules(_before: Atlas, _after: Atlas, edit _tx: saved_state.Tx) {}
+  // This runs after every change, and nothing is saved if a rule is broken.
+  fn rules(before: Atlas, after: Atlas, edit tx: saved_state.Tx) {
+    houses_stay = after.houses.all_changes(
+      before.houses,
+      (_, was, now) => was is none or now?.number == was?.number,
+    )
+    tx.guard_rule("a house keeps its spot and its number", houses_stay)
+  }
 }
 
 // ## Segments
@@ -56,4 +82,43 @@ pub fn Atlas.add_segment(edit self, take segment: Segment) -> SegmentId {
   @last_id += 1
   @segments.insert(SegmentId(@last_id), segment)
   SegmentId(@last_id)
+}
+
+// ## Houses
+
+pub fn Atlas.has_house_at(self, spot: Spot) -> Bool { @houses.has(spot) }
+
+// The houses on one side of a stretch, in the order that it passes them.
+pub fn Atlas.houses_beside(
+  self,
+  stretch: Stretch,
+  side: Side,
+  limit: Int = max_houses_per_street,
+) -> List<(Spot, House)> {
+  low = Spot { line: stretch.line, is_left: stretch.faces_left(side), meter: stretch.low() }
+  walk = @houses.all().from(low).before(Spot { ..low, meter: stretch.high() })
+  if stretch.is_forward() {
+    walk.limit(limit).to_list()
+  } else {
+    walk.reversed().limit(limit).to_list()
+  }
+}
+
+// The numbers from `low` to `high` that are in use on a street, with their letters.
+pub fn Atlas.numbers_between(self, street: Street, low: Number, high: Number) -> Set<HouseNumber> {
+  key = street.key()
+  walk = @houses
+    .all_by(it => it.address)
+    .from((key, HouseNumber { number: low }))
+    .through((key, HouseNumber { number: high, letter: max_letter }))
+  Set.of(walk.map(row => row.value().number))
+}
+
+pub fn Atlas.add_house(edit self, spot: Spot, take house: House) {
+  if @houses.has_conflict(spot, house) { fail Refusal.taken }
+  if @houses.all_by(it => it.address).under(house.street.key()).count() >= max_houses_per_street {
+    fail Refusal.too_big
+  }
+
+  @houses.insert(spot, house)
 }

@@ -24,3 +24,17 @@ pub fn elm_street() -> Atlas {
   expect ask(edit atlas, "ADD Elm Ashby odd:1-19 even:2-20 0,0;100,0") == "OK 1"
   atlas
 }
+
+// Adds a house, and returns its number or the refusal.
+pub fn build(edit atlas: Atlas, arguments: Str) -> Text {
+  reply = ask(edit atlas, "PLACE {arguments}")
+  (reply.strip_prefix("OK ") else return reply).cut(' ').0
+}
+
+// What SHOW says of each house, as in "7 at 1 35 left".
+pub fn houses_on(edit atlas: Atlas, id: Int) -> List<Text> {
+  ask(edit atlas, "SHOW {id}").lines().filter_map(line => match line.words().list()[..] {
+    ["HOUSE", number, _, _, segment, at, side, _] => some("{number} at {segment} {at} {side}")
+    else => none
+  })
+}

@@ -1,4 +1,5 @@
 // These tests run the real main on a simulated network, disk and clock.
+import tasks
 import server/scenarios { checkpoint, power_loss, send_sigterm, set_disk_fault, start, write_bytes }
 
 with scenarios
@@ -52,5 +53,27 @@ test "a shutdown doesn't wait for an idle client" {
     send_sigterm()
     expect since.exit_codes() == [0]
     expect checkpoint().at - since.at < 1000
+  })
+}
+
+test "clerks who build in one gap at once get different numbers" {
+  with_server(() => {
+    for request in [add_elm, "PLACE 1 10 left 3", "PLACE 1 30 left 7"] { _ = send("ann", request) }
+    replies =
+      simulate(only: [], () => tasks.map_index(3, i => send("clerk-{i}", "PLACE 1 {15 + i} left")))
+    expect replies.map(reply => "{reply.words().list()[1]}").sorted() is ["3A", "3B", "5"]
+      | ["3A", "5", "5A"]
+      | ["5", "5A", "5B"]
+  })
+}
+
+test "of two clerks who accept the same proposal, one is refused" {
+  with_server(() => {
+    expect send("ann", add_elm) == "OK 1"
+    replies = simulate(
+      only: [],
+      () => tasks.map_index(2, i => send("clerk-{i}", "PLACE 1 {35 + i} left 7")),
+    )
+    expect replies.count(reply => reply.starts_with("OK 7 ")) == 1 and replies.has("ERR taken")
   })
 }

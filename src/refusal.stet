@@ -1,7 +1,12 @@
 // Why a request was refused. The client gets "ERR" and the case's name.
 pub type Refusal =
-  | unknown  // There's no such command.
-  | bad      // An argument is missing, extra, malformed or out of range.
-  | missing  // There's no such segment.
-  | drawn    // There's already a road between two of those points.
-  | too_big  // A street or a segment would be over its limit.
+  | unknown   // There's no such command.
+  | bad       // An argument is missing, extra, malformed or out of range.
+  | missing   // There's no such segment.
+  | drawn     // There's already a road between two of those points.
+  | off_end   // That's past the end of the segment.
+  | no_range  // That side of the segment has no numbers.
+  | occupied  // There's already a house there.
+  | unfit     // The number isn't in the side's range, or isn't between the neighbors' numbers.
+  | taken     // Two houses would have the same address.
+  | too_big   // A street or a segment would be over its limit.

@@ -1,6 +1,7 @@
 // Carries out requests, and words the replies. Nothing here waits.
 import ./atlas { Atlas }
 import ./edits
+import ./frontage { Listing }
 import ./geometry { Point }
 import ./ranges { Range }
 import ./requests { Command, Query }
@@ -10,12 +11,19 @@ import ./streets { Street }
 pub fn to_command(edit atlas: Atlas, command: Command) -> Text {
   match command {
     :add(segment) => "OK {edits.add(edit atlas, segment)}\n"
+    :place(id, place, wanted) =>
+      "OK {house_text(edits.place_house(edit atlas, id, place, wanted))}\n"
   }
 }
 
 pub fn to_query(atlas: Atlas, query: Query) -> Text {
   match query {
-    :show(id) => "{segment_line(id, atlas.segment(id))}OK\n"
+    :propose(id, place) => "OK {house_text(edits.propose_house(atlas, id, place))}\n"
+    :show(id) => {
+      segment = atlas.segment(id)
+      houses = frontage.listings(atlas, id, segment.route).map(listing => house_line(listing))
+      "{segment_line(id, segment)}{houses.join("")}OK\n"
+    }
   }
 }
 
@@ -23,6 +31,14 @@ fn segment_line(id: SegmentId, segment: Segment) -> Text {
   sides = "{range_text(segment.left)} {range_text(segment.right)}"
   points = segment.route.points().map(point => point_text(point)).join(";")
   "SEGMENT {id} {street_text(segment.street)} {sides} {points} {segment.route.length()}\n"
+}
+
+fn house_line(listing: Listing) -> Text { "HOUSE {house_text(listing)}\n" }
+
+fn house_text(listing: Listing) -> Text {
+  Listing { house, segment, place, point } = listing
+  address = "{house.number.text()} {street_text(house.street)}"
+  "{address} {segment} {place.at} {place.side.name} {point_text(point)}"
 }
 
 fn street_text(street: Street) -> Text { "\"{street.name}\" \"{street.town}\"" }

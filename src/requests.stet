@@ -1,16 +1,17 @@
 // Parses a line into a request. README.md lists the commands.
 import ./geometry { Coordinate, Point }
+import ./house_numbers { HouseNumber }
 import ./ranges { Number, Range, Scheme }
 import ./refusal { Refusal }
-import ./routes { Route }
+import ./routes { Place, Route, Side }
 import ./segments { Segment, SegmentId }
 import ./streets { Name, Street }
 
 pub type Request = query(Query) | command(Command)
 
-pub type Query = | show(SegmentId)
+pub type Query = show(SegmentId) | propose(SegmentId, Place)
 
-pub type Command = | add(Segment)
+pub type Command = add(Segment) | place(id: SegmentId, place: Place, wanted: HouseNumber?)
 
 pub fn parse(line: [u8]) -> Request {
   (verb, rest) = line.cut(' ')
@@ -23,6 +24,16 @@ pub fn parse(line: [u8]) -> Request {
         left: parse_range(left),
         right: parse_range(right),
       }))
+    }
+    "PLACE" => match arguments(rest)[..] {
+      [id, at, side] => :command(:place(parse_id(id), parse_place(at, side), none))
+      [id, at, side, number] =>
+        :command(:place(parse_id(id), parse_place(at, side), parse_house_number(number)))
+      else => fail Refusal.bad
+    }
+    "PROPOSE" => {
+      [id, at, side] = arguments(rest)[..] else fail Refusal.bad
+      :query(:propose(parse_id(id), parse_place(at, side)))
     }
     "SHOW" => {
       [id] = arguments(rest)[..] else fail Refusal.bad
@@ -63,6 +74,12 @@ fn parse_street(name: Str, town: Str) -> Street {
 }
 
 fn parse_number(word: Str) -> Number { Number.of(parse_digits(word)) else fail Refusal.bad }
+
+fn parse_house_number(word: Str) -> HouseNumber { house_numbers.parse(word) else fail Refusal.bad }
+
+fn parse_place(at: Str, side: Str) -> Place {
+  Place { at: parse_digits(at), side: Side.from_name(side) else fail Refusal.bad }
+}
 
 // Reads "odd:1-99" or "none".
 fn parse_range(word: Str) -> Range? {

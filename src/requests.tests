@@ -4,6 +4,11 @@ test "a malformed argument is refused" {
       "SHOW",
       "SHOW -1",
       "SHOW 1 2",
+      "PLACE 1 5",
+      "PLACE 1 -5 left",
+      "PLACE 1 5 north",
+      "PLACE 1 5 left A",
+      "PROPOSE 1 5 left 7",
       "SHOW 99999999999999999999",
       `ADD "Elm Ashby none none 0,0;1,0`,
       `ADD "Elm"Ashby none none 0,0;1,0`,
@@ -19,6 +24,6 @@ test "a malformed argument is refused" {
 }
 
 test "no bytes make the parser panic" (bytes: List<u8>) {
-  verb = each("", "ADD ", "SHOW ")
+  verb = each("", "ADD ", "PLACE 1 1 left ", "SHOW ")
   _ = parse(concat([verb, bytes])) catch _ { return }
 }

@@ -45,11 +45,16 @@ fn Stretch.spot(self, at: Int, side: Side) -> Spot {
   Spot { line: @line, is_left: @faces_left(side), meter }
 }
 
+// How far along the stretch this meter of its line is.
+pub fn Stretch.meters_to(self, meter: Offset) -> Int {
+  if @is_forward() { meter - @from } else { @from - 1 - meter }
+}
+
 // Returns none if the spot isn't beside this stretch.
-pub fn Stretch.place_of(self, spot: Spot) -> Place? {
+fn Stretch.place_of(self, spot: Spot) -> Place? {
   if spot.line != @line or not @low() <= spot.meter < @high() { return none }
   Place {
-    at: if @is_forward() { spot.meter - @from } else { @from - 1 - spot.meter },
+    at: @meters_to(spot.meter),
     side: if spot.is_left == @is_forward() { :left } else { :right },
   }
 }

@@ -1,6 +1,6 @@
 // A segment is a piece of one street, with a direction and a range of numbers on each side.
 import ./ranges { Range }
-import ./routes { Route }
+import ./routes { Route, Side }
 import ./streets { Street }
 
 pub const max_points = 200
@@ -9,3 +9,7 @@ pub type SegmentId = distinct Int
 
 // A side with no range has no houses.
 pub data Segment { street: Street, route: Route, left: Range?, right: Range? }
+
+pub fn Segment.range(self, side: Side) -> Range? {
+  if side is :left { @left } else { @right }
+}
