@@ -5,7 +5,7 @@ import ./geometry { Line, Offset }
 import ./house_numbers { HouseNumber, max_letter }
 import ./ranges { Number }
 import ./refusal { Refusal }
-import ./routes { Side, Spot, Stretch }
+import ./routes { Place, Route, Side, Spot, Stretch }
 import ./segments { Segment, SegmentId }
 import ./streets { Street, StreetKey }
 
@@ -39,6 +39,7 @@ HouseIndexes is store.Indexes<Spot, House> {
 pub type Atlas {
   last_id: Int = 0,
   segments: store.Table<SegmentId, Segment, store.InMemory, SegmentIndexes> = store.Table(),
+  retired: store.Table<SegmentId, Route> = store.Table(),
   houses: store.Table<Spot, House, store.InMemory, HouseIndexes> = store.Table(),
 }
 
@@ -61,7 +62,43 @@ pub Atlas is saved_state.Stored {
 
 // ## Segments
 
-pub fn Atlas.segment(self, id: SegmentId) -> Segment { @segments.get(id) else fail Refusal.missing }
+// A segment that's on the map now.
+pub data Piece { id: SegmentId, segment: Segment }
+
+// The route that an id names, even if it has been retired.
+pub fn Atlas.route(self, id: SegmentId) -> Route {
+  @segments.get(id)?.route else @retired.get(id) else fail Refusal.missing
+}
+
+// Finds the segment that a spot is beside now. It takes one lookup, however many edits there have
+// been.
+pub fn Atlas.locate(self, spot: Spot) -> (Piece, Place) {
+  piece = @piece(@id_at(spot.line, spot.meter))
+  (piece, piece.segment.route.place_of(spot) else panic("every meter of a road is on a segment"))
+}
+
+// The segments that now have any part of a route, in the order that it meets them.
+pub fn Atlas.pieces(self, route: Route) -> List<Piece> {
+  var ids = Set<SegmentId>()
+  for stretch in route.stretches {
+    (line, low, high) = (stretch.line, stretch.low(), stretch.high())
+    var found = [@id_at(line, low)]
+      + @segments.all_by(it => it.stretch).after((line, low)).before((line, high)).keys()
+    if not stretch.is_forward() { found.reverse() }
+    ids.extend(found)
+  }
+
+  ids.map(id => @piece(id))
+}
+
+fn Atlas.id_at(self, line: Line, meter: Offset) -> SegmentId {
+  walk = @segments.all_by(it => it.stretch).under(line).through((line, meter)).reversed()
+  walk.limit(1).keys().first() else panic("every meter of a road is on a segment")
+}
+
+fn Atlas.piece(self, id: SegmentId) -> Piece {
+  Piece { id, segment: @segments.get(id) else panic("an index has only ids that are in its table") }
+}
 
 pub fn Atlas.has_road_on(self, line: Line) -> Bool {
   @segments.count_by(it => it.stretch, (line, 0)) > 0
@@ -82,6 +119,12 @@ pub fn Atlas.add_segment(edit self, take segment: Segment) -> SegmentId {
   @last_id += 1
   @segments.insert(SegmentId(@last_id), segment)
   SegmentId(@last_id)
+}
+
+// The caller has to add segments that cover the same road.
+pub fn Atlas.retire(edit self, piece: Piece) {
+  @segments.remove(piece.id)
+  @retired.insert(piece.id, piece.segment.route)
 }
 
 // ## Houses

@@ -38,3 +38,11 @@ pub fn houses_on(edit atlas: Atlas, id: Int) -> List<Text> {
     else => none
   })
 }
+
+// What SHOW says of each segment, as in "1 odd:1-19 none 0,0;100,0".
+pub fn pieces_of(edit atlas: Atlas, id: Int) -> List<Text> {
+  ask(edit atlas, "SHOW {id}").lines().filter_map(line => match line.words().list()[..] {
+    ["SEGMENT", piece, _, _, left, right, points, _] => some("{piece} {left} {right} {points}")
+    else => none
+  })
+}

@@ -1,6 +1,6 @@
 // What clerks can do to the map. Each edit works on a draft of the Atlas, which is discarded if the
-// edit is refused.
-import ./atlas { Atlas, House }
+// edit is refused. Each may be given a retired id, and then acts on whatever is there now.
+import ./atlas { Atlas, House, Piece }
 import ./frontage { Listing }
 import ./gaps { Gap }
 import ./house_numbers { HouseNumber }
@@ -17,26 +17,53 @@ pub fn add(edit atlas: Atlas, segment: Segment) -> SegmentId {
   atlas.add_segment(Segment { ..segment, street: atlas.usual_spelling(segment.street) })
 }
 
+// Adds a junction `at` meters from the start, and returns the two new segments.
+pub fn split(edit atlas: Atlas, id: SegmentId, at: Int) -> (SegmentId, SegmentId) {
+  route = atlas.route(id)
+  if at == 0 { fail Refusal.off_end }
+  spot = route.spot(Place { at, side: :left }) else fail Refusal.off_end
+
+  // The junction is just before this meter, or just after it if the road has been turned round.
+  (piece, place) = atlas.locate(spot)
+  cut = if place.side is :left { place.at } else { place.at + 1 }
+
+  whole = piece.segment
+  (near, far) = whole.route.cut(cut)
+  if not 0 < cut < whole.route.length() { fail Refusal.junction }
+
+  // On a slanted line, the next meter can round to the same point.
+  if near.end() == whole.route.start() or near.end() == whole.route.end() { fail Refusal.junction }
+
+  left = frontage.gap(atlas, whole, :left, cut, cut).map(gap => gap.split_range())
+  right = frontage.gap(atlas, whole, :right, cut, cut).map(gap => gap.split_range())
+  atlas.retire(piece)
+  (
+    atlas.add_segment(Segment { ..whole, route: near, left: left?.0, right: right?.0 }),
+    atlas.add_segment(Segment { ..whole, route: far, left: left?.1, right: right?.1 }),
+  )
+}
+
 // ## Houses
 
 // An empty place where a house could go.
-data Lot { id: SegmentId, segment: Segment, place: Place, spot: Spot, gap: Gap }
+data Lot { piece: Piece, place: Place, spot: Spot, gap: Gap }
 
-fn find_lot(atlas: Atlas, id: SegmentId, place: Place) -> Lot {
-  segment = atlas.segment(id)
-  spot = segment.route.spot(place) else fail Refusal.off_end
+fn find_lot(atlas: Atlas, id: SegmentId, asked: Place) -> Lot {
+  spot = atlas.route(id).spot(asked) else fail Refusal.off_end
   if atlas.has_house_at(spot) { fail Refusal.occupied }
-  gap = frontage.gap(atlas, segment, place.side, place.at, place.at + 1) else fail Refusal.no_range
-  Lot { id, segment, place, spot, gap }
+  (piece, place) = atlas.locate(spot)
+  gap = frontage.gap(atlas, piece.segment, place.side, place.at, place.at + 1)
+    else fail Refusal.no_range
+  Lot { piece, place, spot, gap }
 }
 
 fn Lot.best_number(self, atlas: Atlas) -> HouseNumber {
-  @gap.propose(atlas.numbers_between(@segment.street, @gap.low(), @gap.high()))
+  @gap.propose(atlas.numbers_between(@piece.segment.street, @gap.low(), @gap.high()))
 }
 
 fn Lot.listing(self, number: HouseNumber) -> Listing {
-  house = House { street: @segment.street, number }
-  Listing { house, segment: @id, place: @place, point: @spot.point() }
+  house = House { street: @piece.segment.street, number }
+  Listing { house, segment: @piece.id, place: @place, point: @spot.point() }
 }
 
 // The house that `place_house` would add now, if it were given no number.

@@ -1,4 +1,4 @@
-import ./desk { ask, build, elm_street, houses_on }
+import ./desk { ask, build, elm_street, houses_on, pieces_of }
 
 // ## Adding
 
@@ -89,4 +89,37 @@ test "an address is used once in a street, even where two ranges overlap" {
   expect build(edit map, "2 0 left 7") == "ERR taken"
   expect build(edit map, "2 0 left") == "7A"
   expect build(edit map, "3 0 left") == "7"
+}
+
+// ## Splitting
+
+test "a split divides the road and its ranges, and each house stays where it was" {
+  var map = elm_street()
+  for house in ["1 39 left 13", "1 40 left 15", "1 70 right 4"] { _ = build(edit map, house) }
+
+  expect ask(edit map, "SPLIT 1 40") == "OK 2 3"
+  expect pieces_of(edit map, 1)
+    == ["2 odd:1-13 even:2-2 0,0;40,0", "3 odd:15-19 even:4-20 40,0;100,0"]
+  expect houses_on(edit map, 1) == ["13 at 2 39 left", "15 at 3 0 left", "4 at 3 30 right"]
+}
+
+test "an edit to a segment that has been split goes to the right piece" {
+  var map = elm_street()
+  expect ask(edit map, "SPLIT 1 40") == "OK 2 3"
+  expect ask(edit map, "SPLIT 1 70") == "OK 4 5"
+  expect ask(edit map, "PLACE 1 75 left") == `OK 15 "Elm" "Ashby" 5 5 left 76,0`
+  expect ask(edit map, "PROPOSE 3 5 right") == `OK 10 "Elm" "Ashby" 4 5 right 46,0`
+  expect pieces_of(edit map, 3)
+    == ["4 odd:9-13 even:10-14 40,0;70,0", "5 odd:15-19 even:16-20 70,0;100,0"]
+}
+
+test "a split is refused at an end, or where there's a junction" {
+  var map = elm_street()
+  expect ask(edit map, "SPLIT 1 {each(0, 100, 101)}") == "ERR off_end"
+  expect ask(edit map, "SPLIT 1 40") == "OK 2 3"
+  expect ask(edit map, "SPLIT 1 40") == "ERR junction"
+
+  expect ask(edit map, "ADD Oak Ashby none none 0,0;100,100") == "OK 4"
+  expect ask(edit map, "SPLIT 4 1") == "OK 5 6"
+  expect ask(edit map, "SPLIT 4 2") == "ERR junction"  // Both are at 1,1.
 }

@@ -1,5 +1,5 @@
 // Finds the houses along a segment.
-import ./atlas { Atlas, House }
+import ./atlas { Atlas, House, Piece }
 import ./gaps { Edge, Gap }
 import ./geometry { Point }
 import ./routes { Place, Route, Side }
@@ -9,14 +9,14 @@ import ./segments { Segment, SegmentId }
 pub data Listing { house: House, segment: SegmentId, place: Place, point: Point }
 
 // The left side's houses from start to end, and then the right side's.
-pub fn listings(atlas: Atlas, id: SegmentId, route: Route) -> List<Listing> {
+pub fn listings(atlas: Atlas, piece: Piece) -> List<Listing> {
   var found = List<Listing>()
   for side in Side.all {
     var passed = 0
-    for stretch in route.stretches {
+    for stretch in piece.segment.route.stretches {
       for (spot, house) in atlas.houses_beside(stretch, side) {
         place = Place { at: passed + stretch.meters_to(spot.meter), side }
-        found.push(Listing { house, segment: id, place, point: spot.point() })
+        found.push(Listing { house, segment: piece.id, place, point: spot.point() })
       }
 
       passed += stretch.length()

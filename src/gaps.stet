@@ -1,4 +1,4 @@
-// Chooses a number for a new house, from what lies on each side of it.
+// Chooses the number for a new house, or the ranges at a new junction, from what lies around it.
 import ./house_numbers { HouseNumber, Letter, max_letter }
 import ./ranges { Number, Range }
 
@@ -31,6 +31,13 @@ pub fn Gap.high(self) -> Number { @upper().house?.number else @range.high() }
 
 pub fn Gap.fits(self, number: Int) -> Bool { @range.has(number) and @low() <= number <= @high() }
 
+// How many of `count` evenly spread things lie wholly toward the lower numbers.
+fn Gap.lower_share(self, count: Int) -> Int {
+  count * (2 * @lower().room + 1) / (2 * (@lower().room + 1 + @upper().room))
+}
+
+// ## A new house
+
 // `taken` has the numbers from `low` to `high` that are in use anywhere on the street.
 pub fn Gap.propose(self, taken: Set<HouseNumber>) -> HouseNumber {
   if @free_number(taken) is some(number) { return HouseNumber { number } }
@@ -49,8 +56,7 @@ fn Gap.free_number(self, taken: Set<HouseNumber>) -> Number? {
   if first > last { return none }
 
   count = (last - first) / step + 1
-  meters = @lower().room + 1 + @upper().room
-  best = first + step * (count * (2 * @lower().room + 1) / (2 * meters))
+  best = first + step * @lower_share(count)
   for distance in 0..count {
     (down, up) = (best - step * distance, best + step * distance)
     if down >= first and not taken.has(HouseNumber { number: down }) { return down }
@@ -68,4 +74,18 @@ fn with_free_letter(number: Number, after: Letter, taken: Set<HouseNumber>) -> H
   }
 
   panic("a street has fewer houses than there are letters")
+}
+
+// ## A new junction
+
+// Returns the ranges before and after the junction. Each house stays in its own piece's range, and
+// the free numbers are shared out by the empty meters. If there's just one number to share, as
+// between 5 and 5A, both pieces get it.
+pub fn Gap.split_range(self) -> (Range, Range) {
+  step = @range.scheme.step
+  steps = (@high() - @low()) / step
+  below = @low() + step * @lower_share(steps)
+  above = if steps == 0 { below } else { below + step }
+  (end, start) = if @range.counts_down() { (above, below) } else { (below, above) }
+  (Range { ..@range, last: end }, Range { ..@range, first: start })
 }

@@ -50,3 +50,21 @@ test "a plain number comes before its letters" {
   expect odd_gap((1, 19), "5", (1, 1), "7A").offer() == "7"
   expect odd_gap((1, 19), "5A", (1, 1), "7").offer() == "5B"
 }
+
+fn Gap.pieces(self) -> Text {
+  (first, second) = @split_range()
+  "{first.first}-{first.last} {second.first}-{second.last}"
+}
+
+test "a junction divides a range by length, as far as the houses allow" {
+  expect odd_gap((1, 19), "", (40, 60), "").pieces() == "1-7 9-19"
+  expect odd_gap((19, 1), "", (60, 40), "").pieces() == "19-9 7-1"
+  expect odd_gap((1, 19), "15", (1, 90), "").pieces() == "1-15 17-19"
+  expect odd_gap((1, 19), "3", (0, 0), "5").pieces() == "1-3 5-19"
+}
+
+test "two pieces share a number only if they have to" {
+  expect odd_gap((1, 19), "5", (9, 9), "5A").pieces() == "1-5 5-19"
+  expect odd_gap((1, 19), "", (9, 9), "1").pieces() == "1-1 1-19"
+  expect odd_gap((7, 7), "", (9, 9), "").pieces() == "7-7 7-7"
+}

@@ -77,3 +77,12 @@ test "of two clerks who accept the same proposal, one is refused" {
     expect replies.count(reply => reply.starts_with("OK 7 ")) == 1 and replies.has("ERR taken")
   })
 }
+
+test "a house lands in the same spot, whether it's placed before or after a split" {
+  with_server(() => {
+    expect send("ann", add_elm) == "OK 1"
+    requests = ["SPLIT 1 40", "PLACE 1 75 left 15"]
+    _ = simulate(only: [], () => tasks.map_index(2, i => send("clerk-{i}", requests[i])))
+    expect send("ann", "SHOW 3").contains(`HOUSE 15 "Elm" "Ashby" 3 35 left 76,0`)
+  })
+}

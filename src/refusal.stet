@@ -5,6 +5,7 @@ pub type Refusal =
   | missing   // There's no such segment.
   | drawn     // There's already a road between two of those points.
   | off_end   // That's past the end of the segment.
+  | junction  // There's already a junction there.
   | no_range  // That side of the segment has no numbers.
   | occupied  // There's already a house there.
   | unfit     // The number isn't in the side's range, or isn't between the neighbors' numbers.

@@ -1,16 +1,19 @@
 // Carries out requests, and words the replies. Nothing here waits.
-import ./atlas { Atlas }
+import ./atlas { Atlas, Piece }
 import ./edits
 import ./frontage { Listing }
 import ./geometry { Point }
 import ./ranges { Range }
 import ./requests { Command, Query }
-import ./segments { Segment, SegmentId }
 import ./streets { Street }
 
 pub fn to_command(edit atlas: Atlas, command: Command) -> Text {
   match command {
     :add(segment) => "OK {edits.add(edit atlas, segment)}\n"
+    :split(id, at) => {
+      (first, second) = edits.split(edit atlas, id, at)
+      "OK {first} {second}\n"
+    }
     :place(id, place, wanted) =>
       "OK {house_text(edits.place_house(edit atlas, id, place, wanted))}\n"
   }
@@ -20,14 +23,19 @@ pub fn to_query(atlas: Atlas, query: Query) -> Text {
   match query {
     :propose(id, place) => "OK {house_text(edits.propose_house(atlas, id, place))}\n"
     :show(id) => {
-      segment = atlas.segment(id)
-      houses = frontage.listings(atlas, id, segment.route).map(listing => house_line(listing))
-      "{segment_line(id, segment)}{houses.join("")}OK\n"
+      var reply = ""
+      for piece in atlas.pieces(atlas.route(id)) {
+        reply.add(segment_line(piece))
+        for listing in frontage.listings(atlas, piece) { reply.add(house_line(listing)) }
+      }
+
+      reply + "OK\n"
     }
   }
 }
 
-fn segment_line(id: SegmentId, segment: Segment) -> Text {
+fn segment_line(piece: Piece) -> Text {
+  Piece { id, segment } = piece
   sides = "{range_text(segment.left)} {range_text(segment.right)}"
   points = segment.route.points().map(point => point_text(point)).join(";")
   "SEGMENT {id} {street_text(segment.street)} {sides} {points} {segment.route.length()}\n"

@@ -11,7 +11,10 @@ pub type Request = query(Query) | command(Command)
 
 pub type Query = show(SegmentId) | propose(SegmentId, Place)
 
-pub type Command = add(Segment) | place(id: SegmentId, place: Place, wanted: HouseNumber?)
+pub type Command =
+  | add(Segment)
+  | split(id: SegmentId, at: Int)
+  | place(id: SegmentId, place: Place, wanted: HouseNumber?)
 
 pub fn parse(line: [u8]) -> Request {
   (verb, rest) = line.cut(' ')
@@ -24,6 +27,10 @@ pub fn parse(line: [u8]) -> Request {
         left: parse_range(left),
         right: parse_range(right),
       }))
+    }
+    "SPLIT" => {
+      [id, at] = arguments(rest)[..] else fail Refusal.bad
+      :command(:split(parse_id(id), parse_digits(at)))
     }
     "PLACE" => match arguments(rest)[..] {
       [id, at, side] => :command(:place(parse_id(id), parse_place(at, side), none))

@@ -86,6 +86,11 @@ pub fn Route.length(self) -> Int { @stretches.sum(stretch => stretch.length()) }
 
 pub fn Route.start(self) -> Point { @stretches[0].line.point_at(@stretches[0].from) }
 
+pub fn Route.end(self) -> Point {
+  last = @stretches[@stretches.size - 1]
+  last.line.point_at(last.to)
+}
+
 // The start, each bend and the end.
 pub fn Route.points(self) -> List<Point> {
   [@start()] + @stretches.map(stretch => stretch.line.point_at(stretch.to))

@@ -5,6 +5,8 @@ import ./streets { Street }
 
 pub const max_points = 200
 
+// An id names one route for good. An edit that changes a route retires its id and issues new ones,
+// so the id in a request says which route the clerk was looking at.
 pub type SegmentId = distinct Int
 
 // A side with no range has no houses.
