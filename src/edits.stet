@@ -43,6 +43,23 @@ pub fn split(edit atlas: Atlas, id: SegmentId, at: Int) -> (SegmentId, SegmentId
   )
 }
 
+// Makes the road run against the way that this id ran, and returns the segments that it's now on.
+// A piece that has already been turned round is left alone, so two clerks don't undo each other.
+pub fn reverse(edit atlas: Atlas, id: SegmentId) -> List<SegmentId> {
+  route = atlas.route(id)
+  var ids = List<SegmentId>()
+  for piece in atlas.pieces(route) {
+    if piece.segment.route.runs_with(route) {
+      atlas.retire(piece)
+      ids.push(atlas.add_segment(piece.segment.reversed()))
+    } else {
+      ids.push(piece.id)
+    }
+  }
+
+  ids
+}
+
 // ## Houses
 
 // An empty place where a house could go.

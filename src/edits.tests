@@ -123,3 +123,42 @@ test "a split is refused at an end, or where there's a junction" {
   expect ask(edit map, "SPLIT 4 1") == "OK 5 6"
   expect ask(edit map, "SPLIT 4 2") == "ERR junction"  // Both are at 1,1.
 }
+
+// ## Reversing
+
+fn numbered_elm_street() -> Atlas {
+  var map = elm_street()
+  for house in ["1 10 left 3", "1 70 right 14"] { _ = build(edit map, house) }
+
+  map
+}
+
+test "a reversal swaps the names of the sides, and not the houses" {
+  var map = numbered_elm_street()
+  expect ask(edit map, "REVERSE 1") == "OK 2"
+  expect ask(edit map, "SHOW 2").lines() == [
+    `SEGMENT 2 "Elm" "Ashby" even:20-2 odd:19-1 100,0;0,0 100`,
+    `HOUSE 14 "Elm" "Ashby" 2 29 left 71,0`,
+    `HOUSE 3 "Elm" "Ashby" 2 89 right 11,0`,
+    "OK",
+  ]
+}
+
+test "an edit to a segment that has been reversed is read in the old direction" {
+  var map = numbered_elm_street()
+  expect ask(edit map, "REVERSE 1") == "OK 2"
+  expect ask(edit map, "PLACE 1 2 left") == `OK 1 "Elm" "Ashby" 2 97 right 3,0`
+  expect ask(edit map, "SPLIT 1 40") == "OK 3 4"
+  expect pieces_of(edit map, 1)
+    == ["4 even:8-2 odd:7-1 40,0;0,0", "3 even:20-10 odd:19-9 100,0;40,0"]
+}
+
+test "a late reversal turns each piece that hasn't been turned" {
+  var map = elm_street()
+  expect ask(edit map, "SPLIT 1 40") == "OK 2 3"
+  expect ask(edit map, "REVERSE 3") == "OK 4"
+  expect ask(edit map, "REVERSE 1") == "OK 5 4"
+  expect ask(edit map, "REVERSE 1") == "OK 5 4"
+  expect pieces_of(edit map, 1)
+    == ["5 even:8-2 odd:7-1 40,0;0,0", "4 even:20-10 odd:19-9 100,0;40,0"]
+}

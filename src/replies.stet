@@ -14,6 +14,7 @@ pub fn to_command(edit atlas: Atlas, command: Command) -> Text {
       (first, second) = edits.split(edit atlas, id, at)
       "OK {first} {second}\n"
     }
+    :reverse(id) => "OK {edits.reverse(edit atlas, id).map(piece => "{piece}").join(" ")}\n"
     :place(id, place, wanted) =>
       "OK {house_text(edits.place_house(edit atlas, id, place, wanted))}\n"
   }

@@ -14,6 +14,7 @@ pub type Query = show(SegmentId) | propose(SegmentId, Place)
 pub type Command =
   | add(Segment)
   | split(id: SegmentId, at: Int)
+  | reverse(SegmentId)
   | place(id: SegmentId, place: Place, wanted: HouseNumber?)
 
 pub fn parse(line: [u8]) -> Request {
@@ -31,6 +32,10 @@ pub fn parse(line: [u8]) -> Request {
     "SPLIT" => {
       [id, at] = arguments(rest)[..] else fail Refusal.bad
       :command(:split(parse_id(id), parse_digits(at)))
+    }
+    "REVERSE" => {
+      [id] = arguments(rest)[..] else fail Refusal.bad
+      :command(:reverse(parse_id(id)))
     }
     "PLACE" => match arguments(rest)[..] {
       [id, at, side] => :command(:place(parse_id(id), parse_place(at, side), none))

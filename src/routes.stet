@@ -29,6 +29,12 @@ pub fn Stretch.is_forward(self) -> Bool { @from < @to }
 // Whether this side of the stretch is the left of its line.
 pub fn Stretch.faces_left(self, side: Side) -> Bool { (side is :left) == @is_forward() }
 
+fn Stretch.runs_with(self, other: Stretch) -> Bool {
+  @line == other.line
+    and @is_forward() == other.is_forward()
+    and max(@low(), other.low()) < min(@high(), other.high())
+}
+
 fn Stretch.reversed(self) -> Stretch { Stretch { line: @line, from: @to, to: @from } }
 
 fn Stretch.cut(self, at: Int) -> (Stretch, Stretch) {
@@ -117,6 +123,11 @@ pub fn Route.place_of(self, spot: Spot) -> Place? {
   }
 
   none
+}
+
+// Whether the two routes go the same way along some piece of road.
+pub fn Route.runs_with(self, other: Route) -> Bool {
+  @stretches.any(mine => other.stretches.any(theirs => mine.runs_with(theirs)))
 }
 
 pub fn Route.reversed(self) -> Route {

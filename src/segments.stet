@@ -15,3 +15,13 @@ pub data Segment { street: Street, route: Route, left: Range?, right: Range? }
 pub fn Segment.range(self, side: Side) -> Range? {
   if side is :left { @left } else { @right }
 }
+
+// The sides change names, and each keeps its numbers where they were.
+pub fn Segment.reversed(self) -> Segment {
+  Segment {
+    street: @street,
+    route: @route.reversed(),
+    left: @right.map(range => range.reversed()),
+    right: @left.map(range => range.reversed()),
+  }
+}
