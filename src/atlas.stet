@@ -1,7 +1,7 @@
 // The stored map, and the rules that every change to it has to follow.
 import server/saved_state
 import server/store
-import ./geometry { Line, Offset }
+import ./geometry { Line, Offset, Point }
 import ./house_numbers { HouseNumber, max_letter }
 import ./ranges { Number }
 import ./refusal { Refusal }
@@ -15,11 +15,17 @@ const max_houses_per_street = 10_000
 
 expect max_houses_per_street < max_letter  // So every number has a free letter.
 
-data SegmentIndexes { street: store.Index<StreetKey>, stretch: store.Index<(Line, Offset)> }
+data SegmentIndexes {
+  street: store.Index<StreetKey>,
+  stretch: store.Index<(Line, Offset)>,
+  end: store.Index<Point>,
+}
 
 SegmentIndexes is store.Indexes<SegmentId, Segment> {
   fn add_keys(edit self, _id: SegmentId, segment: Segment) {
     @street.add(segment.street.key())
+    @end.add(segment.route.start())
+    @end.add(segment.route.end())
     for stretch in segment.route.stretches { @stretch.add_unique((stretch.line, stretch.low())) }
   }
 }
@@ -102,6 +108,10 @@ fn Atlas.piece(self, id: SegmentId) -> Piece {
 
 pub fn Atlas.has_road_on(self, line: Line) -> Bool {
   @segments.count_by(it => it.stretch, (line, 0)) > 0
+}
+
+pub fn Atlas.segments_ending_at(self, point: Point) -> Int {
+  @segments.count_by(it => it.end, point)
 }
 
 // Returns the street as the map already spells it, if it's there.

@@ -5,7 +5,7 @@ import ./frontage { Listing }
 import ./gaps { Gap }
 import ./house_numbers { HouseNumber }
 import ./refusal { Refusal }
-import ./routes { Place, Spot }
+import ./routes { Place, Route, Spot }
 import ./segments { Segment, SegmentId }
 
 pub fn add(edit atlas: Atlas, segment: Segment) -> SegmentId {
@@ -58,6 +58,47 @@ pub fn reverse(edit atlas: Atlas, id: SegmentId) -> List<SegmentId> {
   }
 
   ids
+}
+
+// Removes the junction between two segments. The new one runs the way that the first does now.
+pub fn join(edit atlas: Atlas, first_id: SegmentId, second_id: SegmentId) -> SegmentId {
+  (one, other) = away_from_junction(atlas.route(first_id), atlas.route(second_id))
+  (first, second) = (find_arm(atlas, one), find_arm(atlas, other))
+  if first.piece.id == second.piece.id { fail Refusal.same }
+  if not (first.ends_there and second.ends_there) { fail Refusal.joined }
+  if atlas.segments_ending_at(one.start()) > 2 { fail Refusal.in_use }
+
+  joined = first.outward().reversed().followed_by(second.outward())
+  atlas.retire(first.piece)
+  atlas.retire(second.piece)
+  atlas.add_segment(if first.runs_outward { joined.reversed() } else { joined })
+}
+
+// Turns both routes to start where they meet. If they meet twice, that's at the first one's end.
+fn away_from_junction(first: Route, second: Route) -> (Route, Route) {
+  others = [second, second.reversed()]
+  for one in [first.reversed(), first] {
+    for other in others {
+      if one.start() == other.start() { return (one, other) }
+    }
+  }
+
+  fail Refusal.apart
+}
+
+// The segment that now has the first meter of a route out of a junction.
+data Arm { piece: Piece, runs_outward: Bool, ends_there: Bool }
+
+fn find_arm(atlas: Atlas, outward: Route) -> Arm {
+  spot = outward.spot(Place { at: 0, side: :left }) else panic("a segment has a first meter")
+  (piece, place) = atlas.locate(spot)
+  runs_outward = place.side is :left
+  end_meter = if runs_outward { 0 } else { piece.segment.route.length() - 1 }
+  Arm { piece, runs_outward, ends_there: place.at == end_meter }
+}
+
+fn Arm.outward(self) -> Segment {
+  if @runs_outward { @piece.segment } else { @piece.segment.reversed() }
 }
 
 // ## Houses

@@ -162,3 +162,71 @@ test "a late reversal turns each piece that hasn't been turned" {
   expect pieces_of(edit map, 1)
     == ["5 even:8-2 odd:7-1 40,0;0,0", "4 even:20-10 odd:19-9 100,0;40,0"]
 }
+
+// ## Joining
+
+test "a join undoes a split, whichever piece is named first" {
+  var map = numbered_elm_street()
+  expect ask(edit map, "SPLIT 1 40") == "OK 2 3"
+  expect ask(edit map, each("JOIN 2 3", "JOIN 3 2")) == "OK 4"
+  expect pieces_of(edit map, 1) == ["4 odd:1-19 even:2-20 0,0;100,0"]
+  expect houses_on(edit map, 1) == ["3 at 4 10 left", "14 at 4 70 right"]
+  expect ask(edit map, "JOIN 2 3") == "ERR same"
+}
+
+test "the second segment is turned round to match the first" {
+  var map = numbered_elm_street()
+  expect ask(edit map, "ADD Elm Ashby none odd:29-21 100,50;100,0") == "OK 2"
+  expect build(edit map, "2 9 right 27") == "27"
+  expect ask(edit map, "JOIN 1 2") == "OK 3"
+  expect pieces_of(edit map, 3) == ["3 odd:1-29 even:2-20 0,0;100,0;100,50"]
+  expect houses_on(edit map, 3) == ["3 at 3 10 left", "27 at 3 140 left", "14 at 3 70 right"]
+  expect ask(edit map, "PLACE 2 0 right") == `OK 29 "Elm" "Ashby" 3 149 left 100,50`
+}
+
+test "a late join takes the piece at the junction" {
+  var map = elm_street()
+  expect ask(edit map, "ADD Elm Ashby odd:21-29 none 100,0;150,0") == "OK 2"
+  expect ask(edit map, "SPLIT 1 40") == "OK 3 4"
+  expect ask(edit map, "REVERSE 2") == "OK 5"
+  expect ask(edit map, "JOIN 1 2") == "OK 6"
+  expect pieces_of(edit map, 2) == ["6 odd:9-29 even:10-20 40,0;100,0;150,0"]
+}
+
+test "a join is refused if the two can't be one segment" {
+  var map = elm_street()
+  (other, reason) = each(
+    ("Elm Ashby none none 101,0;150,0", "apart"),
+    ("Oak Ashby none none 100,0;150,0", "streets"),
+    ("Elm Barton none none 100,0;150,0", "streets"),
+    ("Elm Ashby even:22-30 none 100,0;150,0", "ranges"),
+    ("Elm Ashby odd:29-21 none 100,0;150,0", "ranges"),
+    ("Elm Ashby odd:17-29 none 100,0;150,0", "ranges"),
+  )
+  expect ask(edit map, "ADD {other}") == "OK 2"
+  expect ask(edit map, "JOIN 1 2") == "ERR {reason}"
+  expect ask(edit map, "JOIN 1 1") == "ERR same"
+}
+
+test "a junction stays while a side road uses it" {
+  var map = elm_street()
+  expect ask(edit map, "SPLIT 1 40") == "OK 2 3"
+  expect ask(edit map, "ADD Oak Ashby none none 40,0;40,50") == "OK 4"
+  expect ask(edit map, "JOIN 2 3") == "ERR in_use"
+}
+
+test "nothing can be joined at a junction that has gone" {
+  var map = elm_street()
+  expect ask(edit map, "SPLIT 1 40") == "OK 2 3"
+  expect ask(edit map, "JOIN 2 3") == "OK 4"
+  expect ask(edit map, "ADD Elm Ashby none none 40,0;40,50") == "OK 5"
+  expect ask(edit map, "JOIN 2 5") == "ERR joined"
+}
+
+test "two halves of a ring are joined at the first one's end" {
+  var map = elm_street()
+  expect ask(edit map, "ADD Elm Ashby odd:21-29 none 100,0;50,50;0,0") == "OK 2"
+  expect ask(edit map, "JOIN 1 2") == "OK 3"
+  expect pieces_of(edit map, 3) == ["3 odd:1-29 even:2-20 0,0;100,0;50,50;0,0"]
+  expect ask(edit map, "SPLIT 2 71") == "OK 4 5"
+}

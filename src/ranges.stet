@@ -26,3 +26,11 @@ pub fn Range.reversed(self) -> Range { Range { scheme: @scheme, first: @last, la
 pub fn Range.has(self, number: Int) -> Bool {
   @low() <= number <= @high() and @scheme.allows(number)
 }
+
+// Returns none unless `next` carries on from this range, in the same scheme and direction.
+pub fn Range.followed_by(self, next: Range) -> Range? {
+  counts_up = @first <= @last <= next.first <= next.last
+  counts_down = @first >= @last >= next.first >= next.last
+  if @scheme != next.scheme or not (counts_up or counts_down) { return none }
+  Range { scheme: @scheme, first: @first, last: next.last }
+}

@@ -6,6 +6,12 @@ pub type Refusal =
   | drawn     // There's already a road between two of those points.
   | off_end   // That's past the end of the segment.
   | junction  // There's already a junction there.
+  | apart     // The segments have no end in common.
+  | same      // They're one segment already.
+  | joined    // One of them has been joined to another at that end.
+  | in_use    // Another segment ends at their junction.
+  | streets   // They're on different streets.
+  | ranges    // One's numbers don't carry on from the other's.
   | no_range  // That side of the segment has no numbers.
   | occupied  // There's already a house there.
   | unfit     // The number isn't in the side's range, or isn't between the neighbors' numbers.

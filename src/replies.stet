@@ -15,6 +15,7 @@ pub fn to_command(edit atlas: Atlas, command: Command) -> Text {
       "OK {first} {second}\n"
     }
     :reverse(id) => "OK {edits.reverse(edit atlas, id).map(piece => "{piece}").join(" ")}\n"
+    :join(first, second) => "OK {edits.join(edit atlas, first, second)}\n"
     :place(id, place, wanted) =>
       "OK {house_text(edits.place_house(edit atlas, id, place, wanted))}\n"
   }

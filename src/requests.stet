@@ -15,6 +15,7 @@ pub type Command =
   | add(Segment)
   | split(id: SegmentId, at: Int)
   | reverse(SegmentId)
+  | join(SegmentId, SegmentId)
   | place(id: SegmentId, place: Place, wanted: HouseNumber?)
 
 pub fn parse(line: [u8]) -> Request {
@@ -36,6 +37,10 @@ pub fn parse(line: [u8]) -> Request {
     "REVERSE" => {
       [id] = arguments(rest)[..] else fail Refusal.bad
       :command(:reverse(parse_id(id)))
+    }
+    "JOIN" => {
+      [first, second] = arguments(rest)[..] else fail Refusal.bad
+      :command(:join(parse_id(first), parse_id(second)))
     }
     "PLACE" => match arguments(rest)[..] {
       [id, at, side] => :command(:place(parse_id(id), parse_place(at, side), none))

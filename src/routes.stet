@@ -153,3 +153,17 @@ pub fn Route.cut(self, at: Int) -> (Route, Route) {
 
   (Route { stretches: first }, Route { stretches: second })
 }
+
+// Two stretches that were cut from one become one again.
+pub fn Route.followed_by(self, next: Route) -> Route {
+  if @stretches.last() is some(last)
+      and next.stretches.first() is some(first)
+      and last.line == first.line
+      and last.to == first.from
+      and last.is_forward() == first.is_forward() {
+    mended = Stretch { ..last, to: first.to }
+    return Route { stretches: @stretches[..@stretches.size - 1] + [mended] + next.stretches[1..] }
+  }
+
+  Route { stretches: @stretches + next.stretches }
+}

@@ -31,3 +31,8 @@ test "a spot is found again, on the route, its reverse and its parts" {
     }
   }
 }
+
+test "joining undoes a cut" {
+  (first, second) = corner().cut(each(0..=15))
+  expect first.followed_by(second) == corner()
+}

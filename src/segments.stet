@@ -1,5 +1,6 @@
 // A segment is a piece of one street, with a direction and a range of numbers on each side.
 import ./ranges { Range }
+import ./refusal { Refusal }
 import ./routes { Route, Side }
 import ./streets { Street }
 
@@ -24,4 +25,21 @@ pub fn Segment.reversed(self) -> Segment {
     left: @right.map(range => range.reversed()),
     right: @left.map(range => range.reversed()),
   }
+}
+
+// `next` has to begin where this segment ends.
+pub fn Segment.followed_by(self, next: Segment) -> Segment {
+  if @street.key() != next.street.key() { fail Refusal.streets }
+  Segment {
+    street: @street,
+    route: @route.followed_by(next.route),
+    left: join_sides(@left, next.left),
+    right: join_sides(@right, next.right),
+  }
+}
+
+fn join_sides(first: Range?, second: Range?) -> Range? {
+  near = first else return second
+  far = second else return first
+  some(near.followed_by(far) else fail Refusal.ranges)
 }
