@@ -114,20 +114,11 @@ pub fn Atlas.segments_ending_at(self, point: Point) -> Int {
   @segments.count_by(it => it.end, point)
 }
 
-// Returns the street as the map already spells it, if it's there.
-pub fn Atlas.usual_spelling(self, street: Street) -> Street {
-  known = @segments.all_with_key(it => it.street, street.key()).limit(1).values()
-  known.first()?.street else street
-}
-
 pub fn Atlas.add_segment(edit self, take segment: Segment) -> SegmentId {
-  if @segments.count_by(it => it.street, segment.street.key()) >= max_segments_per_street
-      or segment.route.stretches.size >= segments.max_points {
-    fail Refusal.too_big
-  }
-
+  if segment.route.stretches.size >= segments.max_points { fail Refusal.too_big }
   @last_id += 1
   @segments.insert(SegmentId(@last_id), segment)
+  @check_size(segment.street)
   SegmentId(@last_id)
 }
 
@@ -169,9 +160,47 @@ pub fn Atlas.numbers_between(self, street: Street, low: Number, high: Number) ->
 
 pub fn Atlas.add_house(edit self, spot: Spot, take house: House) {
   if @houses.has_conflict(spot, house) { fail Refusal.taken }
-  if @houses.all_by(it => it.address).under(house.street.key()).count() >= max_houses_per_street {
-    fail Refusal.too_big
+  @houses.insert(spot, house)
+  @check_size(house.street)
+}
+
+// ## Streets
+
+pub fn Atlas.pieces_of_street(self, street: Street) -> List<Piece> {
+  walk = @segments.all_with_key(it => it.street, street.key())
+  walk.map(row => Piece { id: row.key(), segment: row.value() })
+}
+
+// Returns the street as the map already spells it, if it's there.
+pub fn Atlas.usual_spelling(self, street: Street) -> Street {
+  known = @segments.all_with_key(it => it.street, street.key()).limit(1).values()
+  known.first()?.street else street
+}
+
+// The segment keeps its id, and its houses keep their numbers.
+pub fn Atlas.move_to_street(edit self, piece: Piece, street: Street) {
+  if piece.segment.street == street { return }
+  @segments.put(piece.id, Segment { ..piece.segment, street })
+  for stretch in piece.segment.route.stretches {
+    for side in Side.all {
+      for (spot, _) in @houses_beside(stretch, side) { @move_house(spot, street) }
+    }
   }
 
-  @houses.insert(spot, house)
+  @check_size(street)
+}
+
+fn Atlas.move_house(edit self, spot: Spot, street: Street) {
+  house = @houses.get(spot) else panic("the house was just listed")
+  moved = House { ..house, street }
+  if @houses.has_conflict(spot, moved) { fail Refusal.taken }
+  @houses.put(spot, moved)
+}
+
+fn Atlas.check_size(self, street: Street) {
+  key = street.key()
+  if @segments.count_by(it => it.street, key) > max_segments_per_street
+      or @houses.all_by(it => it.address).under(key).count() > max_houses_per_street {
+    fail Refusal.too_big
+  }
 }

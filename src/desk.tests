@@ -34,7 +34,7 @@ pub fn build(edit atlas: Atlas, arguments: Str) -> Text {
 // What SHOW says of each house, as in "7 at 1 35 left".
 pub fn houses_on(edit atlas: Atlas, id: Int) -> List<Text> {
   ask(edit atlas, "SHOW {id}").lines().filter_map(line => match line.words().list()[..] {
-    ["HOUSE", number, _, _, segment, at, side, _] => some("{number} at {segment} {at} {side}")
+    ["HOUSE", number, .., segment, at, side, _] => some("{number} at {segment} {at} {side}")
     else => none
   })
 }
@@ -42,7 +42,7 @@ pub fn houses_on(edit atlas: Atlas, id: Int) -> List<Text> {
 // What SHOW says of each segment, as in "1 odd:1-19 none 0,0;100,0".
 pub fn pieces_of(edit atlas: Atlas, id: Int) -> List<Text> {
   ask(edit atlas, "SHOW {id}").lines().filter_map(line => match line.words().list()[..] {
-    ["SEGMENT", piece, _, _, left, right, points, _] => some("{piece} {left} {right} {points}")
+    ["SEGMENT", piece, .., left, right, points, _] => some("{piece} {left} {right} {points}")
     else => none
   })
 }

@@ -7,6 +7,9 @@ import ./house_numbers { HouseNumber }
 import ./refusal { Refusal }
 import ./routes { Place, Route, Spot }
 import ./segments { Segment, SegmentId }
+import ./streets { Name, Street }
+
+// ## Segments
 
 pub fn add(edit atlas: Atlas, segment: Segment) -> SegmentId {
   lines = segment.route.stretches.map(stretch => stretch.line)
@@ -99,6 +102,29 @@ fn find_arm(atlas: Atlas, outward: Route) -> Arm {
 
 fn Arm.outward(self) -> Segment {
   if @runs_outward { @piece.segment } else { @piece.segment.reversed() }
+}
+
+// ## Names
+
+// If the town already has a street of that name, the two become one.
+pub fn rename(edit atlas: Atlas, street: Street, name: Name) {
+  pieces = atlas.pieces_of_street(street)
+  first = pieces.first() else fail Refusal.missing
+  wanted = Street { ..first.segment.street, name }
+  is_respelling = wanted.key() == street.key()
+  renamed = if is_respelling { wanted } else { atlas.usual_spelling(wanted) }
+  for piece in pieces { atlas.move_to_street(piece, renamed) }
+}
+
+// Makes one segment part of another street, which may be new or in another town.
+pub fn assign(edit atlas: Atlas, id: SegmentId, street: Street) {
+  route = atlas.route(id)
+  pieces = atlas.pieces(route)
+
+  // More road than the clerk saw would mean new addresses for houses that the clerk didn't see.
+  if pieces.sum(piece => piece.segment.route.length()) > route.length() { fail Refusal.joined }
+  spelled = atlas.usual_spelling(street)
+  for piece in pieces { atlas.move_to_street(piece, spelled) }
 }
 
 // ## Houses

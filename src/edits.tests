@@ -230,3 +230,47 @@ test "two halves of a ring are joined at the first one's end" {
   expect pieces_of(edit map, 3) == ["3 odd:1-29 even:2-20 0,0;100,0;50,50;0,0"]
   expect ask(edit map, "SPLIT 2 71") == "OK 4 5"
 }
+
+// ## Renaming
+
+test "a renamed street takes its segments and houses along, and frees its old addresses" {
+  var map = numbered_elm_street()
+  expect ask(edit map, "SPLIT 1 40") == "OK 2 3"
+  expect ask(edit map, `RENAME elm ashby "Oak Row"`) == "OK"
+  expect ask(edit map, "SHOW 1").count(`"Oak Row" "Ashby"`) == 4
+  expect houses_on(edit map, 1) == ["3 at 2 10 left", "14 at 3 30 right"]
+  expect ask(edit map, "PLACE 1 2 left") == `OK 1 "Oak Row" "Ashby" 2 2 left 3,0`
+
+  expect ask(edit map, "RENAME Elm Ashby Ash") == "ERR missing"
+  expect ask(edit map, "ADD Elm Ashby odd:3-3 none 0,9;9,9") == "OK 4"
+  expect build(edit map, "4 0 left") == "3"
+}
+
+test "a street's spelling can be corrected" {
+  var map = numbered_elm_street()
+  expect ask(edit map, "RENAME Elm Ashby ELM") == "OK"
+  expect ask(edit map, "SHOW 1").count(`"ELM" "Ashby"`) == 3
+}
+
+test "two streets become one, unless two houses would share an address" {
+  var map = numbered_elm_street()
+  expect ask(edit map, "ADD Oak Ashby odd:1-19 none 0,9;9,9") == "OK 2"
+  number = each("3", "3A")
+  expect build(edit map, "2 0 left {number}") == number
+
+  reply = ask(edit map, each("RENAME Oak Ashby elm", "ASSIGN 2 elm ashby"))
+  expect reply == if number == "3" { "ERR taken" } else { "OK" }
+  expect ask(edit map, "SHOW 2").count(if number == "3" { `"Oak"` } else { `"Elm" "Ashby"` }) == 2
+}
+
+test "a late assignment moves each piece, and no more road than the clerk saw" {
+  var map = numbered_elm_street()
+  expect ask(edit map, "SPLIT 1 40") == "OK 2 3"
+  expect ask(edit map, "SPLIT 3 10") == "OK 4 5"
+  expect ask(edit map, "ASSIGN 3 Elm Barton") == "OK"
+  expect ask(edit map, "SHOW 2").count("Ashby") == 2
+  expect ask(edit map, "SHOW 3").count("Barton") == 3
+
+  expect ask(edit map, "JOIN 4 5") == "OK 6"
+  expect ask(edit map, "ASSIGN 4 Oak Barton") == "ERR joined"
+}

@@ -86,3 +86,15 @@ test "a house lands in the same spot, whether it's placed before or after a spli
     expect send("ann", "SHOW 3").contains(`HOUSE 15 "Elm" "Ashby" 3 35 left 76,0`)
   })
 }
+
+test "a rename and a new house can't together make two of one address" {
+  with_server(() => {
+    for request in [add_elm, "PLACE 1 35 left 7", "ADD Oak Ashby odd:1-19 none 0,9;9,9"] {
+      _ = send("ann", request)
+    }
+
+    requests = ["RENAME Oak Ashby Elm", "PLACE 2 0 left 7"]
+    replies = simulate(only: [], () => tasks.map_index(2, i => send("clerk-{i}", requests[i])))
+    expect replies.count(reply => reply.starts_with("OK")) == 1 and replies.has("ERR taken")
+  })
+}

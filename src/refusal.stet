@@ -2,13 +2,13 @@
 pub type Refusal =
   | unknown   // There's no such command.
   | bad       // An argument is missing, extra, malformed or out of range.
-  | missing   // There's no such segment.
+  | missing   // There's no such segment or street.
   | drawn     // There's already a road between two of those points.
   | off_end   // That's past the end of the segment.
   | junction  // There's already a junction there.
   | apart     // The segments have no end in common.
   | same      // They're one segment already.
-  | joined    // One of them has been joined to another at that end.
+  | joined    // Someone has since joined the segment to another.
   | in_use    // Another segment ends at their junction.
   | streets   // They're on different streets.
   | ranges    // One's numbers don't carry on from the other's.

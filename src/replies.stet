@@ -16,6 +16,14 @@ pub fn to_command(edit atlas: Atlas, command: Command) -> Text {
     }
     :reverse(id) => "OK {edits.reverse(edit atlas, id).map(piece => "{piece}").join(" ")}\n"
     :join(first, second) => "OK {edits.join(edit atlas, first, second)}\n"
+    :rename(street, name) => {
+      edits.rename(edit atlas, street, name)
+      "OK\n"
+    }
+    :assign(id, street) => {
+      edits.assign(edit atlas, id, street)
+      "OK\n"
+    }
     :place(id, place, wanted) =>
       "OK {house_text(edits.place_house(edit atlas, id, place, wanted))}\n"
   }

@@ -16,6 +16,8 @@ pub type Command =
   | split(id: SegmentId, at: Int)
   | reverse(SegmentId)
   | join(SegmentId, SegmentId)
+  | rename(Street, Name)
+  | assign(SegmentId, Street)
   | place(id: SegmentId, place: Place, wanted: HouseNumber?)
 
 pub fn parse(line: [u8]) -> Request {
@@ -41,6 +43,14 @@ pub fn parse(line: [u8]) -> Request {
     "JOIN" => {
       [first, second] = arguments(rest)[..] else fail Refusal.bad
       :command(:join(parse_id(first), parse_id(second)))
+    }
+    "RENAME" => {
+      [name, town, new_name] = arguments(rest)[..] else fail Refusal.bad
+      :command(:rename(parse_street(name, town), parse_name(new_name)))
+    }
+    "ASSIGN" => {
+      [id, name, town] = arguments(rest)[..] else fail Refusal.bad
+      :command(:assign(parse_id(id), parse_street(name, town)))
     }
     "PLACE" => match arguments(rest)[..] {
       [id, at, side] => :command(:place(parse_id(id), parse_place(at, side), none))
