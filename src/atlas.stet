@@ -1,7 +1,8 @@
 // The stored map, and the rules that every change to it has to follow.
 import server/saved_state
 import server/store
-import ./geometry { Line, Offset, Point }
+import ./geometry { Area, Line, Offset, Point }
+import ./grid { Cell }
 import ./house_numbers { HouseNumber, max_letter }
 import ./ranges { Number }
 import ./refusal { Refusal }
@@ -19,11 +20,13 @@ data SegmentIndexes {
   street: store.Index<StreetKey>,
   stretch: store.Index<(Line, Offset)>,
   end: store.Index<Point>,
+  cell: store.Index<Cell>,
 }
 
 SegmentIndexes is store.Indexes<SegmentId, Segment> {
   fn add_keys(edit self, _id: SegmentId, segment: Segment) {
     @street.add(segment.street.key())
+    @cell.add(grid.cell_of(segment.route.bounds()))
     @end.add(segment.route.start())
     @end.add(segment.route.end())
     for stretch in segment.route.stretches { @stretch.add_unique((stretch.line, stretch.low())) }
@@ -95,6 +98,32 @@ pub fn Atlas.pieces(self, route: Route) -> List<Piece> {
   }
 
   ids.map(id => @piece(id))
+}
+
+// Calls `visit` for each segment that touches the area.
+pub fn Atlas.visit_area<E>(self, area: Area, visit: fn(Piece) fails E) {
+  for level in 0..grid.levels {
+    (low, high) = grid.search_window(area, level)
+    var next = low
+    while @first_cell_from(next) is some(found) and found <= high {
+      column = @segments
+        .all_by(it => it.cell)
+        .from(Cell { ..found, y: low.y })
+        .through(Cell { ..found, y: high.y })
+      for row in column {
+        segment = row.value()
+        if segment.route.touches(area) { visit(Piece { id: row.key(), segment }) }
+      }
+
+      next = Cell { ..low, column: found.column + 1 }
+    }
+  }
+}
+
+// This lets a search skip the empty columns.
+fn Atlas.first_cell_from(self, cell: Cell) -> Cell? {
+  found = @segments.all_by(it => it.cell).from(cell).limit(1).values()
+  grid.cell_of((try found.first()).route.bounds())
 }
 
 fn Atlas.id_at(self, line: Line, meter: Offset) -> SegmentId {

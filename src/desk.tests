@@ -13,7 +13,11 @@ pub fn ask(edit atlas: Atlas, line: Str) -> Text {
 
 fn respond(edit atlas: Atlas, line: Str) -> Text {
   match requests.parse(line) {
-    :query(query) => replies.to_query(atlas, query)
+    :query(query) => {
+      var reply = ""
+      replies.to_query(atlas, query, text => reply.add(text))
+      reply
+    }
     :command(command) => replies.to_command(edit atlas, command)
   }
 }

@@ -36,6 +36,47 @@ fn Line.point_at_fraction(self, part: Int, whole: Int) -> Point {
   }
 }
 
+// A rectangle, including its edges.
+pub data Area { low: Point, high: Point } where low.x <= high.x and low.y <= high.y
+
+// Takes any two opposite corners.
+pub fn Area.new(a: Point, b: Point) -> Area {
+  Area {
+    low: Point { x: min(a.x, b.x), y: min(a.y, b.y) },
+    high: Point { x: max(a.x, b.x), y: max(a.y, b.y) },
+  }
+}
+
+pub fn Area.has(self, point: Point) -> Bool {
+  @low.x <= point.x <= @high.x and @low.y <= point.y <= @high.y
+}
+
+pub fn Area.overlaps(self, other: Area) -> Bool {
+  @low.x <= other.high.x
+    and other.low.x <= @high.x
+    and @low.y <= other.high.y
+    and other.low.y <= @high.y
+}
+
+pub fn Area.including(self, point: Point) -> Area {
+  Area {
+    low: Point { x: min(@low.x, point.x), y: min(@low.y, point.y) },
+    high: Point { x: max(@high.x, point.x), y: max(@high.y, point.y) },
+  }
+}
+
+// Whether the line, if it had no ends, would pass within half a meter of the area in x and in y.
+// The margin takes in every point of the line that rounds into the area.
+pub fn Line.aims_at(self, area: Area) -> Bool {
+  (dx, dy) = (@end.x - @start.x, @end.y - @start.y)
+
+  // Both are doubled, and measured across the line.
+  to_center =
+    dx * (area.low.y + area.high.y - 2 * @start.y) - dy * (area.low.x + area.high.x - 2 * @start.x)
+  reach = dx.abs() * (area.high.y - area.low.y + 1) + dy.abs() * (area.high.x - area.low.x + 1)
+  to_center.abs() <= reach
+}
+
 test "a line is measured to the nearest meter" {
   origin = Point { x: 0, y: 0 }
   expect Line { start: origin, end: Point { x: 30, y: -40 } }.length() == 50

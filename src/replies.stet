@@ -1,8 +1,9 @@
-// Carries out requests, and words the replies. Nothing here waits.
+// Carries out requests, and words the replies. Nothing here uses a port, so it's tested with no
+// fakes.
 import ./atlas { Atlas, Piece }
 import ./edits
 import ./frontage { Listing }
-import ./geometry { Point }
+import ./geometry { Area, Point }
 import ./ranges { Range }
 import ./requests { Command, Query }
 import ./streets { Street }
@@ -29,19 +30,33 @@ pub fn to_command(edit atlas: Atlas, command: Command) -> Text {
   }
 }
 
-pub fn to_query(atlas: Atlas, query: Query) -> Text {
+// A reply may be as large as the map, so it's passed to `write` a line at a time. A refusal comes
+// before any line.
+pub fn to_query<E>(atlas: Atlas, query: Query, write: fn(Str) fails E) {
   match query {
-    :propose(id, place) => "OK {house_text(edits.propose_house(atlas, id, place))}\n"
+    :propose(id, place) => write("OK {house_text(edits.propose_house(atlas, id, place))}\n")
     :show(id) => {
-      var reply = ""
       for piece in atlas.pieces(atlas.route(id)) {
-        reply.add(segment_line(piece))
-        for listing in frontage.listings(atlas, piece) { reply.add(house_line(listing)) }
+        write(segment_line(piece))
+        for listing in frontage.listings(atlas, piece) { write(house_line(listing)) }
       }
 
-      reply + "OK\n"
+      write("OK\n")
+    }
+    :view(area) => {
+      write_area(atlas, area, write)
+      write("OK\n")
     }
   }
+}
+
+fn write_area<E>(atlas: Atlas, area: Area, write: fn(Str) fails E) {
+  atlas.visit_area(area, piece => {
+    write(segment_line(piece))
+    for listing in frontage.listings(atlas, piece) {
+      if area.has(listing.point) { write(house_line(listing)) }
+    }
+  })
 }
 
 fn segment_line(piece: Piece) -> Text {

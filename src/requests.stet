@@ -1,5 +1,5 @@
 // Parses a line into a request. README.md lists the commands.
-import ./geometry { Coordinate, Point }
+import ./geometry { Area, Coordinate, Point }
 import ./house_numbers { HouseNumber }
 import ./ranges { Number, Range, Scheme }
 import ./refusal { Refusal }
@@ -9,7 +9,7 @@ import ./streets { Name, Street }
 
 pub type Request = query(Query) | command(Command)
 
-pub type Query = show(SegmentId) | propose(SegmentId, Place)
+pub type Query = show(SegmentId) | view(Area) | propose(SegmentId, Place)
 
 pub type Command =
   | add(Segment)
@@ -65,6 +65,10 @@ pub fn parse(line: [u8]) -> Request {
     "SHOW" => {
       [id] = arguments(rest)[..] else fail Refusal.bad
       :query(:show(parse_id(id)))
+    }
+    "VIEW" => {
+      [corner, opposite] = arguments(rest)[..] else fail Refusal.bad
+      :query(:view(Area(parse_point(corner), parse_point(opposite))))
     }
     else => fail Refusal.unknown
   }

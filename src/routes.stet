@@ -1,5 +1,5 @@
 // The way that a segment takes across the map, as parts of lines that never change.
-import ./geometry { Line, Offset, Point }
+import ./geometry { Area, Line, Offset, Point }
 
 pub type Side = left | right
 
@@ -33,6 +33,10 @@ fn Stretch.runs_with(self, other: Stretch) -> Bool {
   @line == other.line
     and @is_forward() == other.is_forward()
     and max(@low(), other.low()) < min(@high(), other.high())
+}
+
+fn Stretch.touches(self, area: Area) -> Bool {
+  @line.aims_at(area) and Area(@line.point_at(@from), @line.point_at(@to)).overlaps(area)
 }
 
 fn Stretch.reversed(self) -> Stretch { Stretch { line: @line, from: @to, to: @from } }
@@ -101,6 +105,15 @@ pub fn Route.end(self) -> Point {
 pub fn Route.points(self) -> List<Point> {
   [@start()] + @stretches.map(stretch => stretch.line.point_at(stretch.to))
 }
+
+pub fn Route.bounds(self) -> Area {
+  var area = Area(@start(), @start())
+  for point in @points() { area = area.including(point) }
+
+  area
+}
+
+pub fn Route.touches(self, area: Area) -> Bool { @stretches.any(stretch => stretch.touches(area)) }
 
 // Returns none if the place is past either end.
 pub fn Route.spot(self, place: Place) -> Spot? {

@@ -36,3 +36,11 @@ test "joining undoes a cut" {
   (first, second) = corner().cut(each(0..=15))
   expect first.followed_by(second) == corner()
 }
+
+test "a route touches any area that has one of its houses" (line: Line, at: Size, cut: Size) {
+  whole = through([line.start, line.end]) else panic("the points differ")
+  (_, route) = whole.cut(cut % whole.length())
+  place = Place { at: at % route.length(), side: :left }
+  point = (route.spot(place) else panic("the place is on the route")).point()
+  expect route.touches(Area(point, point))
+}
