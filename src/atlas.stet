@@ -1,6 +1,8 @@
 // The stored map, and the rules that every change to it has to follow.
 import server/saved_state
 import server/store
+import ./feed { Entry, Feed }
+import ./frontage { Listing }
 import ./geometry { Area, Line, Offset, Point }
 import ./grid { Cell }
 import ./house_numbers { HouseNumber, max_letter }
@@ -11,8 +13,8 @@ import ./segments { Segment, SegmentId }
 import ./streets { Street, StreetKey }
 
 // A change to a whole street holds up all the others, so a street's size has a limit.
-const max_segments_per_street = 1_000
-const max_houses_per_street = 10_000
+pub const max_segments_per_street = 1_000
+pub const max_houses_per_street = 10_000
 
 expect max_houses_per_street < max_letter  // So every number has a free letter.
 
@@ -50,6 +52,7 @@ pub type Atlas {
   segments: store.Table<SegmentId, Segment, store.InMemory, SegmentIndexes> = store.Table(),
   retired: store.Table<SegmentId, Route> = store.Table(),
   houses: store.Table<Spot, House, store.InMemory, HouseIndexes> = store.Table(),
+  pub readonly feed: Feed = Feed(),
 }
 
 pub Atlas is store.Tables
@@ -59,6 +62,10 @@ pub const database = saved_state.Database<Atlas>.new()
 pub fn Atlas.new() -> Atlas { Atlas {} }
 
 pub Atlas is saved_state.Stored {
+  fn add_to_change(before: Atlas, edit after: Atlas, edit _tx: saved_state.Tx) {
+    after.publish_changes(before)
+  }
+
   // This runs after every change, and nothing is saved if a rule is broken.
   fn rules(before: Atlas, after: Atlas, edit tx: saved_state.Tx) {
     houses_stay = after.houses.all_changes(
@@ -67,6 +74,32 @@ pub Atlas is saved_state.Stored {
     )
     tx.guard_rule("a house keeps its spot and its number", houses_stay)
   }
+}
+
+// The news comes from comparing the tables, so no edit can forget to tell the subscribers.
+pub fn Atlas.publish_changes(edit self, before: Atlas) {
+  var gone = List<Entry>(), news = List<Entry>()
+  _ = @segments.all_changes(before.segments, (id, was, now) => {
+    if now is some(segment) {
+      news.append(frontage.entries(self, Piece { id, segment }))
+    } else if was is some(segment) {
+      gone.push(:gone(Piece { id, segment }))
+    }
+
+    true
+  })
+
+  // A house that got a new street is listed with its segment.
+  _ = @houses.all_changes(before.houses, (spot, was, now) => {
+    if was is none and now is some(house) {
+      (piece, place) = @locate(spot)
+      news.push(:house(Listing { house, segment: piece.id, place, point: spot.point() }))
+    }
+
+    true
+  })
+
+  @feed.publish(gone + news)
 }
 
 // ## Segments

@@ -7,6 +7,7 @@ import ./requests
 pub fn ask(edit atlas: Atlas, line: Str) -> Text {
   var draft = copy atlas
   reply = respond(edit draft, line) catch reason { return "ERR {reason.name}" }
+  draft.publish_changes(atlas)
   atlas = draft
   reply.trim_end()
 }
@@ -19,6 +20,7 @@ fn respond(edit atlas: Atlas, line: Str) -> Text {
       reply
     }
     :command(command) => replies.to_command(edit atlas, command)
+    :watch(_) | :unwatch => panic("a subscription needs a connection")
   }
 }
 

@@ -1,6 +1,6 @@
 // What clerks can do to the map. Each edit works on a draft of the Atlas, which is discarded if the
 // edit is refused. Each may be given a retired id, and then acts on whatever is there now.
-import ./atlas { Atlas, House, Piece }
+import ./atlas { Atlas, House, Piece, max_houses_per_street, max_segments_per_street }
 import ./frontage { Listing }
 import ./gaps { Gap }
 import ./house_numbers { HouseNumber }
@@ -50,8 +50,10 @@ pub fn split(edit atlas: Atlas, id: SegmentId, at: Int) -> (SegmentId, SegmentId
 // A piece that has already been turned round is left alone, so two clerks don't undo each other.
 pub fn reverse(edit atlas: Atlas, id: SegmentId) -> List<SegmentId> {
   route = atlas.route(id)
+  pieces = atlas.pieces(route)
+  check_street_sized(atlas, pieces)
   var ids = List<SegmentId>()
-  for piece in atlas.pieces(route) {
+  for piece in pieces {
     if piece.segment.route.runs_with(route) {
       atlas.retire(piece)
       ids.push(atlas.add_segment(piece.segment.reversed()))
@@ -61,6 +63,16 @@ pub fn reverse(edit atlas: Atlas, id: SegmentId) -> List<SegmentId> {
   }
 
   ids
+}
+
+// An old segment's pieces may have gone to many streets, and each house on them is news.
+fn check_street_sized(atlas: Atlas, pieces: [Piece]) {
+  if pieces.size > max_segments_per_street { fail Refusal.too_big }
+  var houses = 0
+  for piece in pieces {
+    houses += frontage.entries(atlas, piece).count(entry => entry is :house(_))
+    if houses > max_houses_per_street { fail Refusal.too_big }
+  }
 }
 
 // Removes the junction between two segments. The new one runs the way that the first does now.

@@ -1,5 +1,6 @@
 // Finds the houses along a segment.
 import ./atlas { Atlas, House, Piece }
+import ./feed { Entry }
 import ./gaps { Edge, Gap }
 import ./geometry { Point }
 import ./routes { Place, Route, Side }
@@ -8,15 +9,15 @@ import ./segments { Segment, SegmentId }
 // A house, as it's shown to clients.
 pub data Listing { house: House, segment: SegmentId, place: Place, point: Point }
 
-// The left side's houses from start to end, and then the right side's.
-pub fn listings(atlas: Atlas, piece: Piece) -> List<Listing> {
-  var found = List<Listing>()
+// The segment, its left side's houses from start to end, and then its right side's.
+pub fn entries(atlas: Atlas, piece: Piece) -> List<Entry> {
+  var found: List<Entry> = [:segment(piece)]
   for side in Side.all {
     var passed = 0
     for stretch in piece.segment.route.stretches {
       for (spot, house) in atlas.houses_beside(stretch, side) {
         place = Place { at: passed + stretch.meters_to(spot.meter), side }
-        found.push(Listing { house, segment: piece.id, place, point: spot.point() })
+        found.push(:house(Listing { house, segment: piece.id, place, point: spot.point() }))
       }
 
       passed += stretch.length()

@@ -1,6 +1,8 @@
 // These tests run the real main on a simulated network, disk and clock.
 import tasks
-import server/scenarios { checkpoint, power_loss, send_sigterm, set_disk_fault, start, write_bytes }
+import server/scenarios {
+  checkpoint, power_loss, send_sigterm, set_disk_fault, start, wait, write_bytes,
+}
 
 with scenarios
 
@@ -96,5 +98,55 @@ test "a rename and a new house can't together make two of one address" {
     requests = ["RENAME Oak Ashby Elm", "PLACE 2 0 left 7"]
     replies = simulate(only: [], () => tasks.map_index(2, i => send("clerk-{i}", requests[i])))
     expect replies.count(reply => reply.starts_with("OK")) == 1 and replies.has("ERR taken")
+  })
+}
+
+// ## Subscriptions
+
+fn receive(connection: Str) -> Text {
+  write_bytes(connection, "", 1s).bytes().utf8_lossy().trim_end()
+}
+
+test "a subscriber gets its rectangle, and then each change until it stops watching" {
+  with_server(() => {
+    expect send("ann", add_elm) == "OK 1"
+    expect send("map", "WATCH 0,-9 30,9").lines()
+      == [`SEGMENT 1 "Elm" "Ashby" odd:1-19 even:2-20 0,0;100,0 100`, "OK 1"]
+
+    wait(2h)
+    for request in ["PLACE 1 70 left", "PLACE 1 10 left 3"] { _ = send("bo", request) }
+    expect receive("map").lines() == ["CHANGE 3", `HOUSE 3 "Elm" "Ashby" 1 10 left 11,0`, "END"]
+
+    // Its own edit's reply comes before the news of it.
+    expect send("map", "SPLIT 1 40").lines().first_items(3) == ["OK 2 3", "CHANGE 4", "GONE 1"]
+
+    _ = send("map", each("UNWATCH", "WATCH 500,0 600,9"))
+    expect send("bo", "REVERSE 2") == "OK 4"
+    expect receive("map") == ""
+  })
+}
+
+test "a change that races with WATCH is in the view or the news, and not both" {
+  with_server(() => {
+    expect send("ann", add_elm) == "OK 1"
+    requests = ["WATCH 0,0 100,0", "PLACE 1 10 left 3", "PLACE 1 70 right 14"]
+    replies = simulate(only: [], () => tasks.map_index(3, i => send("client-{i}", requests[i])))
+    heard = replies[0] + receive("client-0")
+    expect heard.count("HOUSE 3 ") == 1 and heard.count("HOUSE 14 ") == 1
+  })
+}
+
+test "an edit that wasn't saved isn't news, and versions carry on after a restart" {
+  with_server(() => {
+    expect send("ann", add_elm) == "OK 1"
+    power_loss()
+    start([])
+    expect send("map", "WATCH 0,0 100,0").ends_with("OK 1")
+    set_disk_fault(:full)
+    expect send("bo", "SPLIT 1 40") == "ERR unsaved"
+    expect receive("map") == ""
+    set_disk_fault(:ok)
+    expect send("bo", "REVERSE 1") == "OK 2"
+    expect receive("map").starts_with("CHANGE 2\nGONE 1\nSEGMENT 2 ")
   })
 }

@@ -2,6 +2,7 @@
 // fakes.
 import ./atlas { Atlas, Piece }
 import ./edits
+import ./feed { Entry }
 import ./frontage { Listing }
 import ./geometry { Area, Point }
 import ./ranges { Range }
@@ -37,26 +38,51 @@ pub fn to_query<E>(atlas: Atlas, query: Query, write: fn(Str) fails E) {
     :propose(id, place) => write("OK {house_text(edits.propose_house(atlas, id, place))}\n")
     :show(id) => {
       for piece in atlas.pieces(atlas.route(id)) {
-        write(segment_line(piece))
-        for listing in frontage.listings(atlas, piece) { write(house_line(listing)) }
+        for entry in frontage.entries(atlas, piece) { write(entry_line(entry)) }
       }
 
       write("OK\n")
     }
     :view(area) => {
       write_area(atlas, area, write)
-      write("OK\n")
+      write("OK {atlas.feed.version}\n")
     }
   }
 }
 
-fn write_area<E>(atlas: Atlas, area: Area, write: fn(Str) fails E) {
-  atlas.visit_area(area, piece => {
-    write(segment_line(piece))
-    for listing in frontage.listings(atlas, piece) {
-      if area.has(listing.point) { write(house_line(listing)) }
+// Writes the changes since version `seen` that touch the area. If the feed no longer has them all,
+// it writes the whole area afresh.
+pub fn write_news<E>(atlas: Atlas, area: Area, seen: Int, write: fn(Str) fails E) {
+  for version in seen + 1..=atlas.feed.version {
+    entries = atlas.feed.entries_of(version) else {
+      write("RESET {atlas.feed.version}\n")
+      write_area(atlas, area, write)
+      return write("END\n")
     }
-  })
+
+    if not entries.any(entry => entry.touches(area)) { continue }
+    write("CHANGE {version}\n")
+    write_touching(entries, area, write)
+    write("END\n")
+  }
+}
+
+fn write_area<E>(atlas: Atlas, area: Area, write: fn(Str) fails E) {
+  atlas.visit_area(area, piece => write_touching(frontage.entries(atlas, piece), area, write))
+}
+
+fn write_touching<E>(entries: [Entry], area: Area, write: fn(Str) fails E) {
+  for entry in entries {
+    if entry.touches(area) { write(entry_line(entry)) }
+  }
+}
+
+fn entry_line(entry: Entry) -> Text {
+  match entry {
+    :gone(piece) => "GONE {piece.id}\n"
+    :segment(piece) => segment_line(piece)
+    :house(listing) => "HOUSE {house_text(listing)}\n"
+  }
 }
 
 fn segment_line(piece: Piece) -> Text {
@@ -65,8 +91,6 @@ fn segment_line(piece: Piece) -> Text {
   points = segment.route.points().map(point => point_text(point)).join(";")
   "SEGMENT {id} {street_text(segment.street)} {sides} {points} {segment.route.length()}\n"
 }
-
-fn house_line(listing: Listing) -> Text { "HOUSE {house_text(listing)}\n" }
 
 fn house_text(listing: Listing) -> Text {
   Listing { house, segment, place, point } = listing

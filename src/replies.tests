@@ -11,16 +11,59 @@ test "a view has the segments that touch a rectangle, and the houses inside it" 
   var map = elm_street()
   for house in ["1 10 left 3", "1 70 right 14"] { _ = build(edit map, house) }
 
-  expect outline(ask(edit map, "VIEW 0,0 100,0")) == "SEGMENT 1, HOUSE 3, HOUSE 14, OK"
-  expect outline(ask(edit map, "VIEW 80,9 60,-9")) == "SEGMENT 1, HOUSE 14, OK"
-  expect outline(ask(edit map, "VIEW 100,0 200,9")) == "SEGMENT 1, OK"
-  expect ask(edit map, each("VIEW 101,0 200,9", "VIEW 0,1 100,9")) == "OK"
+  expect outline(ask(edit map, "VIEW 0,0 100,0")) == "SEGMENT 1, HOUSE 3, HOUSE 14, OK 3"
+  expect outline(ask(edit map, "VIEW 80,9 60,-9")) == "SEGMENT 1, HOUSE 14, OK 3"
+  expect outline(ask(edit map, "VIEW 100,0 200,9")) == "SEGMENT 1, OK 3"
+  expect ask(edit map, each("VIEW 101,0 200,9", "VIEW 0,1 100,9")) == "OK 3"
 }
 
 test "a slanted road touches only what it crosses, however long it is" {
   var map = Atlas()
   (low, high) = ("-100000000,-100000000", "100000000,100000000")
   expect ask(edit map, "ADD Elm Ashby none none {low};{high}") == "OK 1"
-  expect outline(ask(edit map, each("VIEW 7,7 7,7", "VIEW {low} {high}"))) == "SEGMENT 1, OK"
-  expect ask(edit map, "VIEW 9,7 100000000,-100000000") == "OK"
+  expect outline(ask(edit map, each("VIEW 7,7 7,7", "VIEW {low} {high}"))) == "SEGMENT 1, OK 1"
+  expect ask(edit map, "VIEW 9,7 100000000,-100000000") == "OK 1"
+}
+
+// ## News
+
+// What a subscriber to the road from x = `west` to x = `east` is sent.
+fn news(map: Atlas, west: geometry.Coordinate, east: geometry.Coordinate, seen: Int) -> Text {
+  var text = ""
+  write_news(
+    map,
+    Area(Point { x: west, y: -9 }, Point { x: east, y: 9 }),
+    seen,
+    line => text.add(line),
+  )
+  outline(text)
+}
+
+test "a subscriber gets the part of each change that touches its rectangle" {
+  var map = elm_street()
+  for request in [
+    "PLACE 1 10 left 3",
+    "PLACE 1 70 right 14",
+    "SPLIT 1 40",
+    "REVERSE 3",
+    "RENAME Elm Ashby Oak",
+  ] {
+    expect ask(edit map, request).starts_with("OK")
+  }
+
+  expect news(map, 0, 20, 1)
+    == [
+      "CHANGE 2, HOUSE 3, END",
+      "CHANGE 4, GONE 1, SEGMENT 2, HOUSE 3, END",
+      "CHANGE 6, SEGMENT 2, HOUSE 3, END",
+    ].join(", ")
+  expect news(map, 80, 90, 4) == "CHANGE 5, GONE 3, SEGMENT 4, END, CHANGE 6, SEGMENT 4, END"
+  expect news(map, 101, 200, 0) == ""
+  expect news(map, 0, 100, 6) == ""
+}
+
+test "a request that changes nothing isn't news" {
+  var map = elm_street()
+  _ = ask(edit map, each("SPLIT 1 0", "RENAME Elm Ashby Elm", "ASSIGN 1 elm ashby"))
+  expect map.feed.version == 1
 }

@@ -7,7 +7,7 @@ import ./routes { Place, Route, Side }
 import ./segments { Segment, SegmentId }
 import ./streets { Name, Street }
 
-pub type Request = query(Query) | command(Command)
+pub type Request = query(Query) | command(Command) | watch(Area) | unwatch
 
 pub type Query = show(SegmentId) | view(Area) | propose(SegmentId, Place)
 
@@ -66,10 +66,9 @@ pub fn parse(line: [u8]) -> Request {
       [id] = arguments(rest)[..] else fail Refusal.bad
       :query(:show(parse_id(id)))
     }
-    "VIEW" => {
-      [corner, opposite] = arguments(rest)[..] else fail Refusal.bad
-      :query(:view(Area(parse_point(corner), parse_point(opposite))))
-    }
+    "VIEW" => :query(:view(parse_area(arguments(rest))))
+    "WATCH" => :watch(parse_area(arguments(rest)))
+    "UNWATCH" => if arguments(rest).is_empty() { :unwatch } else { fail Refusal.bad }
     else => fail Refusal.unknown
   }
 }
@@ -131,6 +130,11 @@ fn parse_coordinate(word: Str) -> Coordinate {
 fn parse_point(word: Str) -> Point {
   [x, y] = word.split(',').list()[..] else fail Refusal.bad
   Point { x: parse_coordinate(x), y: parse_coordinate(y) }
+}
+
+fn parse_area(words: [Str]) -> Area {
+  [corner, opposite] = words else fail Refusal.bad
+  Area(parse_point(corner), parse_point(opposite))
 }
 
 // Reads "0,0;100,0;100,50".

@@ -5,28 +5,33 @@ import net
 import tasks
 import server/listener
 import server/rules
-import ./atlas { database }
+import ./atlas { Atlas, database }
+import ./geometry { Area }
 import ./refusal { Refusal }
 import ./replies
-import ./requests
+import ./requests { Query }
 
 const max_line_size = 8_192
+const idle_timeout = 1h
 const batch_size = 16_384
 
 // An old version of the map stays in memory for as long as a client takes to read from it.
 const max_output_time = 10m
 
 pub const options: listener.Options = listener.Options {
-  idle_timeout: 1h,
+  idle_timeout,
   request_read_timeout: 30s,
   shutdown_timeout: 4s,
 }
 
+// The client has been sent the area as it was at version `seen`.
+data Subscription { area: Area, seen: Int }
+
 pub fn handle_connection(edit connection: listener.Connection) {
+  var subscription: Subscription? = none
   loop {
-    connection.mark_idle()  // A shutdown doesn't wait for a connection that is between requests.
-    line = connection.read_line(max_line_size)
-    respond(edit connection, line) catch e {
+    line = next_line(edit connection, edit subscription)
+    respond(edit connection, edit subscription, line) catch e {
       match e {
         // The client may be speaking another protocol, so its later lines mustn't run as commands.
         Refusal(:unknown) => return connection.send("ERR unknown\n")
@@ -42,18 +47,59 @@ pub fn handle_connection(edit connection: listener.Connection) {
   }
 }
 
-fn respond(edit connection: listener.Connection, line: [u8]) {
-  match requests.parse(line) {
-    :query(query) => {
-      atlas = database.state()
-      var output = Output()
-      replies.to_query(atlas, query, text => output.add(edit connection, text))
-      output.finish(edit connection)
+// Sends news while it waits, so news never comes in the middle of a reply.
+fn next_line(edit connection: listener.Connection, edit subscription: Subscription?) -> List<u8> {
+  if edit subscription is some(watched) {
+    // A subscriber may only listen. TCP keepalive drops a dead one.
+    connection.idle_timeout = forever
+    loop {
+      send_news(edit connection, edit watched)
+      seen = watched.seen
+      news = database.watch(atlas => atlas.feed.version > seen) catch _ {
+        fail listener.EndReason.aborted
+      }
+
+      connection.mark_idle()
+      return connection.read_line_or(max_line_size, news.key, () => news.is_due()) else continue
     }
+  }
+
+  connection.idle_timeout = idle_timeout
+  connection.mark_idle()  // A shutdown doesn't wait for a connection that is between requests.
+  connection.read_line(max_line_size)
+}
+
+fn send_news(edit connection: listener.Connection, edit watched: Subscription) {
+  atlas = database.state()
+  var output = Output()
+  replies.write_news(atlas, watched.area, watched.seen, text => output.add(edit connection, text))
+  output.finish(edit connection)
+  watched.seen = atlas.feed.version
+}
+
+fn respond(edit connection: listener.Connection, edit subscription: Subscription?, line: [u8]) {
+  match requests.parse(line) {
     :command(command) => connection.send(
       database.change(rules.no_caller(), (atlas, _) => replies.to_command(edit atlas, command))
     )
+    :query(query) => answer(edit connection, database.state(), query)
+    :watch(area) => {
+      // The view and the version come from one state, so no change is missed or sent twice.
+      atlas = database.state()
+      answer(edit connection, atlas, :view(area))
+      subscription = Subscription { area, seen: atlas.feed.version }
+    }
+    :unwatch => {
+      subscription = none
+      connection.send("OK\n")
+    }
   }
+}
+
+fn answer(edit connection: listener.Connection, atlas: Atlas, query: Query) {
+  var output = Output()
+  replies.to_query(atlas, query, text => output.add(edit connection, text))
+  output.finish(edit connection)
 }
 
 // Sends a long message in batches, so that it takes little memory and other clients get their
