@@ -101,6 +101,25 @@ test "a rename and a new house can't together make two of one address" {
   })
 }
 
+// This runs many times, with a crash, a power loss or a bad disk at each write and sync in turn.
+test "whatever fails, a split happens whole or not at all, and a confirmed one is kept" {
+  with_server(() => {
+    for request in [add_elm, "PLACE 1 75 left 15"] { _ = send("ann", request) }
+
+    unsplit = send("ann", "SHOW 1")
+    reply = simulate(() => send("ann", "SPLIT 1 40"))
+
+    shown = send("bo", "SHOW 1")
+    was_saved = shown.lines() == [
+      `SEGMENT 2 "Elm" "Ashby" odd:1-7 even:2-8 0,0;40,0 40`,
+      `SEGMENT 3 "Elm" "Ashby" odd:9-19 even:10-20 40,0;100,0 60`,
+      `HOUSE 15 "Elm" "Ashby" 3 35 left 76,0`,
+      "OK",
+    ]
+    expect if was_saved { reply != "ERR unsaved" } else { shown == unsplit and reply != "OK 2 3" }
+  })
+}
+
 // ## Subscriptions
 
 fn receive(connection: Str) -> Text {

@@ -1,0 +1,136 @@
+#!/usr/bin/env python3
+"""Tries the built server with many clerks at once, a kill, and the largest street.
+
+The test runner starts this in an empty folder, and sets PROGRAM and PORT.
+"""
+import os
+import socket
+import subprocess
+from concurrent.futures import ThreadPoolExecutor
+from contextlib import contextmanager
+
+PORT = int(os.environ["PORT"])
+WHOLE_MAP = "-100000000,-100000000 100000000,100000000"
+
+
+@contextmanager
+def running_server():
+    command = [os.environ["PROGRAM"], "--listen", f"127.0.0.1:{PORT}", "--data", "data"]
+    server = subprocess.Popen(command, stdout=subprocess.PIPE)
+    try:
+        assert server.stdout.readline().startswith(b"listening")
+        yield server
+    finally:
+        server.kill()
+        server.wait()
+
+
+class Client:
+    def __init__(self):
+        self.socket = socket.create_connection(("127.0.0.1", PORT), timeout=120)
+        self.input = self.socket.makefile(encoding="utf-8")
+
+    def read_until(self, *last_words):
+        lines = []
+        while not lines or lines[-1].split()[0] not in last_words:
+            lines.append(self.input.readline().rstrip())
+        return lines
+
+    def ask(self, request):
+        self.socket.sendall(f"{request}\n".encode())
+        return self.read_until("OK", "ERR")
+
+    def ok(self, request):
+        """Returns the words after OK."""
+        status, *words = self.ask(request)[-1].split()
+        assert status == "OK", (request[:80], words)
+        return words
+
+
+def run_at_once(requests, clerks=50):
+    """Shares the requests among the clerks, and expects each to be accepted."""
+    def work(first):
+        clerk = Client()
+        for request in requests[first::clerks]:
+            clerk.ok(request)
+
+    with ThreadPoolExecutor(clerks) as pool:
+        list(pool.map(work, range(clerks)))
+
+
+def houses(lines):
+    return [line.split() for line in lines if line.startswith("HOUSE")]
+
+
+def crowd_one_street():
+    [elm] = Client().ok("ADD Elm Ashby odd:1-199 even:2-200 0,0;1000,0")
+    subscriber = Client()
+    [version] = subscriber.ok("WATCH 0,0 1000,0")
+
+    requests = []
+    for at in range(1000):
+        requests.append(f"PLACE {elm} {at} left")
+        if at % 50 == 25:
+            requests += [f"SPLIT {elm} {at}", f"REVERSE {elm}"]
+    run_at_once(requests)
+
+    *view, status = Client().ask("VIEW 0,0 1000,0")
+    west_to_east = sorted(houses(view), key=lambda house: int(house[7].split(",")[0]))
+    labels = [house[1] for house in west_to_east]
+    numbers = [int(label.rstrip("ABCDEFGHIJKLMNOPQRSTUVWXYZ")) for label in labels]
+    assert len(set(labels)) == 1000 and numbers == sorted(numbers)
+    assert all(house[6] == "right" for house in west_to_east)
+
+    for expected in range(int(version) + 1, int(status.split()[1]) + 1):
+        assert subscriber.read_until("END")[0] == f"CHANGE {expected}"
+
+
+def fill_the_largest_street():
+    """Returns the id of a segment with 200 points and 10,000 houses, on a street of 1,000."""
+    def zigzag(y):
+        return ";".join(f"{99_000_000 + 100 * i},{y + i % 2}" for i in range(200))
+
+    clerk = Client()
+    [busy] = clerk.ok(f"ADD Long Ashby mixed:1-1 none {zigzag(90_000_000)}")
+    run_at_once([f"ADD Long Ashby none none {zigzag(90_000_000 + 5 * i)}" for i in range(1, 1000)])
+    run_at_once([f"PLACE {busy} {at} left {label}" for at, label in enumerate(labels_of_one(9_999))])
+    clerk.ok(f"PLACE {busy} 19000 left")
+    assert clerk.ask(f"PLACE {busy} 19001 left") == ["ERR too_big"]
+    assert clerk.ask(f"SPLIT {busy} 5000") == ["ERR too_big"]
+    return busy
+
+
+def labels_of_one(count):
+    """1A, 1B, and so on."""
+    def letters(n):
+        return letters((n - 1) // 26) + chr(ord("A") + (n - 1) % 26) if n else ""
+
+    return [f"1{letters(n)}" for n in range(1, count + 1)]
+
+
+def edit_the_largest_street(busy):
+    clerk, stalled = Client(), Client()
+    stalled.ok(f"WATCH {WHOLE_MAP}")
+    for old, new in zip(["Long", "A", "B", "C", "D", "E"], ["A", "B", "C", "D", "E", "Wide"]):
+        clerk.ok(f"RENAME {old} Ashby {new}")
+    clerk.ok(f"REVERSE {busy}")
+    clerk.ok(f"ASSIGN {busy} High Barton")
+    first, second = clerk.ok(f"SPLIT {busy} 5000")
+    clerk.ok(f"JOIN {first} {second}")
+    assert len(houses(clerk.ask(f"SHOW {busy}"))) == 10_000
+
+    # The subscriber held nobody up, and now gets a fresh view in place of what it missed.
+    while (news := stalled.read_until("END"))[0].startswith("CHANGE"):
+        pass
+    assert news[0].startswith("RESET") and len(houses(news)) == 11_000
+
+
+with running_server():
+    crowd_one_street()
+    edit_the_largest_street(fill_the_largest_street())
+    before_kill = Client().ask(f"VIEW {WHOLE_MAP}")
+
+with running_server() as restarted:
+    assert Client().ask(f"VIEW {WHOLE_MAP}") == before_kill
+    restarted.terminate()
+    assert restarted.wait(timeout=30) == 0
