@@ -72,7 +72,8 @@ pub Atlas is saved_state.Stored {
       before.houses,
       (_, was, now) => was is none or now?.number == was?.number,
     )
-    tx.guard_rule("a house keeps its spot and its number", houses_stay)
+    kept_houses_stay = tx.keeps_rule("a house keeps its spot and its number", houses_stay)
+    proved require kept_houses_stay
   }
 }
 
@@ -192,6 +193,12 @@ pub fn Atlas.retire(edit self, piece: Piece) {
 
 // ## Houses
 
+pub spec fn Atlas.keeps_numbers_of(self, earlier: Atlas) -> Bool {
+  every spot: Spot {
+    if earlier.houses.row(spot) is some(house) { @houses.row(spot)?.number == house.number }
+  }
+}
+
 pub fn Atlas.has_house_at(self, spot: Spot) -> Bool { @houses.has(spot) }
 
 // The houses on one side of a stretch, in the order that it passes them.
@@ -241,6 +248,8 @@ pub fn Atlas.usual_spelling(self, street: Street) -> Street {
 
 // The segment keeps its id, and its houses keep their numbers.
 pub fn Atlas.move_to_street(edit self, piece: Piece, street: Street) {
+  claim @keeps_numbers_of(old self)
+
   if piece.segment.street == street { return }
   @segments.put(piece.id, Segment { ..piece.segment, street })
   for stretch in piece.segment.route.stretches {

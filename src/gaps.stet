@@ -29,10 +29,28 @@ fn Gap.upper(self) -> Edge {
 pub fn Gap.low(self) -> Number { @lower().house?.number else @range.low() }
 pub fn Gap.high(self) -> Number { @upper().house?.number else @range.high() }
 
-pub fn Gap.fits(self, number: Int) -> Bool { @range.has(number) and @low() <= number <= @high() }
+// These two say what "fits" means from the street, without `low` and `high`.
+spec fn Gap.is_between_neighbors(self, number: Int) -> Bool {
+  (near, far) = (@before.house?.number else @range.first, @after.house?.number else @range.last)
+  @range.has(number) and (near <= number <= far or near >= number >= far)
+}
+
+spec fn Gap.is_strictly_between_neighbors(self, number: Int) -> Bool {
+  @is_between_neighbors(number)
+    and @before.house?.number != number
+    and @after.house?.number != number
+}
+
+pub fn Gap.fits(self, number: Int) -> Bool {
+  claim result == @is_between_neighbors(number)
+
+  @range.has(number) and @low() <= number <= @high()
+}
 
 // How many of `count` evenly spread things lie wholly toward the lower numbers.
-fn Gap.lower_share(self, count: Int) -> Int {
+fn Gap.lower_share(self, count: Size) -> Int {
+  claim result == 0 or 0 < result < count
+
   count * (2 * @lower().room + 1) / (2 * (@lower().room + 1 + @upper().room))
 }
 
@@ -40,6 +58,17 @@ fn Gap.lower_share(self, count: Int) -> Int {
 
 // `taken` has the numbers from `low` to `high` that are in use anywhere on the street.
 pub fn Gap.propose(self, taken: Set<HouseNumber>) -> HouseNumber {
+  // The number is nobody else's, and keeps the side in order.
+  claim not taken.has(result)
+  claim @is_between_neighbors(result.number)
+
+  // It has a letter only if no plain number would do.
+  claim if result.letter != 0 {
+    every number: Number {
+      if @is_strictly_between_neighbors(number) { taken.has(HouseNumber { number }) }
+    }
+  }
+
   if @free_number(taken) is some(number) { return HouseNumber { number } }
   match @lower().house {
     some(neighbor) => with_free_letter(neighbor.number, neighbor.letter, taken)
@@ -50,6 +79,13 @@ pub fn Gap.propose(self, taken: Set<HouseNumber>) -> HouseNumber {
 // Numbers are spread evenly over the empty meters, to leave some for later houses on both sides.
 // If the best one is taken, this returns the nearest that isn't.
 fn Gap.free_number(self, taken: Set<HouseNumber>) -> Number? {
+  claim match result {
+    some(number) => @is_between_neighbors(number) and not taken.has(HouseNumber { number })
+    none => every number: Number {
+      if @is_strictly_between_neighbors(number) { taken.has(HouseNumber { number }) }
+    }
+  }
+
   step = @range.scheme.step
   first = if @lower().house is none { @low() } else { @low() + step }
   last = if @upper().house?.letter == 0 { @high() - step } else { @high() }  // 7 comes before 7A.
@@ -57,10 +93,19 @@ fn Gap.free_number(self, taken: Set<HouseNumber>) -> Number? {
 
   count = (last - first) / step + 1
   best = first + step * @lower_share(count)
-  for distance in 0..count {
-    (down, up) = (best - step * distance, best + step * distance)
+  var down = best, up = best
+  while down >= first or up <= last {
+    invariant (best - down) % step == 0 and down + up == 2 * best and down <= best
+    invariant every number: Number {
+      if max(first, down + 1) <= number <= min(last, up - 1) and @range.scheme.allows(number) {
+        taken.has(HouseNumber { number })
+      }
+    }
+
     if down >= first and not taken.has(HouseNumber { number: down }) { return down }
     if up <= last and not taken.has(HouseNumber { number: up }) { return up }
+    down -= step
+    up += step
   }
 
   none
@@ -82,6 +127,18 @@ fn with_free_letter(number: Number, after: Letter, taken: Set<HouseNumber>) -> H
 // the free numbers are shared out by the empty meters. If there's just one number to share, as
 // between 5 and 5A, both pieces get it.
 pub fn Gap.split_range(self) -> (Range, Range) {
+  // Each piece reaches from its own end of the range to its own neighbor, so it has all its houses.
+  claim result.0.first == @range.first and result.1.last == @range.last
+  claim if @before.house is some(house) { result.0.has(house.number) }
+  claim if @after.house is some(house) { result.1.has(house.number) }
+
+  // No number is lost or made up, and the pieces can be joined again.
+  claim every number: Number {
+    @range.has(number) == (result.0.has(number) or result.1.has(number))
+  }
+
+  claim result.0.followed_by(result.1) == @range
+
   step = @range.scheme.step
   steps = (@high() - @low()) / step
   below = @low() + step * @lower_share(steps)

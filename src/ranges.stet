@@ -24,11 +24,22 @@ pub fn Range.counts_down(self) -> Bool { @first > @last }
 pub fn Range.reversed(self) -> Range { Range { scheme: @scheme, first: @last, last: @first } }
 
 pub fn Range.has(self, number: Int) -> Bool {
+  claim result
+    == ((@first <= number <= @last or @last <= number <= @first)
+      and (@scheme is :mixed or (number - @first) % 2 == 0))
+
   @low() <= number <= @high() and @scheme.allows(number)
 }
 
 // Returns none unless `next` carries on from this range, in the same scheme and direction.
 pub fn Range.followed_by(self, next: Range) -> Range? {
+  // Every house on either piece is still in range.
+  claim if result is some(whole) {
+    every number: Number {
+      if @has(number) or next.has(number) { whole.has(number) }
+    }
+  }
+
   counts_up = @first <= @last <= next.first <= next.last
   counts_down = @first >= @last >= next.first >= next.last
   if @scheme != next.scheme or not (counts_up or counts_down) { return none }

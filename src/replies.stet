@@ -10,6 +10,8 @@ import ./requests { Command, Query }
 import ./streets { Street }
 
 pub fn to_command(edit atlas: Atlas, command: Command) -> Text {
+  claim atlas.keeps_numbers_of(old atlas)
+
   match command {
     :add(segment) => "OK {edits.add(edit atlas, segment)}\n"
     :split(id, at) => {
