@@ -116,6 +116,8 @@ pub fn Atlas.route(self, id: SegmentId) -> Route {
 // Finds the segment that a spot is beside now. It takes one lookup, however many edits there have
 // been.
 pub fn Atlas.locate(self, spot: Spot) -> (Piece, Place) {
+  claim result.0.segment.route.ground(result.1.at, result.1.side) == spot
+
   piece = @piece(@id_at(spot.line, spot.meter))
   (piece, piece.segment.route.place_of(spot) else panic("every meter of a road is on a segment"))
 }

@@ -117,9 +117,14 @@ pub fn Route.touches(self, area: Area) -> Bool { @stretches.any(stretch => stret
 
 // Returns none if the place is past either end.
 pub fn Route.spot(self, place: Place) -> Spot? {
+  claim result == @ground(place.at, place.side)
+  claim (result is not none) == (0 <= place.at < @meters())
+
   if place.at < 0 { return none }
   var at = place.at
-  for stretch in @stretches {
+  for i, stretch in @stretches {
+    invariant at >= 0 and walk(@stretches[i..], at, place.side) == @ground(place.at, place.side)
+
     if at < stretch.length() { return stretch.spot(at, place.side) }
     at -= stretch.length()
   }
@@ -129,8 +134,21 @@ pub fn Route.spot(self, place: Place) -> Spot? {
 
 // Returns none if the spot isn't beside this route.
 pub fn Route.place_of(self, spot: Spot) -> Place? {
+  // A redirected edit lands on the spot that was meant, and is only lost if that isn't here.
+  claim match result {
+    some(place) => @ground(place.at, place.side) == spot
+    none => every at: Int, side: Side { @ground(at, side) != spot }
+  }
+
   var passed = 0
-  for stretch in @stretches {
+  for i, stretch in @stretches {
+    invariant passed == total(@stretches[..i])
+    invariant every at: Int, side: Side {
+      if at < passed { @ground(at, side) != spot }
+    }
+
+    proof walk_within(@stretches, i)
+
     if stretch.place_of(spot) is some(place) { return Place { ..place, at: passed + place.at } }
     passed += stretch.length()
   }
@@ -144,22 +162,37 @@ pub fn Route.runs_with(self, other: Route) -> Bool {
 }
 
 pub fn Route.reversed(self) -> Route {
+  // What was on the left is now on the right, and is as far from the end as it was from the start.
+  claim result.meters() == @meters()
+  claim every at: Int, side: Side {
+    result.ground(@meters() - 1 - at, side.other()) == @ground(at, side)
+  }
+
+  proof walk_backward(@stretches)
   Route { stretches: @stretches.reversed().map(stretch => stretch.reversed()) }
 }
 
 // Returns the first `at` meters and the rest. Either may be empty.
 pub fn Route.cut(self, at: Int) -> (Route, Route) {
   require 0 <= at <= @length()
+  claim result.0.meters() == at
+  claim is_made_of(self, result.0, result.1)
 
   var whole = 0, rest = at
   while rest > 0 and rest >= @stretches[whole].length() {
+    invariant rest >= 0 and total(@stretches[..whole]) + rest == at
+
     rest -= @stretches[whole].length()
     whole += 1
   }
 
   var first = copy @stretches[..whole], second = copy @stretches[whole..]
+  prove @stretches == first + second
   if rest > 0 {
     (head, tail) = second[0].cut(rest)
+    proof walk_cut(@stretches[..whole], head, tail, @stretches[whole + 1..])
+    prove @stretches
+      == @stretches[..whole] + [Stretch { ..head, to: tail.to }] + @stretches[whole + 1..]
     first.push(head)
     second[0] = tail
   }
@@ -169,14 +202,106 @@ pub fn Route.cut(self, at: Int) -> (Route, Route) {
 
 // Two stretches that were cut from one become one again.
 pub fn Route.followed_by(self, next: Route) -> Route {
+  claim is_made_of(result, self, next)
+
   if @stretches.last() is some(last)
       and next.stretches.first() is some(first)
       and last.line == first.line
       and last.to == first.from
       and last.is_forward() == first.is_forward() {
     mended = Stretch { ..last, to: first.to }
+    proof walk_cut(@stretches[..@stretches.size - 1], last, first, next.stretches[1..])
+    prove @stretches == @stretches[..@stretches.size - 1] + [last]
+    prove next.stretches == [first] + next.stretches[1..]
     return Route { stretches: @stretches[..@stretches.size - 1] + [mended] + next.stretches[1..] }
   }
 
   Route { stretches: @stretches + next.stretches }
+}
+
+// ## Terms for claims
+
+spec fn span(stretch: Stretch) -> Int { (stretch.to - stretch.from).abs() }
+
+spec fn total(stretches: [Stretch]) -> Int { stretches.sum(span) }
+
+// The spot that's reached by walking `at` meters and looking to one side.
+spec fn walk(stretches: [Stretch], at: Int, side: Side) -> Spot? {
+  claim (result is not none) == (0 <= at < total(stretches))
+
+  Stretch { line, from, to } = stretches.first() else return none
+  if at < 0 { return none }
+  if from + at < to {
+    return Spot { line, is_left: side is :left, meter: from + at }
+  }
+
+  if from - at > to {
+    return Spot { line, is_left: side is :right, meter: from - at - 1 }
+  }
+
+  walk(stretches[1..], at - span(stretches[0]), side)
+}
+
+pub spec fn Route.meters(self) -> Int { total(@stretches) }
+
+pub spec fn Route.ground(self, at: Int, side: Side) -> Spot? { walk(@stretches, at, side) }
+
+// The whole passes the first part's spots and then the second's, each on the same side.
+pub spec fn is_made_of(whole: Route, first: Route, second: Route) -> Bool {
+  whole.meters() == first.meters() + second.meters() and every at: Int, side: Side {
+    whole.ground(at, side)
+      == if at < first.meters() {
+        first.ground(at, side)
+      } else {
+        second.ground(at - first.meters(), side)
+      }
+  }
+}
+
+proof fn walk_joined(first: [Stretch], second: [Stretch], at: Int, side: Side) {
+  about walk(first + second, at, side)
+  claim walk(first + second, at, side)
+    == if at < total(first) { walk(first, at, side) } else { walk(second, at - total(first), side) }
+
+  if first.size > 0 { walk_joined(first[1..], second, at - span(first[0]), side) }
+}
+
+proof fn walk_within(stretches: [Stretch], i: Int) {
+  require 0 <= i < stretches.size
+
+  spec passed = total(stretches[..i])
+  claim every at: Int, side: Side {
+    if passed <= at < passed + span(stretches[i]) {
+      walk(stretches, at, side) == walk([stretches[i]], at - passed, side)
+    }
+  }
+
+  prove stretches == stretches[..i] + stretches[i..]
+}
+
+// A stretch passes the same spots as its two halves.
+proof fn walk_cut(before: [Stretch], head: Stretch, tail: Stretch, after: [Stretch]) {
+  require head.line == tail.line and head.to == tail.from and head.is_forward() == tail.is_forward()
+
+  spec whole = before + [Stretch { ..head, to: tail.to }] + after
+  claim total(whole) == total(before + [head]) + total([tail] + after)
+  claim every at: Int, side: Side {
+    walk(whole, at, side) == walk((before + [head]) + ([tail] + after), at, side)
+  }
+}
+
+spec fn backward(stretches: [Stretch]) -> [Stretch] {
+  stretches.reversed().map(stretch => stretch.reversed())
+}
+
+proof fn walk_backward(stretches: [Stretch]) {
+  claim total(backward(stretches)) == total(stretches)
+  claim every at: Int, side: Side {
+    walk(backward(stretches), total(stretches) - 1 - at, side.other()) == walk(stretches, at, side)
+  }
+
+  if stretches.size > 0 {
+    walk_backward(stretches[1..])
+    prove backward(stretches) == backward(stretches[1..]) + [stretches[0].reversed()]
+  }
 }

@@ -1,5 +1,5 @@
 // A segment is a piece of one street, with a direction and a range of numbers on each side.
-import ./ranges { Range }
+import ./ranges { Number, Range }
 import ./refusal { Refusal }
 import ./routes { Route, Side }
 import ./streets { Street }
@@ -17,8 +17,16 @@ pub fn Segment.range(self, side: Side) -> Range? {
   if side is :left { @left } else { @right }
 }
 
+spec fn Segment.allows(self, side: Side, number: Number) -> Bool {
+  (if side is :left { @left } else { @right }) is some(range) and range.has(number)
+}
+
 // The sides change names, and each keeps its numbers where they were.
 pub fn Segment.reversed(self) -> Segment {
+  claim every side: Side, number: Number {
+    result.allows(side.other(), number) == @allows(side, number)
+  }
+
   Segment {
     street: @street,
     route: @route.reversed(),
@@ -29,6 +37,12 @@ pub fn Segment.reversed(self) -> Segment {
 
 // `next` has to begin where this segment ends.
 pub fn Segment.followed_by(self, next: Segment) -> Segment {
+  claim if succeeds {
+    every side: Side, number: Number {
+      if @allows(side, number) or next.allows(side, number) { result.allows(side, number) }
+    }
+  }
+
   if @street.key() != next.street.key() { fail Refusal.streets }
   Segment {
     street: @street,
