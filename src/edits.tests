@@ -163,6 +163,17 @@ test "a late reversal turns each piece that hasn't been turned" {
     == ["5 even:8-2 odd:7-1 40,0;0,0", "4 even:20-10 odd:19-9 100,0;40,0"]
 }
 
+test "a late reversal is refused if its pieces are more than one street could have" {
+  var map = Atlas()
+  expect ask(edit map, "ADD Elm Ashby none none 0,0;2000,0") == "OK 1"
+  expect ask(edit map, "SPLIT 1 1000") == "OK 2 3"
+  expect ask(edit map, "ASSIGN 3 Oak Ashby") == "OK"
+  for at in 1..1000 { expect ask(edit map, "SPLIT 2 {at}").starts_with("OK") }
+
+  expect ask(edit map, "REVERSE 1") == "ERR too_big"
+  expect ask(edit map, "REVERSE 2").starts_with("OK")
+}
+
 // ## Joining
 
 test "a join undoes a split, whichever piece is named first" {

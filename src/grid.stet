@@ -25,3 +25,11 @@ pub fn search_window(area: Area, level: Int) -> (Cell, Cell) {
     Cell { level, column: area.high.x >> level, y: area.high.y },
   )
 }
+
+test "a search finds whatever overlaps its area" (bounds: Area, area: Area) {
+  cell = cell_of(bounds)
+  (low, high) = search_window(area, cell.level)
+  if bounds.overlaps(area) {
+    expect low.column <= cell.column <= high.column and low.y <= cell.y <= high.y
+  }
+}
