@@ -4,7 +4,10 @@
 - **Who may edit?** SPEC.md has no accounts, so anyone who can reach the port may edit any town.
 - **Must letters run in order?** Nothing sorts between 5 and 5A, and nobody may be renumbered. So a
   house between them becomes 5B: the numbers along a street are in order, and the letters may not be.
-- **Can a house or a segment be removed?** SPEC.md doesn't say so, and there's no command for it.
+- **Do neighbors count across a junction?** A house takes its number from its own segment's range.
+  So it gets a letter when that runs out, even if the next segment has numbers to spare.
+- **Can a house or a segment be removed, or a range corrected?** SPEC.md doesn't say so, and there's
+  no command for it.
 - **Can a street on a border have a town on each side?** Here a segment is in one town.
 
 ## Rules that must always hold
@@ -16,3 +19,31 @@
 4. My edit lands on the piece of street that I meant, whatever others have done to it since I looked.
 5. I hear of every change that touches my rectangle, in order, and of no others.
 6. An edit that the server confirmed is never lost, and one that it refused changes nothing.
+
+## Other rules
+- A full address is a town, a street, a number and its letter. Names that differ only in case, or in
+  how an accent was typed, are the same name. A street keeps its spelling until it's renamed.
+- A name has up to 120 bytes, single spaces between its words, and no quotes or invisible characters.
+- One meter of one side has at most one house, so a PLACE that's sent twice adds one.
+- A road can't be drawn twice between the same two points. Roads that only cross or partly overlap
+  aren't noticed, and ADD makes no junction in another segment.
+- Two segments of a street may have ranges that overlap. A proposal skips the numbers in use.
+- A proposal spreads the free numbers evenly between the neighbors. A letter goes on the lower
+  neighbor's number, or on the only neighbor's, and letters run A to Z, AA and so on.
+- A clerk's own number has to be in the range, and can't pass a neighbor's. It may have any letter.
+- A split shares the free numbers by length. Both pieces get the number at the junction if there's
+  no other to give, as between 5 and 5A.
+- JOIN needs one street, ranges that carry on from each other, and no third segment at the junction.
+  A side with no range takes the other's. The result runs as the first segment does now. If the two
+  meet twice, they're joined at the first one's end.
+- REVERSE of a retired id turns each segment that still runs the way that it did, including any road
+  that has been joined on. So two clerks who reverse one id reverse it once.
+- ASSIGN of a retired id moves all of its pieces, and is refused if other road has been joined on.
+- RENAME or ASSIGN to a street that exists merges into it, unless two houses would share an address.
+  A street's old name isn't redirected: RENAME doesn't find it, and ADD starts a new street.
+- A segment touches a rectangle if it comes within about half a meter. A house does if its point,
+  which is on the road, is inside or on the edge.
+- A connection watches one rectangle, and another WATCH replaces it. One that isn't watching is
+  closed after an hour of silence, and any that takes ten minutes to read one message is closed too.
+- Limits: coordinates of ±100,000,000, numbers from 1 to 999,999, 200 points in a segment, 1,000
+  segments and 10,000 houses in a street or in one REVERSE, and 8,192 bytes in a request.

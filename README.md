@@ -1,6 +1,109 @@
 # Street numbers
 
-A TCP server for a map of streets and house numbers that many clerks edit at once.
+A TCP server for one map of streets and house numbers that clerks in several towns edit at once.
+An edit to a segment that someone has just split, joined or reversed goes to the right piece. A new
+house gets a number that fits between its neighbors, or else a letter. Subscribers get each change
+that touches their rectangle.
 
     stet build
     tmp/main --listen 127.0.0.1:7000 --data data
+
+There's no sign-in or encryption, so listen only where everyone may edit. Connect with
+`nc 127.0.0.1 7000`, and type the lines that are marked with `>`:
+
+    > ADD "Elm Row" Ashby odd:1-19 even:2-20 0,0;100,0
+    OK 1
+    > PLACE 1 20 left
+    OK 5 "Elm Row" "Ashby" 1 20 left 21,0
+    > PLACE 1 30 left 7
+    OK 7 "Elm Row" "Ashby" 1 30 left 31,0
+    > SPLIT 1 40
+    OK 2 3
+    > REVERSE 2
+    OK 4
+    > WATCH 22,-5 28,5
+    SEGMENT 4 "Elm Row" "Ashby" even:8-2 odd:7-1 40,0;0,0 40
+    OK 5
+    > PLACE 1 25 left
+    OK 5A "Elm Row" "Ashby" 4 14 right 26,0
+    CHANGE 6
+    HOUSE 5A "Elm Row" "Ashby" 4 14 right 26,0
+    END
+
+The last edit still names segment 1. Its place is now on the right of segment 4, and no number fits
+between 5 and 7.
+
+## The protocol
+A request is one line of UTF-8. Its reply is any lines of data, and then `OK …` or `ERR word`.
+
+| Request | Does | Reply |
+|-|-|-|
+| `ADD street town left right points` | draws a segment, with a range for each side | `OK id` |
+| `SPLIT id meters` | adds a junction that far from the start | `OK id id` |
+| `JOIN id id` | removes the junction between two segments | `OK id` |
+| `REVERSE id` | turns a segment round | `OK id …` |
+| `RENAME street town name` | renames a whole street | `OK` |
+| `ASSIGN id street town` | moves one segment to another street | `OK` |
+| `PLACE id at side [number]` | adds a house, with your number or the server's | `OK house` |
+| `PROPOSE id at side` | says what PLACE would add, and reserves nothing | `OK house` |
+| `SHOW id` | lists what a segment has become, with the houses | lines, `OK` |
+| `VIEW point point` | lists a rectangle, given two opposite corners | lines, `OK version` |
+| `WATCH point point` | the same, and then sends its changes | lines, `OK version` |
+| `UNWATCH` | stops them | `OK` |
+
+- A name goes in double quotes if it has spaces.
+- A point is `x,y` in whole meters, and `points` has `;` between them.
+- A range is `odd:1-99`, `even:98-2`, `mixed:1-20` or `none`, from the segment's start to its end.
+- A house stands beside one meter of a segment. `at` counts those from 0, and `side` is `left` or
+  `right`, facing from the start to the end.
+- SPLIT, JOIN and REVERSE retire their ids and issue new ones. A retired id works for good, and its
+  distances and sides mean what they did when you saw it.
+
+The lines of data are these, and `house` above is what follows `HOUSE`:
+
+    SEGMENT id "street" "town" left right points length
+    HOUSE number "street" "town" id at side point
+    GONE id
+
+A subscriber gets `CHANGE version`, the lines of that change that touch its rectangle, and `END`,
+always between replies. To keep a copy, let `SEGMENT` replace the segment with its id, `HOUSE` replace
+the house at its id, `at` and side, and `GONE` remove a segment and its houses. One that falls far
+behind gets `RESET version`, the whole rectangle and `END`, and should drop its old copy.
+
+An edit gets `OK` once it's on disk. [src/refusal.stet](src/refusal.stet) explains each word that
+refuses a request. There are also `unsaved` (the disk or memory is full or failing, and nothing
+changed), `unsure` (the edit may have been saved), `busy` (too many connections) and `too_long`. The
+connection closes after those last three, and after `unknown`. [NOTES.md](NOTES.md) has the finer
+rules and the limits.
+
+## How it's built
+A house is stored beside a straight line of road as it was first drawn, and a segment is a route
+over parts of such lines. So splitting, joining and reversing never touch a house, and an old id is
+redirected by going from its route to the ground, and from there to the segment that has it now.
+
+- **geometry, routes, grid, segments, ranges, gaps, house_numbers** and **streets** are plain values.
+- **atlas** has the stored tables, **frontage** finds the houses along a segment, **edits** changes
+  the map, and **feed** keeps the latest changes for subscribers.
+- **requests** and **replies** are the protocol, and **talk** handles a connection.
+
+The map and all retired routes are kept in memory. On one machine, 100,000 segments and 400,000
+houses took 120 MB, and 50 clerks made 15,000 edits a second, or 900 with 1,000 subscribers.
+
+## What's proved, and what isn't
+Proved, for calls that return, and assuming that the store's tables work as documented:
+- No edit removes a house, or changes its number, the meter that it stands beside or its side of
+  the line.
+- A route that's cut, joined or reversed passes the same ground, with each spot on the same real
+  side. A spot that's looked up comes back as a place that means that very spot.
+- Given a place's neighbors and the numbers in use, a proposed number isn't in use, is in the side's
+  range, and doesn't pass either neighbor's number. It has a letter only if the range has no free
+  number between theirs. Finding those neighbors and numbers is only tested.
+- A split range loses no number, and each piece's range reaches its nearest house. A reversed or
+  joined segment still has each of its numbers on the same real side.
+
+Checked at run time, on every edit: no two houses share a full address.
+
+Only tested: that each command applies those pieces to the right segments, which edits are refused,
+renaming, the geometry, views and subscriptions, the protocol, and that confirmed edits survive
+crashes. The tests include random edits by old ids that are checked against a plain picture of the
+town, clerks who race, simulated disk faults, and the built server with the largest street.
