@@ -231,7 +231,7 @@ test "nothing can be joined at a junction that has gone" {
   expect ask(edit map, "SPLIT 1 40") == "OK 2 3"
   expect ask(edit map, "JOIN 2 3") == "OK 4"
   expect ask(edit map, "ADD Elm Ashby none none 40,0;40,50") == "OK 5"
-  expect ask(edit map, "JOIN 2 5") == "ERR joined"
+  expect ask(edit map, each("JOIN 2 5", "JOIN 5 2", "JOIN 3 5", "JOIN 5 3")) == "ERR joined"
 }
 
 test "two halves of a ring are joined at the first one's end" {
@@ -284,4 +284,22 @@ test "a late assignment moves each piece, and no more road than the clerk saw" {
 
   expect ask(edit map, "JOIN 4 5") == "OK 6"
   expect ask(edit map, "ASSIGN 4 Oak Barton") == "ERR joined"
+}
+
+test "a merge is refused if the street would have over 1,000 segments" {
+  var map = Atlas()
+  for id in 1..=999 {
+    expect ask(edit map, "ADD Elm Ashby none none 0,{id};9,{id}") == "OK {id}"
+  }
+
+  expect ask(edit map, "ADD Oak Ashby none none 0,0;9,0") == "OK 1000"
+  expect ask(edit map, "SPLIT 1000 4") == "OK 1001 1002"
+  expect ask(edit map, "RENAME Oak Ashby Elm") == "ERR too_big"
+  expect ask(edit map, "ASSIGN 1000 Elm Ashby") == "ERR too_big"
+  expect ask(edit map, "ASSIGN 1001 Elm Ashby") == "OK"
+  expect ask(edit map, "ASSIGN 1002 Elm Ashby") == "ERR too_big"
+
+  // A full street can still be renamed.
+  expect ask(edit map, "RENAME Elm Ashby ELM") == "OK"
+  expect ask(edit map, "RENAME Elm Ashby Ash") == "OK"
 }

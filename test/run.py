@@ -125,9 +125,23 @@ def edit_the_largest_street(busy):
     assert news[0].startswith("RESET") and len(houses(news)) == 11_000
 
 
+def refuse_one_house_too_many():
+    """High, in Barton, has 10,000 houses on one segment."""
+    clerk = Client()
+    [whole] = clerk.ok("ADD Low Barton even:2-8 none 0,50;100,50")
+    built, empty = clerk.ok(f"SPLIT {whole} 50")
+    clerk.ok(f"PLACE {built} 0 left")
+    shown = clerk.ask(f"SHOW {whole}")
+    for request in ["RENAME Low Barton High", "RENAME High Barton Low", f"ASSIGN {built} High Barton"]:
+        assert clerk.ask(request) == ["ERR too_big"], request
+    assert clerk.ask(f"SHOW {whole}") == shown
+    clerk.ok(f"ASSIGN {empty} High Barton")
+
+
 with running_server():
     crowd_one_street()
     edit_the_largest_street(fill_the_largest_street())
+    refuse_one_house_too_many()
     before_kill = Client().ask(f"VIEW {WHOLE_MAP}")
 
 with running_server() as restarted:
