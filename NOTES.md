@@ -25,8 +25,9 @@
   how an accent was typed, are the same name. A street keeps its spelling until it's renamed.
 - A name has up to 120 bytes, single spaces between its words, and no quotes or invisible characters.
 - One meter of one side has at most one house, so a PLACE that's sent twice adds one.
-- A road can't be drawn twice between the same two points. Roads that only cross or partly overlap
-  aren't noticed, and ADD makes no junction in another segment.
+- A road can't be drawn twice between the same two points, whether the first was drawn that way or a
+  split left it there. Roads that cross or overlap in any other way aren't noticed, even if a later
+  split gives them the same ends. ADD makes no junction in another segment.
 - Two segments of a street may have ranges that overlap. A proposal skips the numbers in use.
 - A proposal spreads the free numbers evenly between the neighbors. A letter goes on the lower
   neighbor's number, or on the only neighbor's, and letters run A to Z, AA and so on.

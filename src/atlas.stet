@@ -21,6 +21,7 @@ expect max_houses_per_street < max_letter  // So every number has a free letter.
 data SegmentIndexes {
   street: store.Index<StreetKey>,
   stretch: store.Index<(Line, Offset)>,
+  cut_stretch: store.Index<(Point, Point)>,  // the ends of each that's only a part of its line
   end: store.Index<Point>,
   cell: store.Index<Cell>,
 }
@@ -31,7 +32,10 @@ SegmentIndexes is store.Indexes<SegmentId, Segment> {
     @cell.add(grid.cell_of(segment.route.bounds()))
     @end.add(segment.route.start())
     @end.add(segment.route.end())
-    for stretch in segment.route.stretches { @stretch.add_unique((stretch.line, stretch.low())) }
+    for stretch in segment.route.stretches {
+      @stretch.add_unique((stretch.line, stretch.low()))
+      if stretch.length() < stretch.line.length() { @cut_stretch.add(stretch.ends()) }
+    }
   }
 }
 
@@ -171,8 +175,10 @@ fn Atlas.piece(self, id: SegmentId) -> Piece {
   Piece { id, segment: @segments.get(id) else panic("an index has only ids that are in its table") }
 }
 
+// Whether a road was drawn between this line's points, or a split has left one between them.
 pub fn Atlas.has_road_on(self, line: Line) -> Bool {
   @segments.count_by(it => it.stretch, (line, 0)) > 0
+    or @segments.count_by(it => it.cut_stretch, (line.start, line.end)) > 0
 }
 
 pub fn Atlas.segments_ending_at(self, point: Point) -> Int {

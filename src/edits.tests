@@ -22,6 +22,30 @@ test "a road can't be drawn twice, in either direction" {
   expect ask(edit map, "ADD Oak Ashby none none {points}") == "ERR drawn"
 }
 
+test "a road can't be drawn over a piece that a split made" {
+  var map = elm_street()
+  expect ask(edit map, "SPLIT 1 40") == "OK 2 3"
+  expect ask(edit map, "ADD Oak Ashby none none 0,90;1,10") == "OK 4"
+  expect ask(edit map, "SPLIT 4 5") == "OK 5 6"  // The junction is rounded to 0,85.
+
+  points = each("0,0;40,0", "40,0;0,0", "40,50;40,0;100,0", "0,0;100,0", "0,90;0,85", "1,10;0,85")
+  expect ask(edit map, "ADD Oak Ashby odd:1-9 none {points}") == "ERR drawn"
+}
+
+test "a road can't be drawn over such a piece once it's inside a longer segment" {
+  var map = Atlas()
+  expect ask(edit map, "ADD Elm Ashby none none 0,0;100,0;100,50;0,0") == "OK 1"
+  expect ask(edit map, "SPLIT 1 40") == "OK 2 3"
+  expect ask(edit map, "JOIN 3 2") == "OK 4"
+  expect ask(edit map, "ADD Elm Ashby none none 40,-9;40,0") == "OK 5"
+  expect ask(edit map, "ADD Oak Ashby none none 0,0;40,0") == "ERR drawn"
+  expect ask(edit map, "JOIN 5 4") == "OK 6"
+  expect ask(edit map, "ADD Elm Ashby none none 40,0;50,-9") == "OK 7"
+  expect ask(edit map, "JOIN 6 7") == "OK 8"
+  expect pieces_of(edit map, 8) == ["8 none none 40,-9;40,0;100,0;100,50;0,0;40,0;50,-9"]
+  expect ask(edit map, "ADD Oak Ashby none none {each("0,0;40,0", "40,0;100,0")}") == "ERR drawn"
+}
+
 test "a segment has at most 200 points, and a street at most 1,000 segments" {
   var map = Atlas()
   points = List.filled_by(201, i => "{i},-1")

@@ -26,6 +26,12 @@ pub fn Stretch.length(self) -> Int { @high() - @low() }
 
 pub fn Stretch.is_forward(self) -> Bool { @from < @to }
 
+// The lesser point comes first, as in a line.
+pub fn Stretch.ends(self) -> (Point, Point) {
+  (start, end) = (@line.point_at(@from), @line.point_at(@to))
+  (min(start, end), max(start, end))
+}
+
 // Whether this side of the stretch is the left of its line.
 pub fn Stretch.faces_left(self, side: Side) -> Bool { (side is :left) == @is_forward() }
 
