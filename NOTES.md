@@ -38,7 +38,8 @@
   A side with no range takes the other's. The result runs as the first segment does now. If the two
   meet twice, they're joined at the first one's end.
 - REVERSE of a retired id turns each segment that still runs the way that it did, including any road
-  that has been joined on. So two clerks who reverse one id reverse it once.
+  that has been joined on. If a segment has that road both ways round, its first meter decides. So two
+  clerks who reverse one id reverse it once.
 - ASSIGN of a retired id moves all of its pieces, and is refused if other road has been joined on.
 - RENAME or ASSIGN to a street that exists merges into it, unless two houses would share an address.
   A street's old name isn't redirected: RENAME doesn't find it, and ADD starts a new street.

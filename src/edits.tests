@@ -187,6 +187,18 @@ test "a late reversal turns each piece that hasn't been turned" {
     == ["5 even:8-2 odd:7-1 40,0;0,0", "4 even:20-10 odd:19-9 100,0;40,0"]
 }
 
+test "two clerks who reverse one id reverse it once, even if its road now runs both ways" {
+  var map = Atlas()
+  expect ask(edit map, "ADD Elm Ashby none none 0,0;100,0") == "OK 1"
+  expect ask(edit map, "SPLIT 1 40") == "OK 2 3"
+  expect ask(edit map, "ADD Elm Ashby none none 100,0;100,50;40,0") == "OK 4"
+  expect ask(edit map, "JOIN 3 4") == "OK 5"
+  expect ask(edit map, "JOIN 2 4") == "OK 6"
+  expect pieces_of(edit map, 1) == ["6 none none 0,0;40,0;100,50;100,0;40,0"]
+  expect ask(edit map, "REVERSE 1") == "OK 7"
+  expect ask(edit map, "REVERSE 1") == "OK 7"
+}
+
 test "a late reversal is refused if its pieces are more than one street could have" {
   var map = Atlas()
   expect ask(edit map, "ADD Elm Ashby none none 0,0;2000,0") == "OK 1"

@@ -35,10 +35,8 @@ pub fn Stretch.ends(self) -> (Point, Point) {
 // Whether this side of the stretch is the left of its line.
 pub fn Stretch.faces_left(self, side: Side) -> Bool { (side is :left) == @is_forward() }
 
-fn Stretch.runs_with(self, other: Stretch) -> Bool {
-  @line == other.line
-    and @is_forward() == other.is_forward()
-    and max(@low(), other.low()) < min(@high(), other.high())
+fn Stretch.overlaps(self, other: Stretch) -> Bool {
+  @line == other.line and max(@low(), other.low()) < min(@high(), other.high())
 }
 
 fn Stretch.touches(self, area: Area) -> Bool {
@@ -162,9 +160,16 @@ pub fn Route.place_of(self, spot: Spot) -> Place? {
   none
 }
 
-// Whether the two routes go the same way along some piece of road.
+// Whether the two routes go the same way at the first road of `other` that they share. After a join
+// to a ring they may go opposite ways further on, so this asks about just one place.
 pub fn Route.runs_with(self, other: Route) -> Bool {
-  @stretches.any(mine => other.stretches.any(theirs => mine.runs_with(theirs)))
+  for theirs in other.stretches {
+    shared = @stretches.filter(mine => mine.overlaps(theirs))
+    first = shared.min_by(mine => theirs.meters_to(mine.low())) else continue
+    return first.is_forward() == theirs.is_forward()
+  }
+
+  false
 }
 
 pub fn Route.reversed(self) -> Route {
