@@ -201,6 +201,13 @@ pub fn Atlas.retire(edit self, piece: Piece) {
 
 // ## Houses
 
+pub spec fn Atlas.house(self, spot: Spot) -> House? { @houses.row(spot) }
+
+// The number of the house that's `at` meters along one side of a route, if there is one.
+pub spec fn Atlas.number_at(self, route: Route, at: Int, side: Side) -> HouseNumber? {
+  @house(try route.ground(at, side))?.number
+}
+
 pub spec fn Atlas.keeps_numbers_of(self, earlier: Atlas) -> Bool {
   every spot: Spot {
     if earlier.houses.row(spot) is some(house) { @houses.row(spot)?.number == house.number }
@@ -210,19 +217,53 @@ pub spec fn Atlas.keeps_numbers_of(self, earlier: Atlas) -> Bool {
 pub fn Atlas.has_house_at(self, spot: Spot) -> Bool { @houses.has(spot) }
 
 // The houses on one side of a stretch, in the order that it passes them.
-pub fn Atlas.houses_beside(
-  self,
-  stretch: Stretch,
-  side: Side,
-  limit: Int = max_houses_per_street,
-) -> List<(Spot, House)> {
+pub fn Atlas.houses_beside(self, stretch: Stretch, side: Side) -> List<(Spot, House)> {
+  claim every (spot, house) in result { stretch.has_beside(side, spot) and @house(spot) == house }
+  claim every spot: Spot {
+    if stretch.has_beside(side, spot) and @house(spot) is not none {
+      result.any(row => row.0 == spot)
+    }
+  }
+
+  @walk_beside(stretch, side).to_list()
+}
+
+pub fn Atlas.first_house_beside(self, stretch: Stretch, side: Side) -> (Spot, House)? {
+  claim if result is some((spot, house)) {
+    stretch.has_beside(side, spot) and @house(spot) == house
+  }
+
+  claim every spot: Spot {
+    if stretch.has_beside(side, spot) and @house(spot) is not none {
+      result is some((first, _)) and stretch.meters_to(first.meter) <= stretch.meters_to(spot.meter)
+    }
+  }
+
+  @walk_beside(stretch, side).limit(1).to_list().first()
+}
+
+inline fn Atlas.walk_beside(self, stretch: Stretch, side: Side) -> store.Iter<Spot, House> {
+  claim every spot: Spot {
+    result.plan.rows.get(spot) == if stretch.has_beside(side, spot) { @house(spot) } else { none }
+  }
+
   low = Spot { line: stretch.line, is_left: stretch.faces_left(side), meter: stretch.low() }
   walk = @houses.all().from(low).before(Spot { ..low, meter: stretch.high() })
-  if stretch.is_forward() {
-    walk.limit(limit).to_list()
-  } else {
-    walk.reversed().limit(limit).to_list()
+  prove every spot: Spot {
+    walk.plan.rows.get(spot) == if stretch.has_beside(side, spot) { @house(spot) } else { none }
+  } by {
+    keys_between(low, stretch.high(), spot)
   }
+
+  if stretch.is_forward() { walk } else { walk.reversed() }
+}
+
+spec fn comes_before(spot: Spot, bound: store.Prefix<Spot>) -> Bool { bound.follows(spot) }
+
+// The spots on one side of a line are next to each other in the table.
+proof fn keys_between(low: Spot, high: Offset, spot: Spot) {
+  claim (not comes_before(spot, low) and comes_before(spot, Spot { ..low, meter: high }))
+    == (spot.line == low.line and spot.is_left == low.is_left and low.meter <= spot.meter < high)
 }
 
 // The numbers from `low` to `high` that are in use on a street, with their letters.

@@ -29,20 +29,58 @@ pub fn entries(atlas: Atlas, piece: Piece) -> List<Entry> {
 
 // What lies on each side of the meters `from..to`. Returns none if that side has no range.
 pub fn gap(atlas: Atlas, segment: Segment, side: Side, from: Int, to: Int) -> Gap? {
+  claim result?.range == segment.range(side)
+  claim if result is some(found) { is_gap(atlas, segment.route, side, from, to, found) }
+
   range = try segment.range(side)
   (behind, _) = segment.route.cut(from)
   (_, ahead) = segment.route.cut(to)
+  backward = behind.reversed()
+  prove every at in 0..from {
+    backward.ground(from - 1 - at, side.other()) == segment.route.ground(at, side)
+  }
+
+  prove every at in to..segment.route.meters() {
+    ahead.ground(at - to, side) == segment.route.ground(at, side)
+  }
+
   Gap {
     range,
-    before: look_along(atlas, behind.reversed(), side.other()),
+    before: look_along(atlas, backward, side.other()),
     after: look_along(atlas, ahead, side),
   }
 }
 
+// The gap's neighbors are the nearest houses on this side, and its empty meters are the ones up to
+// them, or up to the route's end where there's no house.
+pub spec fn is_gap(atlas: Atlas, route: Route, side: Side, from: Int, to: Int, gap: Gap) -> Bool {
+  (behind, ahead) = (from - 1 - gap.before.room, to + gap.after.room)
+  gap.before.house == atlas.number_at(route, behind, side)
+    and gap.after.house == atlas.number_at(route, ahead, side)
+    and (gap.before.house is not none or behind == -1)
+    and (gap.after.house is not none or ahead == route.meters())
+    and every at: Int {
+      if behind < at < from or to <= at < ahead { atlas.number_at(route, at, side) is none }
+    }
+}
+
 fn look_along(atlas: Atlas, route: Route, side: Side) -> Edge {
+  claim result.house == atlas.number_at(route, result.room, side)
+  claim result.house is not none or result.room == route.meters()
+  claim every at: Int {
+    if at < result.room { atlas.number_at(route, at, side) is none }
+  }
+
   var passed = 0
-  for stretch in route.stretches {
-    if atlas.houses_beside(stretch, side, limit: 1).first() is some((spot, house)) {
+  for i, stretch in route.stretches {
+    invariant passed == routes.total(route.stretches[..i])
+    invariant every at: Int {
+      if at < passed { atlas.number_at(route, at, side) is none }
+    }
+
+    proof routes.walk_within(route.stretches, i)
+
+    if atlas.first_house_beside(stretch, side) is some((spot, house)) {
       return Edge { room: passed + stretch.meters_to(spot.meter), house: house.number }
     }
 

@@ -234,7 +234,15 @@ pub fn Route.followed_by(self, next: Route) -> Route {
 
 spec fn span(stretch: Stretch) -> Int { (stretch.to - stretch.from).abs() }
 
-spec fn total(stretches: [Stretch]) -> Int { stretches.sum(span) }
+pub spec fn Stretch.has(self, spot: Spot) -> Bool {
+  spot.line == @line and (@from <= spot.meter < @to or @to <= spot.meter < @from)
+}
+
+pub spec fn Stretch.has_beside(self, side: Side, spot: Spot) -> Bool {
+  @has(spot) and spot.is_left == ((side is :left) == (@from < @to))
+}
+
+pub spec fn total(stretches: [Stretch]) -> Int { stretches.sum(span) }
 
 // The spot that's reached by walking `at` meters and looking to one side.
 spec fn walk(stretches: [Stretch], at: Int, side: Side) -> Spot? {
@@ -277,7 +285,7 @@ proof fn walk_joined(first: [Stretch], second: [Stretch], at: Int, side: Side) {
   if first.size > 0 { walk_joined(first[1..], second, at - span(first[0]), side) }
 }
 
-proof fn walk_within(stretches: [Stretch], i: Int) {
+pub proof fn walk_within(stretches: [Stretch], i: Int) {
   require 0 <= i < stretches.size
 
   spec passed = total(stretches[..i])
