@@ -1,4 +1,6 @@
 // The stored map, and the rules that every change to it has to follow.
+part soundness
+
 import server/saved_state
 import server/store
 import ./feed { Entry, Feed }
@@ -78,11 +80,17 @@ pub Atlas is saved_state.Stored {
     )
     kept_houses_stay = tx.keeps_rule("a house keeps its spot and its number", houses_stay)
     proved require kept_houses_stay
+
+    if not tx.skips_proof {
+      proved require if before.is_sound() { after.is_sound() }
+    }
   }
 }
 
 // The news comes from comparing the tables, so no edit can forget to tell the subscribers.
 pub fn Atlas.publish_changes(edit self, before: Atlas) {
+  claim identical(self, Atlas { ..old self, feed: @feed })
+
   var gone = List<Entry>(), news = List<Entry>()
   _ = @segments.all_changes(before.segments, (id, was, now) => {
     if now is some(segment) {
@@ -276,8 +284,22 @@ pub fn Atlas.numbers_between(self, street: Street, low: Number, high: Number) ->
   Set.of(walk.map(row => row.value().number))
 }
 
+// Whether a house at some other spot has this one's address.
+fn Atlas.is_taken(self, house: House, spot: Spot) -> Bool {
+  claim every other: Spot {
+    if @house(other) is some(twin) and other != spot and not result {
+      house.number != twin.number or not house.street.is_same_as(twin.street)
+    }
+  }
+
+  @houses.find(it => it.address, (house.street.key(), house.number)) is some((other, _))
+    and other != spot
+}
+
 pub fn Atlas.add_house(edit self, spot: Spot, take house: House) {
-  if @houses.has_conflict(spot, house) { fail Refusal.taken }
+  claim if succeeds and (old self).is_sound() { @is_sound() }
+
+  if @is_taken(house, spot) { fail Refusal.taken }
   @houses.insert(spot, house)
   @check_size(house.street)
 }
@@ -298,6 +320,7 @@ pub fn Atlas.usual_spelling(self, street: Street) -> Street {
 // The segment keeps its id, and its houses keep their numbers.
 pub fn Atlas.move_to_street(edit self, piece: Piece, street: Street) {
   claim @keeps_numbers_of(old self)
+  claim if succeeds and (old self).is_sound() { @is_sound() }
 
   if piece.segment.street == street { return }
   @segments.put(piece.id, Segment { ..piece.segment, street })
@@ -311,9 +334,12 @@ pub fn Atlas.move_to_street(edit self, piece: Piece, street: Street) {
 }
 
 fn Atlas.move_house(edit self, spot: Spot, street: Street) {
+  claim @keeps_numbers_of(old self)
+  claim if succeeds and (old self).is_sound() { @is_sound() }
+
   house = @houses.get(spot) else panic("the house was just listed")
   moved = House { ..house, street }
-  if @houses.has_conflict(spot, moved) { fail Refusal.taken }
+  if @is_taken(moved, spot) { fail Refusal.taken }
   @houses.put(spot, moved)
 }
 

@@ -11,6 +11,7 @@ import ./streets { Street }
 
 pub fn to_command(edit atlas: Atlas, command: Command) -> Text {
   claim atlas.keeps_numbers_of(old atlas)
+  claim if succeeds and (old atlas).is_sound() { atlas.is_sound() }
 
   match command {
     :add(segment) => "OK {edits.add(edit atlas, segment)}\n"

@@ -26,6 +26,16 @@ pub fn Street.key(self) -> StreetKey {
   StreetKey { name: unicode.name_key(@name), town: unicode.name_key(@town) }
 }
 
+// Both keys can be worked out, and they're equal. A rule about stored rows can't suppose that a
+// call of `key` returns, which is why this isn't a plain `==`.
+pub spec fn Street.is_same_as(self, other: Street) -> Bool {
+  @key() returns _
+    and other.key() returns _
+    and if @key() returns mine {
+      if other.key() returns theirs { mine == theirs }
+    }
+}
+
 expect is_name("Rue de l'Église")
 expect not is_name(each("", " Elm", "Elm  St", "Elm\u{a0}St", "Elm\u{200b}", "Elm\r", "E\"lm"))
 
