@@ -30,11 +30,15 @@ data SegmentIndexes {
 
 SegmentIndexes is store.Indexes<SegmentId, Segment> {
   fn add_keys(edit self, _id: SegmentId, segment: Segment) {
+    claim every stretch in segment.route.stretches { @stretch.has((stretch.line, stretch.low())) }
+
     @street.add(segment.street.key())
     @cell.add(grid.cell_of(segment.route.bounds()))
     @end.add(segment.route.start())
     @end.add(segment.route.end())
-    for stretch in segment.route.stretches {
+    for i, stretch in segment.route.stretches {
+      invariant every done in segment.route.stretches[..i] { @stretch.has((done.line, done.low())) }
+
       @stretch.add_unique((stretch.line, stretch.low()))
       if stretch.length() < stretch.line.length() { @cut_stretch.add(stretch.ends()) }
     }
@@ -129,6 +133,7 @@ pub fn Atlas.route(self, id: SegmentId) -> Route {
 // been.
 pub fn Atlas.locate(self, spot: Spot) -> (Piece, Place) {
   claim result.0.segment.route.ground(result.1.at, result.1.side) == spot
+  claim @segment(result.0.id) == result.0.segment
 
   piece = @piece(@id_at(spot.line, spot.meter))
   (piece, piece.segment.route.place_of(spot) else panic("every meter of a road is on a segment"))
@@ -136,6 +141,8 @@ pub fn Atlas.locate(self, spot: Spot) -> (Piece, Place) {
 
 // The segments that now have any part of a route, in the order that it meets them.
 pub fn Atlas.pieces(self, route: Route) -> List<Piece> {
+  claim @has_pieces(result)
+
   var ids = Set<SegmentId>()
   for stretch in route.stretches {
     (line, low, high) = (stretch.line, stretch.low(), stretch.high())
@@ -185,6 +192,12 @@ fn Atlas.piece(self, id: SegmentId) -> Piece {
 
 // Whether a road was drawn between this line's points, or a split has left one between them.
 pub fn Atlas.has_road_on(self, line: Line) -> Bool {
+  claim if @is_sound() and not result {
+    every spot: Spot {
+      if spot.line == line { not @has_road_at(spot) }
+    }
+  }
+
   @segments.count_by(it => it.stretch, (line, 0)) > 0
     or @segments.count_by(it => it.cut_stretch, (line.start, line.end)) > 0
 }
@@ -194,6 +207,25 @@ pub fn Atlas.segments_ending_at(self, point: Point) -> Int {
 }
 
 pub fn Atlas.add_segment(edit self, take segment: Segment) -> SegmentId {
+  claim @has_houses_of(old self)
+  claim if succeeds {
+    (old self).segment(result) is none and @segment(result) == old segment
+  }
+
+  claim if succeeds {
+    every id: SegmentId { id == result or @segment(id) == (old self).segment(id) }
+  }
+
+  claim if succeeds {
+    every spot: Spot {
+      @has_road_at(spot) == ((old self).has_road_at(spot) or (old segment).route.passes(spot))
+    }
+  }
+
+  claim if succeeds and (old self).is_consistent() and (old self).has_room_for(old segment) {
+    @is_consistent()
+  }
+
   if segment.route.stretches.size >= segments.max_points { fail Refusal.too_big }
   @last_id += 1
   @segments.insert(SegmentId(@last_id), segment)
@@ -203,6 +235,17 @@ pub fn Atlas.add_segment(edit self, take segment: Segment) -> SegmentId {
 
 // The caller has to add segments that cover the same road.
 pub fn Atlas.retire(edit self, piece: Piece) {
+  proved require @segment(piece.id) == piece.segment
+  claim @has_houses_of(old self)
+  claim every id: SegmentId {
+    @segment(id) == if id == piece.id { none } else { (old self).segment(id) }
+  }
+
+  claim if (old self).is_consistent() { @is_consistent() and @has_room_for(piece.segment) }
+  claim every spot: Spot {
+    (old self).has_road_at(spot) == (@has_road_at(spot) or piece.segment.route.passes(spot))
+  }
+
   @segments.remove(piece.id)
   @retired.insert(piece.id, piece.segment.route)
 }
@@ -307,8 +350,10 @@ pub fn Atlas.add_house(edit self, spot: Spot, take house: House) {
 // ## Streets
 
 pub fn Atlas.pieces_of_street(self, street: Street) -> List<Piece> {
-  walk = @segments.all_with_key(it => it.street, street.key())
-  walk.map(row => Piece { id: row.key(), segment: row.value() })
+  claim @has_pieces(result)
+
+  rows = @segments.all_with_key(it => it.street, street.key()).to_list()
+  rows.map(((id, segment)) => Piece { id, segment })
 }
 
 // Returns the street as the map already spells it, if it's there.
@@ -319,7 +364,10 @@ pub fn Atlas.usual_spelling(self, street: Street) -> Street {
 
 // The segment keeps its id, and its houses keep their numbers.
 pub fn Atlas.move_to_street(edit self, piece: Piece, street: Street) {
+  proved require @segment(piece.id) == piece.segment
   claim @keeps_numbers_of(old self)
+  claim every id: SegmentId { id == piece.id or @segment(id) == (old self).segment(id) }
+  claim @has_roads_of(old self)
   claim if succeeds and (old self).is_sound() { @is_sound() }
 
   if piece.segment.street == street { return }
@@ -335,7 +383,8 @@ pub fn Atlas.move_to_street(edit self, piece: Piece, street: Street) {
 
 fn Atlas.move_house(edit self, spot: Spot, street: Street) {
   claim @keeps_numbers_of(old self)
-  claim if succeeds and (old self).is_sound() { @is_sound() }
+  claim identical(self, Atlas { ..old self, houses: @houses })
+  claim if has_unique_addresses(old @houses) { has_unique_addresses(@houses) }
 
   house = @houses.get(spot) else panic("the house was just listed")
   moved = House { ..house, street }

@@ -12,9 +12,18 @@ import ./streets { Name, Street }
 // ## Segments
 
 pub fn add(edit atlas: Atlas, segment: Segment) -> SegmentId {
-  lines = segment.route.stretches.map(stretch => stretch.line)
-  if Set.of(lines).size < lines.size or lines.any(line => atlas.has_road_on(line)) {
+  require segment.route.stretches.all(stretch => stretch.low() == 0)  // It has whole lines.
+  claim atlas.has_houses_of(old atlas)
+  claim if succeeds and (old atlas).is_sound() { atlas.is_sound() }
+
+  route = segment.route
+  if route.repeats_a_line() or route.stretches.any(stretch => atlas.has_road_on(stretch.line)) {
     fail Refusal.drawn
+  }
+
+  prove if atlas.is_sound() { atlas.has_room_for(segment) }
+  prove every spot: Spot {
+    if route.passes(spot) { route.passes(Spot { ..spot, meter: 0 }) }
   }
 
   atlas.add_segment(Segment { ..segment, street: atlas.usual_spelling(segment.street) })
@@ -22,6 +31,10 @@ pub fn add(edit atlas: Atlas, segment: Segment) -> SegmentId {
 
 // Adds a junction `at` meters from the start, and returns the two new segments.
 pub fn split(edit atlas: Atlas, id: SegmentId, at: Int) -> (SegmentId, SegmentId) {
+  claim atlas.has_houses_of(old atlas)
+  claim if succeeds { atlas.has_roads_of(old atlas) }
+  claim if succeeds and (old atlas).is_sound() { atlas.is_sound() }
+
   route = atlas.route(id)
   if at == 0 { fail Refusal.off_end }
   spot = route.spot(Place { at, side: :left }) else fail Refusal.off_end
@@ -49,11 +62,19 @@ pub fn split(edit atlas: Atlas, id: SegmentId, at: Int) -> (SegmentId, SegmentId
 // Makes the road run against the way that this id ran, and returns the segments that it's now on.
 // A piece that has already been turned round is left alone, so two clerks don't undo each other.
 pub fn reverse(edit atlas: Atlas, id: SegmentId) -> List<SegmentId> {
+  claim atlas.has_houses_of(old atlas)
+  claim if succeeds { atlas.has_roads_of(old atlas) }
+  claim if succeeds and (old atlas).is_sound() { atlas.is_sound() }
+
   route = atlas.route(id)
   pieces = atlas.pieces(route)
   check_street_sized(atlas, pieces)
   var ids = List<SegmentId>()
-  for piece in pieces {
+  for i, piece in pieces {
+    invariant atlas.has_houses_of(old atlas) and atlas.has_roads_of(old atlas)
+    invariant if (old atlas).is_consistent() { atlas.is_consistent() }
+    invariant every j in i..pieces.size { atlas.segment(pieces[j].id) == pieces[j].segment }
+
     if piece.segment.route.runs_with(route) {
       atlas.retire(piece)
       ids.push(atlas.add_segment(piece.segment.reversed()))
@@ -77,6 +98,10 @@ fn check_street_sized(atlas: Atlas, pieces: [Piece]) {
 
 // Removes the junction between two segments. The new one runs the way that the first does now.
 pub fn join(edit atlas: Atlas, first_id: SegmentId, second_id: SegmentId) -> SegmentId {
+  claim atlas.has_houses_of(old atlas)
+  claim if succeeds { atlas.has_roads_of(old atlas) }
+  claim if succeeds and (old atlas).is_sound() { atlas.is_sound() }
+
   (one, other) = away_from_junction(atlas.route(first_id), atlas.route(second_id))
   (first, second) = (find_arm(atlas, one), find_arm(atlas, other))
   if first.piece.id == second.piece.id { fail Refusal.same }
@@ -120,23 +145,45 @@ fn Arm.outward(self) -> Segment {
 
 // If the town already has a street of that name, the two become one.
 pub fn rename(edit atlas: Atlas, street: Street, name: Name) {
+  claim atlas.keeps_numbers_of(old atlas)
+  claim if succeeds { atlas.has_roads_of(old atlas) }
+  claim if succeeds and (old atlas).is_sound() { atlas.is_sound() }
+
   pieces = atlas.pieces_of_street(street)
   first = pieces.first() else fail Refusal.missing
   wanted = Street { ..first.segment.street, name }
   is_respelling = wanted.key() == street.key()
   renamed = if is_respelling { wanted } else { atlas.usual_spelling(wanted) }
-  for piece in pieces { atlas.move_to_street(piece, renamed) }
+  move_all(edit atlas, pieces, renamed)
 }
 
 // Makes one segment part of another street, which may be new or in another town.
 pub fn assign(edit atlas: Atlas, id: SegmentId, street: Street) {
+  claim atlas.keeps_numbers_of(old atlas)
+  claim if succeeds { atlas.has_roads_of(old atlas) }
+  claim if succeeds and (old atlas).is_sound() { atlas.is_sound() }
+
   route = atlas.route(id)
   pieces = atlas.pieces(route)
 
   // More road than the clerk saw would mean new addresses for houses that the clerk didn't see.
   if pieces.sum(piece => piece.segment.route.length()) > route.length() { fail Refusal.joined }
-  spelled = atlas.usual_spelling(street)
-  for piece in pieces { atlas.move_to_street(piece, spelled) }
+  move_all(edit atlas, pieces, atlas.usual_spelling(street))
+}
+
+fn move_all(edit atlas: Atlas, pieces: [Piece], street: Street) {
+  proved require atlas.has_pieces(pieces)
+  claim atlas.keeps_numbers_of(old atlas)
+  claim if succeeds { atlas.has_roads_of(old atlas) }
+  claim if succeeds and (old atlas).is_sound() { atlas.is_sound() }
+
+  for i, piece in pieces {
+    invariant atlas.keeps_numbers_of(old atlas) and atlas.has_roads_of(old atlas)
+    invariant if (old atlas).is_sound() { atlas.is_sound() }
+    invariant every j in i..pieces.size { atlas.segment(pieces[j].id) == pieces[j].segment }
+
+    atlas.move_to_street(piece, street)
+  }
 }
 
 // ## Houses
@@ -174,6 +221,10 @@ pub fn place_house(
   place: Place,
   wanted: HouseNumber?,
 ) -> Listing {
+  claim atlas.keeps_numbers_of(old atlas)
+  claim if succeeds { atlas.has_roads_of(old atlas) }
+  claim if succeeds and (old atlas).is_sound() { atlas.is_sound() }
+
   lot = find_lot(atlas, id, place)
   number = wanted else lot.best_number(atlas)
   if not lot.gap.fits(number.number) { fail Refusal.unfit }

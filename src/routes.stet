@@ -117,6 +117,21 @@ pub fn Route.bounds(self) -> Area {
   area
 }
 
+pub fn Route.repeats_a_line(self) -> Bool {
+  claim result or every spot: Spot { @times_past(spot) <= 1 }
+
+  var lines = Set<Line>()
+  for i, stretch in @stretches {
+    invariant every spot: Spot {
+      times_past(@stretches[..i], spot) <= Int(lines.has(spot.line))
+    }
+
+    if not lines.add(stretch.line) { return true }
+  }
+
+  false
+}
+
 pub fn Route.touches(self, area: Area) -> Bool { @stretches.any(stretch => stretch.touches(area)) }
 
 // Returns none if the place is past either end.
@@ -175,6 +190,7 @@ pub fn Route.runs_with(self, other: Route) -> Bool {
 pub fn Route.reversed(self) -> Route {
   // What was on the left is now on the right, and is as far from the end as it was from the start.
   claim result.meters() == @meters()
+  claim every spot: Spot { result.times_past(spot) == @times_past(spot) }
   claim every at: Int, side: Side {
     result.ground(@meters() - 1 - at, side.other()) == @ground(at, side)
   }
@@ -188,6 +204,7 @@ pub fn Route.cut(self, at: Int) -> (Route, Route) {
   require 0 <= at <= @length()
   claim result.0.meters() == at
   claim is_made_of(self, result.0, result.1)
+  claim has_road_of(self, result.0, result.1)
 
   var whole = 0, rest = at
   while rest > 0 and rest >= @stretches[whole].length() {
@@ -214,6 +231,7 @@ pub fn Route.cut(self, at: Int) -> (Route, Route) {
 // Two stretches that were cut from one become one again.
 pub fn Route.followed_by(self, next: Route) -> Route {
   claim is_made_of(result, self, next)
+  claim has_road_of(result, self, next)
 
   if @stretches.last() is some(last)
       and next.stretches.first() is some(first)
@@ -244,9 +262,14 @@ pub spec fn Stretch.has_beside(self, side: Side, spot: Spot) -> Bool {
 
 pub spec fn total(stretches: [Stretch]) -> Int { stretches.sum(span) }
 
+spec fn times_past(stretches: [Stretch], spot: Spot) -> Int {
+  stretches.count(stretch => stretch.has(spot))
+}
+
 // The spot that's reached by walking `at` meters and looking to one side.
 spec fn walk(stretches: [Stretch], at: Int, side: Side) -> Spot? {
   claim (result is not none) == (0 <= at < total(stretches))
+  claim if result is some(spot) { times_past(stretches, spot) > 0 }
 
   Stretch { line, from, to } = stretches.first() else return none
   if at < 0 { return none }
@@ -265,6 +288,10 @@ pub spec fn Route.meters(self) -> Int { total(@stretches) }
 
 pub spec fn Route.ground(self, at: Int, side: Side) -> Spot? { walk(@stretches, at, side) }
 
+pub spec fn Route.times_past(self, spot: Spot) -> Int { times_past(@stretches, spot) }
+
+pub spec fn Route.passes(self, spot: Spot) -> Bool { @times_past(spot) > 0 }
+
 // The whole passes the first part's spots and then the second's, each on the same side.
 pub spec fn is_made_of(whole: Route, first: Route, second: Route) -> Bool {
   whole.meters() == first.meters() + second.meters() and every at: Int, side: Side {
@@ -274,6 +301,12 @@ pub spec fn is_made_of(whole: Route, first: Route, second: Route) -> Bool {
       } else {
         second.ground(at - first.meters(), side)
       }
+  }
+}
+
+pub spec fn has_road_of(whole: Route, first: Route, second: Route) -> Bool {
+  every spot: Spot {
+    whole.times_past(spot) == first.times_past(spot) + second.times_past(spot)
   }
 }
 
@@ -304,6 +337,10 @@ proof fn walk_cut(before: [Stretch], head: Stretch, tail: Stretch, after: [Stret
 
   spec whole = before + [Stretch { ..head, to: tail.to }] + after
   claim total(whole) == total(before + [head]) + total([tail] + after)
+  claim every spot: Spot {
+    times_past(whole, spot) == times_past(before + [head], spot) + times_past([tail] + after, spot)
+  }
+
   claim every at: Int, side: Side {
     walk(whole, at, side) == walk((before + [head]) + ([tail] + after), at, side)
   }
@@ -315,6 +352,10 @@ spec fn backward(stretches: [Stretch]) -> [Stretch] {
 
 proof fn walk_backward(stretches: [Stretch]) {
   claim total(backward(stretches)) == total(stretches)
+  claim every spot: Spot {
+    times_past(backward(stretches), spot) == times_past(stretches, spot)
+  }
+
   claim every at: Int, side: Side {
     walk(backward(stretches), total(stretches) - 1 - at, side.other()) == walk(stretches, at, side)
   }

@@ -39,6 +39,7 @@ pub fn Segment.reversed(self) -> Segment {
 // `next` has to begin where this segment ends.
 pub fn Segment.followed_by(self, next: Segment) -> Segment {
   claim if succeeds { routes.is_made_of(result.route, @route, next.route) }
+  claim if succeeds { routes.has_road_of(result.route, @route, next.route) }
   claim if succeeds {
     every side: Side, number: Number {
       if @allows(side, number) or next.allows(side, number) { result.allows(side, number) }
