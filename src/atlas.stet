@@ -340,7 +340,14 @@ fn Atlas.is_taken(self, house: House, spot: Spot) -> Bool {
 }
 
 pub fn Atlas.add_house(edit self, spot: Spot, take house: House) {
-  claim if succeeds and (old self).is_sound() { @is_sound() }
+  claim identical(self, Atlas { ..old self, houses: @houses })
+  claim if succeeds { (old self).house(spot) is none and @house(spot) == old house }
+  claim every other: Spot { other == spot or @house(other) == (old self).house(other) }
+  claim if succeeds
+      and (old self).is_sound()
+      and (old self).is_on_street(spot, (old house).street) {
+    @is_sound()
+  }
 
   if @is_taken(house, spot) { fail Refusal.taken }
   @houses.insert(spot, house)
@@ -372,24 +379,54 @@ pub fn Atlas.move_to_street(edit self, piece: Piece, street: Street) {
 
   if piece.segment.street == street { return }
   @segments.put(piece.id, Segment { ..piece.segment, street })
-  for stretch in piece.segment.route.stretches {
-    for side in Side.all {
-      for (spot, _) in @houses_beside(stretch, side) { @move_house(spot, street) }
-    }
-  }
-
+  @move_houses(@houses_along(piece.segment.route), street)
   @check_size(street)
 }
 
-fn Atlas.move_house(edit self, spot: Spot, street: Street) {
-  claim @keeps_numbers_of(old self)
+// The spots that have a house, on both sides of a route.
+fn Atlas.houses_along(self, route: Route) -> List<Spot> {
+  claim every spot: Spot {
+    result.has(spot) == (route.passes(spot) and @house(spot) is not none)
+  }
+
+  var spots = List<Spot>()
+  for i, stretch in route.stretches {
+    invariant every spot: Spot {
+      spots.has(spot)
+        == (route.stretches[..i].any(done => done.has(spot)) and @house(spot) is not none)
+    }
+
+    spots.append(@houses_beside(stretch, :left).map(row => row.0))
+    spots.append(@houses_beside(stretch, :right).map(row => row.0))
+  }
+
+  spots
+}
+
+fn Atlas.move_houses(edit self, spots: [Spot], street: Street) {
   claim identical(self, Atlas { ..old self, houses: @houses })
   claim if has_unique_addresses(old @houses) { has_unique_addresses(@houses) }
+  claim every spot: Spot { @house(spot)?.number == (old self).house(spot)?.number }
+  claim if succeeds {
+    every spot: Spot {
+      @house(spot)?.street
+        == if spots.has(spot) { some(street) } else { (old self).house(spot)?.street }
+    }
+  }
 
-  house = @houses.get(spot) else panic("the house was just listed")
-  moved = House { ..house, street }
-  if @is_taken(moved, spot) { fail Refusal.taken }
-  @houses.put(spot, moved)
+  for i, spot in spots {
+    invariant if has_unique_addresses(old @houses) { has_unique_addresses(@houses) }
+    invariant every other: Spot { @house(other)?.number == (old self).house(other)?.number }
+    invariant every other: Spot {
+      @house(other)?.street
+        == if spots[..i].has(other) { some(street) } else { (old self).house(other)?.street }
+    }
+
+    house = @houses.get(spot) else panic("the house was just listed")
+    moved = House { ..house, street }
+    if @is_taken(moved, spot) { fail Refusal.taken }
+    @houses.put(spot, moved)
+  }
 }
 
 fn Atlas.check_size(self, street: Street) {

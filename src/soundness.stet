@@ -5,12 +5,16 @@ part of atlas
 type Segments = store.Table<SegmentId, Segment, store.InMemory, SegmentIndexes>
 type Houses = store.Table<Spot, House, store.InMemory, HouseIndexes>
 
-pub spec fn Atlas.is_sound(self) -> Bool { @is_consistent() and has_whole_lines(@segments) }
+pub spec fn Atlas.is_sound(self) -> Bool {
+  @is_consistent() and has_whole_lines(@segments) and has_road_for_each(@segments, @houses)
+}
 
 // The part that still holds halfway through an edit, when a segment has been retired and its road
 // isn't yet on another.
 pub spec fn Atlas.is_consistent(self) -> Bool {
-  has_unique_addresses(@houses) and has_no_road_twice(@segments)
+  has_unique_addresses(@houses)
+    and has_no_road_twice(@segments)
+    and has_right_streets(@segments, @houses)
 }
 
 pub proof fn new_map_is_sound() { claim Atlas().is_sound() }
@@ -62,7 +66,7 @@ pub spec fn Atlas.has_pieces(self, pieces: [Piece]) -> Bool {
 
 // Adding this segment would keep the map consistent.
 pub spec fn Atlas.has_room_for(self, segment: Segment) -> Bool {
-  every spot: Spot {
+  is_street_of(@houses, segment) and every spot: Spot {
     if segment.route.passes(spot) {
       segment.route.times_past(spot) == 1 and not @has_road_at(spot)
     }
@@ -79,5 +83,51 @@ spec fn has_unique_addresses(houses: Houses) -> Bool {
     if houses.row(spot) is some(house) and houses.row(other) is some(twin) and spot != other {
       house.number != twin.number or not house.street.is_same_as(twin.street)
     }
+  }
+}
+
+spec fn has_road_for_each(segments: Segments, houses: Houses) -> Bool {
+  opaque
+  every spot: Spot {
+    if houses.row(spot) is not none { has_road(segments, spot) }
+  }
+}
+
+// Each house that the segment passes is stored under the segment's street.
+spec fn is_street_of(houses: Houses, segment: Segment) -> Bool {
+  every spot: Spot {
+    if houses.row(spot) is some(house) and segment.route.passes(spot) {
+      house.street.is_same_as(segment.street)
+    }
+  }
+}
+
+spec fn has_right_streets(segments: Segments, houses: Houses) -> Bool {
+  opaque
+  every id: SegmentId {
+    if segments.row(id) is some(segment) { is_street_of(houses, segment) }
+  }
+}
+
+// There's road at this spot, and it's on this street.
+pub spec fn Atlas.is_on_street(self, spot: Spot, street: Street) -> Bool {
+  any id: SegmentId {
+    @segment(id) is some(segment) and segment.route.passes(spot) and segment.street == street
+  }
+}
+
+// This goes by the segments that two houses stand on, and not by the streets that are stored with
+// them.
+pub proof fn no_two_houses_share_an_address(
+  atlas: Atlas,
+  spot: Spot,
+  other: Spot,
+  street: Street,
+  other_street: Street,
+) {
+  require atlas.is_sound() and spot != other
+  require atlas.is_on_street(spot, street) and atlas.is_on_street(other, other_street)
+  claim if atlas.house(spot) is some(house) and atlas.house(other)?.number == house.number {
+    street.key() != other_street.key()
   }
 }
