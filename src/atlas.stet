@@ -1,14 +1,15 @@
 // The stored map, and the rules that every change to it has to follow.
-part soundness
+part soundness, order_lemmas
 
 import server/saved_state
 import server/store
 import ./feed { Entry, Feed }
 import ./frontage { Listing }
+import ./gaps { Gap }
 import ./geometry { Area, Line, Offset, Point }
 import ./grid { Cell }
 import ./house_numbers { HouseNumber, max_letter }
-import ./ranges { Number }
+import ./ranges { Number, Range }
 import ./refusal { Refusal }
 import ./routes { Place, Route, Side, Spot, Stretch }
 import ./segments { Segment, SegmentId }
@@ -254,11 +255,6 @@ pub fn Atlas.retire(edit self, piece: Piece) {
 
 pub spec fn Atlas.house(self, spot: Spot) -> House? { @houses.row(spot) }
 
-// The number of the house that's `at` meters along one side of a route, if there is one.
-pub spec fn Atlas.number_at(self, route: Route, at: Int, side: Side) -> HouseNumber? {
-  @house(try route.ground(at, side))?.number
-}
-
 pub spec fn Atlas.keeps_numbers_of(self, earlier: Atlas) -> Bool {
   every spot: Spot {
     if earlier.houses.row(spot) is some(house) { @houses.row(spot)?.number == house.number }
@@ -345,12 +341,19 @@ pub fn Atlas.add_house(edit self, spot: Spot, take house: House) {
   claim every other: Spot { other == spot or @house(other) == (old self).house(other) }
   claim if succeeds
       and (old self).is_sound()
-      and (old self).is_on_street(spot, (old house).street) {
+      and (old self).is_on_street(spot, (old house).street)
+      and (old self).has_fit_at(spot, (old house).number.number) {
     @is_sound()
   }
 
   if @is_taken(house, spot) { fail Refusal.taken }
   @houses.insert(spot, house)
+  prove if (old self).is_sound() and (old self).has_fit_at(spot, house.number.number) {
+    has_numbers_in_order(@segments, @houses)
+  } by {
+    new_house_keeps_order(old self, @houses, spot, house.number)
+  }
+
   @check_size(house.street)
 }
 
@@ -381,6 +384,14 @@ pub fn Atlas.move_to_street(edit self, piece: Piece, street: Street) {
   @segments.put(piece.id, Segment { ..piece.segment, street })
   @move_houses(@houses_along(piece.segment.route), street)
   @check_size(street)
+  prove every id: SegmentId, spot: Spot {
+    times_past(@segments, id, spot) == times_past(old @segments, id, spot)
+  }
+
+  prove if (old self).is_sound() { has_right_streets(@segments, @houses) }
+  prove if (old self).is_sound() { has_numbers_in_order(@segments, @houses) } by {
+    same_numbers_keep_order(old @houses, @houses)
+  }
 }
 
 // The spots that have a house, on both sides of a route.

@@ -4,8 +4,9 @@ import ./atlas { Atlas, House, Piece, max_houses_per_street, max_segments_per_st
 import ./frontage { Listing }
 import ./gaps { Gap }
 import ./house_numbers { HouseNumber }
+import ./ranges { Range }
 import ./refusal { Refusal }
-import ./routes { Place, Route, Spot }
+import ./routes { Place, Route, Side, Spot }
 import ./segments { Segment, SegmentId }
 import ./streets { Name, Street }
 
@@ -21,7 +22,14 @@ pub fn add(edit atlas: Atlas, segment: Segment) -> SegmentId {
     fail Refusal.drawn
   }
 
-  prove if atlas.is_sound() { atlas.has_room_for(segment) }
+  prove if atlas.is_sound() { atlas.has_room_for(segment) } by {
+    prove every spot: Spot {
+      if route.passes(spot) { not atlas.has_road_at(spot) }
+    }
+
+    atlas.empty_road_is_numbered(segment)
+  }
+
   prove every spot: Spot {
     if route.passes(spot) { route.passes(Spot { ..spot, meter: 0 }) }
   }
@@ -50,13 +58,44 @@ pub fn split(edit atlas: Atlas, id: SegmentId, at: Int) -> (SegmentId, SegmentId
   // On a slanted line, the next meter can round to the same point.
   if near.end() == whole.route.start() or near.end() == whole.route.end() { fail Refusal.junction }
 
-  left = frontage.gap(atlas, whole, :left, cut, cut).map(gap => gap.split_range())
-  right = frontage.gap(atlas, whole, :right, cut, cut).map(gap => gap.split_range())
+  left = split_side(atlas, whole, :left, near, far)
+  right = split_side(atlas, whole, :right, near, far)
   atlas.retire(piece)
   (
-    atlas.add_segment(Segment { ..whole, route: near, left: left?.0, right: right?.0 }),
-    atlas.add_segment(Segment { ..whole, route: far, left: left?.1, right: right?.1 }),
+    atlas.add_segment(Segment { ..whole, route: near, left: left.0, right: right.0 }),
+    atlas.add_segment(Segment { ..whole, route: far, left: left.1, right: right.1 }),
   )
+}
+
+// The ranges of one side, for the two routes that a segment's has been cut into.
+fn split_side(
+  atlas: Atlas,
+  whole: Segment,
+  side: Side,
+  near: Route,
+  far: Route,
+) -> (Range?, Range?) {
+  proved require routes.is_made_of(whole.route, near, far)
+  claim if atlas.is_in_order(whole.route, side, whole.range(side))
+      and whole.route.meters() <= routes.max_meters {
+    atlas.is_in_order(near, side, result.0) and atlas.is_in_order(far, side, result.1)
+  }
+
+  cut = near.length()
+  gap = frontage.gap(atlas, whole, side, cut, cut) else {
+    proof atlas.cut_keeps_side_empty(whole.route, near, far, side)
+    return (none, none)
+  }
+
+  ranges = gap.split_range()
+  prove if atlas.is_in_order(whole.route, side, gap.range)
+      and whole.route.meters() <= routes.max_meters {
+    atlas.is_in_order(near, side, ranges.0) and atlas.is_in_order(far, side, ranges.1)
+  } by {
+    atlas.cut_keeps_order(whole.route, near, far, side, gap)
+  }
+
+  ranges
 }
 
 // Makes the road run against the way that this id ran, and returns the segments that it's now on.
@@ -76,6 +115,11 @@ pub fn reverse(edit atlas: Atlas, id: SegmentId) -> List<SegmentId> {
     invariant every j in i..pieces.size { atlas.segment(pieces[j].id) == pieces[j].segment }
 
     if piece.segment.route.runs_with(route) {
+      prove if atlas.is_consistent() { atlas.is_numbered(piece.segment.reversed()) } by {
+        atlas.segment_is_numbered(piece)
+        atlas.reversal_keeps_order(piece.segment)
+      }
+
       atlas.retire(piece)
       ids.push(atlas.add_segment(piece.segment.reversed()))
     } else {
@@ -108,10 +152,26 @@ pub fn join(edit atlas: Atlas, first_id: SegmentId, second_id: SegmentId) -> Seg
   if not (first.ends_there and second.ends_there) { fail Refusal.joined }
   if atlas.segments_ending_at(one.start()) > 2 { fail Refusal.in_use }
 
-  joined = first.outward().reversed().followed_by(second.outward())
+  (behind, ahead) = (first.outward().reversed(), second.outward())
+  joined = behind.followed_by(ahead)
+  prove if atlas.is_sound() {
+    atlas.is_numbered(joined) and atlas.is_numbered(joined.reversed())
+  } by {
+    atlas.segment_is_numbered(first.piece)
+    atlas.segment_is_numbered(second.piece)
+    atlas.reversal_keeps_order(first.piece.segment)
+    atlas.reversal_keeps_order(first.outward())
+    atlas.reversal_keeps_order(second.piece.segment)
+    atlas.join_keeps_order(behind, ahead)
+    atlas.reversal_keeps_order(joined)
+  }
+
+  whole = if first.runs_outward { joined.reversed() } else { joined }
+  prove routes.has_road_of(whole.route, first.piece.segment.route, second.piece.segment.route)
   atlas.retire(first.piece)
   atlas.retire(second.piece)
-  atlas.add_segment(if first.runs_outward { joined.reversed() } else { joined })
+  prove if (old atlas).is_sound() { atlas.has_room_for(whole) }
+  atlas.add_segment(whole)
 }
 
 // Turns both routes to start where they meet. If they meet twice, that's at the first one's end.
@@ -228,6 +288,12 @@ pub fn place_house(
   lot = find_lot(atlas, id, place)
   number = wanted else lot.best_number(atlas)
   if not lot.gap.fits(number.number) { fail Refusal.unfit }
+  prove if atlas.is_sound() { atlas.has_fit_at(lot.spot, number.number) } by {
+    atlas.segment_is_numbered(lot.piece)
+    prove atlas.has_fit(lot.piece.segment, lot.place.at, lot.place.side, number.number)
+    atlas.one_fit_is_enough(lot.piece, lot.place, lot.spot, number.number)
+  }
+
   listing = lot.listing(number)
   atlas.add_house(lot.spot, listing.house)
   listing

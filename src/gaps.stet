@@ -132,6 +132,23 @@ pub fn Gap.split_range(self) -> (Range, Range) {
   claim if @before.house is some(house) { result.0.has(house.number) }
   claim if @after.house is some(house) { result.1.has(house.number) }
 
+  // Those houses are in the same order in the piece's range.
+  claim every near: Number, far: Number {
+    if @before.house is some(house)
+        and @range.has_in_order(near, far)
+        and @range.has_in_order(far, house.number) {
+      result.0.has_in_order(near, far)
+    }
+  }
+
+  claim every near: Number, far: Number {
+    if @after.house is some(house)
+        and @range.has_in_order(house.number, near)
+        and @range.has_in_order(near, far) {
+      result.1.has_in_order(near, far)
+    }
+  }
+
   // No number is lost or made up, and the pieces can be joined again.
   claim every number: Number {
     @range.has(number) == (result.0.has(number) or result.1.has(number))

@@ -31,12 +31,29 @@ pub fn Range.has(self, number: Int) -> Bool {
   @low() <= number <= @high() and @scheme.allows(number)
 }
 
+// Both numbers are in the range, and `near` doesn't come after `far` on the way from its start.
+pub spec fn Range.has_in_order(self, near: Int, far: Int) -> Bool {
+  (@first <= near <= far <= @last or @first >= near >= far >= @last)
+    and (@scheme is :mixed or ((near - @first) % 2 == 0 and (far - @first) % 2 == 0))
+}
+
 // Returns none unless `next` carries on from this range, in the same scheme and direction.
 pub fn Range.followed_by(self, next: Range) -> Range? {
   // Every house on either piece is still in range.
   claim if result is some(whole) {
     every number: Number {
       if @has(number) or next.has(number) { whole.has(number) }
+    }
+  }
+
+  // So is their order, with this piece's houses first.
+  claim if result is some(whole) {
+    every near: Number, far: Number {
+      if @has_in_order(near, far)
+          or next.has_in_order(near, far)
+          or (@has_in_order(near, near) and next.has_in_order(far, far)) {
+        whole.has_in_order(near, far)
+      }
     }
   }
 

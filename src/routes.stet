@@ -159,6 +159,8 @@ pub fn Route.place_of(self, spot: Spot) -> Place? {
     none => every at: Int, side: Side { @ground(at, side) != spot }
   }
 
+  claim (result is not none) == @passes(spot)
+
   var passed = 0
   for i, stretch in @stretches {
     invariant passed == total(@stretches[..i])
@@ -250,6 +252,8 @@ pub fn Route.followed_by(self, next: Route) -> Route {
 
 // ## Terms for claims
 
+pub const max_meters = 1 << 40
+
 spec fn span(stretch: Stretch) -> Int { (stretch.to - stretch.from).abs() }
 
 pub spec fn Stretch.has(self, spot: Spot) -> Bool {
@@ -329,6 +333,19 @@ pub proof fn walk_within(stretches: [Stretch], i: Int) {
   }
 
   prove stretches == stretches[..i] + stretches[i..]
+}
+
+// A route that passes a spot once has just one place for it.
+pub proof fn walk_once(stretches: [Stretch], at: Int, side: Side, other: Int, other_side: Side) {
+  claim if walk(stretches, at, side) is some(spot)
+      and walk(stretches, other, other_side) == spot
+      and times_past(stretches, spot) == 1 {
+    at == other and side == other_side
+  }
+
+  if stretches.size > 0 {
+    walk_once(stretches[1..], at - span(stretches[0]), side, other - span(stretches[0]), other_side)
+  }
 }
 
 // A stretch passes the same spots as its two halves.

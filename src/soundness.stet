@@ -15,6 +15,7 @@ pub spec fn Atlas.is_consistent(self) -> Bool {
   has_unique_addresses(@houses)
     and has_no_road_twice(@segments)
     and has_right_streets(@segments, @houses)
+    and has_numbers_in_order(@segments, @houses)
 }
 
 pub proof fn new_map_is_sound() { claim Atlas().is_sound() }
@@ -66,7 +67,7 @@ pub spec fn Atlas.has_pieces(self, pieces: [Piece]) -> Bool {
 
 // Adding this segment would keep the map consistent.
 pub spec fn Atlas.has_room_for(self, segment: Segment) -> Bool {
-  is_street_of(@houses, segment) and every spot: Spot {
+  is_street_of(@houses, segment) and @is_numbered(segment) and every spot: Spot {
     if segment.route.passes(spot) {
       segment.route.times_past(spot) == 1 and not @has_road_at(spot)
     }
@@ -129,5 +130,82 @@ pub proof fn no_two_houses_share_an_address(
   require atlas.is_on_street(spot, street) and atlas.is_on_street(other, other_street)
   claim if atlas.house(spot) is some(house) and atlas.house(other)?.number == house.number {
     street.key() != other_street.key()
+  }
+}
+
+// ## Numbers
+
+// The number of the house that's `at` meters along one side of a route, if there is one.
+spec fn number_at(houses: Houses, route: Route, at: Int, side: Side) -> HouseNumber? {
+  houses.row(try route.ground(at, side))?.number
+}
+
+// The houses on this side are in its range, and in the range's order. With no range, it has none.
+spec fn is_in_order(houses: Houses, route: Route, side: Side, range: Range?) -> Bool {
+  opaque
+  every near: Int, far: Int {
+    if near <= far
+        and number_at(houses, route, near, side) is some(first)
+        and number_at(houses, route, far, side) is some(second) {
+      range is some(numbers) and numbers.has_in_order(first.number, second.number)
+    }
+  }
+}
+
+spec fn is_numbered(houses: Houses, segment: Segment) -> Bool {
+  is_in_order(houses, segment.route, :left, segment.left)
+    and is_in_order(houses, segment.route, :right, segment.right)
+}
+
+// The limit on a length is far above any real one, and says that an Int can hold each distance.
+spec fn has_numbers_in_order(segments: Segments, houses: Houses) -> Bool {
+  opaque
+  every id: SegmentId {
+    if segments.row(id) is some(segment) {
+      is_numbered(houses, segment) and segment.route.meters() <= routes.max_meters
+    }
+  }
+}
+
+pub spec fn Atlas.number_at(self, route: Route, at: Int, side: Side) -> HouseNumber? {
+  number_at(@houses, route, at, side)
+}
+
+pub spec fn Atlas.is_in_order(self, route: Route, side: Side, range: Range?) -> Bool {
+  is_in_order(@houses, route, side, range)
+}
+
+pub spec fn Atlas.is_numbered(self, segment: Segment) -> Bool { is_numbered(@houses, segment) }
+
+// A house with this number would be in the side's range, and in order with each house on that side.
+pub spec fn Atlas.has_fit(self, segment: Segment, at: Int, side: Side, number: Int) -> Bool {
+  segment.range(side) is some(range) and range.has_in_order(number, number) and every other: Int {
+    if @number_at(segment.route, other, side) is some(house) {
+      if other < at {
+        range.has_in_order(house.number, number)
+      } else {
+        range.has_in_order(number, house.number)
+      }
+    }
+  }
+}
+
+// The number fits wherever a segment passes this spot.
+pub spec fn Atlas.has_fit_at(self, spot: Spot, number: Int) -> Bool {
+  every id: SegmentId, at: Int, side: Side {
+    if @segment(id) is some(segment) and segment.route.ground(at, side) == spot {
+      @has_fit(segment, at, side, number)
+    }
+  }
+}
+
+pub proof fn each_house_is_in_its_range(atlas: Atlas, id: SegmentId, spot: Spot) {
+  require atlas.is_sound()
+  claim if atlas.house(spot) is some(house)
+      and atlas.segment(id) is some(segment)
+      and segment.route.passes(spot) {
+    segment.route.place_of(spot) is some(place)
+      and segment.range(place.side) is some(range)
+      and range.has(house.number.number)
   }
 }

@@ -1,0 +1,166 @@
+// Why each kind of edit keeps the houses on a side in range and in order.
+part of atlas
+
+pub proof fn Atlas.segment_is_numbered(self, piece: Piece) {
+  require @is_consistent() and @segment(piece.id) == piece.segment
+  claim @is_numbered(piece.segment) and piece.segment.route.meters() <= routes.max_meters
+}
+
+pub proof fn Atlas.reversal_keeps_order(self, segment: Segment) {
+  require segment.route.meters() <= 2 * routes.max_meters
+  claim if @is_numbered(segment) { @is_numbered(segment.reversed()) }
+
+  spec turned = segment.reversed()
+  spec last = segment.route.meters() - 1
+  prove every at in 0..=last {
+    every side: Side {
+      turned.route.ground(last - (last - at), side) == segment.route.ground(last - at, side.other())
+    }
+  }
+
+  prove every at: Int, side: Side {
+    @number_at(turned.route, at, side) == @number_at(segment.route, last - at, side.other())
+  }
+}
+
+proof fn Atlas.cut_keeps_numbers(self, whole: Route, head: Route, tail: Route, side: Side) {
+  require routes.is_made_of(whole, head, tail) and whole.meters() <= routes.max_meters
+  claim every at in 0..head.meters() { @number_at(head, at, side) == @number_at(whole, at, side) }
+
+  claim every at in 0..tail.meters() {
+    @number_at(tail, at, side) == @number_at(whole, head.meters() + at, side)
+  }
+}
+
+pub proof fn Atlas.cut_keeps_side_empty(self, whole: Route, head: Route, tail: Route, side: Side) {
+  require routes.is_made_of(whole, head, tail)
+  claim if @is_in_order(whole, side, none) and whole.meters() <= routes.max_meters {
+    @is_in_order(head, side, none) and @is_in_order(tail, side, none)
+  }
+
+  if whole.meters() <= routes.max_meters { @cut_keeps_numbers(whole, head, tail, side) }
+}
+
+// Every house before the cut is at or before the gap's first neighbor, and so on for those after.
+pub proof fn Atlas.cut_keeps_order(
+  self,
+  whole: Route,
+  head: Route,
+  tail: Route,
+  side: Side,
+  gap: Gap,
+) {
+  require routes.is_made_of(whole, head, tail) and whole.meters() <= routes.max_meters
+  require @is_in_order(whole, side, gap.range)
+  require frontage.is_gap(self, whole, side, head.meters(), head.meters(), gap)
+  claim @is_in_order(head, side, gap.split_range().0)
+  claim @is_in_order(tail, side, gap.split_range().1)
+
+  @cut_keeps_numbers(whole, head, tail, side)
+  prove every at: Int {
+    if @number_at(head, at, side) is some(house) {
+      gap.before.house is some(next) and gap.range.has_in_order(house.number, next.number)
+    }
+  }
+
+  prove every at: Int {
+    if @number_at(tail, at, side) is some(house) {
+      gap.after.house is some(next) and gap.range.has_in_order(next.number, house.number)
+    }
+  }
+
+  prove @is_in_order(head, side, gap.range)
+  prove @is_in_order(tail, side, gap.range)
+}
+
+pub proof fn Atlas.join_keeps_order(self, first: Segment, second: Segment) {
+  require @is_numbered(first) and @is_numbered(second)
+  claim if first.followed_by(second) returns whole { @is_numbered(whole) }
+}
+
+pub proof fn Atlas.empty_road_is_numbered(self, segment: Segment) {
+  require every spot: Spot {
+    if segment.route.passes(spot) { @house(spot) is none }
+  }
+
+  claim @is_numbered(segment)
+
+  prove every at: Int, side: Side { @number_at(segment.route, at, side) is none }
+}
+
+// No other segment passes the spot, and this one does so just once.
+pub proof fn Atlas.one_fit_is_enough(self, piece: Piece, place: Place, spot: Spot, number: Int) {
+  require @is_sound() and @segment(piece.id) == piece.segment
+  require piece.segment.route.ground(place.at, place.side) == spot
+  require @has_fit(piece.segment, place.at, place.side, number)
+  claim @has_fit_at(spot, number)
+
+  prove times_past(@segments, piece.id, spot) == 1
+  prove every id: SegmentId, at: Int, side: Side {
+    if @segment(id) is some(segment) and segment.route.ground(at, side) == spot {
+      id == piece.id and at == place.at and side == place.side
+    }
+  } by {
+    prove times_past(@segments, id, spot) > 0
+    routes.walk_once(piece.segment.route.stretches, at, side, place.at, place.side)
+  }
+}
+
+// The houses have the numbers that they had, apart from a new one that fits.
+proof fn new_house_keeps_order(before: Atlas, after: Houses, spot: Spot, number: HouseNumber) {
+  require has_numbers_in_order(before.segments, before.houses)
+  require before.has_fit_at(spot, number.number)
+  require every other: Spot {
+    after.row(other)?.number
+      == if other == spot { some(number) } else { before.house(other)?.number }
+  }
+
+  claim has_numbers_in_order(before.segments, after)
+
+  prove every id: SegmentId, side: Side {
+    if before.segment(id) is some(segment) {
+      is_in_order(after, segment.route, side, segment.range(side))
+    }
+  } by {
+    if before.segment(id) is some(segment) {
+      new_house_keeps_side(before, after, segment, side, spot, number)
+    }
+  }
+}
+
+proof fn new_house_keeps_side(
+  before: Atlas,
+  after: Houses,
+  segment: Segment,
+  side: Side,
+  spot: Spot,
+  number: HouseNumber,
+) {
+  require before.is_in_order(segment.route, side, segment.range(side))
+  require every at: Int {
+    if segment.route.ground(at, side) == spot { before.has_fit(segment, at, side, number.number) }
+  }
+
+  require every other: Spot {
+    after.row(other)?.number
+      == if other == spot { some(number) } else { before.house(other)?.number }
+  }
+
+  claim is_in_order(after, segment.route, side, segment.range(side))
+
+  prove every at: Int {
+    number_at(after, segment.route, at, side)
+      == if segment.route.ground(at, side) == spot {
+        some(number)
+      } else {
+        before.number_at(segment.route, at, side)
+      }
+  }
+}
+
+proof fn same_numbers_keep_order(before: Houses, after: Houses) {
+  require every spot: Spot { after.row(spot)?.number == before.row(spot)?.number }
+  claim every route: Route, side: Side, range: Range? {
+    if is_in_order(before, route, side, range) { is_in_order(after, route, side, range) }
+  }
+}
