@@ -1,5 +1,5 @@
 // The stored map, and the rules that every change to it has to follow.
-part soundness, order_lemmas
+part soundness, lemmas
 
 import server/saved_state
 import server/store
@@ -87,7 +87,10 @@ pub Atlas is saved_state.Stored {
     proved require kept_houses_stay
 
     if not tx.skips_proof {
-      proved require if before.is_sound() { after.is_sound() }
+      proved require if before.is_sound() { after.is_sound() and after.keeps_ids_of(before) }
+      proved require every spot: Spot {
+        if before.has_road_at(spot) { after.has_road_at(spot) }
+      }
     }
   }
 }
@@ -127,6 +130,8 @@ pub data Piece { id: SegmentId, segment: Segment }
 
 // The route that an id names, even if it has been retired.
 pub fn Atlas.route(self, id: SegmentId) -> Route {
+  claim if succeeds { result == @route_of(id) }
+
   @segments.get(id)?.route else @retired.get(id) else fail Refusal.missing
 }
 
@@ -209,6 +214,7 @@ pub fn Atlas.segments_ending_at(self, point: Point) -> Int {
 
 pub fn Atlas.add_segment(edit self, take segment: Segment) -> SegmentId {
   claim @has_houses_of(old self)
+  claim if (old self).is_consistent() { @keeps_ids_of(old self) }
   claim if succeeds {
     (old self).segment(result) is none and @segment(result) == old segment
   }
@@ -237,7 +243,7 @@ pub fn Atlas.add_segment(edit self, take segment: Segment) -> SegmentId {
 // The caller has to add segments that cover the same road.
 pub fn Atlas.retire(edit self, piece: Piece) {
   proved require @segment(piece.id) == piece.segment
-  claim @has_houses_of(old self)
+  claim @has_houses_of(old self) and @keeps_ids_of(old self)
   claim every id: SegmentId {
     @segment(id) == if id == piece.id { none } else { (old self).segment(id) }
   }
@@ -377,7 +383,7 @@ pub fn Atlas.move_to_street(edit self, piece: Piece, street: Street) {
   proved require @segment(piece.id) == piece.segment
   claim @keeps_numbers_of(old self)
   claim every id: SegmentId { id == piece.id or @segment(id) == (old self).segment(id) }
-  claim @has_roads_of(old self)
+  claim @has_roads_of(old self) and @keeps_ids_of(old self)
   claim if succeeds and (old self).is_sound() { @is_sound() }
 
   if piece.segment.street == street { return }

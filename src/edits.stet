@@ -14,8 +14,16 @@ import ./streets { Name, Street }
 
 pub fn add(edit atlas: Atlas, segment: Segment) -> SegmentId {
   require segment.route.stretches.all(stretch => stretch.low() == 0)  // It has whole lines.
+  claim if succeeds {
+    every spot: Spot {
+      atlas.has_road_at(spot) == ((old atlas).has_road_at(spot) or segment.route.passes(spot))
+    }
+  }
+
   claim atlas.has_houses_of(old atlas)
-  claim if succeeds and (old atlas).is_sound() { atlas.is_sound() }
+  claim if succeeds and (old atlas).is_sound() {
+    atlas.is_sound() and atlas.keeps_ids_of(old atlas)
+  }
 
   route = segment.route
   if route.repeats_a_line() or route.stretches.any(stretch => atlas.has_road_on(stretch.line)) {
@@ -41,7 +49,18 @@ pub fn add(edit atlas: Atlas, segment: Segment) -> SegmentId {
 pub fn split(edit atlas: Atlas, id: SegmentId, at: Int) -> (SegmentId, SegmentId) {
   claim atlas.has_houses_of(old atlas)
   claim if succeeds { atlas.has_roads_of(old atlas) }
-  claim if succeeds and (old atlas).is_sound() { atlas.is_sound() }
+  claim if succeeds and (old atlas).is_sound() {
+    atlas.is_sound() and atlas.keeps_ids_of(old atlas)
+  }
+
+  // The two pieces meet just before the meter that the clerk named, whichever way the road runs
+  // now.
+  claim if succeeds {
+    (old atlas).ground(id, at, :left) is some(spot)
+      and atlas.segment(result.0)?.route is some(near)
+      and atlas.segment(result.1)?.route is some(far)
+      and (far.ground(0, :left) == spot or near.ground(near.meters() - 1, :right) == spot)
+  }
 
   route = atlas.route(id)
   if at == 0 { fail Refusal.off_end }
@@ -60,11 +79,17 @@ pub fn split(edit atlas: Atlas, id: SegmentId, at: Int) -> (SegmentId, SegmentId
 
   left = split_side(atlas, whole, :left, near, far)
   right = split_side(atlas, whole, :right, near, far)
+  head = Segment { ..whole, route: near, left: left.0, right: right.0 }
+  tail = Segment { ..whole, route: far, left: left.1, right: right.1 }
+  prove if atlas.is_sound() { atlas.is_numbered(head) and atlas.is_numbered(tail) } by {
+    atlas.segment_is_numbered(piece)
+  }
+
   atlas.retire(piece)
-  (
-    atlas.add_segment(Segment { ..whole, route: near, left: left.0, right: right.0 }),
-    atlas.add_segment(Segment { ..whole, route: far, left: left.1, right: right.1 }),
-  )
+  prove if (old atlas).is_sound() { atlas.has_room_for(head) }
+  head_id = atlas.add_segment(head)
+  prove if (old atlas).is_sound() { atlas.has_room_for(tail) }
+  (head_id, atlas.add_segment(tail))
 }
 
 // The ranges of one side, for the two routes that a segment's has been cut into.
@@ -103,7 +128,9 @@ fn split_side(
 pub fn reverse(edit atlas: Atlas, id: SegmentId) -> List<SegmentId> {
   claim atlas.has_houses_of(old atlas)
   claim if succeeds { atlas.has_roads_of(old atlas) }
-  claim if succeeds and (old atlas).is_sound() { atlas.is_sound() }
+  claim if succeeds and (old atlas).is_sound() {
+    atlas.is_sound() and atlas.keeps_ids_of(old atlas)
+  }
 
   route = atlas.route(id)
   pieces = atlas.pieces(route)
@@ -111,7 +138,10 @@ pub fn reverse(edit atlas: Atlas, id: SegmentId) -> List<SegmentId> {
   var ids = List<SegmentId>()
   for i, piece in pieces {
     invariant atlas.has_houses_of(old atlas) and atlas.has_roads_of(old atlas)
-    invariant if (old atlas).is_consistent() { atlas.is_consistent() }
+    invariant if (old atlas).is_consistent() {
+      atlas.is_consistent() and atlas.keeps_ids_of(old atlas)
+    }
+
     invariant every j in i..pieces.size { atlas.segment(pieces[j].id) == pieces[j].segment }
 
     if piece.segment.route.runs_with(route) {
@@ -144,7 +174,9 @@ fn check_street_sized(atlas: Atlas, pieces: [Piece]) {
 pub fn join(edit atlas: Atlas, first_id: SegmentId, second_id: SegmentId) -> SegmentId {
   claim atlas.has_houses_of(old atlas)
   claim if succeeds { atlas.has_roads_of(old atlas) }
-  claim if succeeds and (old atlas).is_sound() { atlas.is_sound() }
+  claim if succeeds and (old atlas).is_sound() {
+    atlas.is_sound() and atlas.keeps_ids_of(old atlas)
+  }
 
   (one, other) = away_from_junction(atlas.route(first_id), atlas.route(second_id))
   (first, second) = (find_arm(atlas, one), find_arm(atlas, other))
@@ -168,6 +200,7 @@ pub fn join(edit atlas: Atlas, first_id: SegmentId, second_id: SegmentId) -> Seg
 
   whole = if first.runs_outward { joined.reversed() } else { joined }
   prove routes.has_road_of(whole.route, first.piece.segment.route, second.piece.segment.route)
+  proof if atlas.is_sound() { atlas.join_keeps_street(first.piece, second.piece, whole) }
   atlas.retire(first.piece)
   atlas.retire(second.piece)
   prove if (old atlas).is_sound() { atlas.has_room_for(whole) }
@@ -190,6 +223,8 @@ fn away_from_junction(first: Route, second: Route) -> (Route, Route) {
 data Arm { piece: Piece, runs_outward: Bool, ends_there: Bool }
 
 fn find_arm(atlas: Atlas, outward: Route) -> Arm {
+  claim atlas.segment(result.piece.id) == result.piece.segment
+
   spot = outward.spot(Place { at: 0, side: :left }) else panic("a segment has a first meter")
   (piece, place) = atlas.locate(spot)
   runs_outward = place.side is :left
@@ -207,7 +242,9 @@ fn Arm.outward(self) -> Segment {
 pub fn rename(edit atlas: Atlas, street: Street, name: Name) {
   claim atlas.keeps_numbers_of(old atlas)
   claim if succeeds { atlas.has_roads_of(old atlas) }
-  claim if succeeds and (old atlas).is_sound() { atlas.is_sound() }
+  claim if succeeds and (old atlas).is_sound() {
+    atlas.is_sound() and atlas.keeps_ids_of(old atlas)
+  }
 
   pieces = atlas.pieces_of_street(street)
   first = pieces.first() else fail Refusal.missing
@@ -221,7 +258,9 @@ pub fn rename(edit atlas: Atlas, street: Street, name: Name) {
 pub fn assign(edit atlas: Atlas, id: SegmentId, street: Street) {
   claim atlas.keeps_numbers_of(old atlas)
   claim if succeeds { atlas.has_roads_of(old atlas) }
-  claim if succeeds and (old atlas).is_sound() { atlas.is_sound() }
+  claim if succeeds and (old atlas).is_sound() {
+    atlas.is_sound() and atlas.keeps_ids_of(old atlas)
+  }
 
   route = atlas.route(id)
   pieces = atlas.pieces(route)
@@ -235,11 +274,13 @@ fn move_all(edit atlas: Atlas, pieces: [Piece], street: Street) {
   proved require atlas.has_pieces(pieces)
   claim atlas.keeps_numbers_of(old atlas)
   claim if succeeds { atlas.has_roads_of(old atlas) }
-  claim if succeeds and (old atlas).is_sound() { atlas.is_sound() }
+  claim if succeeds and (old atlas).is_sound() {
+    atlas.is_sound() and atlas.keeps_ids_of(old atlas)
+  }
 
   for i, piece in pieces {
     invariant atlas.keeps_numbers_of(old atlas) and atlas.has_roads_of(old atlas)
-    invariant if (old atlas).is_sound() { atlas.is_sound() }
+    invariant if (old atlas).is_sound() { atlas.is_sound() and atlas.keeps_ids_of(old atlas) }
     invariant every j in i..pieces.size { atlas.segment(pieces[j].id) == pieces[j].segment }
 
     atlas.move_to_street(piece, street)
@@ -283,7 +324,24 @@ pub fn place_house(
 ) -> Listing {
   claim atlas.keeps_numbers_of(old atlas)
   claim if succeeds { atlas.has_roads_of(old atlas) }
-  claim if succeeds and (old atlas).is_sound() { atlas.is_sound() }
+  claim if succeeds and (old atlas).is_sound() {
+    atlas.is_sound() and atlas.keeps_ids_of(old atlas)
+  }
+
+  // One house is added, on the empty spot that the clerk named, and the result says where that is
+  // now.
+  claim if succeeds {
+    (old atlas).ground(id, place.at, place.side) is some(spot)
+      and (old atlas).house(spot) is none
+      and atlas.house(spot) == result.house
+      and atlas.segment(result.segment) is some(segment)
+      and segment.route.ground(result.place.at, result.place.side) == spot
+      and every other: Spot {
+        other == spot or atlas.house(other) == (old atlas).house(other)
+      }
+  }
+
+  claim if succeeds and wanted is some(number) { result.house.number == number }
 
   lot = find_lot(atlas, id, place)
   number = wanted else lot.best_number(atlas)

@@ -8,10 +8,19 @@ import ./geometry { Area, Point }
 import ./ranges { Range }
 import ./requests { Command, Query }
 import ./streets { Street }
+import ./routes { Spot }
 
 pub fn to_command(edit atlas: Atlas, command: Command) -> Text {
   claim atlas.keeps_numbers_of(old atlas)
-  claim if succeeds and (old atlas).is_sound() { atlas.is_sound() }
+  claim if succeeds and (old atlas).is_sound() {
+    atlas.is_sound() and atlas.keeps_ids_of(old atlas)
+  }
+
+  claim if succeeds {
+    every spot: Spot {
+      if (old atlas).has_road_at(spot) { atlas.has_road_at(spot) }
+    }
+  }
 
   match command {
     :add(segment) => "OK {edits.add(edit atlas, segment)}\n"

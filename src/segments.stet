@@ -23,7 +23,7 @@ spec fn Segment.allows(self, side: Side, number: Number) -> Bool {
 
 // The sides change names, and each keeps its numbers where they were.
 pub fn Segment.reversed(self) -> Segment {
-  claim result.route == @route.reversed()
+  claim result.route == @route.reversed() and result.street == @street
   claim every side: Side, number: Number {
     result.allows(side.other(), number) == @allows(side, number)
   }
@@ -38,6 +38,7 @@ pub fn Segment.reversed(self) -> Segment {
 
 // `next` has to begin where this segment ends.
 pub fn Segment.followed_by(self, next: Segment) -> Segment {
+  claim if succeeds { result.street == @street and @street.is_same_as(next.street) }
   claim if succeeds { routes.is_made_of(result.route, @route, next.route) }
   claim if succeeds { routes.has_road_of(result.route, @route, next.route) }
   claim if succeeds {

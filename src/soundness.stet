@@ -12,13 +12,44 @@ pub spec fn Atlas.is_sound(self) -> Bool {
 // The part that still holds halfway through an edit, when a segment has been retired and its road
 // isn't yet on another.
 pub spec fn Atlas.is_consistent(self) -> Bool {
-  has_unique_addresses(@houses)
+  has_issued_each_id(@segments, @retired, @last_id)
+    and has_unique_addresses(@houses)
     and has_no_road_twice(@segments)
     and has_right_streets(@segments, @houses)
     and has_numbers_in_order(@segments, @houses)
 }
 
 pub proof fn new_map_is_sound() { claim Atlas().is_sound() }
+
+// ## Ids
+
+spec fn has_issued_each_id(
+  segments: Segments,
+  retired: store.Table<SegmentId, Route>,
+  last_id: Int,
+) -> Bool {
+  opaque
+  every id: SegmentId {
+    if segments.row(id) is not none or retired.row(id) is not none { Int(id) <= last_id }
+  }
+}
+
+// The route that an id names, even if it has been retired.
+pub spec fn Atlas.route_of(self, id: SegmentId) -> Route? {
+  if @segments.row(id) is some(segment) { segment.route } else { @retired.row(id) }
+}
+
+// So a distance and a side mean what they did when the clerk looked.
+pub spec fn Atlas.keeps_ids_of(self, earlier: Atlas) -> Bool {
+  every id: SegmentId {
+    if earlier.route_of(id) is some(route) { @route_of(id) == route }
+  }
+}
+
+// The spot that's `at` meters along one side of the route that an id names.
+pub spec fn Atlas.ground(self, id: SegmentId, at: Int, side: Side) -> Spot? {
+  (try @route_of(id)).ground(at, side)
+}
 
 // ## Roads
 

@@ -1,4 +1,4 @@
-// Why each kind of edit keeps the houses on a side in range and in order.
+// Why each kind of edit keeps the map sound. Most of these are about the order of the houses.
 part of atlas
 
 pub proof fn Atlas.segment_is_numbered(self, piece: Piece) {
@@ -76,6 +76,20 @@ pub proof fn Atlas.cut_keeps_order(
 pub proof fn Atlas.join_keeps_order(self, first: Segment, second: Segment) {
   require @is_numbered(first) and @is_numbered(second)
   claim if first.followed_by(second) returns whole { @is_numbered(whole) }
+}
+
+pub proof fn Atlas.join_keeps_street(self, first: Piece, second: Piece, whole: Segment) {
+  require @is_sound() and first.id != second.id
+  require @segment(first.id) == first.segment and @segment(second.id) == second.segment
+  require routes.has_road_of(whole.route, first.segment.route, second.segment.route)
+  require whole.street == first.segment.street and whole.street.is_same_as(second.segment.street)
+  claim is_street_of(@houses, whole)
+  claim every spot: Spot { whole.route.times_past(spot) <= 1 }
+
+  prove is_street_of(@houses, first.segment) and is_street_of(@houses, second.segment)
+  prove every spot: Spot {
+    times_past(@segments, first.id, spot) + times_past(@segments, second.id, spot) <= 1
+  }
 }
 
 pub proof fn Atlas.empty_road_is_numbered(self, segment: Segment) {
