@@ -8,7 +8,7 @@ import ./frontage { Listing }
 import ./gaps { Gap }
 import ./geometry { Area, Line, Offset, Point }
 import ./grid { Cell }
-import ./house_numbers { HouseNumber, max_letter }
+import ./house_numbers { HouseNumber, Letter, max_letter }
 import ./ranges { Number, Range }
 import ./refusal { Refusal }
 import ./routes { Place, Route, Side, Spot, Stretch }
@@ -48,12 +48,14 @@ SegmentIndexes is store.Indexes<SegmentId, Segment> {
 
 pub data House { street: Street, number: HouseNumber }
 
-data HouseIndexes { address: store.Index<(StreetKey, HouseNumber)> }
+type Address = (StreetKey, Number, Letter)
+
+fn House.address(self) -> Address { (@street.key(), @number.number, @number.letter) }
+
+data HouseIndexes { address: store.Index<Address> }
 
 HouseIndexes is store.Indexes<Spot, House> {
-  fn add_keys(edit self, _spot: Spot, house: House) {
-    @address.add_unique((house.street.key(), house.number))
-  }
+  fn add_keys(edit self, _spot: Spot, house: House) { @address.add_unique(house.address()) }
 }
 
 // A house is kept under its spot, and doesn't say which segment it's on. So no edit to segments has
@@ -311,22 +313,48 @@ inline fn Atlas.walk_beside(self, stretch: Stretch, side: Side) -> store.Iter<Sp
   if stretch.is_forward() { walk } else { walk.reversed() }
 }
 
-spec fn comes_before(spot: Spot, bound: store.Prefix<Spot>) -> Bool { bound.follows(spot) }
-
-// The spots on one side of a line are next to each other in the table.
-proof fn keys_between(low: Spot, high: Offset, spot: Spot) {
-  claim (not comes_before(spot, low) and comes_before(spot, Spot { ..low, meter: high }))
-    == (spot.line == low.line and spot.is_left == low.is_left and low.meter <= spot.meter < high)
-}
-
 // The numbers from `low` to `high` that are in use on a street, with their letters.
 pub fn Atlas.numbers_between(self, street: Street, low: Number, high: Number) -> Set<HouseNumber> {
+  claim every number in result { @has_address(street, number) }
+  claim every number: HouseNumber {
+    if low <= number.number <= high and @has_address(street, number) { result.has(number) }
+  }
+
   key = street.key()
-  walk = @houses
-    .all_by(it => it.address)
-    .from((key, HouseNumber { number: low }))
-    .through((key, HouseNumber { number: high, letter: max_letter }))
-  Set.of(walk.map(row => row.value().number))
+  prove every address: Address {
+    if is_between(address, key, (key, low), (key, high)) {
+      address.0 == key
+    } else {
+      address.0 != key or not low <= address.1 <= high
+    }
+  } by {
+    address_is_not_before(address, key, low)
+    addresses_in_order(address, key, high)
+  }
+
+  Set.of(@houses_between(key, (key, low), (key, high)).map(house => house.number))
+}
+
+fn Atlas.houses_between(
+  self,
+  key: StreetKey,
+  first: (StreetKey, Number),
+  last: (StreetKey, Number),
+) -> List<House> {
+  claim every house in result { is_between(house.address(), key, first, last) }
+  claim every house in result {
+    house.street.key() returns _ and any spot: Spot { @house(spot) == house }
+  }
+
+  claim every spot: Spot {
+    if @house(spot) is some(house) {
+      if house.address() returns address {
+        if is_between(address, key, first, last) { result.has(house) }
+      }
+    }
+  }
+
+  @houses.all_by(it => it.address).under(key).from(first).through(last).values()
 }
 
 // Whether a house at some other spot has this one's address.
@@ -337,8 +365,7 @@ fn Atlas.is_taken(self, house: House, spot: Spot) -> Bool {
     }
   }
 
-  @houses.find(it => it.address, (house.street.key(), house.number)) is some((other, _))
-    and other != spot
+  @houses.find(it => it.address, house.address()) is some((other, _)) and other != spot
 }
 
 pub fn Atlas.add_house(edit self, spot: Spot, take house: House) {

@@ -13,18 +13,51 @@ pub data Listing { house: House, segment: SegmentId, place: Place, point: Point 
 pub fn entries(atlas: Atlas, piece: Piece) -> List<Entry> {
   var found: List<Entry> = [:segment(piece)]
   for side in Side.all {
-    var passed = 0
-    for stretch in piece.segment.route.stretches {
-      for (spot, house) in atlas.houses_beside(stretch, side) {
-        place = Place { at: passed + stretch.meters_to(spot.meter), side }
-        found.push(:house(Listing { house, segment: piece.id, place, point: spot.point() }))
-      }
-
-      passed += stretch.length()
-    }
+    for listing in take listings(atlas, piece, side) { found.push(:house(listing)) }
   }
 
   found
+}
+
+fn listings(atlas: Atlas, piece: Piece, side: Side) -> List<Listing> {
+  spec route = piece.segment.route
+
+  // Each house is shown where it really is, and none is left out.
+  claim every listing in result { is_right(atlas, piece, side, listing) }
+  claim every at: Int {
+    if atlas.number_at(route, at, side) is not none {
+      result.any(listing => listing.place.at == at)
+    }
+  }
+
+  var found = List<Listing>(), passed = 0
+  for i, stretch in piece.segment.route.stretches {
+    invariant passed == routes.total(route.stretches[..i])
+    invariant every listing in found { is_right(atlas, piece, side, listing) }
+    invariant every at: Int {
+      if at < passed and atlas.number_at(route, at, side) is not none {
+        found.any(listing => listing.place.at == at)
+      }
+    }
+
+    proof routes.walk_within(route.stretches, i)
+
+    found.append(atlas.houses_beside(stretch, side).map(((spot, house)) => {
+      place = Place { at: passed + stretch.meters_to(spot.meter), side }
+      Listing { house, segment: piece.id, place, point: spot.point() }
+    }))
+
+    passed += stretch.length()
+  }
+
+  found
+}
+
+spec fn is_right(atlas: Atlas, piece: Piece, side: Side, listing: Listing) -> Bool {
+  listing.segment == piece.id
+    and listing.place.side == side
+    and piece.segment.route.ground(listing.place.at, side) is some(spot)
+    and atlas.house(spot) == listing.house
 }
 
 // What lies on each side of the meters `from..to`. Returns none if that side has no range.

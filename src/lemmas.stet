@@ -1,5 +1,7 @@
-// Why each kind of edit keeps the map sound. Most of these are about the order of the houses.
+// The steps of the proofs about the map. soundness.stet says what they show.
 part of atlas
+
+// ## Why each kind of edit keeps the map sound
 
 pub proof fn Atlas.segment_is_numbered(self, piece: Piece) {
   require @is_consistent() and @segment(piece.id) == piece.segment
@@ -177,4 +179,39 @@ proof fn same_numbers_keep_order(before: Houses, after: Houses) {
   claim every route: Route, side: Side, range: Range? {
     if is_in_order(before, route, side, range) { is_in_order(after, route, side, range) }
   }
+}
+
+// ## The order of the store's keys
+
+spec fn comes_before(spot: Spot, bound: store.Prefix<Spot>) -> Bool { bound.follows(spot) }
+
+// The spots on one side of a line are next to each other in the table.
+proof fn keys_between(low: Spot, high: Offset, spot: Spot) {
+  claim (not comes_before(spot, low) and comes_before(spot, Spot { ..low, meter: high }))
+    == (spot.line == low.line and spot.is_left == low.is_left and low.meter <= spot.meter < high)
+}
+
+spec fn is_between(
+  address: Address,
+  key: store.Prefix<Address>,
+  first: store.Prefix<Address>,
+  last: store.Prefix<Address>,
+) -> Bool {
+  is_under(address, key)
+    and not is_before(address, first)
+    and (is_before(address, last) or is_under(address, last))
+}
+
+spec fn is_before(address: Address, bound: store.Prefix<Address>) -> Bool { bound.follows(address) }
+spec fn is_under(address: Address, bound: store.Prefix<Address>) -> Bool { bound.covers(address) }
+
+// A street's addresses are in the index in the order of their numbers.
+proof fn addresses_in_order(address: Address, key: StreetKey, bound: Number) {
+  claim is_under(address, key) == (address.0 == key)
+  claim if address.0 == key and address.1 < bound { is_before(address, (key, bound)) }
+  claim if address.0 == key and address.1 == bound { is_under(address, (key, bound)) }
+}
+
+proof fn address_is_not_before(address: Address, key: StreetKey, bound: Number) {
+  claim if address.0 == key and address.1 >= bound { not is_before(address, (key, bound)) }
 }

@@ -109,6 +109,12 @@ pub spec fn Atlas.has_room_for(self, segment: Segment) -> Bool {
 
 pub spec fn Atlas.has_houses_of(self, earlier: Atlas) -> Bool { identical(@houses, earlier.houses) }
 
+pub spec fn Atlas.has_address(self, street: Street, number: HouseNumber) -> Bool {
+  any spot: Spot {
+    @house(spot) is some(house) and house.number == number and house.street.is_same_as(street)
+  }
+}
+
 spec fn has_unique_addresses(houses: Houses) -> Bool {
   opaque
   every spot: Spot, other: Spot {
