@@ -359,6 +359,7 @@ fn Atlas.houses_between(
 
 // Whether a house at some other spot has this one's address.
 fn Atlas.is_taken(self, house: House, spot: Spot) -> Bool {
+  claim if result { @has_address(house.street, house.number) }
   claim every other: Spot {
     if @house(other) is some(twin) and other != spot and not result {
       house.number != twin.number or not house.street.is_same_as(twin.street)
@@ -369,6 +370,11 @@ fn Atlas.is_taken(self, house: House, spot: Spot) -> Bool {
 }
 
 pub fn Atlas.add_house(edit self, spot: Spot, take house: House) {
+  claim if fails reason {
+    reason == :too_big
+      or (reason == :taken and (old self).has_address((old house).street, (old house).number))
+  }
+
   claim identical(self, Atlas { ..old self, houses: @houses })
   claim if succeeds { (old self).house(spot) is none and @house(spot) == old house }
   claim every other: Spot { other == spot or @house(other) == (old self).house(other) }

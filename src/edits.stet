@@ -3,8 +3,8 @@
 import ./atlas { Atlas, House, Piece, max_houses_per_street, max_segments_per_street }
 import ./frontage { Listing }
 import ./gaps { Gap }
-import ./house_numbers { HouseNumber }
-import ./ranges { Range }
+import ./house_numbers { HouseNumber, Letter }
+import ./ranges { Number, Range }
 import ./refusal { Refusal }
 import ./routes { Place, Route, Side, Spot }
 import ./segments { Segment, SegmentId }
@@ -292,7 +292,20 @@ fn move_all(edit atlas: Atlas, pieces: [Piece], street: Street) {
 // An empty place where a house could go.
 data Lot { piece: Piece, place: Place, spot: Spot, gap: Gap }
 
+spec fn Lot.is_on(self, atlas: Atlas) -> Bool {
+  (segment, place) = (@piece.segment, @place)
+  atlas.segment(@piece.id) == segment
+    and segment.route.ground(place.at, place.side) == @spot
+    and atlas.house(@spot) is none
+    and segment.range(place.side) == @gap.range
+    and frontage.is_gap(atlas, segment.route, place.side, place.at, place.at + 1, @gap)
+}
+
 fn find_lot(atlas: Atlas, id: SegmentId, asked: Place) -> Lot {
+  claim if succeeds {
+    result.is_on(atlas) and atlas.ground(id, asked.at, asked.side) == result.spot
+  }
+
   spot = atlas.route(id).spot(asked) else fail Refusal.off_end
   if atlas.has_house_at(spot) { fail Refusal.occupied }
   (piece, place) = atlas.locate(spot)
@@ -301,7 +314,41 @@ fn find_lot(atlas: Atlas, id: SegmentId, asked: Place) -> Lot {
   Lot { piece, place, spot, gap }
 }
 
+// A number is in order with the whole side just when it's between the two neighbors.
+proof fn Lot.neighbors_decide(self, atlas: Atlas) {
+  require @is_on(atlas)
+  claim if atlas.is_sound() {
+    every number: Int {
+      atlas.has_fit(@piece.segment, @place.at, @place.side, number)
+        == @gap.is_between_neighbors(number)
+    }
+  }
+
+  if atlas.is_sound() { atlas.segment_is_numbered(@piece) }
+}
+
 fn Lot.best_number(self, atlas: Atlas) -> HouseNumber {
+  proved require @is_on(atlas)
+  claim @gap.is_between_neighbors(result.number)
+  claim not atlas.has_address(@piece.segment.street, result)
+  claim if atlas.is_sound() and result.letter != 0 {
+    every number: Number {
+      if @gap.is_between_neighbors(number) {
+        any letter: Letter {
+          atlas.has_address(@piece.segment.street, HouseNumber { number, letter })
+        }
+      }
+    }
+  }
+
+  prove if atlas.is_sound() and @gap.before.house is some(number) {
+    atlas.has_address(@piece.segment.street, number)
+  }
+
+  prove if atlas.is_sound() and @gap.after.house is some(number) {
+    atlas.has_address(@piece.segment.street, number)
+  }
+
   @gap.propose(atlas.numbers_between(@piece.segment.street, @gap.low(), @gap.high()))
 }
 
@@ -312,7 +359,10 @@ fn Lot.listing(self, number: HouseNumber) -> Listing {
 
 // The house that `place_house` would add now, if it were given no number.
 pub fn propose_house(atlas: Atlas, id: SegmentId, place: Place) -> Listing {
+  claim if succeeds and atlas.is_sound() { atlas.is_good_proposal(result) }
+
   lot = find_lot(atlas, id, place)
+  proof lot.neighbors_decide(atlas)
   lot.listing(lot.best_number(atlas))
 }
 
@@ -343,12 +393,18 @@ pub fn place_house(
 
   claim if succeeds and wanted is some(number) { result.house.number == number }
 
+  // The server's own number is a good one, and is never refused.
+  claim if succeeds and wanted is none and (old atlas).is_sound() {
+    (old atlas).is_good_proposal(result)
+  }
+
+  claim if fails reason and wanted is none { reason != :unfit and reason != :taken }
+
   lot = find_lot(atlas, id, place)
+  proof lot.neighbors_decide(atlas)
   number = wanted else lot.best_number(atlas)
   if not lot.gap.fits(number.number) { fail Refusal.unfit }
   prove if atlas.is_sound() { atlas.has_fit_at(lot.spot, number.number) } by {
-    atlas.segment_is_numbered(lot.piece)
-    prove atlas.has_fit(lot.piece.segment, lot.place.at, lot.place.side, number.number)
     atlas.one_fit_is_enough(lot.piece, lot.place, lot.spot, number.number)
   }
 

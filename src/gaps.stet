@@ -30,7 +30,7 @@ pub fn Gap.low(self) -> Number { @lower().house?.number else @range.low() }
 pub fn Gap.high(self) -> Number { @upper().house?.number else @range.high() }
 
 // These two say what "fits" means from the street, without `low` and `high`.
-spec fn Gap.is_between_neighbors(self, number: Int) -> Bool {
+pub spec fn Gap.is_between_neighbors(self, number: Int) -> Bool {
   (near, far) = (@before.house?.number else @range.first, @after.house?.number else @range.last)
   @range.has(number) and (near <= number <= far or near >= number >= far)
 }

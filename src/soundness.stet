@@ -227,6 +227,22 @@ pub spec fn Atlas.has_fit(self, segment: Segment, at: Int, side: Side, number: I
   }
 }
 
+// The address is nobody's, and keeps the side in order. It has a letter only if each number that
+// would do that already belongs to a house on the street.
+pub spec fn Atlas.is_good_proposal(self, listing: Listing) -> Bool {
+  Listing { house, place, .. } = listing
+  @segment(listing.segment) is some(segment)
+    and @has_fit(segment, place.at, place.side, house.number.number)
+    and not @has_address(segment.street, house.number)
+    and if house.number.letter != 0 {
+      every number: Number {
+        if @has_fit(segment, place.at, place.side, number) {
+          any letter: Letter { @has_address(segment.street, HouseNumber { number, letter }) }
+        }
+      }
+    }
+}
+
 // The number fits wherever a segment passes this spot.
 pub spec fn Atlas.has_fit_at(self, spot: Spot, number: Int) -> Bool {
   every id: SegmentId, at: Int, side: Side {
