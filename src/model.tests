@@ -1,6 +1,7 @@
 // Random clerks edit a small town through the protocol, often by ids that were retired long ago.
-// After each edit, the rules in NOTES.md are checked on what a client can see. The roads run along
-// a grid, so this file works out the ground truth itself, with none of the server's geometry.
+// After each edit, its reply and the rules in NOTES.md are checked on what a client can see. The
+// roads run along a grid, so this file works out the ground truth itself, with none of the server's
+// geometry.
 import random
 import ./atlas { Atlas }
 import ./desk { ask }
@@ -14,7 +15,7 @@ data Meter { from: Xy, to: Xy }
 
 fn Meter.turned(self) -> Meter { Meter { from: @to, to: @from } }
 
-data Road { street: Text, meters: List<Meter>, left: Text, right: Text }
+data Road { street: Text, corners: List<Xy>, meters: List<Meter>, left: Text, right: Text }
 data Home { number: Int, letters: Text, street: Text, road: Int, at: Int, side: Text }
 
 fn Road.lot(self, at: Int, side: Str) -> Meter {
@@ -23,18 +24,52 @@ fn Road.lot(self, at: Int, side: Str) -> Meter {
 
 // The numbers of one side, from its start to its end.
 fn Road.numbers(self, side: Str) -> List<Int> {
-  (scheme, ends) = (if side == "left" { @left } else { @right }).cut(':')
+  (scheme, ends) = @range(side).cut(':')
   [first, last] =
     (ends else return []).split('-').list().map(word => int(word))[..] else panic("no range")
   numbers = List.filled_by((last - first).abs() + 1, i => first + i * (last - first).sign())
   numbers.filter(number => scheme == "mixed" or (scheme == "odd") == (number % 2 == 1))
 }
 
+fn Road.range(self, side: Str) -> Text {
+  if side == "left" { @left } else { @right }
+}
+
+fn Road.turned(self) -> Road {
+  Road {
+    street: @street,
+    corners: @corners.reversed(),
+    meters: @meters.reversed().map(meter => meter.turned()),
+    left: turned_range(@right),
+    right: turned_range(@left),
+  }
+}
+
+fn turned_range(range: Str) -> Text {
+  [scheme, first, last] =
+    range.replace(":", "-").split('-').list().map(word => "{word}")[..] else return range
+  "{scheme}:{last}-{first}"
+}
+
+fn Road.shares_ground(self, meters: [Meter]) -> Bool {
+  meters.any(meter => @meters.has(meter) or @meters.has(meter.turned()))
+}
+
+// Each two corners that come one after the other, with the lesser first.
+fn legs_of(corners: [Xy]) -> List<(Xy, Xy)> {
+  List.filled_by(
+    corners.size - 1,
+    i => (min(corners[i], corners[i + 1]), max(corners[i], corners[i + 1])),
+  )
+}
+
 fn int(word: Str) -> Int { word.to_int() else panic("not a number") }
 
-fn meters_through(points: Str) -> List<Meter> {
-  corners =
-    points.split(';').list().map(point => (int(point.cut(',').0), int(point.cut(',').1 else "")))
+fn corners_of(points: Str) -> List<Xy> {
+  points.split(';').list().map(point => (int(point.cut(',').0), int(point.cut(',').1 else "")))
+}
+
+fn meters_through(corners: [Xy]) -> List<Meter> {
   var meters = List<Meter>(), from = corners[0]
   for corner in corners {
     while from != corner {
@@ -56,7 +91,8 @@ fn Picture.read(edit self, text: Str) {
       ["SEGMENT", id, name, town, left, right, points, _] => {
         @roads[int(id)] = Road {
           street: "{name} {town}",
-          meters: meters_through(points),
+          corners: corners_of(points),
+          meters: meters_through(corners_of(points)),
           left,
           right,
         }
@@ -119,8 +155,7 @@ fn view(edit map: Atlas, corners: Str) -> Picture {
 // ## The rules
 
 fn expect_sound(picture: Picture) {
-  addresses = picture.homes.map((_, home) => (home.street, home.number, home.letters))
-  expect Set.of(addresses).size == addresses.size
+  expect picture.has_unique_addresses()
 
   for id, road in picture.roads {
     for side in ["left", "right"] {
@@ -164,21 +199,132 @@ fn expect_placed(before: Picture, after: Picture, lot: Meter, reply: Str) {
 }
 
 fn expect_split(before: Picture, after: Picture, meter: Meter, reply: Str) {
-  expect after.has_end_before(meter)
-  expect (reply == "ERR junction") == (after.roads.size == before.roads.size)
-  expect after.roads.size <= before.roads.size + 1
+  (id, at, side) = before.find(meter)
+  road = before.road(id)
+  if road.corners.first() == meter.from or road.corners.last() == meter.from {
+    expect reply == "ERR junction"
+    return
+  }
+
+  cut = if side == "left" { at } else { at + 1 }
+  ["OK", near, far] = reply.words().list()[..] else panic("the split was refused")
+  expect after.road(int(near)).meters == road.meters[..cut]
+  expect after.road(int(far)).meters == road.meters[cut..]
+  expect after.roads.size == before.roads.size + 1 and after.has_end_before(meter)
 }
 
 fn expect_reversed(before: Picture, after: Picture, road: Road) {
   for id, piece in before.roads {
-    is_due = piece.meters.any(meter => road.meters.has(meter))
-    turned = piece.meters.reversed().map(meter => meter.turned())
+    is_due = road.meters.first_where(meter => piece.shares_ground([meter])) is some(first)
+      and piece.meters.has(first)
     expect if is_due {
-      after.roads.any((_, other) => other.meters == turned)
+      after.roads.values().has(piece.turned())
     } else {
-      after.roads.has(id)
+      after.roads.get(id) == piece
     }
   }
+}
+
+// Returns the refusal that a join has to get, or else the meters of the segment that it has to
+// make.
+fn foresee_join(picture: Picture, first: Road, second: Road) -> (Text, List<Meter>) {
+  pairs = [
+    (first.turned(), second),
+    (first.turned(), second.turned()),
+    (first, second),
+    (first, second.turned()),
+  ]
+  (one, other) =
+    pairs.first_where(((a, b)) => a.corners[0] == b.corners[0]) else return ("ERR apart", [])
+  (id, _, side) = picture.find(one.meters[0])
+  if id == picture.find(other.meters[0]).0 { return ("ERR same", []) }
+
+  (out, ahead) = (picture.road_along(one.meters[0]), picture.road_along(other.meters[0]))
+  if out.meters[0] != one.meters[0] or ahead.meters[0] != other.meters[0] {
+    return ("ERR joined", [])
+  }
+
+  junction = one.corners[0]
+  if picture.roads.count(
+    (_, road) => road.corners.first() == junction or road.corners.last() == junction
+  ) > 2 {
+    return ("ERR in_use", [])
+  }
+
+  if out.street != ahead.street { return ("ERR streets", []) }
+  behind = out.turned()
+  if not ["left", "right"].all(each_side => carries_on(behind, ahead, each_side)) {
+    return ("ERR ranges", [])
+  }
+
+  (
+    "OK",
+    if side == "left" { ahead.turned().meters + out.meters } else { behind.meters + ahead.meters },
+  )
+}
+
+fn carries_on(behind: Road, ahead: Road, side: Str) -> Bool {
+  if behind.range(side) == "none" or ahead.range(side) == "none" { return true }
+  numbers = behind.numbers(side) + ahead.numbers(side)
+  behind.range(side).cut(':').0 == ahead.range(side).cut(':').0
+    and (numbers.is_sorted() or numbers.reversed().is_sorted())
+}
+
+fn expect_joined(before: Picture, after: Picture, first: Road, second: Road, reply: Str) {
+  (verdict, meters) = foresee_join(before, first, second)
+  if verdict != "OK" {
+    expect reply == verdict
+    return
+  }
+
+  expect after.road(int(reply.trim_prefix("OK "))).meters == meters
+  expect after.roads.size == before.roads.size - 1
+}
+
+// These segments and their houses go to the street, and nothing else changes.
+fn expect_moved(before: Picture, after: Picture, ids: [Int], street: Str, reply: Str) {
+  var moved = copy before
+  for id in ids { moved.roads[id] = Road { ..before.road(id), street } }
+  for key, home in before.homes {
+    if ids.has(home.road) { moved.homes[key] = Home { ..home, street } }
+  }
+
+  if moved.has_unique_addresses() {
+    expect reply == "OK" and after == moved
+  } else {
+    expect reply == "ERR taken"
+  }
+}
+
+fn expect_renamed(before: Picture, after: Picture, street: Str, name: Str, reply: Str) {
+  ids = before.roads.keys().filter(id => before.road(id).street == quoted(street))
+  if ids.is_empty() {
+    expect reply == "ERR missing"
+  } else {
+    expect_moved(before, after, ids, quoted("{name} {street.cut(' ').1 else ""}"), reply)
+  }
+}
+
+fn expect_assigned(before: Picture, after: Picture, road: Road, street: Str, reply: Str) {
+  ids = before.roads.keys().filter(id => before.road(id).shares_ground(road.meters))
+  if ids.all(id => before.road(id).meters.all(meter => road.shares_ground([meter]))) {
+    expect_moved(before, after, ids, quoted(street), reply)
+  } else {
+    expect reply == "ERR joined"
+  }
+}
+
+fn quoted(street: Str) -> Text { street.words().map(word => "\"{word}\"").join(" ") }
+
+// The segment that has this meter, turned to run the same way.
+fn Picture.road_along(self, meter: Meter) -> Road {
+  (id, _, side) = @find(meter)
+  if side == "left" { @road(id) } else { @road(id).turned() }
+}
+
+fn Picture.has_unique_addresses(self) -> Bool {
+  addresses = @homes.map((_, home) => (home.street, home.number, home.letters))
+  Set.of(addresses).size == addresses.size
 }
 
 fn Picture.has_end_before(self, meter: Meter) -> Bool {
@@ -195,17 +341,21 @@ fn random_street(edit rng: random.Rng) -> Text {
   pick(edit rng, ["Elm Ashby", "Elm Ashby", "Elm Ashby", "Oak Ashby", "Elm Barton"])
 }
 
-fn random_road(edit rng: random.Rng) -> Text {
-  var x = 6 * rng.below(3), y = 6 * rng.below(3), points = "{x},{y}"
+fn random_corners(edit rng: random.Rng) -> List<Xy> {
+  var x = 6 * rng.below(3), y = 6 * rng.below(3), corners: List<Xy> = [(x, y)]
   for _ in 0..=rng.below(3) {
     step = 12 * rng.below(2) - 6
     if rng.below(2) == 0 { x += step } else { y += step }
-    points.add(";{x},{y}")
+    corners.push((x, y))
   }
 
+  corners
+}
+
+fn random_ranges(edit rng: random.Rng) -> Text {
   left = pick(edit rng, ["none", "odd:1-9", "odd:11-21", "odd:21-11", "mixed:5-1"])
   right = pick(edit rng, ["none", "none", "even:2-8", "even:8-8", "odd:9-1"])
-  "{random_street(edit rng)} {left} {right} {points}"
+  "{left} {right}"
 }
 
 type Verb = add | place | split | reverse | join | rename | assign
@@ -228,6 +378,7 @@ type Town {
   map: Atlas = Atlas(),
   picture: Picture = Picture {},
   known: Map<Int, Road> = Map(),  // every segment that there has ever been
+  drawn: Set<(Xy, Xy)> = Set(),   // the legs of each road that was added
   subscriber: Picture = Picture {},
   seen: Int = 0,
 }
@@ -249,32 +400,102 @@ fn Town.send(edit self, request: Str) -> (Text, Picture) {
   (reply, before)
 }
 
-// Returns whether the edit was accepted.
-fn Town.edit_at_random(edit self, verb: Verb) -> Bool {
+// Draws a road on the grid, a short one from where a segment once ended, or part of that segment
+// again.
+fn Town.add_at_random(edit self, near: Road) -> Text {
+  (x, y) = near.corners[0]
+  corners: List<Xy> = match @rng.below(4) {
+    0 => [(x, y), if @rng.below(2) == 0 { (x + 2, y) } else { (x, y + 2) }]
+    1 => copy near.corners[..2]
+    else => random_corners(edit @rng)
+  }
+
+  legs = legs_of(corners)
+  is_drawn = Set.of(legs).size < legs.size
+    or legs.any(
+      leg => @drawn.has(leg) or @picture.roads.any((_, road) => legs_of(road.corners).has(leg))
+    )
+
+  // The server takes a road that partly overlaps another, but this picture couldn't tell the two
+  // apart.
+  meters = meters_through(corners)
+  if not is_drawn and @picture.roads.any((_, road) => road.shares_ground(meters)) { return "" }
+
+  points = corners.map(corner => "{corner.0},{corner.1}").join(";")
+  (reply, _) = @send("ADD {random_street(edit @rng)} {random_ranges(edit @rng)} {points}")
+  if is_drawn {
+    expect reply == "ERR drawn"
+  } else {
+    expect @picture.road(int(reply.trim_prefix("OK "))).corners == corners
+    @drawn.extend(legs)
+  }
+
+  reply
+}
+
+// Usually one whose end meets this road's, since most joins would otherwise be refused as apart.
+fn Town.pick_partner(edit self, road: Road) -> Int {
+  ends = [road.corners[0], road.turned().corners[0]]
+  meeting = @known.filter_map(
+    (id, other) => if other != road
+        and (ends.has(other.corners[0]) or ends.has(other.turned().corners[0])) {
+      some(id)
+    } else {
+      none
+    }
+  )
+  if meeting.is_empty() or @rng.below(8) == 0 { return 1 + @rng.below(@known.size) }
+  meeting[@rng.below(meeting.size)]
+}
+
+// Returns the reply.
+fn Town.edit_at_random(edit self, verb: Verb) -> Text {
   id = 1 + @rng.below(@known.size)
   road = @known.get(id) else panic("ids count from 1")
   at = @rng.below(road.meters.size)
-  side = pick(edit @rng, ["left", "right"])
-  (reply, before) = @send(match verb {
-    :add => "ADD {random_road(edit @rng)}"
-    :place => "PLACE {id} {at} {side}"
-    :split => "SPLIT {id} {at}"
-    :reverse => "REVERSE {id}"
-    :join => "JOIN {id} {if at % 2 == 0 { id + 1 } else { 1 + @rng.below(@known.size) }}"
-    :rename => "RENAME {random_street(edit @rng)} {pick(edit @rng, ["Elm", "Oak"])}"
-    :assign => "ASSIGN {id} {random_street(edit @rng)}"
-  })
-
-  is_accepted = reply.starts_with("OK")
   match verb {
-    :place => expect_placed(before, @picture, road.lot(at, side), reply)
-    :split => if at > 0 { expect_split(before, @picture, road.meters[at], reply) }
-    :reverse => expect_reversed(before, @picture, road)
-    :join => if is_accepted { expect @picture.roads.size == before.roads.size - 1 }
-    :add | :rename | :assign => {}
-  }
+    :add => @add_at_random(road)
+    :place => {
+      side = pick(edit @rng, ["left", "right"])
+      (reply, before) = @send("PLACE {id} {at} {side}")
+      expect_placed(before, @picture, road.lot(at, side), reply)
+      reply
+    }
+    :split => {
+      (reply, before) = @send("SPLIT {id} {at}")
+      if at == 0 {
+        expect reply == "ERR off_end"
+      } else {
+        expect_split(before, @picture, road.meters[at], reply)
+      }
 
-  is_accepted
+      reply
+    }
+    :reverse => {
+      (reply, before) = @send("REVERSE {id}")
+      expect_reversed(before, @picture, road)
+      expect ask(edit @map, "REVERSE {id}") == reply
+      reply
+    }
+    :join => {
+      partner = @pick_partner(road)
+      (reply, before) = @send("JOIN {id} {partner}")
+      expect_joined(before, @picture, road, @known.get(partner) else panic("it was picked"), reply)
+      reply
+    }
+    :rename => {
+      (street, name) = (random_street(edit @rng), pick(edit @rng, ["Elm", "Oak"]))
+      (reply, before) = @send("RENAME {street} {name}")
+      expect_renamed(before, @picture, street, name, reply)
+      reply
+    }
+    :assign => {
+      street = random_street(edit @rng)
+      (reply, before) = @send("ASSIGN {id} {street}")
+      expect_assigned(before, @picture, road, street, reply)
+      reply
+    }
+  }
 }
 
 // A subscriber that applies its news has the same picture as a fresh view, which in turn has just
@@ -300,23 +521,40 @@ fn Town.expect_subscriber_catches_up(edit self) {
 
 fn is_watched(point: Xy) -> Bool { 2 <= point.0 <= 9 and -3 <= point.1 <= 8 }
 
-// Returns the kind of each edit that was accepted.
-fn run_clerks(seed: u64, edits: Int) -> List<Verb> {
-  var town = Town { rng: random.new(seed) }, accepted = List<Verb>()
+// Returns how the edits ended, as in "join OK" and "join ERR same".
+fn run_clerks(seed: u64, edits: Int) -> Set<Text> {
+  var town = Town { rng: random.new(seed) }, outcomes = Set<Text>()
   _ = town.send("ADD Elm Ashby odd:1-9 even:2-8 0,0;6,0;6,6")
+  town.drawn.extend(legs_of(town.picture.road(1).corners))
   for _ in 0..edits {
     verb = verbs[town.rng.below(verbs.size)]
-    if town.edit_at_random(verb) { accepted.push(verb) }
+    reply = town.edit_at_random(verb)
+    outcomes.add("{verb.name} {if reply.starts_with("OK") { "OK" } else { reply[..] }}")
     if town.rng.below(3) == 0 { town.expect_subscriber_catches_up() }
   }
 
-  accepted
+  outcomes
 }
 
 test "the rules hold in short runs" (seed: u64) { _ = run_clerks(seed, 25) }
 
-test "the rules hold in long runs, which have every kind of edit" {
+test "the rules hold in long runs, which have every kind of edit and refusal" {
   set_time_limit(120s)
-  accepted = run_clerks(u64(each(1..=5)), 400)
-  expect Verb.all.all(verb => accepted.has(verb))
+  var outcomes = Set<Text>()
+  for seed in 1..=5 {
+    run = run_clerks(u64(seed), 400)
+    expect Verb.all.all(verb => run.has("{verb.name} OK"))
+    outcomes.add_all(run)
+  }
+
+  for reason in ["apart", "same", "joined", "in_use", "streets", "ranges"] {
+    expect outcomes.has("join ERR {reason}")
+  }
+
+  for outcome in [
+    "add ERR drawn", "split ERR junction", "rename ERR taken", "assign ERR taken",
+    "assign ERR joined",
+  ] {
+    expect outcomes.has(outcome)
+  }
 }
