@@ -146,6 +146,8 @@ test "a split is refused at an end, or where there's a junction" {
   expect ask(edit map, "ADD Oak Ashby none none 0,0;100,100") == "OK 4"
   expect ask(edit map, "SPLIT 4 1") == "OK 5 6"
   expect ask(edit map, "SPLIT 4 2") == "ERR junction"  // Both are at 1,1.
+  expect ask(edit map, "SPLIT 4 140") == "OK 7 8"
+  expect ask(edit map, "SPLIT 4 139") == "ERR junction"  // Both are at 99,99.
 }
 
 // ## Reversing
@@ -195,6 +197,7 @@ test "two clerks who reverse one id reverse it once, even if its road now runs b
   expect ask(edit map, "JOIN 3 4") == "OK 5"
   expect ask(edit map, "JOIN 2 4") == "OK 6"
   expect pieces_of(edit map, 1) == ["6 none none 0,0;40,0;100,50;100,0;40,0"]
+  expect ask(edit map, "REVERSE 3") == "OK 6"
   expect ask(edit map, "REVERSE 1") == "OK 7"
   expect ask(edit map, "REVERSE 1") == "OK 7"
 }
@@ -253,6 +256,14 @@ test "a join is refused if the two can't be one segment" {
   expect ask(edit map, "ADD {other}") == "OK 2"
   expect ask(edit map, "JOIN 1 2") == "ERR {reason}"
   expect ask(edit map, "JOIN 1 1") == "ERR same"
+}
+
+test "a join can't make a segment of over 200 points" {
+  var map = elm_street()
+  size = each(199, 200)
+  points = List.filled_by(size, i => "100,{i}").join(";")
+  expect ask(edit map, "ADD Elm Ashby none none {points}") == "OK 2"
+  expect ask(edit map, "JOIN 1 2") == if size == 199 { "OK 3" } else { "ERR too_big" }
 }
 
 test "a junction stays while a side road uses it" {

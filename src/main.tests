@@ -38,6 +38,73 @@ test "an edit that can't be saved is refused, and isn't seen" {
   })
 }
 
+test "an edit that may have been saved isn't called unsaved" {
+  with_server(() => {
+    set_disk_fault(:error)
+    reply = write_bytes("ann", "{add_elm}\n", 10s)
+    expect reply.bytes() == "ERR unsure\n" and reply.is_closed()
+  })
+}
+
+test "an edit that's refused halfway through changes nothing, and isn't news" {
+  with_server(() => {
+    for request in [
+      add_elm,
+      "PLACE 1 35 left 7",
+      "ADD Oak Ashby odd:1-19 none 0,9;100,9",
+      "PLACE 2 0 left 1",
+      "PLACE 2 90 left 7",
+      "SPLIT 2 50",
+    ] {
+      expect send("ann", request).starts_with("OK")
+    }
+
+    shown = send("map", "WATCH 0,0 100,9")
+
+    // The first piece and its house can move, and the second's house can't.
+    expect send("ann", each("RENAME Oak Ashby Elm", "ASSIGN 2 Elm Ashby")) == "ERR taken"
+    expect send("ann", "VIEW 0,0 100,9") == shown and receive("map") == ""
+  })
+}
+
+test "old ids, addresses and roads are all remembered after a power failure" {
+  with_server(() => {
+    for request in [
+      add_elm,
+      "PLACE 1 35 left 7",
+      "SPLIT 1 40",
+      "REVERSE 3",
+      "RENAME Elm Ashby Oak",
+    ] {
+      expect send("ann", request).starts_with("OK")
+    }
+
+    power_loss()
+    start([])
+    expect send("bo", "PLACE 1 75 left 15") == `OK 15 "Oak" "Ashby" 4 24 right 76,0`
+    expect send("bo", "PLACE 1 36 left 7") == "ERR taken"
+    expect send("bo", "ADD Ash Ashby none none 0,0;40,0") == "ERR drawn"
+    expect send("bo", "JOIN 2 3") == "OK 5"
+  })
+}
+
+test "a request may have 8,192 bytes and no more" {
+  with_server(() => {
+    expect send("ann", "SHOW 1".pad_end(8_192)) == "ERR missing"
+    expect send("ann", "SHOW 1".pad_end(8_193)) == "ERR too_long"
+  })
+}
+
+test "a connection that isn't watching is closed after an hour of silence" {
+  with_server(() => {
+    expect send("ann", "WATCH 0,0 9,9") == "OK 0" and send("ann", "UNWATCH") == "OK"
+    wait(59m)
+    expect not write_bytes("ann", "", 1s).is_closed()
+    wait(2m)
+    expect write_bytes("ann", "", 1s).is_closed()
+  })
+}
+
 test "a line that isn't a command closes the connection, and later lines aren't run" {
   with_server(() => {
     (line, error) = each(("HELLO", "unknown"), ("SHOW" + " ".repeat(9_000), "too_long"))
@@ -142,6 +209,22 @@ test "a subscriber gets its rectangle, and then each change until it stops watch
     _ = send("map", each("UNWATCH", "WATCH 500,0 600,9"))
     expect send("bo", "REVERSE 2") == "OK 4"
     expect receive("map") == ""
+  })
+}
+
+test "a long view arrives whole, unless the client stops reading it" {
+  with_server(() => {
+    for y in 0..40 {
+      points = List.filled_by(200, x => "{99_000_000 + x},{99_000_000 + y}").join(";")
+      expect send("ann", "ADD Elm Ashby none none {points}") == "OK {y + 1}"
+    }
+
+    pause = each(0m, 2m)
+    _ = write_bytes("map", "VIEW 0,0 100000000,100000000\n", 0s)
+    wait(pause)
+    reply = write_bytes("map", "", 10s)
+    expect reply.bytes().ends_with("OK 40\n") == (pause == 0m)
+    expect reply.is_closed() == (pause == 2m)
   })
 }
 

@@ -16,6 +16,10 @@ test "a malformed argument is refused" {
       "ADD Elm Ashby odd:2-9 none 0,0;1,0",
       "ADD Elm Ashby none even:0-8 0,0;1,0",
       "ADD Elm Ashby 1-9 none 0,0;1,0",
+      "ADD Elm Ashby odd:1 none 0,0;1,0",
+      "ADD Elm Ashby prime:2-7 none 0,0;1,0",
+      "VIEW 0,0 east,0",
+      "UNWATCH 1",
       "ADD Elm Ashby none none 0,0",
       "ADD Elm Ashby none none 0,0;0,0",
       "ADD Elm Ashby none none 0,0;100000001,0",

@@ -37,6 +37,7 @@ pub spec fn Street.is_same_as(self, other: Street) -> Bool {
 }
 
 expect is_name("Rue de l'Église")
+expect is_name("é".repeat(60)) and not is_name("é".repeat(60) + "e")
 expect not is_name(each("", " Elm", "Elm  St", "Elm\u{a0}St", "Elm\u{200b}", "Elm\r", "E\"lm"))
 
 expect Street { name: "ÉCOLE", town: "ash" }.key()

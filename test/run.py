@@ -138,10 +138,22 @@ def refuse_one_house_too_many():
     clerk.ok(f"ASSIGN {empty} High Barton")
 
 
+def refuse_to_reverse_too_many_houses(busy):
+    """The largest street's houses and one more, all on road that was once one segment."""
+    clerk = Client()
+    empty, built = clerk.ok(f"SPLIT {busy} 19500")  # It has been turned round.
+    clerk.ok(f"ASSIGN {empty} Tail Barton")
+    clerk.ok(f"PLACE {empty} 0 right")
+    assert clerk.ask(f"REVERSE {busy}") == ["ERR too_big"]
+    clerk.ok(f"REVERSE {built}")
+
+
 with running_server():
     crowd_one_street()
-    edit_the_largest_street(fill_the_largest_street())
+    busy = fill_the_largest_street()
+    edit_the_largest_street(busy)
     refuse_one_house_too_many()
+    refuse_to_reverse_too_many_houses(busy)
     before_kill = Client().ask(f"VIEW {WHOLE_MAP}")
 
 with running_server() as restarted:
