@@ -31,10 +31,6 @@ pub fn add(edit atlas: Atlas, segment: Segment) -> SegmentId {
   }
 
   prove if atlas.is_sound() { atlas.has_room_for(segment) } by {
-    prove every spot: Spot {
-      if route.passes(spot) { not atlas.has_road_at(spot) }
-    }
-
     atlas.empty_road_is_numbered(segment)
   }
 
@@ -137,7 +133,6 @@ pub fn reverse(edit atlas: Atlas, id: SegmentId) -> List<SegmentId> {
   check_street_sized(atlas, pieces)
   var ids = List<SegmentId>()
   for i, piece in pieces {
-    invariant atlas.has_houses_of(old atlas) and atlas.has_roads_of(old atlas)
     invariant if (old atlas).is_consistent() {
       atlas.is_consistent() and atlas.keeps_ids_of(old atlas)
     }
@@ -279,8 +274,6 @@ fn move_all(edit atlas: Atlas, pieces: [Piece], street: Street) {
   }
 
   for i, piece in pieces {
-    invariant atlas.keeps_numbers_of(old atlas) and atlas.has_roads_of(old atlas)
-    invariant if (old atlas).is_sound() { atlas.is_sound() and atlas.keeps_ids_of(old atlas) }
     invariant every j in i..pieces.size { atlas.segment(pieces[j].id) == pieces[j].segment }
 
     atlas.move_to_street(piece, street)

@@ -71,8 +71,8 @@ pub proof fn Atlas.cut_keeps_order(
     }
   }
 
-  prove @is_in_order(head, side, gap.range)
-  prove @is_in_order(tail, side, gap.range)
+  // Each piece is in order in the whole range, and so in the part of it that reaches its neighbor.
+  prove @is_in_order(head, side, gap.range) and @is_in_order(tail, side, gap.range)
 }
 
 pub proof fn Atlas.join_keeps_order(self, first: Segment, second: Segment) {
@@ -89,9 +89,6 @@ pub proof fn Atlas.join_keeps_street(self, first: Piece, second: Piece, whole: S
   claim every spot: Spot { whole.route.times_past(spot) <= 1 }
 
   prove is_street_of(@houses, first.segment) and is_street_of(@houses, second.segment)
-  prove every spot: Spot {
-    times_past(@segments, first.id, spot) + times_past(@segments, second.id, spot) <= 1
-  }
 }
 
 pub proof fn Atlas.empty_road_is_numbered(self, segment: Segment) {
@@ -100,8 +97,6 @@ pub proof fn Atlas.empty_road_is_numbered(self, segment: Segment) {
   }
 
   claim @is_numbered(segment)
-
-  prove every at: Int, side: Side { @number_at(segment.route, at, side) is none }
 }
 
 // No other segment passes the spot, and this one does so just once.
@@ -163,15 +158,6 @@ proof fn new_house_keeps_side(
   }
 
   claim is_in_order(after, segment.route, side, segment.range(side))
-
-  prove every at: Int {
-    number_at(after, segment.route, at, side)
-      == if segment.route.ground(at, side) == spot {
-        some(number)
-      } else {
-        before.number_at(segment.route, at, side)
-      }
-  }
 }
 
 proof fn same_numbers_keep_order(before: Houses, after: Houses) {
