@@ -9,6 +9,8 @@
 - **Can a house or a segment be removed, or a range corrected?** SPEC.md doesn't say so, and there's
   no command for it.
 - **Can a street on a border have a town on each side?** Here a segment is in one town.
+- **Should a road that overlaps another be refused?** ADD only notices the same two points. So
+  `0,0;40,0` can be drawn along an unsplit `0,0;100,0`, and each can have a house at one place.
 
 ## Rules that must always hold
 1. Splitting, joining or reversing never changes my house's number, or moves it along or across the
@@ -35,17 +37,18 @@
 - A split shares the free numbers by length. Both pieces get the number at the junction if there's
   no other to give, as between 5 and 5A.
 - JOIN needs one street, ranges that carry on from each other, and no third segment at the junction.
-  A side with no range takes the other's. The result runs as the first segment does now. If the two
-  meet twice, they're joined at the first one's end.
+  A ring counts as one segment there. A side with no range takes the other's. The result runs as the
+  first segment does now. If the two meet twice, they're joined at the first one's end.
 - REVERSE of a retired id turns each segment that still runs the way that it did, including any road
-  that has been joined on. If a segment has that road both ways round, its first meter decides. So two
-  clerks who reverse one id reverse it once.
+  that has been joined on. If a segment has that road both ways round, its first meter decides. So
+  two clerks who reverse one id reverse it once.
 - ASSIGN of a retired id moves all of its pieces, and is refused if other road has been joined on.
 - RENAME or ASSIGN to a street that exists merges into it, unless two houses would share an address.
   A street's old name isn't redirected: RENAME doesn't find it, and ADD starts a new street.
 - A segment touches a rectangle if it comes within about half a meter. A house does if its point,
   which is on the road, is inside or on the edge.
 - A connection watches one rectangle, and another WATCH replaces it. One that isn't watching is
-  closed after an hour of silence, and any that takes ten minutes to read one message is closed too.
+  closed after an hour of silence. Any that stops reading a message for a minute, or takes ten
+  minutes over one, is closed too.
 - Limits: coordinates of ±100,000,000, numbers from 1 to 999,999, 200 points in a segment, 1,000
   segments and 10,000 houses in a street or in one REVERSE, and 8,192 bytes in a request.

@@ -84,26 +84,48 @@ redirected by going from its route to the ground, and from there to the segment 
 - **geometry, routes, grid, segments, ranges, gaps, house_numbers** and **streets** are plain values.
 - **atlas** has the stored tables, **frontage** finds the houses along a segment, **edits** changes
   the map, and **feed** keeps the latest changes for subscribers.
+- **soundness** says what's true of the whole map, and **lemmas** has the steps of those proofs.
 - **requests** and **replies** are the protocol, and **talk** handles a connection.
 
 The map and all retired routes are kept in memory. On one machine, 100,000 segments and 400,000
 houses took 120 MB, and 50 clerks made 15,000 edits a second, or 900 with 1,000 subscribers.
 
 ## What's proved, and what isn't
-Proved, for calls that return, and assuming that the store's tables work as documented:
+Proved for a new map and after every change to it, so also for any command that's added later:
 - No edit removes a house, or changes its number, the meter that it stands beside or its side of
   the line.
+- No two houses share a full address. That goes by the street of the segment that each stands on.
+- Every meter of road that has been drawn is on exactly one segment, and every house is beside one.
+- Each house is in the range of the side that it's on, and the numbers along a side are in the
+  range's order. Letters are left out of that.
+- An id names the same route for good, even once it's retired.
+
+Proved of today's commands:
+- SPLIT, JOIN and REVERSE change nothing about any house, and only ADD makes new road.
+- PLACE adds one house, on the spot and real side that the id meant, however old the id is. SPLIT
+  puts its junction where the id meant.
+- The number that PLACE or PROPOSE picks isn't in use on the street, and fits the side. It has a
+  letter only if each number that fits is in use, with or without a letter. PLACE never refuses its
+  own pick as `unfit` or `taken`.
+- The list of a side's houses, from which views and news are made, has each at its real place and
+  leaves none out.
 - A route that's cut, joined or reversed passes the same ground, with each spot on the same real
-  side. A spot that's looked up comes back as a place that means that very spot.
-- Given a place's neighbors and the numbers in use, a proposed number isn't in use, is in the side's
-  range, and doesn't pass either neighbor's number. It has a letter only if the range has no free
-  number between theirs. Finding those neighbors and numbers is only tested.
-- A split range loses no number, and each piece's range reaches its nearest house. A reversed or
-  joined segment still has each of its numbers on the same real side.
+  side. A split range loses no number, and a reversed or joined segment still has each of its
+  numbers on the same real side.
 
-Checked at run time, on every edit: no two houses share a full address.
+Where the proofs stop:
+- They cover calls that return, and assume that the store's tables work as documented. A server
+  that refused every edit would meet them, so it's the tests that show that edits are accepted.
+- They start from a new map. Data that an earlier build saved isn't checked when it's loaded.
+- A meter of road is a meter of one line as it was drawn. Two roads that overlap count as two.
+- Two names are the same if `unicode.name_key` says so, which is only tested.
 
-Only tested: that each command applies those pieces to the right segments, which edits are refused,
-renaming, the geometry, views and subscriptions, the protocol, and that confirmed edits survive
-crashes. The tests include random edits by old ids that are checked against a plain picture of the
-town, clerks who race, simulated disk faults, and the built server with the largest street.
+Checked at run time as well, on every edit: no house is renumbered, moved or removed, and no two are
+stored with one address.
+
+Only tested: which segments JOIN, REVERSE, RENAME and ASSIGN act on, that joined pieces really meet,
+which edits are refused, the limits, the geometry, views and subscriptions, the protocol, and that
+confirmed edits survive crashes and refused ones change nothing. The tests include random edits by
+old ids whose replies are foreseen from a plain picture of the town, clerks who race, simulated disk
+faults, and the built server with the largest street. Nothing tests `ERR busy`, or closing a client
+that reads one message slowly for ten minutes.
