@@ -179,6 +179,16 @@ test "an edit to a segment that has been reversed is read in the old direction" 
     == ["4 even:8-2 odd:7-1 40,0;0,0", "3 even:20-10 odd:19-9 100,0;40,0"]
 }
 
+test "a range of one number keeps its letters in order once it's reversed" {
+  var map = Atlas()
+  expect ask(edit map, "ADD Elm Ashby odd:5-5 none 0,0;100,0") == "OK 1"
+  for house in ["1 30 left 5A", "1 50 left 5C"] { _ = build(edit map, house) }
+
+  expect ask(edit map, "REVERSE 1") == "OK 2"
+  (at, number) = each((10, "5"), (40, "5B"), (90, "5D"))
+  expect build(edit map, "1 {at} left") == number
+}
+
 test "a late reversal turns each piece that hasn't been turned" {
   var map = elm_street()
   expect ask(edit map, "SPLIT 1 40") == "OK 2 3"
