@@ -1,3 +1,4 @@
+import random
 import ./desk { ask, build, elm_street, houses_on, pieces_of }
 
 // ## Adding
@@ -113,6 +114,42 @@ test "an address is used once in a street, even where two ranges overlap" {
   expect build(edit map, "2 0 left 7") == "ERR taken"
   expect build(edit map, "2 0 left") == "7A"
   expect build(edit map, "3 0 left") == "7"
+}
+
+// Each number has one digit here, so the texts sort as the addresses do.
+fn labels_of(numbers: [Int]) -> List<Text> {
+  numbers.flat_map(number => ["", "A", "B", "C", "D"].map(letter => "{number}{letter}"))
+}
+
+fn fits_at(row: [Text], i: Int, label: Str) -> Bool {
+  row[..i].all(other => other < label) and row[i..].all(other => other > label)
+}
+
+// The proofs of order leave letters out, so this tries every gap in a row of lettered houses.
+test "a new house keeps its side in order, letters and all, if any number would" (seed: u64) {
+  var rng = random.new(seed), map = Atlas()
+  numbers = List.filled_by(1 + rng.below(3), i => 5 + 2 * i)
+  (counts_down, is_reversed) = (rng.below(2) == 0, rng.below(2) == 0)
+  (low, high) = (numbers[0], numbers[numbers.size - 1])
+  range = if counts_down { "odd:{high}-{low}" } else { "odd:{low}-{high}" }
+  expect ask(edit map, "ADD Elm Ashby {range} none 0,0;100,0") == "OK 1"
+
+  // The houses stand on every other meter, from the end that has the low numbers.
+  meters = List.filled_by(100, i => if counts_down { 99 - i } else { i })
+  row = labels_of(numbers).filter(_ => rng.below(2) == 0)
+  for i, label in row {
+    expect build(edit map, "1 {meters[2 * i + 1]} left {label}") == label
+  }
+
+  if is_reversed { expect ask(edit map, "REVERSE 1") == "OK 2" }
+
+  for i in 0..=row.size {
+    offer = ask(edit map, "PROPOSE 1 {meters[2 * i]} left")
+    if labels_of(numbers).any(label => fits_at(row, i, label)) {
+      // One house doesn't show which way a range of one number runs.
+      expect fits_at(row, i, offer.words().list()[1]) or (low == high and row.size == 1)
+    }
+  }
 }
 
 // ## Splitting
