@@ -33,6 +33,8 @@
 - Two segments of a street may have ranges that overlap. A proposal skips the numbers in use.
 - A proposal spreads the free numbers evenly between the neighbors. A letter goes on the lower
   neighbor's number, or on the only neighbor's, and letters run A to Z, AA and so on.
+- Where a side's range has just one number, new letters run the way that its first and last houses'
+  do. With fewer than two houses, they run from the segment's start.
 - A clerk's own number has to be in the range, and can't pass a neighbor's. It may have any letter.
 - A split shares the free numbers by length. Both pieces get the number at the junction if there's
   no other to give, as between 5 and 5A.

@@ -81,7 +81,15 @@ pub fn gap(atlas: Atlas, segment: Segment, side: Side, from: Int, to: Int) -> Ga
     range,
     before: look_along(atlas, backward, side.other()),
     after: look_along(atlas, ahead, side),
+    letters_count_down: range.has_one_number() and houses_count_down(atlas, segment.route, side),
   }
+}
+
+// Whether the side's first house has a later address than its last.
+fn houses_count_down(atlas: Atlas, route: Route, side: Side) -> Bool {
+  first = look_along(atlas, route, side).house else return false
+  last = look_along(atlas, route.reversed(), side.other()).house else return false
+  first > last
 }
 
 // The gap's neighbors are the nearest houses on this side, and its empty meters are the ones up to

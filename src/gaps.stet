@@ -7,8 +7,9 @@ pub type Room = Int where 0 <= it <= 1 << 40
 // What lies in one direction: some empty meters, and then a house or the end of the segment.
 pub data Edge { room: Room, house: HouseNumber? }
 
-// A place on one side of a segment. `before` is toward the segment's start.
-pub data Gap { range: Range, before: Edge, after: Edge }
+// A place on one side of a segment. `before` is toward the segment's start. `letters_count_down`
+// gives a direction to a range of one number, which has none of its own.
+pub data Gap { range: Range, before: Edge, after: Edge, letters_count_down: Bool = false }
   where is_in_order(range, before.house, after.house)
 
 fn is_in_order(range: Range, before: HouseNumber?, after: HouseNumber?) -> Bool {
@@ -16,13 +17,17 @@ fn is_in_order(range: Range, before: HouseNumber?, after: HouseNumber?) -> Bool 
   range.has(near) and range.has(far) and if range.counts_down() { near >= far } else { near <= far }
 }
 
+fn Gap.counts_down(self) -> Bool {
+  if @range.has_one_number() { @letters_count_down } else { @range.counts_down() }
+}
+
 // The edges toward the lower and the higher numbers.
 fn Gap.lower(self) -> Edge {
-  if @range.counts_down() { @after } else { @before }
+  if @counts_down() { @after } else { @before }
 }
 
 fn Gap.upper(self) -> Edge {
-  if @range.counts_down() { @before } else { @after }
+  if @counts_down() { @before } else { @after }
 }
 
 // The least and greatest numbers that keep the side in order. A neighbor's own number does.

@@ -20,6 +20,7 @@ pub data Range { scheme: Scheme, first: Number, last: Number }
 
 pub fn Range.low(self) -> Number { min(@first, @last) }
 pub fn Range.high(self) -> Number { max(@first, @last) }
+pub fn Range.has_one_number(self) -> Bool { @first == @last }
 pub fn Range.counts_down(self) -> Bool { @first > @last }
 pub fn Range.reversed(self) -> Range { Range { scheme: @scheme, first: @last, last: @first } }
 
