@@ -187,6 +187,15 @@ test "a split is refused at an end, or where there's a junction" {
   expect ask(edit map, "SPLIT 4 139") == "ERR junction"  // Both are at 99,99.
 }
 
+test "a road that ends in a loop can be split where the loop begins" {
+  var map = Atlas()
+  expect ask(edit map, "ADD Elm Ashby none none 0,0;40,0;80,30;80,-30;40,0") == "OK 1"
+  if each(false, true) { expect ask(edit map, "REVERSE 1") == "OK 2" }
+  expect ask(edit map, "SPLIT 1 40").starts_with("OK")
+  expect pieces_of(edit map, 1).map(piece => piece.count(";")) == [1, 3]
+  expect ask(edit map, "SPLIT 1 40") == "ERR junction"
+}
+
 // ## Reversing
 
 fn numbered_elm_street() -> Atlas {
