@@ -196,6 +196,22 @@ test "a road that ends in a loop can be split where the loop begins" {
   expect ask(edit map, "SPLIT 1 40") == "ERR junction"
 }
 
+// The corners are drawn from so few points that many of these roads touch or cross themselves.
+test "a new road can be split at each of its meters, just once, however it winds" (seed: u64) {
+  var rng = random.new(seed), drawn = Atlas()
+  corners = List.filled_by(2 + rng.below(6), _ => "{2 * rng.below(3)},{3 * rng.below(3)}")
+  reply = ask(edit drawn, "ADD Elm Ashby odd:1-9 none {corners.join(";")}")
+  if reply is "ERR bad" | "ERR drawn" { return }  // It repeats a point or a line.
+
+  length = drawn.route(SegmentId(1)).length()
+  for at in 1..length {
+    var map = copy drawn
+    expect ask(edit map, "SPLIT 1 {at}") == "OK 2 3"
+    expect [2, 3].map(id => map.route(SegmentId(id)).length()) == [at, length - at]
+    expect ask(edit map, "SPLIT 1 {at}") == "ERR junction"
+  }
+}
+
 // ## Reversing
 
 fn numbered_elm_street() -> Atlas {

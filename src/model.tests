@@ -201,7 +201,7 @@ fn expect_placed(before: Picture, after: Picture, lot: Meter, reply: Str) {
 fn expect_split(before: Picture, after: Picture, meter: Meter, reply: Str) {
   (id, at, side) = before.find(meter)
   road = before.road(id)
-  if road.corners.first() == meter.from or road.corners.last() == meter.from {
+  if before.has_end_before(meter) {
     expect reply == "ERR junction"
     return
   }
