@@ -36,6 +36,8 @@
 - Where a side's range has just one number, new letters run the way that its first and last houses'
   do. With fewer than two houses, they run from the segment's start.
 - A clerk's own number has to be in the range, and can't pass a neighbor's. It may have any letter.
+- On a slanted road, two meters may round to one point. A split that would leave a piece at just one
+  point gets `ERR junction`.
 - A split shares the free numbers by length. Both pieces get the number at the junction if there's
   no other to give, as between 5 and 5A.
 - JOIN needs one street, ranges that carry on from each other, and no third segment at the junction.

@@ -71,7 +71,7 @@ pub fn split(edit atlas: Atlas, id: SegmentId, at: Int) -> (SegmentId, SegmentId
   if not 0 < cut < whole.route.length() { fail Refusal.junction }
 
   // On a slanted line, the next meter can round to the same point.
-  if near.end() == whole.route.start() or near.end() == whole.route.end() { fail Refusal.junction }
+  if near.is_one_point() or far.is_one_point() { fail Refusal.junction }
 
   left = split_side(atlas, whole, :left, near, far)
   right = split_side(atlas, whole, :right, near, far)
