@@ -96,6 +96,7 @@ def fill_the_largest_street():
     run_at_once([f"PLACE {busy} {at} left {label}" for at, label in enumerate(labels_of_one(9_999))])
     clerk.ok(f"PLACE {busy} 19000 left")
     assert clerk.ask(f"PLACE {busy} 19001 left") == ["ERR too_big"]
+    assert clerk.ask(f"PROPOSE {busy} 19001 left") == ["ERR too_big"]
     assert clerk.ask(f"SPLIT {busy} 5000") == ["ERR too_big"]
     return busy
 
