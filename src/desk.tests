@@ -4,7 +4,16 @@ import ./replies
 import ./requests
 
 // Returns the reply, without its last line ending. As in the store, a refused edit is discarded.
+// Whenever the server picks a number, PROPOSE has to have given the same reply.
 pub fn ask(edit atlas: Atlas, line: Str) -> Text {
+  ["PLACE", id, at, side] = line.words().list()[..] else return run(edit atlas, line)
+  proposal = run(edit atlas, "PROPOSE {id} {at} {side}")
+  reply = run(edit atlas, line)
+  expect proposal == reply
+  reply
+}
+
+fn run(edit atlas: Atlas, line: Str) -> Text {
   var draft = copy atlas
   reply = respond(edit draft, line) catch reason { return "ERR {reason.name}" }
   draft.publish_changes(atlas)
