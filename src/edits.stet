@@ -350,13 +350,15 @@ fn Lot.listing(self, number: HouseNumber) -> Listing {
   Listing { house, segment: @piece.id, place: @place, point: @spot.point() }
 }
 
-// The house that `place_house` would add now, if it were given no number.
+// A dry run of `place_house`, so the two can't disagree. The store's tables share their rows with a
+// copy, so this takes no longer on a large map.
 pub fn propose_house(atlas: Atlas, id: SegmentId, place: Place) -> Listing {
   claim if succeeds and atlas.is_sound() { atlas.is_good_proposal(result) }
 
-  lot = find_lot(atlas, id, place)
-  proof lot.neighbors_decide(atlas)
-  lot.listing(lot.best_number(atlas))
+  var draft = copy atlas
+
+  // allow(lost-edit): a proposal reserves nothing.
+  place_house(edit draft, id, place, none)
 }
 
 pub fn place_house(

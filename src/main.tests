@@ -212,6 +212,19 @@ test "a subscriber gets its rectangle, and then each change until it stops watch
   })
 }
 
+test "a proposal isn't saved with the next edit, and isn't news" {
+  with_server(() => {
+    expect send("ann", add_elm) == "OK 1"
+    shown = send("map", "WATCH 0,0 100,0")
+    expect send("ann", "PROPOSE 1 35 left").starts_with("OK 7 ")
+    expect send("bo", "ADD Oak Ashby none none 0,9;9,9") == "OK 2"
+    expect receive("map") == ""
+    power_loss()
+    start([])
+    expect send("cy", "VIEW 0,0 100,0") == shown.replace("OK 1", "OK 2")
+  })
+}
+
 test "a long view arrives whole, unless the client stops reading it" {
   with_server(() => {
     for y in 0..40 {
