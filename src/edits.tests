@@ -376,6 +376,18 @@ test "a renamed street takes its segments and houses along, and frees its old ad
   expect build(edit map, "4 0 left") == "3"
 }
 
+test "a street can't be named with a character that shows as nothing" {
+  var map = elm_street()
+  name = "Elm" + each("\u{2800}", "\u{fff9}", "\u{fffc}", "\u{13441}", "\u{1d159}")
+  request = each(
+    "ADD {name} Ashby none none 0,9;9,9",
+    "ADD Elm {name} none none 0,9;9,9",
+    "ASSIGN 1 {name} Ashby",
+    "RENAME Elm Ashby {name}",
+  )
+  expect ask(edit map, request) == "ERR bad"
+}
+
 test "a street's spelling can be corrected" {
   var map = numbered_elm_street()
   expect ask(edit map, "RENAME Elm Ashby ELM") == "OK"
