@@ -388,6 +388,12 @@ test "a street can't be named with a character that shows as nothing" {
   expect ask(edit map, request) == "ERR bad"
 }
 
+test "a street that was saved with such a name can be renamed" {
+  var map = elm_street()
+  rename(edit map, Street { name: "Elm", town: "Ashby" }, "Elm\u{2800}")
+  expect ask(edit map, "RENAME Elm\u{2800} Ashby Elm") == "OK"
+}
+
 test "a street's spelling can be corrected" {
   var map = numbered_elm_street()
   expect ask(edit map, "RENAME Elm Ashby ELM") == "OK"

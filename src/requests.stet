@@ -26,7 +26,7 @@ pub fn parse(line: [u8]) -> Request {
     "ADD" => {
       [name, town, left, right, points] = arguments(rest)[..] else fail Refusal.bad
       :command(:add(Segment {
-        street: parse_street(name, town),
+        street: parse_new_street(name, town),
         route: parse_route(points),
         left: parse_range(left),
         right: parse_range(right),
@@ -46,11 +46,12 @@ pub fn parse(line: [u8]) -> Request {
     }
     "RENAME" => {
       [name, town, new_name] = arguments(rest)[..] else fail Refusal.bad
-      :command(:rename(parse_street(name, town), parse_name(new_name)))
+      street = Street { name: parse_name(name), town: parse_name(town) }
+      :command(:rename(street, parse_new_name(new_name)))
     }
     "ASSIGN" => {
       [id, name, town] = arguments(rest)[..] else fail Refusal.bad
-      :command(:assign(parse_id(id), parse_street(name, town)))
+      :command(:assign(parse_id(id), parse_new_street(name, town)))
     }
     "PLACE" => match arguments(rest)[..] {
       [id, at, side] => :command(:place(parse_id(id), parse_place(at, side), none))
@@ -99,8 +100,14 @@ fn parse_id(word: Str) -> SegmentId { SegmentId(parse_digits(word)) }
 
 fn parse_name(word: Str) -> Name { Name.of(word) else fail Refusal.bad }
 
-fn parse_street(name: Str, town: Str) -> Street {
-  Street { name: parse_name(name), town: parse_name(town) }
+fn parse_new_name(word: Str) -> Name {
+  name = parse_name(word)
+  if streets.has_blank_char(name) { fail Refusal.bad }
+  name
+}
+
+fn parse_new_street(name: Str, town: Str) -> Street {
+  Street { name: parse_new_name(name), town: parse_new_name(town) }
 }
 
 fn parse_number(word: Str) -> Number { Number.of(parse_digits(word)) else fail Refusal.bad }

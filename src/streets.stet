@@ -16,6 +16,16 @@ fn is_name_char(c: Char) -> Bool {
   not (c == '"' or c.is_space() or c.is_unsafe_to_print() or unicode.is_default_ignorable(c))
 }
 
+// A saved `Name` has to load for good, so these further characters are only refused in a name
+// that's being given.
+pub fn has_blank_char(name: Name) -> Bool {
+  name.char_list().any(c => unicode.category(c) is :format or blank_symbols.has(c))
+}
+
+// Unicode has no property for these: the placeholder that a pasted picture leaves, and the blanks
+// of braille, hieroglyphs, Khitan and music.
+const blank_symbols = ['\u{fffc}', '\u{2800}', '\u{13441}', '\u{13442}', '\u{16fe4}', '\u{1d159}']
+
 pub data Street { name: Name, town: Name }
 
 // Two spellings of one street have the same key.
