@@ -1,9 +1,10 @@
 #!/usr/bin/env python3
-"""Tries the built server with many clerks at once, a kill, and the largest street.
+"""Tries the built server with many clerks at once, a kill, the largest street and too many clients.
 
 The test runner starts this in an empty folder, and sets PROGRAM and PORT.
 """
 import os
+import resource
 import socket
 import subprocess
 from concurrent.futures import ThreadPoolExecutor
@@ -14,9 +15,9 @@ WHOLE_MAP = "-100000000,-100000000 100000000,100000000"
 
 
 @contextmanager
-def running_server():
+def running_server(before_start=None):
     command = [os.environ["PROGRAM"], "--listen", f"127.0.0.1:{PORT}", "--data", "data"]
-    server = subprocess.Popen(command, stdout=subprocess.PIPE)
+    server = subprocess.Popen(command, stdout=subprocess.PIPE, preexec_fn=before_start)
     try:
         assert server.stdout.readline().startswith(b"listening")
         yield server
@@ -149,6 +150,22 @@ def refuse_to_reverse_too_many_houses(busy):
     clerk.ok(f"REVERSE {built}")
 
 
+def allow_few_files():
+    resource.setrlimit(resource.RLIMIT_NOFILE, (128, 128))
+
+
+def turn_away_one_client_too_many():
+    subscribers = [Client()]
+    while (reply := subscribers[-1].ask("WATCH -9,-9 -1,-1"))[-1].startswith("OK"):
+        assert len(subscribers) < 128
+        subscribers.append(Client())
+    assert reply == ["ERR busy"] and subscribers.pop().input.readline() == ""
+
+    # Nobody lost their place to the newcomer.
+    subscribers[0].ok("ADD Ash Ashby none none -9,-9;-1,-1")
+    assert all(client.read_until("END")[0].startswith("CHANGE") for client in subscribers)
+
+
 with running_server():
     crowd_one_street()
     busy = fill_the_largest_street()
@@ -161,3 +178,6 @@ with running_server() as restarted:
     assert Client().ask(f"VIEW {WHOLE_MAP}") == before_kill
     restarted.terminate()
     assert restarted.wait(timeout=30) == 0
+
+with running_server(allow_few_files):
+    turn_away_one_client_too_many()
