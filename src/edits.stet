@@ -354,6 +354,11 @@ fn Lot.listing(self, number: HouseNumber) -> Listing {
 // copy, so this takes no longer on a large map.
 pub fn propose_house(atlas: Atlas, id: SegmentId, place: Place) -> Listing {
   claim if succeeds and atlas.is_sound() { atlas.is_good_proposal(result) }
+  claim if succeeds {
+    atlas.ground(id, place.at, place.side) is some(spot)
+      and atlas.house(spot) is none
+      and atlas.ground(result.segment, result.place.at, result.place.side) == spot
+  }
 
   var draft = copy atlas
 
@@ -384,6 +389,11 @@ pub fn place_house(
       and every other: Spot {
         other == spot or atlas.house(other) == (old atlas).house(other)
       }
+  }
+
+  claim if succeeds {
+    (old atlas).ground(result.segment, result.place.at, result.place.side)
+      == (old atlas).ground(id, place.at, place.side)
   }
 
   claim if succeeds and wanted is some(number) { result.house.number == number }

@@ -58,6 +58,7 @@ spec fn is_right(atlas: Atlas, piece: Piece, side: Side, listing: Listing) -> Bo
     and listing.place.side == side
     and piece.segment.route.ground(listing.place.at, side) is some(spot)
     and atlas.house(spot) == listing.house
+    and listing.point == spot.point()
 }
 
 // What lies on each side of the meters `from..to`. Returns none if that side has no range.
