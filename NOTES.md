@@ -5,12 +5,24 @@
 - **Must letters run in order?** Nothing sorts between 5 and 5A, and nobody may be renumbered. So a
   house between them becomes 5B: the numbers along a street are in order, and the letters may not be.
 - **Do neighbors count across a junction?** A house takes its number from its own segment's range.
-  So it gets a letter when that runs out, even if the next segment has numbers to spare.
+  So it gets a letter when that runs out, even if the next segment has numbers to spare. On
+  `odd:1-19`, with 3 at 10 m and 19 at 90 m, a house at 13 m gets 5, but 3A if someone has just split
+  the road at 15 m. Its letter may also be out of order with those beyond the junction. The
+  alternative is to move the two ranges' boundary when a house needs it.
 - **Can a house or a segment be removed, or a range corrected?** SPEC.md doesn't say so, and there's
   no command for it.
 - **Can a street on a border have a town on each side?** Here a segment is in one town.
 - **Should a road that overlaps another be refused?** ADD only notices the same two points. So
   `0,0;40,0` can be drawn along an unsplit `0,0;100,0`, and each can have a house at one place.
+- **Which spellings are one name?** `Işık` and `IŞIK` (Turkish), `Οδός` and `ΟΔΟΣ` (Greek capitals
+  drop the accent), `John's` and `John’s`, and look-alike letters of two alphabets make two streets,
+  so each can have a house 1. Merging them needs the towns' language, since `Kır` and `Kir` differ in
+  Turkish, and a plan for saved houses that would then share an address.
+- **Should RENAME name a segment?** It goes by the street's name today, so it's an exception to rule
+  4. If others have since renamed Elm, and given that name to Ash, a late `RENAME Elm` renames Ash.
+- **Must a retired id work for good?** Its route stays in memory, and nothing frees it. About 13,000
+  reversals of a 200-point segment filled a server with 200 MB in 15 seconds, and the next got
+  `ERR unsaved`. A restart loads them all again. Old routes could expire, or be kept on disk.
 
 ## Rules that must always hold
 1. Splitting, joining or reversing never changes my house's number, or moves it along or across the
@@ -23,8 +35,9 @@
 6. An edit that the server confirmed is never lost, and one that it refused changes nothing.
 
 ## Other rules
-- A full address is a town, a street, a number and its letter. Names that differ only in case, or in
-  how an accent was typed, are the same name. A street keeps its spelling until it's renamed.
+- A full address is a town, a street, a number and its letter. Names that differ only in case, by
+  Unicode's default rules, or in how an accent was typed, are the same name. A street keeps its
+  spelling until it's renamed.
 - A name has up to 120 bytes, single spaces between its words, and no quotes or invisible characters.
 - One meter of one side has at most one house, so a PLACE that's sent twice adds one.
 - A road can't be drawn twice between the same two points, whether the first was drawn that way or a

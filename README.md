@@ -102,8 +102,8 @@ Proved for a new map and after every change to it, so also for any command that'
 
 Proved of today's commands:
 - SPLIT, JOIN and REVERSE change nothing about any house, and only ADD makes new road.
-- PLACE adds one house, on the spot and real side that the id meant, however old the id is. SPLIT
-  puts its junction where the id meant.
+- PLACE adds one house, on the spot and real side that the id meant, however old the id is. PROPOSE
+  answers for that spot, and SPLIT puts its junction where the id meant.
 - The number that PLACE or PROPOSE picks isn't in use on the street, and fits the side. It has a
   letter only if each number that fits is in use, with or without a letter. PLACE never refuses its
   own pick as `unfit` or `taken`.
@@ -123,9 +123,10 @@ Where the proofs stop:
 Checked at run time as well, on every edit: no house is renumbered, moved or removed, and no two are
 stored with one address.
 
-Only tested: which segments JOIN, REVERSE, RENAME and ASSIGN act on, that joined pieces really meet,
+Only tested: which letter a house gets, which segments JOIN, REVERSE, RENAME and ASSIGN act on, that
+an edit stores the street and ranges that it was given or worked out, that joined pieces really meet,
 which edits are refused, the limits, the geometry, views and subscriptions, the protocol, and that
 confirmed edits survive crashes and refused ones change nothing. The tests include random edits by
 old ids whose replies are foreseen from a plain picture of the town, clerks who race, simulated disk
-faults, and the built server with the largest street. Nothing tests `ERR busy`, or closing a client
-that reads one message slowly for ten minutes.
+faults, and the built server with the largest street. [slow/reader.py](slow/reader.py), which is run
+by hand, tests that a client is closed if it reads one message for ten minutes.
