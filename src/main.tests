@@ -265,3 +265,69 @@ test "an edit that wasn't saved isn't news, and versions carry on after a restar
     expect receive("map").starts_with("CHANGE 2\nGONE 1\nSEGMENT 2 ")
   })
 }
+
+// ## A day's work
+
+// Each step is a request and its reply. For SHOW, the reply is just each segment's id and ranges.
+fn expect_replies(steps: [(Str, Str)]) {
+  for (request, expected) in steps {
+    reply = send("ann", request)
+    ranges = reply.lines().filter_map(line => match line.words().list()[..] {
+      ["SEGMENT", id, .., left, right, _, _] => some("{id} {left} {right}")
+      else => none
+    })
+
+    expect (request, if ranges.is_empty() { reply } else { ranges.join(", ") })
+      == (request, "{expected}")
+  }
+}
+
+test "neighbors count across a junction, and the ranges follow the houses" {
+  with_server(() => {
+    expect_replies([
+      ("ADD Elm Ashby odd:1-19 none 0,0;100,0", "OK 1"),
+      ("PLACE 1 10 left 3", `OK 3 "Elm" "Ashby" 1 10 left 11,0`),
+      ("PLACE 1 90 left 19", `OK 19 "Elm" "Ashby" 1 90 left 91,0`),
+      ("SPLIT 1 15", "OK 2 3"),
+      ("PROPOSE 1 13 left", `OK 5 "Elm" "Ashby" 2 13 left 14,0`),
+      ("SHOW 1", "2 odd:1-3 none, 3 odd:5-19 none"),
+    ])
+
+    expect send("map", "WATCH 50,-5 60,5").ends_with("OK 4")
+    expect_replies([
+      ("PLACE 1 13 left", `OK 5 "Elm" "Ashby" 2 13 left 14,0`),
+      ("SHOW 2", "2 odd:1-5 none"),
+    ])
+    expect receive("map").lines()
+      == ["CHANGE 5", `SEGMENT 3 "Elm" "Ashby" odd:7-19 none 15,0;100,0 85`, "END"]
+
+    expect_replies([
+      // Neither a reversal nor a side road ends the run.
+      ("REVERSE 3", "OK 4"),
+      ("ADD Oak Ashby none none 15,0;15,50", "OK 5"),
+      ("PLACE 1 14 left 11", `OK 11 "Elm" "Ashby" 2 14 left 15,0`),
+      ("SHOW 1", "2 odd:1-11 none, 4 none odd:19-13"),
+
+      ("PLACE 1 20 left 9", "ERR unfit"),
+      ("PLACE 1 95 left 21", "ERR unfit"),
+      ("PLACE 1 20 left 13", `OK 13 "Elm" "Ashby" 4 79 right 21,0`),
+      ("PLACE 1 17 left", `OK 11A "Elm" "Ashby" 4 82 right 18,0`),
+      ("SHOW 1", "2 odd:1-11 none, 4 none odd:19-11"),
+
+      // A number can come from beyond the next segment.
+      ("ADD Ash Ashby even:2-20 none 0,100;100,100", "OK 6"),
+      ("SPLIT 6 10", "OK 7 8"),
+      ("SPLIT 6 30", "OK 9 10"),
+      ("SHOW 6", "7 even:2-2 none, 9 even:4-6 none, 10 even:8-20 none"),
+      ("PLACE 6 5 left 12", `OK 12 "Ash" "Ashby" 7 5 left 6,100`),
+      ("SHOW 6", "7 even:2-12 none, 9 even:12-12 none, 10 even:14-20 none"),
+
+      // These skip 5, so they aren't one run.
+      ("ADD Fir Ashby odd:1-3 none 0,200;50,200", "OK 11"),
+      ("ADD Fir Ashby odd:7-19 none 50,200;100,200", "OK 12"),
+      ("PLACE 11 10 left 3", `OK 3 "Fir" "Ashby" 11 10 left 11,200`),
+      ("PLACE 11 20 left", `OK 3A "Fir" "Ashby" 11 20 left 21,200`),
+      ("PLACE 11 30 left 7", "ERR unfit"),
+    ])
+  })
+}
