@@ -174,6 +174,31 @@ test "an edit to a segment that has been split goes to the right piece" {
     == ["4 odd:9-13 even:10-14 40,0;70,0", "5 odd:15-19 even:16-20 70,0;100,0"]
 }
 
+test "every house can be given its true number, however its street is split and turned" (
+  seed: u64,
+) {
+  var rng = random.new(seed), map = Atlas()
+  counts_down = rng.below(2) == 0
+  range = if counts_down { "odd:39-1" } else { "odd:1-39" }
+  expect ask(edit map, "ADD Elm Ashby {range} none 0,0;100,0") == "OK 1"
+
+  // Twenty houses are unevenly spaced, and are entered in any order.
+  var meters = List.filled_by(100, at => at), order = List.filled_by(20, i => i)
+  rng.shuffle(edit meters)
+  rng.shuffle(edit order)
+  lots = meters[..20].sorted()
+  for i in order {
+    while rng.below(3) == 0 {
+      if ask(edit map, "SPLIT 1 {rng.below(100)}").words().list()[..] is ["OK", near, _] {
+        if rng.below(2) == 0 { expect ask(edit map, "REVERSE {near}").starts_with("OK") }
+      }
+    }
+
+    number = if counts_down { 39 - 2 * i } else { 1 + 2 * i }
+    expect build(edit map, "1 {lots[i]} left {number}") == "{number}"
+  }
+}
+
 test "a split is refused at an end, or where there's a junction" {
   var map = elm_street()
   expect ask(edit map, "SPLIT 1 {each(0, 100, 101)}") == "ERR off_end"

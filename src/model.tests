@@ -18,9 +18,18 @@ fn Meter.turned(self) -> Meter { Meter { from: @to, to: @from } }
 data Road { street: Text, corners: List<Xy>, meters: List<Meter>, left: Text, right: Text }
 data Home { number: Int, letters: Text, street: Text, road: Int, at: Int, side: Text }
 
+fn Home.label(self) -> (Int, Text) { (@number, @letters) }
+
+fn parse_label(label: Str) -> (Int, Text) {
+  number = label.trim_chars(ascii_set_where(c => c is 'A'..='Z'))
+  (int(number), label.trim_prefix(number))
+}
+
 fn Road.lot(self, at: Int, side: Str) -> Meter {
   if side == "left" { @meters[at] } else { @meters[at].turned() }
 }
+
+fn Road.lots(self, side: Str) -> List<Meter> { List.filled_by(@meters.size, at => @lot(at, side)) }
 
 // The numbers of one side, from its start to its end.
 fn Road.numbers(self, side: Str) -> List<Int> {
@@ -33,6 +42,11 @@ fn Road.numbers(self, side: Str) -> List<Int> {
 
 fn Road.range(self, side: Str) -> Text {
   if side == "left" { @left } else { @right }
+}
+
+fn Road.with_numbers(self, side: Str, numbers: [Int]) -> Road {
+  range = "{@range(side).cut(':').0}:{numbers[0]}-{numbers[numbers.size - 1]}"
+  if side == "left" { Road { ..self, left: range } } else { Road { ..self, right: range } }
 }
 
 fn Road.turned(self) -> Road {
@@ -98,10 +112,10 @@ fn Picture.read(edit self, text: Str) {
         }
       }
       ["HOUSE", label, name, town, id, at, side, _] => {
-        number = label.trim_chars(ascii_set_where(c => c is 'A'..='Z'))
+        (number, letters) = parse_label(label)
         @homes[(int(id), int(at), side)] = Home {
-          number: int(number),
-          letters: label.trim_prefix(number),
+          number,
+          letters,
           street: "{name} {town}",
           road: int(id),
           at: int(at),
@@ -134,6 +148,15 @@ fn Picture.homes_on(self, id: Int, side: Str) -> List<Home> {
   @homes.values().filter(home => home.road == id and home.side == side).sorted_by(home => home.at)
 }
 
+fn Picture.homes_along(self, road: Road, side: Str) -> List<Home> {
+  (id, _, stored_side) = @find(road.lot(0, side))
+  @homes_on(id, stored_side)
+}
+
+fn Picture.has_address(self, street: Str, label: (Int, Text)) -> Bool {
+  @homes.any((_, home) => home.street == street and home.label() == label)
+}
+
 fn Picture.meters(self) -> List<Meter> { @roads.values().flat_map(road => road.meters) }
 
 // Where a lot is now, as a segment, a distance and a side.
@@ -152,6 +175,86 @@ fn view(edit map: Atlas, corners: Str) -> Picture {
   picture
 }
 
+// ## Runs
+
+// The segments of a run, in order, each turned to go the way that segment `id` does.
+fn Picture.run_through(self, id: Int, side: Str) -> List<(Int, Road)> {
+  road = @road(id)
+  behind = @follow(id, road.turned(), if side == "left" { "right" } else { "left" })
+  run = behind.reversed().map(((other, way)) => (other, way.turned()))
+    + [(id, road)]
+    + @follow(id, road, side)
+  if counts_on(run, side) { run } else { [(id, road)] }
+}
+
+// The segments that carry on from the end of this one.
+fn Picture.follow(self, id: Int, road: Road, side: Str) -> List<(Int, Road)> {
+  ways = @roads.entry_list().flat_map(it => [(it.key, it.value), (it.key, it.value.turned())])
+  var run: List<(Int, Road)> = [(id, road)]
+  loop {
+    back = run[run.size - 1].1.turned()
+    onward = ways.filter(
+      ((_, way)) => way.street == road.street and way.corners[0] == back.corners[0] and way != back
+    )
+    if onward.size != 1 or onward[0].0 == id or not counts_on(run + onward, side) { break }
+    run.append(onward)
+  }
+
+  copy run[1..]
+}
+
+// The ranges are of one scheme, and count up or down with no number skipped.
+fn counts_on(run: [(Int, Road)], side: Str) -> Bool {
+  scheme = run[0].1.range(side).cut(':').0
+  numbers = numbers_of(run, side)
+  ends = "{numbers[0]}-{numbers[numbers.size - 1]}"
+  run.all(((_, road)) => road.range(side).cut(':').0 == scheme)
+    and numbers == Road { ..run[0].1, left: "{scheme}:{ends}" }.numbers("left")
+}
+
+// A number that two segments share at their junction is given once.
+fn numbers_of(run: [(Int, Road)], side: Str) -> List<Int> {
+  var numbers = run.flat_map(((_, road)) => road.numbers(side))
+  numbers.dedup()
+  numbers
+}
+
+// The numbers of some segments from low to high, and a lot's neighbors on them.
+data Row { numbers: List<Int>, lower: Home?, upper: Home? }
+
+fn Picture.row_along(self, run: [(Int, Road)], side: Str, lot: Meter) -> Row {
+  lots = run.flat_map(((_, road)) => road.lots(side))
+  at = lots.find(lot) else panic("the lot is on its run")
+  homes = @homes_by_lot()
+  behind = lots[..at].filter_map(other => copy homes.get(other))
+  ahead = lots[at..].filter_map(other => copy homes.get(other))
+
+  // With just one number, the first and last houses give the direction.
+  numbers = numbers_of(run, side)
+  labels = (behind + ahead).map(home => (home.letters.size, home.letters))
+  counts_down = if numbers.size > 1 {
+    numbers[0] > numbers[1]
+  } else {
+    labels.size > 1 and labels[0] > labels[labels.size - 1]
+  }
+
+  if counts_down {
+    Row { numbers: numbers.reversed(), lower: ahead.first(), upper: behind.last() }
+  } else {
+    Row { numbers, lower: behind.last(), upper: ahead.first() }
+  }
+}
+
+// The numbers that pass neither neighbor's.
+fn Row.numbers_between(self) -> List<Int> {
+  @numbers.filter(n => (@lower?.number else n) <= n <= (@upper?.number else n))
+}
+
+// Those that fit with no letter. 7 comes before 7A, and so not after it.
+fn Row.plain_numbers_between(self) -> List<Int> {
+  @numbers_between().filter(n => @lower?.number != n)
+}
+
 // ## The rules
 
 fn expect_sound(picture: Picture) {
@@ -167,35 +270,93 @@ fn expect_sound(picture: Picture) {
   }
 }
 
-fn expect_placed(before: Picture, after: Picture, lot: Meter, reply: Str) {
+// `wanted` is the clerk's own number, or "" to let the server pick.
+fn expect_placed(before: Picture, after: Picture, lot: Meter, wanted: Str, reply: Str) {
   (id, at, side) = before.find(lot)
-  numbers = before.road(id).numbers(side)
+  road = before.road(id)
   if before.homes_by_lot().has(lot) {
     expect reply == "ERR occupied"
     return
   }
 
-  if numbers.is_empty() {
+  if road.numbers(side).is_empty() {
     expect reply == "ERR no_range"
     return
   }
 
-  home = after.homes_by_lot().get(lot) else panic("the house isn't on its lot")
-  expect after.homes.size == before.homes.size + 1
-  neighbors = before.homes_on(id, side)
-  from =
-    neighbors.last_where(other => other.at < at).map(other => numbers.find(other.number) else -1)
-  to = neighbors
-    .first_where(other => other.at > at)
-    .map(other => numbers.find(other.number) else -1)
-  between = numbers[(from else 0)..(to else numbers.size - 1) + 1]
-  expect between.has(home.number)
+  run = before.run_through(id, side)
+  row = before.row_along(run, side, lot)
+  if not wanted.is_empty() {
+    if not row.numbers_between().has(parse_label(wanted).0) {
+      expect reply == "ERR unfit"
+      return
+    }
 
-  // A letter is only for when each of those numbers is in use.
-  is_free = between.any(
-    number => before.homes.all((_, other) => other.street != home.street or other.number != number)
-  )
-  if is_free { expect home.letters == "" }
+    if before.has_address(road.street, parse_label(wanted)) {
+      expect reply == "ERR taken"
+      return
+    }
+  }
+
+  home = after.homes.get((id, at, side)) else panic("the house isn't on its lot: {reply}")
+  expect after.homes.size == before.homes.size + 1
+  expect row.numbers_between().has(home.number)
+  if wanted.is_empty() {
+    expect_picked(before, before.row_along([(id, road)], side, lot), row, home)
+  } else {
+    expect home.label() == parse_label(wanted)
+  }
+
+  expect_ranges_moved(before, after, run, side, home)
+}
+
+fn expect_picked(before: Picture, own: Row, run: Row, home: Home) {
+  is_free_on_own =
+    own.plain_numbers_between().any(n => not before.has_address(home.street, (n, "")))
+  if is_free_on_own {
+    expect home.letters == "" and own.plain_numbers_between().has(home.number)
+    return
+  }
+
+  free = run.plain_numbers_between().filter(n => not before.has_address(home.street, (n, "")))
+  if free.min_by(n => (own.numbers.map(mine => (mine - n).abs()).min() else 0, n))
+      is some(nearest) {
+    expect home.label() == (nearest, "")
+  } else {
+    expect home.letters != ""
+    expect home.number == (run.lower?.number else run.upper?.number else own.numbers[0])
+  }
+}
+
+fn expect_ranges_moved(before: Picture, after: Picture, run: [(Int, Road)], side: Str, home: Home) {
+  numbers = numbers_of(run, side)
+  own = before.road(home.road).numbers(side)
+  own_place = run.find_where(((id, _)) => id == home.road) else panic("it's on its own run")
+  is_ahead = (home.number > own[0]) == numbers.is_sorted()
+
+  var moved = copy before.roads
+  for place, (id, road) in run {
+    if own.has(home.number) or (place != own_place and (place > own_place) != is_ahead) { continue }
+
+    // These run from the far end of the house's own range to its number.
+    ends = [if is_ahead { own[0] } else { own[own.size - 1] }, home.number].sorted()
+    grown = numbers.filter(n => ends[0] <= n <= ends[1])
+    has_house = before.homes_along(road, side).any(other => other.number == home.number)
+    kept = if id == home.road {
+      grown
+    } else {
+      road.numbers(side).filter(n => not grown.has(n) or (n == home.number and has_house))
+    }
+
+    changed = road.with_numbers(side, if kept.is_empty() { [home.number] } else { kept })
+    moved[id] = if road == before.road(id) { changed } else { changed.turned() }
+  }
+
+  expect after.roads == moved
+
+  // Whichever ranges moved, the run has lost no number and gained none.
+  expect numbers_of(run.map(((id, road)) => (id, after.road_along(road.meters[0]))), side)
+    == numbers
 }
 
 fn expect_split(before: Picture, after: Picture, meter: Meter, reply: Str) {
@@ -358,6 +519,10 @@ fn random_ranges(edit rng: random.Rng) -> Text {
   "{left} {right}"
 }
 
+fn random_label(edit rng: random.Rng) -> Text {
+  "{1 + rng.below(11)}{pick(edit rng, ["", "", "A", "B"])}"
+}
+
 type Verb = add | place | split | reverse | join | rename | assign
 
 const verbs: List<Verb> = [
@@ -457,8 +622,9 @@ fn Town.edit_at_random(edit self, verb: Verb) -> Text {
     :add => @add_at_random(road)
     :place => {
       side = pick(edit @rng, ["left", "right"])
-      (reply, before) = @send("PLACE {id} {at} {side}")
-      expect_placed(before, @picture, road.lot(at, side), reply)
+      wanted = if @rng.below(3) == 0 { random_label(edit @rng) } else { "" }
+      (reply, before) = @send("PLACE {id} {at} {side} {wanted}")
+      expect_placed(before, @picture, road.lot(at, side), wanted, reply)
       reply
     }
     :split => {
@@ -553,8 +719,47 @@ test "the rules hold in long runs, which have every kind of edit and refusal" {
 
   for outcome in [
     "add ERR drawn", "split ERR junction", "rename ERR taken", "assign ERR taken",
-    "assign ERR joined",
+    "assign ERR joined", "place ERR unfit", "place ERR taken",
   ] {
     expect outcomes.has(outcome)
   }
+}
+
+// Draws a street round a block, or part of the way. Each segment points either way, and its numbers
+// mostly carry on from the last one's, but may share one, skip one, turn back or change scheme.
+fn Town.draw_block(edit self) {
+  corners = ["0,0", "4,0", "8,0", "8,4", "4,4", "0,4", "0,0"]
+  var last = 1 + 2 * @rng.below(3), step = 2
+  for i in 0..2 + @rng.below(5) {
+    if @rng.below(5) == 0 { step = -step }
+    first = max(last + step * [0, 0, 0, 1, 1, 1, 1, 2][@rng.below(8)], 1)
+    last = max(first + step * @rng.below(3), 1)
+    range = "{if @rng.below(12) == 0 { "mixed" } else { "odd" }}:{first}-{last}"
+    drawn = if @rng.below(2) == 0 {
+      "{range} none {corners[i]};{corners[i + 1]}"
+    } else {
+      "none {turned_range(range)} {corners[i + 1]};{corners[i]}"
+    }
+
+    expect @send("ADD Elm Ashby {drawn}").0.starts_with("OK")
+  }
+
+  // A side road, which may be a branch of the street, and may use up its numbers.
+  expect @send("ADD {random_street(edit @rng)} odd:1-9 odd:9-1 4,0;4,-4").0.starts_with("OK")
+}
+
+// The town above seldom has a long run, a ring or numbers that turn back.
+test "the rules hold as a street of many segments fills up" (seed: u64) {
+  set_time_limit(120s)
+  var town = Town { rng: random.new(seed) }
+  town.draw_block()
+  for _ in 0..40 {
+    _ = town.edit_at_random(match town.rng.below(12) {
+      0 => :split
+      1 => :reverse
+      else => :place
+    })
+  }
+
+  town.expect_subscriber_catches_up()
 }
