@@ -4,11 +4,6 @@
 - **Who may edit?** SPEC.md has no accounts, so anyone who can reach the port may edit any town.
 - **Must letters run in order?** Nothing sorts between 5 and 5A, and nobody may be renumbered. So a
   house between them becomes 5B: the numbers along a street are in order, and the letters may not be.
-- **Do neighbors count across a junction?** A house takes its number from its own segment's range.
-  So it gets a letter when that runs out, even if the next segment has numbers to spare. On
-  `odd:1-19`, with 3 at 10 m and 19 at 90 m, a house at 13 m gets 5, but 3A if someone has just split
-  the road at 15 m. Its letter may also be out of order with those beyond the junction. The
-  alternative is to move the two ranges' boundary when a house needs it.
 - **Can a house or a segment be removed, or a range corrected?** SPEC.md doesn't say so, and there's
   no command for it.
 - **Can a street on a border have a town on each side?** Here a segment is in one town.
@@ -28,11 +23,13 @@
 1. Splitting, joining or reversing never changes my house's number, or moves it along or across the
    street.
 2. No two houses share a full address.
-3. A new house gets a number that fits between its neighbors. If none does, it gets a letter, and
-   nobody is renumbered.
+3. The server gives a house a letter only when no free number fits between its neighbors along the
+   run, and nobody is renumbered.
 4. My edit lands on the piece of street that I meant, whatever others have done to it since I looked.
 5. I hear of every change that touches my rectangle, in order, and of no others.
 6. An edit that the server confirmed is never lost, and one that it refused changes nothing.
+7. When ranges move, no house changes, each is still in its own segment's range and in order, and
+   the run has the same numbers as before.
 
 ## Other rules
 - A full address is a town, a street, a number and its letter. Names that differ only in case, by
@@ -44,11 +41,13 @@
   split left it there. Roads that cross or overlap in any other way aren't noticed, even if a later
   split gives them the same ends. ADD makes no junction in another segment.
 - Two segments of a street may have ranges that overlap. A proposal skips the numbers in use.
-- A proposal spreads the free numbers evenly between the neighbors. A letter goes on the lower
-  neighbor's number, or on the only neighbor's, and letters run A to Z, AA and so on.
-- Where a side's range has just one number, new letters run the way that its first and last houses'
-  do. With fewer than two houses, they run from the segment's start.
-- A clerk's own number has to be in the range, and can't pass a neighbor's. It may have any letter.
+- A proposal spreads its own range's free numbers evenly between the neighbors on its segment. If
+  two ranges share 5, either may offer it, whatever letters it has across the junction.
+- A letter goes on the lower neighbor's number, or on the only neighbor's, or with no neighbor on the
+  lowest of the segment's own range. Letters run A to Z, AA and so on.
+- Where a run has just one number, new letters run the way that its first and last houses' do. With
+  fewer than two houses, they run from the segment's start.
+- A clerk's own number may have any letter.
 - On a slanted road, two meters may round to one point. A split that would leave a piece at just one
   point gets `ERR junction`.
 - A split shares the free numbers by length. Both pieces get the number at the junction if there's

@@ -76,14 +76,35 @@ changed), `unsure` (the edit may have been saved), `busy` (too many connections)
 connection closes after those last three, and after `unknown`. [NOTES.md](NOTES.md) has the finer
 rules and the limits.
 
+## Numbers across a junction
+A *run* is one real side of a street, along segments that follow each other. It goes through a
+junction where just two of the street's segments end, if their ranges on that side carry on in one
+scheme and direction with no number skipped: `1-3` or `1-5`, then `5-19`. Other streets at the
+junction make no difference, nor does the way that a segment points. A segment that's a loop ends at
+its junction twice, so no run goes through there.
+
+**Rings, and numbers that turn back:** a run is followed both ways from the new house's segment, and
+ends before it would turn back or come round to that segment again. If the turn is at that segment,
+as at `5-5` between `1-3` and `3-1`, the run is that segment alone.
+
+- A house gets a free number from its own segment's range, if one fits.
+- Otherwise its neighbors are the nearest houses along the run. It gets the run's free number that
+  fits between them and is nearest to its own range, the lower on a tie, or else a letter.
+- A clerk's own number is `unfit` if the run doesn't have it, or it passes one of those neighbors.
+- If the number is outside the segment's range, that range grows just enough to have it. The ranges
+  in its way give up that number and those that it passed. But one that has a house with that number
+  keeps it, and one that would be left empty has just that number.
+- The segments keep their ids, and subscribers get the new ranges and the house in one change.
+
 ## How it's built
 A house is stored beside a straight line of road as it was first drawn, and a segment is a route
 over parts of such lines. So splitting, joining and reversing never touch a house, and an old id is
 redirected by going from its route to the ground, and from there to the segment that has it now.
 
 - **geometry, routes, grid, segments, ranges, gaps, house_numbers** and **streets** are plain values.
-- **atlas** has the stored tables, **frontage** finds the houses along a segment, **edits** changes
-  the map, and **feed** keeps the latest changes for subscribers.
+- **atlas** has the stored tables, **frontage** finds the houses along a segment, **runs** follows a
+  side across junctions, **edits** changes the map, and **feed** keeps the latest changes for
+  subscribers.
 - **soundness** says what's true of the whole map, and **lemmas** has the steps of those proofs.
 - **requests** and **replies** are the protocol, and **talk** handles a connection.
 

@@ -25,7 +25,7 @@ data SegmentIndexes {
   street: store.Index<StreetKey>,
   stretch: store.Index<(Line, Offset)>,
   cut_stretch: store.Index<(Point, Point)>,  // the ends of each that's only a part of its line
-  end: store.Index<Point>,
+  end: store.Index<(Point, Street)>,
   cell: store.Index<Cell>,
 }
 
@@ -35,8 +35,8 @@ SegmentIndexes is store.Indexes<SegmentId, Segment> {
 
     @street.add(segment.street.key())
     @cell.add(grid.cell_of(segment.route.bounds()))
-    @end.add(segment.route.start())
-    @end.add(segment.route.end())
+    @end.add((segment.route.start(), segment.street))
+    @end.add((segment.route.end(), segment.street))
     for i, stretch in segment.route.stretches {
       invariant every done in segment.route.stretches[..i] { @stretch.has((done.line, done.low())) }
 
@@ -103,7 +103,9 @@ pub fn Atlas.publish_changes(edit self, before: Atlas) {
 
   var gone = List<Entry>(), news = List<Entry>()
   _ = @segments.all_changes(before.segments, (id, was, now) => {
-    if now is some(segment) {
+    if now is some(segment) and was?.street == segment.street {
+      news.push(:segment(Piece { id, segment }))  // Only a range has moved.
+    } else if now is some(segment) {
       news.append(frontage.entries(self, Piece { id, segment }))
     } else if was is some(segment) {
       gone.push(:gone(Piece { id, segment }))
@@ -211,7 +213,14 @@ pub fn Atlas.has_road_on(self, line: Line) -> Bool {
 }
 
 pub fn Atlas.segments_ending_at(self, point: Point) -> Int {
-  @segments.count_by(it => it.end, point)
+  @segments.all_by(it => it.end).under(point).count()
+}
+
+// Returns none unless segment `id` and just one other of its street end at this point.
+pub fn Atlas.only_other_piece_at(self, point: Point, street: Street, id: SegmentId) -> Piece? {
+  ids = @segments.all_with_key(it => it.end, (point, street)).limit(3).keys()
+  [other] = ids.filter(found => found != id)[..] else return none
+  @piece(other)
 }
 
 pub fn Atlas.add_segment(edit self, take segment: Segment) -> SegmentId {
@@ -257,6 +266,12 @@ pub fn Atlas.retire(edit self, piece: Piece) {
 
   @segments.remove(piece.id)
   @retired.insert(piece.id, piece.segment.route)
+}
+
+// The segment keeps its id.
+pub fn Atlas.set_range(edit self, piece: Piece, side: Side, range: Range) {
+  if piece.segment.range(side) == range { return }
+  @segments.put(piece.id, piece.segment.with_range(side, range))
 }
 
 // ## Houses

@@ -7,6 +7,7 @@ import ./house_numbers { HouseNumber, Letter }
 import ./ranges { Number, Range }
 import ./refusal { Refusal }
 import ./routes { Place, Route, Side, Spot }
+import ./runs
 import ./segments { Segment, SegmentId }
 import ./streets { Name, Street }
 
@@ -307,42 +308,30 @@ fn find_lot(atlas: Atlas, id: SegmentId, asked: Place) -> Lot {
   Lot { piece, place, spot, gap }
 }
 
-// A number is in order with the whole side just when it's between the two neighbors.
-proof fn Lot.neighbors_decide(self, atlas: Atlas) {
-  require @is_on(atlas)
-  claim if atlas.is_sound() {
-    every number: Int {
-      atlas.has_fit(@piece.segment, @place.at, @place.side, number)
-        == @gap.is_between_neighbors(number)
-    }
+// Picks the house's number, and moves the ranges if it comes from beyond its own.
+fn Lot.take_best_number(self, edit atlas: Atlas) -> HouseNumber {
+  street = @piece.segment.street
+  var taken = atlas.numbers_between(street, @gap.low(), @gap.high())
+  if @gap.free_number(taken) is some(number) { return HouseNumber { number } }
+
+  run = runs.through(atlas, @piece, @place.side, @gap)
+  if run.gap.low() != @gap.low() or run.gap.high() != @gap.high() {
+    taken = atlas.numbers_between(street, run.gap.low(), run.gap.high())
   }
 
-  if atlas.is_sound() { atlas.segment_is_numbered(@piece) }
+  best = run.gap.propose_beyond(@gap.range, taken)
+  run.make_room(edit atlas, best.number)
+  best
 }
 
-fn Lot.best_number(self, atlas: Atlas) -> HouseNumber {
-  proved require @is_on(atlas)
-  claim @gap.is_between_neighbors(result.number)
-  claim not atlas.has_address(@piece.segment.street, result)
-  claim if atlas.is_sound() and result.letter != 0 {
-    every number: Number {
-      if @gap.is_between_neighbors(number) {
-        any letter: Letter {
-          atlas.has_address(@piece.segment.street, HouseNumber { number, letter })
-        }
-      }
-    }
+// The same for a clerk's own number.
+fn Lot.take_number(self, edit atlas: Atlas, wanted: HouseNumber) -> HouseNumber {
+  if not @gap.fits(wanted.number) {
+    run = runs.through(atlas, @piece, @place.side, @gap)
+    run.make_room(edit atlas, wanted.number)
   }
 
-  prove if atlas.is_sound() and @gap.before.house is some(number) {
-    atlas.has_address(@piece.segment.street, number)
-  }
-
-  prove if atlas.is_sound() and @gap.after.house is some(number) {
-    atlas.has_address(@piece.segment.street, number)
-  }
-
-  @gap.propose(atlas.numbers_between(@piece.segment.street, @gap.low(), @gap.high()))
+  wanted
 }
 
 fn Lot.listing(self, number: HouseNumber) -> Listing {
@@ -406,11 +395,9 @@ pub fn place_house(
   claim if fails reason and wanted is none { reason != :unfit and reason != :taken }
 
   lot = find_lot(atlas, id, place)
-  proof lot.neighbors_decide(atlas)
-  number = wanted else lot.best_number(atlas)
-  if not lot.gap.fits(number.number) { fail Refusal.unfit }
-  prove if atlas.is_sound() { atlas.has_fit_at(lot.spot, number.number) } by {
-    atlas.one_fit_is_enough(lot.piece, lot.place, lot.spot, number.number)
+  number = match wanted {
+    some(own) => lot.take_number(edit atlas, own)
+    none => lot.take_best_number(edit atlas)
   }
 
   listing = lot.listing(number)

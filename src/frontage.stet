@@ -3,6 +3,7 @@ import ./atlas { Atlas, House, Piece }
 import ./feed { Entry }
 import ./gaps { Edge, Gap }
 import ./geometry { Point }
+import ./house_numbers { HouseNumber }
 import ./routes { Place, Route, Side }
 import ./segments { Segment, SegmentId }
 
@@ -82,15 +83,23 @@ pub fn gap(atlas: Atlas, segment: Segment, side: Side, from: Int, to: Int) -> Ga
     range,
     before: look_along(atlas, backward, side.other()),
     after: look_along(atlas, ahead, side),
-    letters_count_down: range.has_one_number() and houses_count_down(atlas, segment.route, side),
+    letters_count_down: range.has_one_number() and houses_count_down(atlas, [segment.route], side),
   }
 }
 
-// Whether the side's first house has a later address than its last.
-fn houses_count_down(atlas: Atlas, route: Route, side: Side) -> Bool {
-  first = look_along(atlas, route, side).house else return false
-  last = look_along(atlas, route.reversed(), side.other()).house else return false
+// Whether the first house along one side of these routes has a later address than the last.
+pub fn houses_count_down(atlas: Atlas, way: [Route], side: Side) -> Bool {
+  first = way.filter_map(route => first_house(atlas, route, side)).first() else return false
+  last = way.filter_map(route => last_house(atlas, route, side)).last() else return false
   first > last
+}
+
+pub fn first_house(atlas: Atlas, route: Route, side: Side) -> HouseNumber? {
+  look_along(atlas, route, side).house
+}
+
+pub fn last_house(atlas: Atlas, route: Route, side: Side) -> HouseNumber? {
+  look_along(atlas, route.reversed(), side.other()).house
 }
 
 // The gap's neighbors are the nearest houses on this side, and its empty meters are the ones up to

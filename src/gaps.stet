@@ -61,29 +61,12 @@ fn Gap.lower_share(self, count: Size) -> Int {
 
 // ## A new house
 
-// `taken` has the numbers from `low` to `high` that are in use anywhere on the street.
-pub fn Gap.propose(self, taken: Set<HouseNumber>) -> HouseNumber {
-  // The number is nobody else's, and keeps the side in order.
-  claim not taken.has(result)
-  claim @is_between_neighbors(result.number)
-
-  // It has a letter only if no plain number would do.
-  claim if result.letter != 0 {
-    every number: Number {
-      if @is_strictly_between_neighbors(number) { taken.has(HouseNumber { number }) }
-    }
-  }
-
-  if @free_number(taken) is some(number) { return HouseNumber { number } }
-  match @lower().house {
-    some(neighbor) => with_free_letter(neighbor.number, neighbor.letter, taken)
-    none => with_free_letter(@upper().house?.number else @low(), 0, taken)
-  }
-}
+// In each of these, `taken` has the numbers from `low` to `high` that are in use anywhere on the
+// street.
 
 // Numbers are spread evenly over the empty meters, to leave some for later houses on both sides.
 // If the best one is taken, this returns the nearest that isn't.
-fn Gap.free_number(self, taken: Set<HouseNumber>) -> Number? {
+pub fn Gap.free_number(self, taken: Set<HouseNumber>) -> Number? {
   claim match result {
     some(number) => @is_between_neighbors(number) and not taken.has(HouseNumber { number })
     none => every number: Number {
@@ -91,24 +74,39 @@ fn Gap.free_number(self, taken: Set<HouseNumber>) -> Number? {
     }
   }
 
-  step = @range.scheme.step
-  first = if @lower().house is none { @low() } else { @low() + step }
-  last = if @upper().house?.letter == 0 { @high() - step } else { @high() }  // 7 comes before 7A.
+  (first, last) = @plain_numbers()
   if first > last { return none }
 
-  count = (last - first) / step + 1
-  best = first + step * @lower_share(count)
-  var down = best, up = best
-  while down >= first or up <= last {
-    invariant (best - down) % step == 0 and down + up == 2 * best and down <= best
-    invariant every number: Number {
-      if max(first, down + 1) <= number <= min(last, up - 1) and @range.scheme.allows(number) {
-        taken.has(HouseNumber { number })
-      }
-    }
+  step = @range.scheme.step
+  best = first + step * @lower_share((last - first) / step + 1)
+  @free_number_around(Range { ..@range, first: best, last: best }, taken)
+}
 
-    if down >= first and not taken.has(HouseNumber { number: down }) { return down }
-    if up <= last and not taken.has(HouseNumber { number: up }) { return up }
+// For a gap along a whole run, when the house's `own` range has no free number that fits.
+pub fn Gap.propose_beyond(self, own: Range, taken: Set<HouseNumber>) -> HouseNumber {
+  if @free_number_around(own, taken) is some(number) { return HouseNumber { number } }
+  match @lower().house {
+    some(neighbor) => with_free_letter(neighbor.number, neighbor.letter, taken)
+    none => with_free_letter(@upper().house?.number else own.low(), 0, taken)
+  }
+}
+
+// The least and greatest numbers that fit with no letter. 7 comes before 7A.
+fn Gap.plain_numbers(self) -> (Int, Int) {
+  step = @range.scheme.step
+  first = if @lower().house is none { @low() } else { @low() + step }
+  last = if @upper().house?.letter == 0 { @high() - step } else { @high() }
+  (first, last)
+}
+
+// Searches outward from both ends of `middle`, and takes the lower number on a tie.
+fn Gap.free_number_around(self, middle: Range, taken: Set<HouseNumber>) -> Number? {
+  (first, last) = @plain_numbers()
+  step = @range.scheme.step
+  var down: Int = middle.low(), up: Int = middle.high()
+  while down >= first or up <= last {
+    if first <= down <= last and not taken.has(HouseNumber { number: down }) { return down }
+    if first <= up <= last and not taken.has(HouseNumber { number: up }) { return up }
     down -= step
     up += step
   }

@@ -14,7 +14,8 @@ fn Gap.offer(self, others: [Str] = []) -> Text {
     if edge.house is some(house) { taken.add(house) }
   }
 
-  @propose(taken).text()
+  if @free_number(taken) is some(number) { return "{number}" }
+  @propose_beyond(@range, taken).text()
 }
 
 test "a number follows the house's position, whichever way the range counts" {

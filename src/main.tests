@@ -156,6 +156,33 @@ test "a house lands in the same spot, whether it's placed before or after a spli
   })
 }
 
+test "clerks on both sides of a junction can't take numbers that pass each other" {
+  with_server(() => {
+    for request in [add_elm, "SPLIT 1 50"] { _ = send("ann", request) }
+
+    requests = ["PLACE 1 45 left 15", "PLACE 1 55 left 5"]
+    replies = simulate(only: [], () => tasks.map_index(2, i => send("clerk-{i}", requests[i])))
+    expect replies.count(reply => reply.starts_with("OK")) == 1 and replies.has("ERR unfit")
+  })
+}
+
+test "a house that's refused after the ranges made room for it moves none of them" {
+  with_server(() => {
+    for request in [
+      add_elm,
+      "SPLIT 1 50",
+      "ADD Elm Ashby odd:15-15 none 0,9;9,9",
+      "PLACE 4 0 left",
+    ] {
+      expect send("ann", request).starts_with("OK")
+    }
+
+    shown = send("map", "WATCH 0,0 100,9")
+    expect send("ann", "PLACE 1 45 left 15") == "ERR taken"
+    expect send("ann", "VIEW 0,0 100,9") == shown and receive("map") == ""
+  })
+}
+
 test "a rename and a new house can't together make two of one address" {
   with_server(() => {
     for request in [add_elm, "PLACE 1 35 left 7", "ADD Oak Ashby odd:1-19 none 0,9;9,9"] {

@@ -707,7 +707,7 @@ test "the rules hold in short runs" (seed: u64) { _ = run_clerks(seed, 25) }
 test "the rules hold in long runs, which have every kind of edit and refusal" {
   set_time_limit(120s)
   var outcomes = Set<Text>()
-  for seed in 1..=5 {
+  for seed in 1..=8 {
     run = run_clerks(u64(seed), 400)
     expect Verb.all.all(verb => run.has("{verb.name} OK"))
     outcomes.add_all(run)

@@ -62,6 +62,17 @@ test "a subscriber gets the part of each change that touches its rectangle" {
   expect news(map, 0, 100, 6) == ""
 }
 
+test "moved ranges and their new house are one change, which has no other segment or house" {
+  var map = elm_street()
+  for request in ["PLACE 1 10 left 3", "PLACE 1 50 right", "SPLIT 1 15", "SPLIT 1 90"] {
+    expect ask(edit map, request).starts_with("OK")
+  }
+
+  expect build(edit map, "1 13 left 7") == "7"
+  expect news(map, 0, 100, 5) == "CHANGE 6, SEGMENT 2, SEGMENT 4, HOUSE 7, END"
+  expect news(map, 91, 100, 5) == ""
+}
+
 test "a request that changes nothing isn't news" {
   var map = elm_street()
   _ = ask(edit map, each("SPLIT 1 0", "RENAME Elm Ashby Elm", "ASSIGN 1 elm ashby"))

@@ -110,6 +110,8 @@ pub fn Route.points(self) -> List<Point> {
   [@start()] + @stretches.map(stretch => stretch.line.point_at(stretch.to))
 }
 
+pub fn Route.is_ring(self) -> Bool { @start() == @end() }
+
 pub fn Route.is_one_point(self) -> Bool { @points().all(point => point == @start()) }
 
 pub fn Route.bounds(self) -> Area {

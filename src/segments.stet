@@ -17,6 +17,10 @@ pub fn Segment.range(self, side: Side) -> Range? {
   if side is :left { @left } else { @right }
 }
 
+pub fn Segment.with_range(self, side: Side, range: Range) -> Segment {
+  if side is :left { Segment { ..self, left: range } } else { Segment { ..self, right: range } }
+}
+
 spec fn Segment.allows(self, side: Side, number: Number) -> Bool {
   (if side is :left { @left } else { @right }) is some(range) and range.has(number)
 }

@@ -27,6 +27,7 @@ pub fn has_blank_char(name: Name) -> Bool {
 const blank_symbols = ['\u{fffc}', '\u{2800}', '\u{13441}', '\u{13442}', '\u{16fe4}', '\u{1d159}']
 
 pub data Street { name: Name, town: Name }
+pub Street is Ordered
 
 // Two spellings of one street have the same key.
 pub data StreetKey { name: Text, town: Text }

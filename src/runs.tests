@@ -1,0 +1,109 @@
+import ./desk { ask, build }
+
+// Segments 1, 2 and so on each go 10 meters east, with these odd ranges on their left.
+fn street_of(ranges: [Str]) -> Atlas {
+  var map = Atlas()
+  for i, range in ranges {
+    points = "{10 * i},0;{10 * i + 10},0"
+    expect ask(edit map, "ADD Elm Ashby odd:{range} none {points}") == "OK {i + 1}"
+  }
+
+  map
+}
+
+fn ranges_on(edit map: Atlas, count: Int) -> Text {
+  pieces = List.filled_by(count, i => desk.pieces_of(edit map, i + 1)[0])
+  pieces.map(piece => piece.words().list()[1].trim_prefix("odd:")).join(" ")
+}
+
+// Puts houses with these numbers on another part of the street, which is no part of the run.
+fn use_elsewhere(edit map: Atlas, numbers: [Int]) {
+  id = ask(edit map, "ADD Elm Ashby odd:1-99 none 0,50;99,50").trim_prefix("OK ")
+  for number in numbers {
+    expect build(edit map, "{id} {number} left {number}") == "{number}"
+  }
+}
+
+test "a house gets the free number that's nearest to its own range, and the lower on a tie" {
+  var map = street_of(each(["1-5", "7-9", "11-19"], ["19-11", "9-7", "5-1"]))
+  (used, number) = each(([7, 9], "5"), ([5, 7, 9], "11"), ([5, 7, 9, 11], "3"))
+  use_elsewhere(edit map, used)
+  expect build(edit map, "2 5 left") == number
+}
+
+test "with no free number, a letter goes on a neighbor's, however far away that is" {
+  var map = street_of(["1-3", "5-7", "9-11"])
+  (neighbor, used, number, ranges) = each(
+    ("1 0 left 3", [5, 7, 9, 11], "3A", "1-3 3-7 9-11"),
+    ("3 0 left 9", [1, 3, 5, 7], "9A", "1-3 5-9 9-11"),
+    ("", [1, 3, 5, 7, 9, 11], "5A", "1-3 5-7 9-11"),
+  )
+  use_elsewhere(edit map, used)
+  if not neighbor.is_empty() { _ = build(edit map, neighbor) }
+  expect build(edit map, "2 5 left") == number
+  expect ranges_on(edit map, 3) == ranges
+}
+
+test "each range in the way gives up the number, unless it has a house with it or no other" {
+  var map = street_of(["1-3", "5-7", "9-9", "9-13", "15-19"])
+  (neighbor, ranges) = each(
+    ("3 0 left 9A", "1-9 9-9 9-9 11-13 15-19"),
+    ("4 0 left 9A", "1-9 9-9 9-9 9-13 15-19"),
+    ("4 0 left 11", "1-9 9-9 9-9 11-13 15-19"),
+  )
+  _ = build(edit map, neighbor)
+  expect build(edit map, "1 5 left 9") == "9"
+  expect ranges_on(edit map, 5) == ranges
+}
+
+test "a run ends where the numbers don't carry on" {
+  var map = street_of(["1-5"])
+  next = each("odd:9-19 none", "mixed:6-19 none", "odd:19-7 none", "odd:3-19 none", "none odd:7-19")
+  expect ask(edit map, "ADD Elm Ashby {next} 10,0;20,0") == "OK 2"
+  expect build(edit map, "1 5 left 9") == "ERR unfit"
+}
+
+test "a run ends where its street ends, branches or meets a loop" {
+  var map = street_of(["1-5"])
+  for road in each(
+    ["Oak Ashby odd:7-19 none 10,0;20,0"],
+    ["Elm Barton odd:7-19 none 10,0;20,0"],
+    ["Elm Ashby odd:7-19 none 10,0;20,0", "Elm Ashby none none 10,9;10,0"],
+    ["Elm Ashby odd:7-19 none 10,0;20,0;20,9;10,0"],
+  )[..] {
+    expect ask(edit map, "ADD {road}").starts_with("OK")
+  }
+
+  expect build(edit map, "1 5 left 7") == "ERR unfit"
+  expect build(edit map, "2 5 left 5") == "ERR unfit"
+}
+
+test "where numbers turn back, the segment at the turn lends its number, and can't borrow" {
+  var map = street_of(["1-3", "5-5", "3-1"])
+  expect build(edit map, "2 5 left 3") == "ERR unfit"
+  (id, ranges) = each((1, "1-5 5-5 3-1"), (3, "1-3 5-5 5-1"))
+  expect build(edit map, "{id} 5 left 5") == "5"
+  expect ranges_on(edit map, 3) == ranges
+}
+
+test "a run goes round a ring, and not past where the numbers start again" {
+  var map = street_of(["1-9"])
+  expect ask(edit map, "ADD Elm Ashby odd:11-19 none 10,0;5,5;0,0") == "OK 2"
+  expect build(edit map, "1 5 left 13") == "13"
+  expect build(edit map, "1 2 left 19") == "ERR unfit"
+  expect ranges_on(edit map, 2) == "1-13 15-19"
+}
+
+test "a ring of one number isn't followed for ever" {
+  var map = street_of(["5-5"])
+  expect ask(edit map, "ADD Elm Ashby odd:5-5 none 10,0;5,5;0,0") == "OK 2"
+  for number in [5, 7] { _ = build(edit map, "2 {number} left {number}") }
+  expect build(edit map, "1 5 left") == "5A"
+}
+
+test "letters follow the houses along a run of one number, whichever way a segment points" {
+  var map = street_of(["5-5", "5-5", "5-5"])
+  for house in ["1 5 left 5E", "3 5 left 5B", "3 9 left 5"] { _ = build(edit map, house) }
+  if each(false, true) { expect ask(edit map, "REVERSE 2") == "OK 4" }
+  expect build(edit map, "2 5 left") == "5C"
+}
