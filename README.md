@@ -125,9 +125,13 @@ Proved of today's commands:
 - SPLIT, JOIN and REVERSE change nothing about any house, and only ADD makes new road.
 - PLACE adds one house, on the spot and real side that the id meant, however old the id is. PROPOSE
   answers for that spot, and SPLIT puts its junction where the id meant.
-- The number that PLACE or PROPOSE picks isn't in use on the street, and fits the side. It has a
-  letter only if each number that fits is in use, with or without a letter. PLACE never refuses its
-  own pick as `unfit` or `taken`.
+- The number that PLACE or PROPOSE picks isn't in use on the street, and is in order with the
+  segment's houses on that side. It has a letter, or is outside the segment's range, only if each
+  number of that range that fits is in use, with or without a letter. PLACE never refuses its own
+  pick as `unfit` or `taken`.
+- Beyond that range, the pick is the nearest free number between the neighbors that were found along
+  the run, and has a letter only if there's none. Finding the run and those neighbors is only tested.
+- When PLACE moves ranges, they have the same numbers between them as before.
 - The list of a side's houses, from which views and news are made, has each at its real place and
   leaves none out.
 - A route that's cut, joined or reversed passes the same ground, with each spot on the same real
@@ -144,7 +148,7 @@ Where the proofs stop:
 Checked at run time as well, on every edit: no house is renumbered, moved or removed, and no two are
 stored with one address.
 
-Only tested: which letter a house gets, which segments JOIN, REVERSE, RENAME and ASSIGN act on, that
+Only tested: which letter a house gets, how far each range moves, which segments JOIN, REVERSE, RENAME and ASSIGN act on, that
 an edit stores the street and ranges that it was given or worked out, that joined pieces really meet,
 which edits are refused, the limits, the geometry, views and subscriptions, the protocol, and that
 confirmed edits survive crashes and refused ones change nothing. The tests include random edits by

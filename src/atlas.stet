@@ -218,6 +218,8 @@ pub fn Atlas.segments_ending_at(self, point: Point) -> Int {
 
 // Returns none unless segment `id` and just one other of its street end at this point.
 pub fn Atlas.only_other_piece_at(self, point: Point, street: Street, id: SegmentId) -> Piece? {
+  claim if result is some(piece) { @segment(piece.id) == piece.segment }
+
   ids = @segments.all_with_key(it => it.end, (point, street)).limit(3).keys()
   [other] = ids.filter(found => found != id)[..] else return none
   @piece(other)
@@ -270,8 +272,19 @@ pub fn Atlas.retire(edit self, piece: Piece) {
 
 // The segment keeps its id.
 pub fn Atlas.set_range(edit self, piece: Piece, side: Side, range: Range) {
+  proved require @segment(piece.id) == piece.segment
+  claim @has_houses_of(old self) and @has_roads_of(old self) and @keeps_ids_of(old self)
+  claim @segment(piece.id) == piece.segment.with_range(side, range)
+  claim every id: SegmentId { id == piece.id or @segment(id) == (old self).segment(id) }
+  claim if (old self).is_sound() and (old self).is_in_order(piece.segment.route, side, range) {
+    @is_sound()
+  }
+
   if piece.segment.range(side) == range { return }
   @segments.put(piece.id, piece.segment.with_range(side, range))
+  prove every id: SegmentId, spot: Spot {
+    times_past(@segments, id, spot) == times_past(old @segments, id, spot)
+  }
 }
 
 // ## Houses

@@ -308,9 +308,70 @@ fn find_lot(atlas: Atlas, id: SegmentId, asked: Place) -> Lot {
   Lot { piece, place, spot, gap }
 }
 
+// A number is in order with the whole side just when it's between the two neighbors.
+proof fn Lot.neighbors_decide(self, atlas: Atlas) {
+  require @is_on(atlas)
+  claim if atlas.is_sound() {
+    every number: Int {
+      atlas.has_fit(@piece.segment, @place.at, @place.side, number)
+        == @gap.is_between_neighbors(number)
+    }
+  }
+
+  if atlas.is_sound() { atlas.segment_is_numbered(@piece) }
+}
+
+// The lot's segment is as it was, apart from this side's range, and the number now fits there.
+spec fn Lot.has_room_for(self, atlas: Atlas, number: Int) -> Bool {
+  atlas.segment(@piece.id) is some(segment)
+    and segment.range(@place.side) is some(range)
+    and segment == @piece.segment.with_range(@place.side, range)
+    and range.has_in_order(@gap.before.house?.number else number, number)
+    and range.has_in_order(number, @gap.after.house?.number else number)
+}
+
+proof fn Lot.room_is_enough(self, before: Atlas, after: Atlas, number: Int) {
+  require @is_on(before) and after.is_sound() and after.has_houses_of(before)
+  require @has_room_for(after, number)
+  claim after.has_fit_at(@spot, number) and after.is_on_street(@spot, @piece.segment.street)
+  claim any range: Range {
+    before.has_fit(@piece.segment.with_range(@place.side, range), @place.at, @place.side, number)
+  }
+
+  if after.segment(@piece.id) is some(segment) {
+    piece = Piece { ..@piece, segment }
+    after.side_is_in_order(piece, @place.side)
+    after.one_fit_is_enough(piece, @place, @spot, number)
+  }
+}
+
 // Picks the house's number, and moves the ranges if it comes from beyond its own.
 fn Lot.take_best_number(self, edit atlas: Atlas) -> HouseNumber {
+  proved require @is_on(atlas)
+  claim succeeds and @has_room_for(atlas, result.number)
+  claim atlas.has_houses_of(old atlas)
+  claim atlas.has_roads_of(old atlas) and atlas.keeps_ids_of(old atlas)
+  claim if (old atlas).is_sound() { atlas.is_sound() }
+  claim succeeds and not (old atlas).has_address(@piece.segment.street, result)
+  claim if succeeds
+      and (old atlas).is_sound()
+      and (result.letter != 0 or not @gap.is_between_neighbors(result.number)) {
+    every number: Number {
+      if @gap.is_between_neighbors(number) {
+        (old atlas).uses_number(@piece.segment.street, number)
+      }
+    }
+  }
+
   street = @piece.segment.street
+  prove if atlas.is_sound() and @gap.before.house is some(number) {
+    atlas.has_address(street, number)
+  }
+
+  prove if atlas.is_sound() and @gap.after.house is some(number) {
+    atlas.has_address(street, number)
+  }
+
   var taken = atlas.numbers_between(street, @gap.low(), @gap.high())
   if @gap.free_number(taken) is some(number) { return HouseNumber { number } }
 
@@ -326,6 +387,12 @@ fn Lot.take_best_number(self, edit atlas: Atlas) -> HouseNumber {
 
 // The same for a clerk's own number.
 fn Lot.take_number(self, edit atlas: Atlas, wanted: HouseNumber) -> HouseNumber {
+  proved require @is_on(atlas)
+  claim if succeeds { result == wanted and @has_room_for(atlas, wanted.number) }
+  claim atlas.has_houses_of(old atlas)
+  claim atlas.has_roads_of(old atlas) and atlas.keeps_ids_of(old atlas)
+  claim if (old atlas).is_sound() { atlas.is_sound() }
+
   if not @gap.fits(wanted.number) {
     run = runs.through(atlas, @piece, @place.side, @gap)
     run.make_room(edit atlas, wanted.number)
@@ -395,11 +462,13 @@ pub fn place_house(
   claim if fails reason and wanted is none { reason != :unfit and reason != :taken }
 
   lot = find_lot(atlas, id, place)
+  proof lot.neighbors_decide(atlas)
   number = match wanted {
     some(own) => lot.take_number(edit atlas, own)
     none => lot.take_best_number(edit atlas)
   }
 
+  proof if (old atlas).is_sound() { lot.room_is_enough(old atlas, atlas, number.number) }
   listing = lot.listing(number)
   atlas.add_house(lot.spot, listing.house)
   listing

@@ -95,10 +95,27 @@ pub fn houses_count_down(atlas: Atlas, way: [Route], side: Side) -> Bool {
 }
 
 pub fn first_house(atlas: Atlas, route: Route, side: Side) -> HouseNumber? {
+  claim every at: Int {
+    if atlas.number_at(route, at, side) is not none {
+      result is not none and any earlier: Int {
+        earlier <= at and atlas.number_at(route, earlier, side) == result
+      }
+    }
+  }
+
   look_along(atlas, route, side).house
 }
 
 pub fn last_house(atlas: Atlas, route: Route, side: Side) -> HouseNumber? {
+  claim every at: Int {
+    if atlas.number_at(route, at, side) is not none and route.meters() <= routes.max_meters {
+      result is not none and any later: Int {
+        later >= at and atlas.number_at(route, later, side) == result
+      }
+    }
+  }
+
+  proof if route.meters() <= routes.max_meters { atlas.reversal_keeps_numbers(route) }
   look_along(atlas, route.reversed(), side.other()).house
 }
 

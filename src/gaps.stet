@@ -84,11 +84,34 @@ pub fn Gap.free_number(self, taken: Set<HouseNumber>) -> Number? {
 
 // For a gap along a whole run, when the house's `own` range has no free number that fits.
 pub fn Gap.propose_beyond(self, own: Range, taken: Set<HouseNumber>) -> HouseNumber {
+  proved require @range.has(own.first) and @range.has(own.last)
+  proved require @low() <= own.high() and own.low() <= @high()
+
+  // The number is nobody else's, and keeps the run in order.
+  claim not taken.has(result)
+  claim @is_between_neighbors(result.number)
+
+  // A plain number from beyond the range is only passed over for a nearer one, or a lower one
+  // that's as near.
+  claim every number: Number {
+    if @is_strictly_between_neighbors(number)
+        and not own.low() < number < own.high()
+        and not taken.has(HouseNumber { number }) {
+      result.letter == 0 and is_as_near(own, result.number, number)
+    }
+  }
+
   if @free_number_around(own, taken) is some(number) { return HouseNumber { number } }
   match @lower().house {
     some(neighbor) => with_free_letter(neighbor.number, neighbor.letter, taken)
     none => with_free_letter(@upper().house?.number else own.low(), 0, taken)
   }
+}
+
+spec fn is_as_near(range: Range, number: Int, other: Int) -> Bool {
+  distance = max(range.low() - number, number - range.high())
+  other_distance = max(range.low() - other, other - range.high())
+  distance < other_distance or (distance == other_distance and number <= other)
 }
 
 // The least and greatest numbers that fit with no letter. 7 comes before 7A.
@@ -101,10 +124,33 @@ fn Gap.plain_numbers(self) -> (Int, Int) {
 
 // Searches outward from both ends of `middle`, and takes the lower number on a tie.
 fn Gap.free_number_around(self, middle: Range, taken: Set<HouseNumber>) -> Number? {
+  proved require @range.has(middle.first) and @range.has(middle.last)
+  claim if result is some(number) {
+    @is_between_neighbors(number) and not taken.has(HouseNumber { number })
+  }
+
+  claim every number: Number {
+    if @is_strictly_between_neighbors(number)
+        and not middle.low() < number < middle.high()
+        and not taken.has(HouseNumber { number }) {
+      result is some(found) and is_as_near(middle, found, number)
+    }
+  }
+
   (first, last) = @plain_numbers()
   step = @range.scheme.step
   var down: Int = middle.low(), up: Int = middle.high()
   while down >= first or up <= last {
+    invariant (middle.low() - down) % step == 0 and down <= middle.low()
+    invariant middle.low() - down == up - middle.high()
+    invariant every number: Number {
+      if first <= number <= last
+          and (down < number <= middle.low() or middle.high() <= number < up)
+          and @range.scheme.allows(number) {
+        taken.has(HouseNumber { number })
+      }
+    }
+
     if first <= down <= last and not taken.has(HouseNumber { number: down }) { return down }
     if first <= up <= last and not taken.has(HouseNumber { number: up }) { return up }
     down -= step

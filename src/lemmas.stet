@@ -8,21 +8,26 @@ pub proof fn Atlas.segment_is_numbered(self, piece: Piece) {
   claim @is_numbered(piece.segment) and piece.segment.route.meters() <= routes.max_meters
 }
 
+pub proof fn Atlas.reversal_keeps_numbers(self, route: Route) {
+  require route.meters() <= 2 * routes.max_meters
+
+  spec last = route.meters() - 1
+  claim every at: Int, side: Side {
+    @number_at(route.reversed(), at, side) == @number_at(route, last - at, side.other())
+  }
+
+  prove every at in 0..=last {
+    every side: Side {
+      route.reversed().ground(last - (last - at), side) == route.ground(last - at, side.other())
+    }
+  }
+}
+
 pub proof fn Atlas.reversal_keeps_order(self, segment: Segment) {
   require segment.route.meters() <= 2 * routes.max_meters
   claim if @is_numbered(segment) { @is_numbered(segment.reversed()) }
 
-  spec turned = segment.reversed()
-  spec last = segment.route.meters() - 1
-  prove every at in 0..=last {
-    every side: Side {
-      turned.route.ground(last - (last - at), side) == segment.route.ground(last - at, side.other())
-    }
-  }
-
-  prove every at: Int, side: Side {
-    @number_at(turned.route, at, side) == @number_at(segment.route, last - at, side.other())
-  }
+  @reversal_keeps_numbers(segment.route)
 }
 
 proof fn Atlas.cut_keeps_numbers(self, whole: Route, head: Route, tail: Route, side: Side) {
@@ -97,6 +102,33 @@ pub proof fn Atlas.empty_road_is_numbered(self, segment: Segment) {
   }
 
   claim @is_numbered(segment)
+}
+
+// The side's houses are all in the new range, and it doesn't count against the old one.
+pub proof fn Atlas.new_range_keeps_order(self, piece: Piece, side: Side, was: Range, now: Range) {
+  require @is_sound() and @segment(piece.id) == piece.segment and piece.segment.range(side) == was
+  require was.has_one_number() or now.has_one_number() or was.counts_down() == now.counts_down()
+  require every at: Int {
+    if @number_at(piece.segment.route, at, side) is some(house) { now.has(house.number) }
+  }
+
+  claim @is_in_order(piece.segment.route, side, now)
+
+  @segment_is_numbered(piece)
+}
+
+pub proof fn Atlas.side_is_in_order(self, piece: Piece, side: Side) {
+  require @is_sound() and @segment(piece.id) == piece.segment
+  claim piece.segment.route.meters() <= routes.max_meters
+  claim every near: Int, far: Int {
+    if near <= far
+        and @number_at(piece.segment.route, near, side) is some(first)
+        and @number_at(piece.segment.route, far, side) is some(second) {
+      piece.segment.range(side) is some(range) and range.has_in_order(first.number, second.number)
+    }
+  }
+
+  @segment_is_numbered(piece)
 }
 
 // No other segment passes the spot, and this one does so just once.

@@ -66,15 +66,10 @@ pub fn Range.followed_by(self, next: Range) -> Range? {
 
 // The same, with no number skipped between the two. They may share one.
 pub fn Range.carried_on_by(self, next: Range) -> Range? {
+  claim if result is some(whole) {
+    every number: Int { whole.has(number) == (@has(number) or next.has(number)) }
+  }
+
   if (next.first - @last).abs() > @scheme.step { return none }
   @followed_by(next)
-}
-
-// What's left of this range once an earlier one has grown along it. It keeps that one's last number
-// if it has a house there, or if it would have no other.
-pub fn Range.giving_way_to(self, grown: Range, has_house: Bool) -> Range {
-  if not grown.has(@first) { return self }
-  if grown.has(@last) { return Range { ..grown, first: grown.last } }
-  if has_house { return Range { ..self, first: grown.last } }
-  Range { ..self, first: grown.last + if @counts_down() { -@scheme.step } else { @scheme.step } }
 }

@@ -7,11 +7,17 @@ import ./house_numbers { HouseNumber }
 import ./ranges { Number, Range }
 import ./refusal { Refusal }
 import ./routes { Route, Side }
-import ./segments { Segment }
+import ./segments { Segment, SegmentId }
 
 // One side of a segment, as it's passed on the way out from a new house. `range` is turned to run
 // that way, and `house` is the first that's met.
 data Leg { piece: Piece, side: Side, runs_outward: Bool, range: Range, house: HouseNumber? }
+  where house is none or range.has(house?.number else 0)
+
+// Turns a range from the segment's direction to the leg's, or back.
+fn Leg.turned(self, range: Range) -> Range {
+  if @runs_outward { range } else { range.reversed() }
+}
 
 fn Leg.outward_route(self) -> Route {
   if @runs_outward { @piece.segment.route } else { @piece.segment.route.reversed() }
@@ -19,6 +25,9 @@ fn Leg.outward_route(self) -> Route {
 
 // The leg past the junction at this one's far end, if the street has just one way on from there.
 fn Leg.next(self, atlas: Atlas) -> Leg? {
+  claim if result is some(leg) { leg.is_on(atlas) }
+  claim if result is some(leg) and atlas.is_sound() { leg.has_first_house(atlas) }
+
   Segment { street, route, .. } = @piece.segment
   junction = if @runs_outward { route.end() } else { route.start() }
   piece = try atlas.only_other_piece_at(junction, street, @piece.id)
@@ -28,6 +37,7 @@ fn Leg.next(self, atlas: Atlas) -> Leg? {
   runs_outward = onward.start() == junction
   side = if runs_outward == @runs_outward { @side } else { @side.other() }
   range = try piece.segment.range(side)
+  proof if atlas.is_sound() { atlas.side_is_in_order(piece, side) }
   if runs_outward {
     Leg { piece, side, runs_outward, range, house: frontage.first_house(atlas, onward, side) }
   } else {
@@ -36,8 +46,33 @@ fn Leg.next(self, atlas: Atlas) -> Leg? {
   }
 }
 
+// What's left of its range once the house's own has grown toward it. It keeps the new house's
+// number if it has a house with that number, or would have no other.
+fn Leg.range_beyond(self, grown: Range) -> Range {
+  number = grown.last
+  if not grown.has(@range.first) { return @range }
+  if grown.has(@range.last) { return Range { ..grown, first: number } }
+  if @house?.number == number { return Range { ..@range, first: number } }
+  step = @range.scheme.step
+  Range { ..@range, first: if @range.counts_down() { number - step } else { number + step } }
+}
+
 fn Leg.set_range(self, edit atlas: Atlas, range: Range) {
-  atlas.set_range(@piece, @side, if @runs_outward { range } else { range.reversed() })
+  proved require @is_on(atlas)
+  claim atlas.has_houses_of(old atlas)
+  claim atlas.has_roads_of(old atlas) and atlas.keeps_ids_of(old atlas)
+  claim @has_range(atlas, range)
+  claim every id: SegmentId {
+    id == @piece.id or atlas.segment(id) == (old atlas).segment(id)
+  }
+
+  claim if (old atlas).is_sound() and @can_have(old atlas, range) { atlas.is_sound() }
+
+  proof if atlas.is_sound() and @can_have(atlas, range) {
+    atlas.new_range_keeps_order(@piece, @side, @turned(@range), @turned(range))
+  }
+
+  atlas.set_range(@piece, @side, @turned(range))
 }
 
 // The run in one direction from a new house: its own segment, and the legs beyond that. `numbers`
@@ -50,8 +85,14 @@ fn Reach.new(own: Leg) -> Reach {
 
 // Goes on until the run ends, or has passed the neighbor's number, as nothing later can matter.
 fn follow(atlas: Atlas, own: Leg) -> Reach {
+  proved require own.is_on(atlas)
+  claim result.own == own and result.is_on(atlas) and result.carries_on()
+
   var reach = Reach(own), seen = Set.of([own.piece.id])
   while reach.neighbor is none or reach.neighbor?.number == reach.numbers.last {
+    invariant reach.own == own and reach.is_on(atlas) and reach.carries_on()
+    invariant seen.has(own.piece.id) and every leg in reach.legs { seen.has(leg.piece.id) }
+
     leg = (reach.legs.last() else own).next(atlas) else break
     numbers = reach.numbers.carried_on_by(leg.range) else break
     if not seen.add(leg.piece.id) { break }
@@ -65,10 +106,48 @@ fn follow(atlas: Atlas, own: Leg) -> Reach {
 
 // Grows the house's own range to a number from further out, and shrinks those in its way.
 fn Reach.move_ranges(self, edit atlas: Atlas, number: Number) {
+  proved require @is_on(atlas) and @carries_on()
+  proved require @numbers.has(number) and not @own.range.has(number)
+  proved require @numbers.has_in_order(number, @neighbor?.number else number)
+  claim atlas.has_houses_of(old atlas)
+  claim atlas.has_roads_of(old atlas) and atlas.keeps_ids_of(old atlas)
+  claim if (old atlas).is_sound() { atlas.is_sound() }
+  claim @own.has_range(atlas, Range { ..@own.range, last: number })
+
+  // These segments have the same numbers between them, and no other segment changes.
+  claim every other: Int { @has_number(atlas, other) == @has_number(old atlas, other) }
+  claim every id: SegmentId {
+    id == @own.piece.id
+      or @legs.any(leg => leg.piece.id == id)
+      or atlas.segment(id) == (old atlas).segment(id)
+  }
+
   grown = Range { ..@own.range, last: number }
+  proof if atlas.is_sound() { atlas.side_is_in_order(@own.piece, @own.side) }
   @own.set_range(edit atlas, grown)
-  for leg in @legs {
-    leg.set_range(edit atlas, leg.range.giving_way_to(grown, leg.house?.number == number))
+  for i, leg in @legs {
+    invariant atlas.has_houses_of(old atlas)
+    invariant atlas.has_roads_of(old atlas) and atlas.keeps_ids_of(old atlas)
+    invariant if (old atlas).is_sound() { atlas.is_sound() }
+    invariant @own.has_range(atlas, grown)
+    invariant every done in @legs[..i] { done.has_range(atlas, done.range_beyond(grown)) }
+    invariant every j in i..@legs.size { @legs[j].is_on(atlas) }
+    invariant every id: SegmentId {
+      id == @own.piece.id
+        or @legs[..i].any(done => done.piece.id == id)
+        or atlas.segment(id) == (old atlas).segment(id)
+    }
+
+    proof if (old atlas).is_sound() { @leg_keeps_houses(old atlas, leg, grown) }
+    leg.set_range(edit atlas, leg.range_beyond(grown))
+  }
+
+  prove every other: Int { @has_number(atlas, other) == @numbers.has(other) } by {
+    @keeps_number(atlas, grown, other)
+  }
+
+  prove every other: Int { @has_number(old atlas, other) == @numbers.has(other) } by {
+    @had_number(old atlas, other)
   }
 }
 
@@ -77,6 +156,9 @@ pub type Run { pub readonly gap: Gap, behind: Reach, ahead: Reach }
 
 // Finds the run through a gap on one side of a segment.
 pub fn through(atlas: Atlas, piece: Piece, side: Side, own: Gap) -> Run {
+  proved require atlas.segment(piece.id) == piece.segment and piece.segment.range(side) == own.range
+  claim result.goes_through(atlas, piece, side, own)
+
   forward = Leg { piece, side, runs_outward: true, range: own.range, house: own.after.house }
   backward = Leg {
     piece,
@@ -116,11 +198,159 @@ fn routes_along(behind: Reach, ahead: Reach) -> List<Route> {
 
 // Brings a number into the range of the house's own segment, unless it's there already.
 pub fn Run.make_room(self, edit atlas: Atlas, number: Number) {
+  spec own = @ahead.own
+
+  proved require @is_on(atlas)
+  claim fails == not @gap.is_between_neighbors(number)
+  claim atlas.has_houses_of(old atlas)
+  claim atlas.has_roads_of(old atlas) and atlas.keeps_ids_of(old atlas)
+  claim if (old atlas).is_sound() { atlas.is_sound() }
+  claim if succeeds {
+    atlas.segment(own.piece.id) is some(segment)
+      and segment.range(own.side) is some(range)
+      and segment == own.piece.segment.with_range(own.side, range)
+      and range.has_in_order(@behind.own.house?.number else number, number)
+      and range.has_in_order(number, own.house?.number else number)
+  }
+
   if not @gap.fits(number) { fail Refusal.unfit }
   if @ahead.own.range.has(number) { return }
   if @ahead.numbers.has(number) {
     @ahead.move_ranges(edit atlas, number)
   } else {
     @behind.move_ranges(edit atlas, number)
+  }
+}
+
+// ## Terms for claims
+
+spec fn Leg.is_on(self, atlas: Atlas) -> Bool {
+  atlas.segment(@piece.id) == @piece.segment and @piece.segment.range(@side) == @turned(@range)
+}
+
+// Its segment now has this range, and is otherwise as it was.
+spec fn Leg.has_range(self, atlas: Atlas, range: Range) -> Bool {
+  atlas.segment(@piece.id) == @piece.segment.with_range(@side, @turned(range))
+}
+
+spec fn Leg.has_number(self, atlas: Atlas, number: Int) -> Bool {
+  atlas.segment(@piece.id) is some(segment)
+    and segment.range(@side) is some(range)
+    and range.has(number)
+}
+
+spec fn Leg.has_first_house(self, atlas: Atlas) -> Bool {
+  every at: Int {
+    if atlas.number_at(@piece.segment.route, at, @side) is some(other) {
+      @house is some(first) and @range.has_in_order(first.number, other.number)
+    }
+  }
+}
+
+// The range has all of the leg's houses, and doesn't count against the one that it has now.
+spec fn Leg.can_have(self, atlas: Atlas, range: Range) -> Bool {
+  (@range.has_one_number() or range.has_one_number() or @range.counts_down() == range.counts_down())
+    and every at: Int {
+      if atlas.number_at(@piece.segment.route, at, @side) is some(house) { range.has(house.number) }
+    }
+}
+
+spec fn Reach.has_number(self, atlas: Atlas, number: Int) -> Bool {
+  @own.has_number(atlas, number) or any leg in @legs { leg.has_number(atlas, number) }
+}
+
+// Each leg is a different segment of the map.
+spec fn Reach.is_on(self, atlas: Atlas) -> Bool {
+  @own.is_on(atlas)
+    and (every leg in @legs { leg.is_on(atlas) and leg.piece.id != @own.piece.id })
+    and (every leg in @legs {
+      if atlas.is_sound() { leg.has_first_house(atlas) }
+    })
+    and every j in 0..@legs.size {
+      every i in 0..j { @legs[i].piece.id != @legs[j].piece.id }
+    }
+}
+
+// `numbers` are just those of the ranges, in their order, and no house comes before `neighbor`.
+spec fn Reach.carries_on(self) -> Bool {
+  @numbers.scheme == @own.range.scheme
+    and @numbers.first == @own.range.first
+    and @numbers.has(@own.range.last)
+    and (@own.house is none or @neighbor == @own.house)
+    and (if @neighbor is some(house) { @numbers.has(house.number) })
+    and (@own.house is not none
+      or if @neighbor is some(house) { @numbers.has_in_order(@own.range.last, house.number) })
+    and (every leg in @legs {
+      leg.range.scheme == @numbers.scheme
+        and @numbers.has_in_order(@own.range.last, leg.range.first)
+        and @numbers.has_in_order(leg.range.first, leg.range.last)
+        and if leg.house is some(house) {
+          @neighbor is some(first) and @numbers.has_in_order(first.number, house.number)
+        }
+    })
+    and every number: Int {
+      if @numbers.has(number) {
+        @own.range.has(number) or any leg in @legs { leg.range.has(number) }
+      }
+    }
+}
+
+// The two reaches go opposite ways from one segment, and the gap is made of them.
+spec fn Run.is_on(self, atlas: Atlas) -> Bool {
+  (behind, ahead) = (@behind.own, @ahead.own)
+  @behind.is_on(atlas)
+    and @behind.carries_on()
+    and @ahead.is_on(atlas)
+    and @ahead.carries_on()
+    and behind.piece == ahead.piece
+    and behind.side == ahead.side
+    and ahead.runs_outward
+    and not behind.runs_outward
+    and @gap.range.scheme == ahead.range.scheme
+    and @gap.range.first == @behind.numbers.last
+    and @gap.range.last == @ahead.numbers.last
+    and @gap.range.has_in_order(ahead.range.first, ahead.range.last)
+    and @gap.before.house == @behind.neighbor
+    and @gap.after.house == @ahead.neighbor
+}
+
+pub spec fn Run.goes_through(self, atlas: Atlas, piece: Piece, side: Side, own: Gap) -> Bool {
+  @is_on(atlas)
+    and @ahead.own.piece == piece
+    and @ahead.own.side == side
+    and @behind.own.house == own.before.house
+    and @ahead.own.house == own.after.house
+}
+
+// ## Why moving the ranges loses nothing
+
+// It's the house's own range, grown to a number of the run that doesn't pass the neighbor's.
+spec fn Reach.can_grow_to(self, grown: Range) -> Bool {
+  grown.scheme == @own.range.scheme
+    and grown.first == @own.range.first
+    and not @own.range.has(grown.last)
+    and @numbers.has_in_order(grown.last, @neighbor?.number else grown.last)
+}
+
+proof fn Reach.leg_keeps_houses(self, atlas: Atlas, leg: Leg, grown: Range) {
+  require @carries_on() and @can_grow_to(grown) and @legs.has(leg) and leg.has_first_house(atlas)
+  claim leg.can_have(atlas, leg.range_beyond(grown))
+}
+
+proof fn Reach.had_number(self, atlas: Atlas, number: Int) {
+  require @is_on(atlas) and @carries_on()
+  claim @has_number(atlas, number) == @numbers.has(number)
+
+  prove every leg in @legs { leg.has_number(atlas, number) == leg.range.has(number) }
+}
+
+proof fn Reach.keeps_number(self, atlas: Atlas, grown: Range, number: Int) {
+  require @carries_on() and @can_grow_to(grown) and @own.has_range(atlas, grown)
+  require every leg in @legs { leg.has_range(atlas, leg.range_beyond(grown)) }
+  claim @has_number(atlas, number) == @numbers.has(number)
+
+  prove @own.has_number(atlas, number) == grown.has(number)
+  prove every leg in @legs {
+    grown.has(number) or leg.has_number(atlas, number) == leg.range.has(number)
   }
 }

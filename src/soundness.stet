@@ -227,20 +227,28 @@ pub spec fn Atlas.has_fit(self, segment: Segment, at: Int, side: Side, number: I
   }
 }
 
-// The address is nobody's, and keeps the side in order. It has a letter only if each number that
-// would do that already belongs to a house on the street.
+// Some house on the street has this number, with or without a letter.
+pub spec fn Atlas.uses_number(self, street: Street, number: Number) -> Bool {
+  any letter: Letter { @has_address(street, HouseNumber { number, letter }) }
+}
+
+// The address is nobody's, and keeps the side in order, though its range may have to move. It has a
+// letter, or doesn't fit the range as it is, only if each number that fits is in use.
 pub spec fn Atlas.is_good_proposal(self, listing: Listing) -> Bool {
   Listing { house, place, .. } = listing
   @segment(listing.segment) is some(segment)
-    and @has_fit(segment, place.at, place.side, house.number.number)
+    and (any range: Range {
+      @has_fit(segment.with_range(place.side, range), place.at, place.side, house.number.number)
+    })
     and not @has_address(segment.street, house.number)
-    and if house.number.letter != 0 {
-      every number: Number {
-        if @has_fit(segment, place.at, place.side, number) {
-          any letter: Letter { @has_address(segment.street, HouseNumber { number, letter }) }
+    and if house.number.letter != 0
+        or not @has_fit(segment, place.at, place.side, house.number.number) {
+          every number: Number {
+            if @has_fit(segment, place.at, place.side, number) {
+              @uses_number(segment.street, number)
+            }
+          }
         }
-      }
-    }
 }
 
 // The number fits wherever a segment passes this spot.
