@@ -309,7 +309,7 @@ fn expect_replies(steps: [(Str, Str)]) {
   }
 }
 
-test "neighbors count across a junction, and the ranges follow the houses" {
+test "neighbors count across a junction, apostrophes are alike, and moved ranges are saved" {
   with_server(() => {
     expect_replies([
       ("ADD Elm Ashby odd:1-19 none 0,0;100,0", "OK 1"),
@@ -355,6 +355,22 @@ test "neighbors count across a junction, and the ranges follow the houses" {
       ("PLACE 11 10 left 3", `OK 3 "Fir" "Ashby" 11 10 left 11,200`),
       ("PLACE 11 20 left", `OK 3A "Fir" "Ashby" 11 20 left 21,200`),
       ("PLACE 11 30 left 7", "ERR unfit"),
+
+      (`ADD "John's Way" Ashby odd:1-9 none 0,300;50,300`, "OK 13"),
+      ("PLACE 13 10 left 1", `OK 1 "John's Way" "Ashby" 13 10 left 11,300`),
+      (`ADD "John’s Way" Ashby odd:1-9 none 0,400;50,400`, "OK 14"),
+      ("PLACE 14 10 left 1", "ERR taken"),
     ])
+    expect send("ann", "SHOW 14").starts_with(`SEGMENT 14 "John's Way" `)
+
+    power_loss()
+    start([])
+    expect_replies([
+      ("SHOW 6", "7 even:2-12 none, 9 even:12-12 none, 10 even:14-20 none"),
+      ("JOIN 7 9", "OK 15"),
+      ("JOIN 15 10", "OK 16"),
+      ("SHOW 16", "16 even:2-20 none"),
+    ])
+    expect send("ann", "SHOW 16").contains(`HOUSE 12 "Ash" "Ashby" 16 5 left `)
   })
 }
