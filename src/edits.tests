@@ -419,6 +419,52 @@ test "a street that was saved with such a name can be renamed" {
   expect ask(edit map, "RENAME Elm\u{2800} Ashby Elm") == "OK"
 }
 
+// Types a name in any mix of cases, with any apostrophe in place of each.
+fn retyped(edit rng: random.Rng, name: Str) -> Text {
+  var typed = ""
+  for c in name.chars {
+    ways: List<Text> = if c == '\'' { ["'", "‘", "’"] } else { ["{c}", "{c}".upper_ascii()] }
+    typed.add(ways[rng.below(ways.size)])
+  }
+
+  typed
+}
+
+test "every command finds one street and its addresses, however its names are typed" (seed: u64) {
+  var rng = random.new(seed), map = Atlas()
+  names = List.filled_by(4, _ => retyped(edit rng, "'t-o'neil's"))
+  towns = List.filled_by(4, _ => retyped(edit rng, "bishop's"))
+  expect ask(edit map, "ADD {names[0]} {towns[0]} odd:1-3 none 0,0;9,0") == "OK 1"
+  expect build(edit map, "1 0 left 1") == "1"
+
+  // A second segment comes to the street in each way that there is.
+  (drawn_as, move) = each(
+    ("{names[1]} {towns[1]}", ""),
+    ("Oak Ashby", "ASSIGN 2 {names[1]} {towns[1]}"),
+    ("Oak {towns[1]}", "RENAME Oak {towns[2]} {names[1]}"),
+  )
+  expect ask(edit map, "ADD {drawn_as} odd:1-1 none 0,9;9,9") == "OK 2"
+  if not move.is_empty() {
+    var built = copy map
+    expect build(edit built, "2 0 left") == "1" and ask(edit built, move) == "ERR taken"
+    expect ask(edit map, move) == "OK"
+  }
+
+  expect build(edit map, "2 0 left 1") == "ERR taken"
+  expect ask(edit map, "PLACE 2 0 left").starts_with("OK 1A \"{names[0]}\" \"{towns[0]}\" ")
+
+  expect ask(edit map, "RENAME {names[2]} {towns[3]} {names[3]}") == "OK"
+  expect ask(edit map, "VIEW 0,0 9,9").count("\"{names[3]}\" \"{towns[0]}\"") == 4
+}
+
+test "a name with no apostrophe, or with it elsewhere, is another street" {
+  var map = Atlas()
+  for i, name in ["John’s", "Johns", "Johns’", "John’’s"] {
+    expect ask(edit map, "ADD {name} Ashby odd:1-1 none 0,{i};9,{i}") == "OK {i + 1}"
+    expect build(edit map, "{i + 1} 0 left") == "1"
+  }
+}
+
 test "a street's spelling can be corrected" {
   var map = numbered_elm_street()
   expect ask(edit map, "RENAME Elm Ashby ELM") == "OK"
