@@ -10,7 +10,7 @@
 - **Should a road that overlaps another be refused?** ADD only notices the same two points. So
   `0,0;40,0` can be drawn along an unsplit `0,0;100,0`, and each can have a house at one place.
 - **Which spellings are one name?** `Işık` and `IŞIK` (Turkish), `Οδός` and `ΟΔΟΣ` (Greek capitals
-  drop the accent), `John's` and `John’s`, and look-alike letters of two alphabets make two streets,
+  drop the accent), and look-alike letters of two alphabets make two streets,
   so each can have a house 1. Merging them needs the towns' language, since `Kır` and `Kir` differ in
   Turkish, and a plan for saved houses that would then share an address.
 - **Should RENAME name a segment?** It goes by the street's name today, so it's an exception to rule
@@ -22,7 +22,7 @@
 ## Rules that must always hold
 1. Splitting, joining or reversing never changes my house's number, or moves it along or across the
    street.
-2. No two houses share a full address.
+2. No two houses share a full address, whichever apostrophe was typed.
 3. The server gives a house a letter only when no free number fits between its neighbors along the
    run, and nobody is renumbered.
 4. My edit lands on the piece of street that I meant, whatever others have done to it since I looked.
@@ -33,8 +33,13 @@
 
 ## Other rules
 - A full address is a town, a street, a number and its letter. Names that differ only in case, by
-  Unicode's default rules, or in how an accent was typed, are the same name. A street keeps its
-  spelling until it's renamed.
+  Unicode's default rules, in how an accent was typed, or in `'`, `‘` and `’`, are the same name. A
+  street keeps its spelling until it's renamed.
+- An older map may have twins: streets whose names differ only in their apostrophes. They keep their
+  houses, even two with one address, but no other house can get an address that either has. A name
+  means the twin with its apostrophes, or if there's none, the first in the order `'`, `‘`, `’`.
+  Twins count together toward a street's limits. No JOIN or run goes from one to the other until
+  RENAME or ASSIGN has merged them.
 - A name has up to 120 bytes, single spaces between its words, and no quotes or invisible characters.
 - One meter of one side has at most one house, so a PLACE that's sent twice adds one.
 - A road can't be drawn twice between the same two points, whether the first was drawn that way or a

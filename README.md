@@ -51,7 +51,9 @@ A request is one line of UTF-8. Its reply is any lines of data, and then `OK …
 | `WATCH point point` | the same, and then sends its changes | lines, `OK version` |
 | `UNWATCH` | stops them | `OK` |
 
-- A name goes in double quotes if it has spaces.
+- A name goes in double quotes if it has spaces. Case makes no difference to it, and `'`, `‘` and `’`
+  count as one character. If an older map has a street under two such spellings, RENAME takes the one
+  whose apostrophes you type.
 - A point is `x,y` in whole meters, and `points` has `;` between them.
 - A range is `odd:1-99`, `even:98-2`, `mixed:1-20` or `none`, from the segment's start to its end.
 - A house stands beside one meter of a segment. `at` counts those from 0, and `side` is `left` or
@@ -141,12 +143,13 @@ Proved of today's commands:
 Where the proofs stop:
 - They cover calls that return, and assume that the store's tables work as documented. A server
   that refused every edit would meet them, so it's the tests that show that edits are accepted.
-- They start from a new map. Data that an earlier build saved isn't checked when it's loaded.
+- They start from a new map. Data that an earlier build saved isn't checked when it's loaded, and
+  may have two houses whose addresses differ only in an apostrophe.
 - A meter of road is a meter of one line as it was drawn. Two roads that overlap count as two.
-- Two names are the same if `unicode.name_key` says so, which is only tested.
+- Two names are the same if `Street.key` says so, which is only tested.
 
 Checked at run time as well, on every edit: no house is renumbered, moved or removed, and no two are
-stored with one address.
+stored with one address and the same apostrophes.
 
 Only tested: which letter a house gets, how far each range moves, which segments JOIN, REVERSE, RENAME and ASSIGN act on, that
 an edit stores the street and ranges that it was given or worked out, that joined pieces really meet,

@@ -22,7 +22,7 @@ pub const max_houses_per_street = 10_000
 expect max_houses_per_street < max_letter  // So every number has a free letter.
 
 data SegmentIndexes {
-  street: store.Index<StreetKey>,
+  street: store.Index<(StreetKey, Text)>,  // with its apostrophes
   stretch: store.Index<(Line, Offset)>,
   cut_stretch: store.Index<(Point, Point)>,  // the ends of each that's only a part of its line
   end: store.Index<(Point, Street)>,
@@ -33,7 +33,7 @@ SegmentIndexes is store.Indexes<SegmentId, Segment> {
   fn add_keys(edit self, _id: SegmentId, segment: Segment) {
     claim every stretch in segment.route.stretches { @stretch.has((stretch.line, stretch.low())) }
 
-    @street.add(segment.street.key())
+    @street.add((segment.street.key(), segment.street.apostrophes()))
     @cell.add(grid.cell_of(segment.route.bounds()))
     @end.add((segment.route.start(), segment.street))
     @end.add((segment.route.end(), segment.street))
@@ -48,9 +48,13 @@ SegmentIndexes is store.Indexes<SegmentId, Segment> {
 
 pub data House { street: Street, number: HouseNumber }
 
-type Address = (StreetKey, Number, Letter)
+// The apostrophes come last, and no lookup goes by them. They let a map open though two houses on
+// twin streets have the same address.
+type Address = (StreetKey, Number, Letter, Text)
 
-fn House.address(self) -> Address { (@street.key(), @number.number, @number.letter) }
+fn House.address(self) -> Address {
+  (@street.key(), @number.number, @number.letter, @street.apostrophes())
+}
 
 data HouseIndexes { address: store.Index<Address> }
 
@@ -394,7 +398,34 @@ fn Atlas.is_taken(self, house: House, spot: Spot) -> Bool {
     }
   }
 
-  @houses.find(it => it.address, house.address()) is some((other, _)) and other != spot
+  HouseNumber { number, letter } = house.number
+  key = house.street.key()
+  prove every address: Address {
+    is_under(address, (key, number, letter))
+      == (address.0 == key and address.1 == number and address.2 == letter)
+  } by {
+    addresses_alike(address, key, number, letter)
+  }
+
+  @spots_under((key, number, letter)).any(other => other != spot)
+}
+
+fn Atlas.spots_under(self, prefix: (StreetKey, Number, Letter)) -> List<Spot> {
+  claim every spot in result {
+    @house(spot) is some(house)
+      and house.street.key() returns _
+      and is_under(house.address(), prefix)
+  }
+
+  claim every spot: Spot {
+    if @house(spot) is some(house) {
+      if house.address() returns address {
+        if is_under(address, prefix) { result.has(spot) }
+      }
+    }
+  }
+
+  @houses.all_by(it => it.address).under(prefix).keys()
 }
 
 pub fn Atlas.add_house(edit self, spot: Spot, take house: House) {
@@ -426,17 +457,23 @@ pub fn Atlas.add_house(edit self, spot: Spot, take house: House) {
 
 // ## Streets
 
+// Of twins, this has just the one that `usual_spelling` finds.
 pub fn Atlas.pieces_of_street(self, street: Street) -> List<Piece> {
   claim @has_pieces(result)
 
-  rows = @segments.all_with_key(it => it.street, street.key()).to_list()
+  key = (street.key(), @usual_spelling(street).apostrophes())
+  rows = @segments.all_with_key(it => it.street, key).to_list()
   rows.map(((id, segment)) => Piece { id, segment })
 }
 
-// Returns the street as the map already spells it, if it's there.
+// Returns the street as the map already spells it, if it's there. Of twins, it prefers the one with
+// the same apostrophes.
 pub fn Atlas.usual_spelling(self, street: Street) -> Street {
-  known = @segments.all_with_key(it => it.street, street.key()).limit(1).values()
-  known.first()?.street else street
+  key = street.key()
+  known = @segments.all_with_key(it => it.street, (key, street.apostrophes())).limit(1).values()
+  known.first()?.street
+    else @segments.all_by(it => it.street).under(key).limit(1).values().first()?.street
+    else street
 }
 
 // The segment keeps its id, and its houses keep their numbers.
@@ -502,14 +539,16 @@ fn Atlas.move_houses(edit self, spots: [Spot], street: Street) {
 
     house = @houses.get(spot) else panic("the house was just listed")
     moved = House { ..house, street }
-    if @is_taken(moved, spot) { fail Refusal.taken }
+
+    // A house that shares its address with one on a twin street may keep it.
+    if @is_taken(moved, spot) and moved.address() != house.address() { fail Refusal.taken }
     @houses.put(spot, moved)
   }
 }
 
 fn Atlas.check_size(self, street: Street) {
   key = street.key()
-  if @segments.count_by(it => it.street, key) > max_segments_per_street
+  if @segments.all_by(it => it.street).under(key).count() > max_segments_per_street
       or @houses.all_by(it => it.address).under(key).count() > max_houses_per_street {
     fail Refusal.too_big
   }

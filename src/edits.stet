@@ -245,9 +245,9 @@ pub fn rename(edit atlas: Atlas, street: Street, name: Name) {
   pieces = atlas.pieces_of_street(street)
   first = pieces.first() else fail Refusal.missing
   wanted = Street { ..first.segment.street, name }
-  is_respelling = wanted.key() == street.key()
-  renamed = if is_respelling { wanted } else { atlas.usual_spelling(wanted) }
-  move_all(edit atlas, pieces, renamed)
+  known = atlas.usual_spelling(wanted)
+  is_respelling = known == first.segment.street
+  move_all(edit atlas, pieces, if is_respelling { wanted } else { known })
 }
 
 // Makes one segment part of another street, which may be new or in another town.

@@ -89,7 +89,7 @@ pub proof fn Atlas.join_keeps_street(self, first: Piece, second: Piece, whole: S
   require @is_sound() and first.id != second.id
   require @segment(first.id) == first.segment and @segment(second.id) == second.segment
   require routes.has_road_of(whole.route, first.segment.route, second.segment.route)
-  require whole.street == first.segment.street and whole.street.is_same_as(second.segment.street)
+  require whole.street == first.segment.street and whole.street == second.segment.street
   claim is_street_of(@houses, whole)
   claim every spot: Spot { whole.route.times_past(spot) <= 1 }
 
@@ -232,4 +232,9 @@ proof fn addresses_in_order(address: Address, key: StreetKey, bound: Number) {
 
 proof fn address_is_not_before(address: Address, key: StreetKey, bound: Number) {
   claim if address.0 == key and address.1 >= bound { not is_before(address, (key, bound)) }
+}
+
+proof fn addresses_alike(address: Address, key: StreetKey, number: Number, letter: Letter) {
+  claim is_under(address, (key, number, letter))
+    == (address.0 == key and address.1 == number and address.2 == letter)
 }

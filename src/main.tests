@@ -296,9 +296,9 @@ test "an edit that wasn't saved isn't news, and versions carry on after a restar
 // ## A day's work
 
 // Each step is a request and its reply. For SHOW, the reply is just each segment's id and ranges.
-fn expect_replies(steps: [(Str, Str)]) {
+fn expect_replies(steps: [(Str, Str)], clerk: Str = "ann") {
   for (request, expected) in steps {
-    reply = send("ann", request)
+    reply = send(clerk, request)
     ranges = reply.lines().filter_map(line => match line.words().list()[..] {
       ["SEGMENT", id, .., left, right, _, _] => some("{id} {left} {right}")
       else => none
@@ -365,12 +365,15 @@ test "neighbors count across a junction, apostrophes are alike, and moved ranges
 
     power_loss()
     start([])
-    expect_replies([
-      ("SHOW 6", "7 even:2-12 none, 9 even:12-12 none, 10 even:14-20 none"),
-      ("JOIN 7 9", "OK 15"),
-      ("JOIN 15 10", "OK 16"),
-      ("SHOW 16", "16 even:2-20 none"),
-    ])
-    expect send("ann", "SHOW 16").contains(`HOUSE 12 "Ash" "Ashby" 16 5 left `)
+    expect_replies(
+      [
+        ("SHOW 6", "7 even:2-12 none, 9 even:12-12 none, 10 even:14-20 none"),
+        ("JOIN 7 9", "OK 15"),
+        ("JOIN 15 10", "OK 16"),
+        ("SHOW 16", "16 even:2-20 none"),
+      ],
+      "bo",
+    )
+    expect send("bo", "SHOW 16").contains(`HOUSE 12 "Ash" "Ashby" 16 5 left `)
   })
 }

@@ -42,7 +42,7 @@ pub fn Segment.reversed(self) -> Segment {
 
 // `next` has to begin where this segment ends.
 pub fn Segment.followed_by(self, next: Segment) -> Segment {
-  claim if succeeds { result.street == @street and @street.is_same_as(next.street) }
+  claim if succeeds { result.street == @street and next.street == @street }
   claim if succeeds { routes.is_made_of(result.route, @route, next.route) }
   claim if succeeds { routes.has_road_of(result.route, @route, next.route) }
   claim if succeeds {
@@ -51,7 +51,8 @@ pub fn Segment.followed_by(self, next: Segment) -> Segment {
     }
   }
 
-  if @street.key() != next.street.key() { fail Refusal.streets }
+  // A street has one spelling, and twins aren't joined, since they may share addresses.
+  if @street != next.street { fail Refusal.streets }
   Segment {
     street: @street,
     route: @route.followed_by(next.route),

@@ -33,8 +33,27 @@ pub Street is Ordered
 pub data StreetKey { name: Text, town: Text }
 pub StreetKey is Ordered
 
-pub fn Street.key(self) -> StreetKey {
-  StreetKey { name: unicode.name_key(@name), town: unicode.name_key(@town) }
+pub fn Street.key(self) -> StreetKey { StreetKey { name: name_key(@name), town: name_key(@town) } }
+
+fn name_key(name: Name) -> Text { unicode.name_key(name).replace("‘", "'").replace("’", "'") }
+
+// An older map may have *twins*, which are streets whose names differ only in their apostrophes.
+// They have one key, and this tells them apart. No edit makes new ones.
+pub fn Street.apostrophes(self) -> Text { apostrophes_in(@name) + apostrophes_in(@town) }
+
+fn apostrophes_in(name: Name) -> Text {
+  claim never panics
+  claim terminates
+  claim result.size <= name.size
+
+  var found = ""
+  for c in name.chars {
+    invariant found.size + _rest.size <= name.size
+
+    if c is '\'' | '‘' | '’' { found.push_char(c) }
+  }
+
+  found
 }
 
 // Both keys can be worked out, and they're equal. A rule about stored rows can't suppose that a

@@ -7,6 +7,7 @@ import os
 import resource
 import socket
 import subprocess
+import tarfile
 from concurrent.futures import ThreadPoolExecutor
 from contextlib import contextmanager
 
@@ -15,8 +16,8 @@ WHOLE_MAP = "-100000000,-100000000 100000000,100000000"
 
 
 @contextmanager
-def running_server(before_start=None):
-    command = [os.environ["PROGRAM"], "--listen", f"127.0.0.1:{PORT}", "--data", "data"]
+def running_server(before_start=None, data="data"):
+    command = [os.environ["PROGRAM"], "--listen", f"127.0.0.1:{PORT}", "--data", data]
     server = subprocess.Popen(command, stdout=subprocess.PIPE, preexec_fn=before_start)
     try:
         assert server.stdout.readline().startswith(b"listening")
@@ -165,6 +166,29 @@ def turn_away_one_client_too_many():
     subscribers[0].ok("ADD Ash Ashby none none -9,-9;-1,-1")
     assert all(client.read_until("END")[0].startswith("CHANGE") for client in subscribers)
 
+
+def open_an_older_map():
+    """An older build saved John's Way with house 1, and John’s Way with houses 1 and 3."""
+    saved = os.path.join(os.path.dirname(__file__), "data", "both_apostrophes.tar.gz")
+    with tarfile.open(saved) as archive:
+        archive.extractall("older")
+
+    def addresses():
+        lines = Client().ask(f"VIEW {WHOLE_MAP}")
+        return sorted(line.split(' "Ashby"')[0] for line in lines if line.startswith("HOUSE"))
+
+    with running_server(data="older/data"):
+        assert addresses() == ['HOUSE 1 "John\'s Way"', 'HOUSE 1 "John’s Way"', 'HOUSE 3 "John’s Way"']
+        clerk = Client()
+        assert clerk.ask("PLACE 1 20 left 3") == ["ERR taken"]
+        assert clerk.ask('RENAME "John’s Way" Ashby "John\'s Way"') == ["ERR taken"]
+        clerk.ok('RENAME "John’s Way" Ashby Mews')
+
+    with running_server(data="older/data"):
+        assert addresses() == ['HOUSE 1 "John\'s Way"', 'HOUSE 1 "Mews"', 'HOUSE 3 "Mews"']
+
+
+open_an_older_map()
 
 with running_server():
     crowd_one_street()
