@@ -111,7 +111,8 @@ redirected by going from its route to the ground, and from there to the segment 
 - **requests** and **replies** are the protocol, and **talk** handles a connection.
 
 The map and all retired routes are kept in memory. On one machine, 100,000 segments and 400,000
-houses took 120 MB, and 50 clerks made 15,000 edits a second, or 900 with 1,000 subscribers.
+houses took 120 MB, and 50 clerks made 15,000 edits a second, or 900 with 1,000 subscribers. A PLACE that
+had to follow a run of 1,000 segments took 1 to 5 ms, or 40 to 150 ms if each had 200 points.
 
 ## What's proved, and what isn't
 Proved for a new map and after every change to it, so also for any command that's added later:

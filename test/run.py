@@ -1,5 +1,6 @@
 #!/usr/bin/env python3
-"""Tries the built server with many clerks at once, a kill, the largest street and too many clients.
+"""Tries the built server with an older map, many clerks at once, a kill, the largest street, the
+longest run and too many clients.
 
 The test runner starts this in an empty folder, and sets PROGRAM and PORT.
 """
@@ -151,6 +152,23 @@ def refuse_to_reverse_too_many_houses(busy):
     clerk.ok(f"REVERSE {built}")
 
 
+def move_the_longest_run():
+    """1,000 segments of 200 points, whose ranges all move for one house."""
+    def road(i):
+        return ";".join(f"{199 * i + x},-1000" for x in range(200))
+
+    clerk = Client()
+    ids = [clerk.ok(f"ADD Run Ashby mixed:{9 * i + 1}-{9 * i + 9} none {road(i)}")[0] for i in range(1000)]
+    subscriber = Client()
+    subscriber.ok("WATCH 0,-1000 199000,-1000")
+    assert clerk.ask(f"PLACE {ids[0]} 0 left 9001") == ["ERR unfit"]
+    clerk.ok(f"PLACE {ids[0]} 0 left 9000")
+    _, *segments, house, _ = subscriber.read_until("END")
+    assert [line.split()[4] for line in segments] == ["mixed:1-9000"] + ["mixed:9000-9000"] * 999
+    assert house.startswith("HOUSE 9000 ")
+    assert clerk.ok(f"PLACE {ids[-1]} 9 left")[0] == "9000A"
+
+
 def allow_few_files():
     resource.setrlimit(resource.RLIMIT_NOFILE, (128, 128))
 
@@ -196,6 +214,7 @@ with running_server():
     edit_the_largest_street(busy)
     refuse_one_house_too_many()
     refuse_to_reverse_too_many_houses(busy)
+    move_the_longest_run()
     before_kill = Client().ask(f"VIEW {WHOLE_MAP}")
 
 with running_server() as restarted:
