@@ -1,23 +1,7 @@
 # Notes
 
 ## Open questions
-- **Who may edit?** SPEC.md has no accounts, so anyone who can reach the port may edit any town.
-- **Must letters run in order?** Nothing sorts between 5 and 5A, and nobody may be renumbered. So a
-  house between them becomes 5B: the numbers along a street are in order, and the letters may not be.
-- **Can a house or a segment be removed, or a range corrected?** SPEC.md doesn't say so, and there's
-  no command for it.
-- **Can a street on a border have a town on each side?** Here a segment is in one town.
-- **Should a road that overlaps another be refused?** ADD only notices the same two points. So
-  `0,0;40,0` can be drawn along an unsplit `0,0;100,0`, and each can have a house at one place.
-- **Which spellings are one name?** `Işık` and `IŞIK` (Turkish), `Οδός` and `ΟΔΟΣ` (Greek capitals
-  drop the accent), and look-alike letters of two alphabets make two streets,
-  so each can have a house 1. Merging them needs the towns' language, since `Kır` and `Kir` differ in
-  Turkish, and a plan for saved houses that would then share an address.
-- **Should RENAME name a segment?** It goes by the street's name today, so it's an exception to rule
-  4. If others have since renamed Elm, and given that name to Ash, a late `RENAME Elm` renames Ash.
-- **Must a retired id work for good?** Its route stays in memory, and nothing frees it. About 13,000
-  reversals of a 200-point segment filled a server with 200 MB in 15 seconds, and the next got
-  `ERR unsaved`. A restart loads them all again. Old routes could expire, or be kept on disk.
+None.
 
 ## Rules that must always hold
 1. Splitting, joining or reversing never changes my house's number, or moves it along or across the
@@ -26,6 +10,7 @@
 3. The server gives a house a letter only when no free number fits between its neighbors along the
    run, and nobody is renumbered.
 4. My edit lands on the piece of street that I meant, whatever others have done to it since I looked.
+   RENAME is the exception, since it goes by a street's name.
 5. I hear of every change that touches my rectangle, in order, and of no others.
 6. An edit that the server confirmed is never lost, and one that it refused changes nothing.
 7. When ranges move, no house changes, each is still in its own segment's range and in order, and

@@ -76,7 +76,7 @@ An edit gets `OK` once it's on disk. [src/refusal.stet](src/refusal.stet) explai
 refuses a request. There are also `unsaved` (the disk or memory is full or failing, and nothing
 changed), `unsure` (the edit may have been saved), `busy` (too many connections) and `too_long`. The
 connection closes after those last three, and after `unknown`. [NOTES.md](NOTES.md) has the finer
-rules and the limits.
+rules and the limits on sizes.
 
 ## Numbers across a junction
 A *run* is one real side of a street, along segments that follow each other. It goes through a
@@ -97,6 +97,21 @@ as at `5-5` between `1-3` and `3-1`, the run is that segment alone.
   in its way give up that number and those that it passed. But one that has a house with that number
   keeps it, and one that would be left empty has just that number.
 - The segments keep their ids, and subscribers get the new ranges and the house in one change.
+
+## Limits
+- There's no sign-in, so anyone who can reach the port may edit any town.
+- A segment is in one town, even on a border.
+- Letters may be out of order. Nothing sorts between 5 and 5A, and nobody is renumbered, so a house
+  between them becomes 5B.
+- Overlapping roads are accepted. `0,0;40,0` can be drawn along an unsplit `0,0;100,0`, and each can
+  have a house at one place.
+- Turkish and Greek capitals, and look-alike letters, make different names. `Işık` and `IŞIK` are two
+  streets, and so are `Οδός` and `ΟΔΟΣ`, so each can have a house 1.
+- RENAME means the street that has the name now. If others have since renamed Elm, and given that
+  name to Ash, a late `RENAME Elm` renames Ash.
+- A retired id works for good, and takes memory for good. About 13,000 reversals of a 200-point
+  segment filled a server with 200 MB, and the next got `ERR unsaved`.
+- Nothing removes a house or a segment, and no command sets a range.
 
 ## How it's built
 A house is stored beside a straight line of road as it was first drawn, and a segment is a route
