@@ -142,7 +142,6 @@ pub fn reverse(edit atlas: Atlas, id: SegmentId) -> List<SegmentId> {
 
     if piece.segment.route.runs_with(route) {
       prove if atlas.is_consistent() { atlas.is_numbered(piece.segment.reversed()) } by {
-        atlas.segment_is_numbered(piece)
         atlas.reversal_keeps_order(piece.segment)
       }
 
@@ -196,7 +195,6 @@ pub fn join(edit atlas: Atlas, first_id: SegmentId, second_id: SegmentId) -> Seg
 
   whole = if first.runs_outward { joined.reversed() } else { joined }
   prove routes.has_road_of(whole.route, first.piece.segment.route, second.piece.segment.route)
-  proof if atlas.is_sound() { atlas.join_keeps_street(first.piece, second.piece, whole) }
   atlas.retire(first.piece)
   atlas.retire(second.piece)
   prove if (old atlas).is_sound() { atlas.has_room_for(whole) }
@@ -274,11 +272,7 @@ fn move_all(edit atlas: Atlas, pieces: [Piece], street: Street) {
     atlas.is_sound() and atlas.keeps_ids_of(old atlas)
   }
 
-  for i, piece in pieces {
-    invariant every j in i..pieces.size { atlas.segment(pieces[j].id) == pieces[j].segment }
-
-    atlas.move_to_street(piece, street)
-  }
+  for piece in pieces { atlas.move_to_street(piece, street) }
 }
 
 // ## Houses

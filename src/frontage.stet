@@ -115,7 +115,6 @@ pub fn last_house(atlas: Atlas, route: Route, side: Side) -> HouseNumber? {
     }
   }
 
-  proof if route.meters() <= routes.max_meters { atlas.reversal_keeps_numbers(route) }
   look_along(atlas, route.reversed(), side.other()).house
 }
 

@@ -15,12 +15,6 @@ pub proof fn Atlas.reversal_keeps_numbers(self, route: Route) {
   claim every at: Int, side: Side {
     @number_at(route.reversed(), at, side) == @number_at(route, last - at, side.other())
   }
-
-  prove every at in 0..=last {
-    every side: Side {
-      route.reversed().ground(last - (last - at), side) == route.ground(last - at, side.other())
-    }
-  }
 }
 
 pub proof fn Atlas.reversal_keeps_order(self, segment: Segment) {
@@ -85,17 +79,6 @@ pub proof fn Atlas.join_keeps_order(self, first: Segment, second: Segment) {
   claim if first.followed_by(second) returns whole { @is_numbered(whole) }
 }
 
-pub proof fn Atlas.join_keeps_street(self, first: Piece, second: Piece, whole: Segment) {
-  require @is_sound() and first.id != second.id
-  require @segment(first.id) == first.segment and @segment(second.id) == second.segment
-  require routes.has_road_of(whole.route, first.segment.route, second.segment.route)
-  require whole.street == first.segment.street and whole.street == second.segment.street
-  claim is_street_of(@houses, whole)
-  claim every spot: Spot { whole.route.times_past(spot) <= 1 }
-
-  prove is_street_of(@houses, first.segment) and is_street_of(@houses, second.segment)
-}
-
 pub proof fn Atlas.empty_road_is_numbered(self, segment: Segment) {
   require every spot: Spot {
     if segment.route.passes(spot) { @house(spot) is none }
@@ -127,8 +110,6 @@ pub proof fn Atlas.side_is_in_order(self, piece: Piece, side: Side) {
       piece.segment.range(side) is some(range) and range.has_in_order(first.number, second.number)
     }
   }
-
-  @segment_is_numbered(piece)
 }
 
 // No other segment passes the spot, and this one does so just once.

@@ -126,17 +126,8 @@ fn Reach.move_ranges(self, edit atlas: Atlas, number: Number) {
   proof if atlas.is_sound() { atlas.side_is_in_order(@own.piece, @own.side) }
   @own.set_range(edit atlas, grown)
   for i, leg in @legs {
-    invariant atlas.has_houses_of(old atlas)
-    invariant atlas.has_roads_of(old atlas) and atlas.keeps_ids_of(old atlas)
     invariant if (old atlas).is_sound() { atlas.is_sound() }
-    invariant @own.has_range(atlas, grown)
     invariant every done in @legs[..i] { done.has_range(atlas, done.range_beyond(grown)) }
-    invariant every j in i..@legs.size { @legs[j].is_on(atlas) }
-    invariant every id: SegmentId {
-      id == @own.piece.id
-        or @legs[..i].any(done => done.piece.id == id)
-        or atlas.segment(id) == (old atlas).segment(id)
-    }
 
     proof if (old atlas).is_sound() { @leg_keeps_houses(old atlas, leg, grown) }
     leg.set_range(edit atlas, leg.range_beyond(grown))

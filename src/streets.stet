@@ -48,8 +48,6 @@ fn apostrophes_in(name: Name) -> Text {
 
   var found = ""
   for c in name.chars {
-    invariant found.size + _rest.size <= name.size
-
     if c is '\'' | '‘' | '’' { found.push_char(c) }
   }
 
