@@ -31,12 +31,12 @@ None.
   split left it there. Roads that cross or overlap in any other way aren't noticed, even if a later
   split gives them the same ends. ADD makes no junction in another segment.
 - Two segments of a street may have ranges that overlap. A proposal skips the numbers in use.
-- A proposal spreads its own range's free numbers evenly between the neighbors on its segment. If
-  two ranges share 5, either may offer it, whatever letters it has across the junction.
+- A proposal spreads its own range's free numbers evenly between the neighbors on its segment. That
+  looks at nothing across a junction, so where two ranges share 5, it may come after a 5A there.
 - A letter goes on the lower neighbor's number, or on the only neighbor's, or with no neighbor on the
   lowest of the segment's own range. Letters run A to Z, AA and so on.
-- Where a run has just one number, new letters run the way that its first and last houses' do. With
-  fewer than two houses, they run from the segment's start.
+- A range or a run of just one number goes the way that its first and last houses' letters do. With
+  fewer than two houses, it goes from the segment's start.
 - A clerk's own number may have any letter.
 - On a slanted road, two meters may round to one point. A split that would leave a piece at just one
   point gets `ERR junction`.

@@ -126,8 +126,8 @@ redirected by going from its route to the ground, and from there to the segment 
 - **requests** and **replies** are the protocol, and **talk** handles a connection.
 
 The map and all retired routes are kept in memory. On one machine, 100,000 segments and 400,000
-houses took 120 MB, and 50 clerks made 15,000 edits a second, or 900 with 1,000 subscribers. A PLACE that
-had to follow a run of 1,000 segments took 1 to 5 ms, or 40 to 150 ms if each had 200 points.
+houses took 120 MB, and 50 clerks made 15,000 edits a second, or 900 with 1,000 subscribers. A PLACE
+that had to follow a run of 1,000 segments took 1 to 5 ms, or 40 to 150 ms if each had 200 points.
 
 ## What's proved, and what isn't
 Proved for a new map and after every change to it, so also for any command that's added later:
@@ -147,8 +147,9 @@ Proved of today's commands:
   segment's houses on that side. It has a letter, or is outside the segment's range, only if each
   number of that range that fits is in use, with or without a letter. PLACE never refuses its own
   pick as `unfit` or `taken`.
-- Beyond that range, the pick is the nearest free number between the neighbors that were found along
-  the run, and has a letter only if there's none. Finding the run and those neighbors is only tested.
+- Given the neighbors along a run and the numbers in use, a pick from beyond that range is the
+  nearest free one between them, and has a letter only if there's none. That it's given the right
+  run, neighbors and numbers is only tested.
 - When PLACE moves ranges, they have the same numbers between them as before.
 - The list of a side's houses, from which views and news are made, has each at its real place and
   leaves none out.
@@ -167,10 +168,11 @@ Where the proofs stop:
 Checked at run time as well, on every edit: no house is renumbered, moved or removed, and no two are
 stored with one address and the same apostrophes.
 
-Only tested: which letter a house gets, how far each range moves, which segments JOIN, REVERSE, RENAME and ASSIGN act on, that
-an edit stores the street and ranges that it was given or worked out, that joined pieces really meet,
-which edits are refused, the limits, the geometry, views and subscriptions, the protocol, and that
-confirmed edits survive crashes and refused ones change nothing. The tests include random edits by
-old ids whose replies are foreseen from a plain picture of the town, clerks who race, simulated disk
-faults, and the built server with the largest street. [slow/reader.py](slow/reader.py), which is run
-by hand, tests that a client is closed if it reads one message for ten minutes.
+Only tested: which letter a house gets, how far each range moves, which segments JOIN, REVERSE,
+RENAME and ASSIGN act on, that an edit stores the street and ranges that it was given or worked out,
+that joined pieces really meet, which edits are refused, the limits, the geometry, views and
+subscriptions, the protocol, and that confirmed edits survive crashes and refused ones change
+nothing. The tests include random edits by old ids whose replies are foreseen from a plain picture of
+the town, clerks who race, simulated disk faults, and the built server with the largest street, the
+longest run and an older map that has both apostrophes. [slow/reader.py](slow/reader.py), which is
+run by hand, tests that a client is closed if it reads one message for ten minutes.

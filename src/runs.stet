@@ -143,6 +143,7 @@ fn Reach.move_ranges(self, edit atlas: Atlas, number: Number) {
 }
 
 // `gap` has the run's numbers and the house's neighbors, in the direction of the house's segment.
+// Its empty meters are still just that segment's, since nothing is spread out along a run.
 pub type Run { pub readonly gap: Gap, behind: Reach, ahead: Reach }
 
 // Finds the run through a gap on one side of a segment.
