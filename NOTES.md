@@ -4,17 +4,23 @@
 None.
 
 ## Rules that must always hold
+A *lot* is what a demolished house leaves. It counts as a house in every rule on this page.
+
 1. Splitting, joining or reversing never changes my house's number, or moves it along or across the
    street.
-2. No two houses share a full address, whichever apostrophe was typed.
-3. The server gives a house a letter only when no free number fits between its neighbors along the
-   run, and nobody is renumbered.
+2. No house or lot shares a full address with another, whichever apostrophe was typed. So a
+   demolished house's number is kept for its own place.
+3. The server gives a new house a letter only when no free number fits between its neighbors along
+   the run, and nobody is renumbered. So a house that's rebuilt keeps its lot's letter.
 4. My edit lands on the piece of street that I meant, whatever others have done to it since I looked.
    RENAME is the exception, since it goes by a street's name.
 5. I hear of every change that touches my rectangle, in order, and of no others.
 6. An edit that the server confirmed is never lost, and one that it refused changes nothing.
-7. When ranges move, no house changes, each is still in its own segment's range and in order, and
-   the run has the same numbers as before.
+7. When PLACE moves ranges, no house changes, each is still in its own segment's range and in order,
+   and the run has the same numbers as before.
+8. Only REMOVE takes a house or lot off the map, and only the one that I named. No edit renumbers or
+   moves either.
+9. After RANGE, every house and lot is in its own segment's range, and in order.
 
 ## Other rules
 - A full address is a town, a street, a number and its letter. Names that differ only in case, by
@@ -23,10 +29,11 @@ None.
 - An older map may have twins: streets whose names differ only in their apostrophes. They keep their
   houses, even two with one address, but no other house can get an address that either has. A name
   means the twin with its apostrophes, or if there's none, the first in the order `'`, `‘`, `’`.
-  Twins count together toward a street's limits. No JOIN or run goes from one to the other until
-  RENAME or ASSIGN has merged them.
+  Twins count together toward a street's limits. No JOIN, RANGE or run goes from one to the other
+  until RENAME or ASSIGN has merged them. A lot can be rebuilt though the twin has its address.
 - A name has up to 120 bytes, single spaces between its words, and no quotes or invisible characters.
 - One meter of one side has at most one house, so a PLACE that's sent twice adds one.
+- REMOVE and DEMOLISH get `ERR no_house` at an empty place, even on a side with no range.
 - A road can't be drawn twice between the same two points, whether the first was drawn that way or a
   split left it there. Roads that cross or overlap in any other way aren't noticed, even if a later
   split gives them the same ends. ADD makes no junction in another segment.
@@ -49,6 +56,9 @@ None.
   that has been joined on. If a segment has that road both ways round, its first meter decides. So
   two clerks who reverse one id reverse it once.
 - ASSIGN of a retired id moves all of its pieces, and is refused if other road has been joined on.
+- RANGE of a ring's id gets `ERR joined` once a JOIN has run a segment through that id's start, even
+  though the segment has no other road. The segment's own id still works.
+- A RANGE that changes no range gets `OK`, and isn't news.
 - RENAME or ASSIGN to a street that exists merges into it, unless two houses would share an address.
   A street's old name isn't redirected: RENAME doesn't find it, and ADD starts a new street.
 - A segment touches a rectangle if it comes within about half a meter. A house does if its point,
