@@ -278,9 +278,9 @@ fn move_all(edit atlas: Atlas, pieces: [Piece], street: Street) {
 // ## Houses
 
 // An empty place where a house could go.
-data Lot { piece: Piece, place: Place, spot: Spot, gap: Gap }
+data Site { piece: Piece, place: Place, spot: Spot, gap: Gap }
 
-spec fn Lot.is_on(self, atlas: Atlas) -> Bool {
+spec fn Site.is_on(self, atlas: Atlas) -> Bool {
   (segment, place) = (@piece.segment, @place)
   atlas.segment(@piece.id) == segment
     and segment.route.ground(place.at, place.side) == @spot
@@ -289,7 +289,7 @@ spec fn Lot.is_on(self, atlas: Atlas) -> Bool {
     and frontage.is_gap(atlas, segment.route, place.side, place.at, place.at + 1, @gap)
 }
 
-fn find_lot(atlas: Atlas, id: SegmentId, asked: Place) -> Lot {
+fn find_site(atlas: Atlas, id: SegmentId, asked: Place) -> Site {
   claim if succeeds {
     result.is_on(atlas) and atlas.ground(id, asked.at, asked.side) == result.spot
   }
@@ -299,11 +299,11 @@ fn find_lot(atlas: Atlas, id: SegmentId, asked: Place) -> Lot {
   (piece, place) = atlas.locate(spot)
   gap = frontage.gap(atlas, piece.segment, place.side, place.at, place.at + 1)
     else fail Refusal.no_range
-  Lot { piece, place, spot, gap }
+  Site { piece, place, spot, gap }
 }
 
 // A number is in order with the whole side just when it's between the two neighbors.
-proof fn Lot.neighbors_decide(self, atlas: Atlas) {
+proof fn Site.neighbors_decide(self, atlas: Atlas) {
   require @is_on(atlas)
   claim if atlas.is_sound() {
     every number: Int {
@@ -315,8 +315,8 @@ proof fn Lot.neighbors_decide(self, atlas: Atlas) {
   if atlas.is_sound() { atlas.segment_is_numbered(@piece) }
 }
 
-// The lot's segment is as it was, apart from this side's range, and the number now fits there.
-spec fn Lot.has_room_for(self, atlas: Atlas, number: Int) -> Bool {
+// The site's segment is as it was, apart from this side's range, and the number now fits there.
+spec fn Site.has_room_for(self, atlas: Atlas, number: Int) -> Bool {
   atlas.segment(@piece.id) is some(segment)
     and segment.range(@place.side) is some(range)
     and segment == @piece.segment.with_range(@place.side, range)
@@ -324,7 +324,7 @@ spec fn Lot.has_room_for(self, atlas: Atlas, number: Int) -> Bool {
     and range.has_in_order(number, @gap.after.house?.number else number)
 }
 
-proof fn Lot.room_is_enough(self, before: Atlas, after: Atlas, number: Int) {
+proof fn Site.room_is_enough(self, before: Atlas, after: Atlas, number: Int) {
   require @is_on(before) and after.is_sound() and after.has_houses_of(before)
   require @has_room_for(after, number)
   claim after.has_fit_at(@spot, number) and after.is_on_street(@spot, @piece.segment.street)
@@ -340,7 +340,7 @@ proof fn Lot.room_is_enough(self, before: Atlas, after: Atlas, number: Int) {
 }
 
 // Picks the house's number, and moves the ranges if it comes from beyond its own.
-fn Lot.take_best_number(self, edit atlas: Atlas) -> HouseNumber {
+fn Site.take_best_number(self, edit atlas: Atlas) -> HouseNumber {
   proved require @is_on(atlas)
   claim succeeds and @has_room_for(atlas, result.number)
   claim atlas.has_houses_of(old atlas)
@@ -380,7 +380,7 @@ fn Lot.take_best_number(self, edit atlas: Atlas) -> HouseNumber {
 }
 
 // The same for a clerk's own number.
-fn Lot.take_number(self, edit atlas: Atlas, wanted: HouseNumber) -> HouseNumber {
+fn Site.take_number(self, edit atlas: Atlas, wanted: HouseNumber) -> HouseNumber {
   proved require @is_on(atlas)
   claim if succeeds { result == wanted and @has_room_for(atlas, wanted.number) }
   claim atlas.has_houses_of(old atlas)
@@ -395,7 +395,7 @@ fn Lot.take_number(self, edit atlas: Atlas, wanted: HouseNumber) -> HouseNumber 
   wanted
 }
 
-fn Lot.listing(self, number: HouseNumber) -> Listing {
+fn Site.listing(self, number: HouseNumber) -> Listing {
   house = House { street: @piece.segment.street, number }
   Listing { house, segment: @piece.id, place: @place, point: @spot.point() }
 }
@@ -455,15 +455,15 @@ pub fn place_house(
 
   claim if fails reason and wanted is none { reason != :unfit and reason != :taken }
 
-  lot = find_lot(atlas, id, place)
-  proof lot.neighbors_decide(atlas)
+  site = find_site(atlas, id, place)
+  proof site.neighbors_decide(atlas)
   number = match wanted {
-    some(own) => lot.take_number(edit atlas, own)
-    none => lot.take_best_number(edit atlas)
+    some(own) => site.take_number(edit atlas, own)
+    none => site.take_best_number(edit atlas)
   }
 
-  proof if (old atlas).is_sound() { lot.room_is_enough(old atlas, atlas, number.number) }
-  listing = lot.listing(number)
-  atlas.add_house(lot.spot, listing.house)
+  proof if (old atlas).is_sound() { site.room_is_enough(old atlas, atlas, number.number) }
+  listing = site.listing(number)
+  atlas.add_house(site.spot, listing.house)
   listing
 }

@@ -186,7 +186,7 @@ test "every house can be given its true number, however its street is split and 
   var meters = List.filled_by(100, at => at), order = List.filled_by(20, i => i)
   rng.shuffle(edit meters)
   rng.shuffle(edit order)
-  lots = meters[..20].sorted()
+  sites = meters[..20].sorted()
   for i in order {
     while rng.below(3) == 0 {
       if ask(edit map, "SPLIT 1 {rng.below(100)}").words().list()[..] is ["OK", near, _] {
@@ -195,7 +195,7 @@ test "every house can be given its true number, however its street is split and 
     }
 
     number = if counts_down { 39 - 2 * i } else { 1 + 2 * i }
-    expect build(edit map, "1 {lots[i]} left {number}") == "{number}"
+    expect build(edit map, "1 {sites[i]} left {number}") == "{number}"
   }
 }
 

@@ -25,11 +25,13 @@ fn parse_label(label: Str) -> (Int, Text) {
   (int(number), label.trim_prefix(number))
 }
 
-fn Road.lot(self, at: Int, side: Str) -> Meter {
+fn Road.site(self, at: Int, side: Str) -> Meter {
   if side == "left" { @meters[at] } else { @meters[at].turned() }
 }
 
-fn Road.lots(self, side: Str) -> List<Meter> { List.filled_by(@meters.size, at => @lot(at, side)) }
+fn Road.sites(self, side: Str) -> List<Meter> {
+  List.filled_by(@meters.size, at => @site(at, side))
+}
 
 // The numbers of one side, from its start to its end.
 fn Road.numbers(self, side: Str) -> List<Int> {
@@ -133,13 +135,13 @@ fn Picture.read(edit self, text: Str) {
 
 fn Picture.road(self, id: Int) -> Road { @roads.get(id) else panic("a house has no road") }
 
-fn Picture.homes_by_lot(self) -> Map<Meter, Home> {
-  Map.of(@homes.values(), home => (@road(home.road).lot(home.at, home.side), home))
+fn Picture.homes_by_site(self) -> Map<Meter, Home> {
+  Map.of(@homes.values(), home => (@road(home.road).site(home.at, home.side), home))
 }
 
-fn Picture.numbers_by_lot(self) -> Map<Meter, (Int, Text)> {
+fn Picture.numbers_by_site(self) -> Map<Meter, (Int, Text)> {
   Map.of(
-    @homes_by_lot().entry_list(),
+    @homes_by_site().entry_list(),
     entry => (entry.key, (entry.value.number, entry.value.letters)),
   )
 }
@@ -149,7 +151,7 @@ fn Picture.homes_on(self, id: Int, side: Str) -> List<Home> {
 }
 
 fn Picture.homes_along(self, road: Road, side: Str) -> List<Home> {
-  (id, _, stored_side) = @find(road.lot(0, side))
+  (id, _, stored_side) = @find(road.site(0, side))
   @homes_on(id, stored_side)
 }
 
@@ -159,11 +161,11 @@ fn Picture.has_address(self, street: Str, label: (Int, Text)) -> Bool {
 
 fn Picture.meters(self) -> List<Meter> { @roads.values().flat_map(road => road.meters) }
 
-// Where a lot is now, as a segment, a distance and a side.
-fn Picture.find(self, lot: Meter) -> (Int, Int, Text) {
+// Where a site is now, as a segment, a distance and a side.
+fn Picture.find(self, site: Meter) -> (Int, Int, Text) {
   for id, road in @roads {
-    if road.meters.find(lot) is some(at) { return (id, at, "left") }
-    if road.meters.find(lot.turned()) is some(at) { return (id, at, "right") }
+    if road.meters.find(site) is some(at) { return (id, at, "left") }
+    if road.meters.find(site.turned()) is some(at) { return (id, at, "right") }
   }
 
   panic("a meter of road has gone")
@@ -219,15 +221,15 @@ fn numbers_of(run: [(Int, Road)], side: Str) -> List<Int> {
   numbers
 }
 
-// The numbers of some segments from low to high, and a lot's neighbors on them.
+// The numbers of some segments from low to high, and a site's neighbors on them.
 data Row { numbers: List<Int>, lower: Home?, upper: Home? }
 
-fn Picture.row_along(self, run: [(Int, Road)], side: Str, lot: Meter) -> Row {
-  lots = run.flat_map(((_, road)) => road.lots(side))
-  at = lots.find(lot) else panic("the lot is on its run")
-  homes = @homes_by_lot()
-  behind = lots[..at].filter_map(other => copy homes.get(other))
-  ahead = lots[at..].filter_map(other => copy homes.get(other))
+fn Picture.row_along(self, run: [(Int, Road)], side: Str, site: Meter) -> Row {
+  sites = run.flat_map(((_, road)) => road.sites(side))
+  at = sites.find(site) else panic("the site is on its run")
+  homes = @homes_by_site()
+  behind = sites[..at].filter_map(other => copy homes.get(other))
+  ahead = sites[at..].filter_map(other => copy homes.get(other))
 
   // With just one number, the first and last houses give the direction.
   numbers = numbers_of(run, side)
@@ -271,10 +273,10 @@ fn expect_sound(picture: Picture) {
 }
 
 // `wanted` is the clerk's own number, or "" to let the server pick.
-fn expect_placed(before: Picture, after: Picture, lot: Meter, wanted: Str, reply: Str) {
-  (id, at, side) = before.find(lot)
+fn expect_placed(before: Picture, after: Picture, site: Meter, wanted: Str, reply: Str) {
+  (id, at, side) = before.find(site)
   road = before.road(id)
-  if before.homes_by_lot().has(lot) {
+  if before.homes_by_site().has(site) {
     expect reply == "ERR occupied"
     return
   }
@@ -285,7 +287,7 @@ fn expect_placed(before: Picture, after: Picture, lot: Meter, wanted: Str, reply
   }
 
   run = before.run_through(id, side)
-  row = before.row_along(run, side, lot)
+  row = before.row_along(run, side, site)
   if not wanted.is_empty() {
     if not row.numbers_between().has(parse_label(wanted).0) {
       expect reply == "ERR unfit"
@@ -298,11 +300,11 @@ fn expect_placed(before: Picture, after: Picture, lot: Meter, wanted: Str, reply
     }
   }
 
-  home = after.homes.get((id, at, side)) else panic("the house isn't on its lot: {reply}")
+  home = after.homes.get((id, at, side)) else panic("the house isn't on its site: {reply}")
   expect after.homes.size == before.homes.size + 1
   expect row.numbers_between().has(home.number)
   if wanted.is_empty() {
-    expect_picked(before, before.row_along([(id, road)], side, lot), row, home)
+    expect_picked(before, before.row_along([(id, road)], side, site), row, home)
   } else {
     expect home.label() == parse_label(wanted)
   }
@@ -555,8 +557,8 @@ fn Town.send(edit self, request: Str) -> (Text, Picture) {
   if reply.starts_with("ERR") { expect @picture == before }
   expect_sound(@picture)
 
-  numbers = @picture.numbers_by_lot()
-  expect before.numbers_by_lot().all((lot, number) => numbers.get(lot) == number)
+  numbers = @picture.numbers_by_site()
+  expect before.numbers_by_site().all((site, number) => numbers.get(site) == number)
   if not request.starts_with("PLACE") { expect numbers.size == before.homes.size }
   if not request.starts_with("ADD") { expect @picture.meters().size == before.meters().size }
 
@@ -624,7 +626,7 @@ fn Town.edit_at_random(edit self, verb: Verb) -> Text {
       side = pick(edit @rng, ["left", "right"])
       wanted = if @rng.below(3) == 0 { random_label(edit @rng) } else { "" }
       (reply, before) = @send("PLACE {id} {at} {side} {wanted}")
-      expect_placed(before, @picture, road.lot(at, side), wanted, reply)
+      expect_placed(before, @picture, road.site(at, side), wanted, reply)
       reply
     }
     :split => {
@@ -680,8 +682,8 @@ fn Town.expect_subscriber_catches_up(edit self) {
   }
 
   // The middle of a meter is rounded up.
-  for lot, home in @picture.homes_by_lot() {
-    expect @subscriber.homes.values().has(home) == is_watched(max(lot.from, lot.to))
+  for site, home in @picture.homes_by_site() {
+    expect @subscriber.homes.values().has(home) == is_watched(max(site.from, site.to))
   }
 }
 
