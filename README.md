@@ -46,6 +46,7 @@ A request is one line of UTF-8. Its reply is any lines of data, and then `OK …
 | `ASSIGN id street town` | moves one segment to another street | `OK` |
 | `PLACE id at side [number]` | adds a house, with your number or the server's | `OK house` |
 | `PROPOSE id at side` | says what PLACE would add, and reserves nothing | `OK house` |
+| `REMOVE id at side number` | takes the house there off the map, if that's its number | `OK` |
 | `SHOW id` | lists what a segment has become, with the houses | lines, `OK` |
 | `VIEW point point` | lists a rectangle, given two opposite corners | lines, `OK version` |
 | `WATCH point point` | the same, and then sends its changes | lines, `OK version` |
@@ -66,11 +67,13 @@ The lines of data are these, and `house` above is what follows `HOUSE`:
     SEGMENT id "street" "town" left right points length
     HOUSE number "street" "town" id at side point
     GONE id
+    REMOVED id at side
 
 A subscriber gets `CHANGE version`, the lines of that change that touch its rectangle, and `END`,
 always between replies. To keep a copy, let `SEGMENT` replace the segment with its id, `HOUSE` replace
-the house at its id, `at` and side, and `GONE` remove a segment and its houses. One that falls far
-behind gets `RESET version`, the whole rectangle and `END`, and should drop its old copy.
+the house at its id, `at` and side, `REMOVED` remove that house, and `GONE` remove a segment and its
+houses. One that falls far behind gets `RESET version`, the whole rectangle and `END`, and should
+drop its old copy.
 
 An edit gets `OK` once it's on disk. [src/refusal.stet](src/refusal.stet) explains each word that
 refuses a request. There are also `unsaved` (the disk or memory is full or failing, and nothing
@@ -111,7 +114,7 @@ as at `5-5` between `1-3` and `3-1`, the run is that segment alone.
   name to Ash, a late `RENAME Elm` renames Ash.
 - A retired id works for good, and takes memory for good. About 13,000 reversals of a 200-point
   segment filled a server with 200 MB, and the next got `ERR unsaved`.
-- Nothing removes a house or a segment, and no command sets a range.
+- Nothing removes a segment, and no command sets a range.
 
 ## How it's built
 A house is stored beside a straight line of road as it was first drawn, and a segment is a route
@@ -131,8 +134,8 @@ that had to follow a run of 1,000 segments took 1 to 5 ms, or 40 to 150 ms if ea
 
 ## What's proved, and what isn't
 Proved for a new map and after every change to it, so also for any command that's added later:
-- No edit removes a house, or changes its number, the meter that it stands beside or its side of
-  the line.
+- No edit changes a house's number, the meter that it stands beside or its side of the line. An edit
+  that removes a house changes no other house and no segment.
 - No two houses share a full address. That goes by the street of the segment that each stands on.
 - Every meter of road that has been drawn is on exactly one segment, and every house is beside one.
 - Each house is in the range of the side that it's on, and the numbers along a side are in the
@@ -165,8 +168,8 @@ Where the proofs stop:
 - A meter of road is a meter of one line as it was drawn. Two roads that overlap count as two.
 - Two names are the same if `Street.key` says so, which is only tested.
 
-Checked at run time as well, on every edit: no house is renumbered, moved or removed, and no two are
-stored with one address and the same apostrophes.
+Checked at run time as well, on every edit: no house is renumbered or moved, an edit that removes one
+changes no other house or segment, and no two are stored with one address and the same apostrophes.
 
 Only tested: which letter a house gets, how far each range moves, which segments JOIN, REVERSE,
 RENAME and ASSIGN act on, that an edit stores the street and ranges that it was given or worked out,

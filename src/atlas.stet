@@ -85,11 +85,14 @@ pub Atlas is saved_state.Stored {
 
   // This runs after every change, and nothing is saved if a rule is broken.
   fn rules(before: Atlas, after: Atlas, edit tx: saved_state.Tx) {
-    houses_stay = after.houses.all_changes(
-      before.houses,
-      (_, was, now) => was is none or now?.number == was?.number,
-    )
-    kept_houses_stay = tx.keeps_rule("a house keeps its spot and its number", houses_stay)
+    houses_stay = after.houses.all_changes(before.houses, (spot, was, now) => if now is none {
+      after.changes_only(spot, before)
+    } else {
+      was is none or now?.number == was?.number
+    })
+
+    kept_houses_stay =
+      tx.keeps_rule("a house keeps its spot and number, or is removed alone", houses_stay)
     proved require kept_houses_stay
 
     if not tx.skips_proof {
@@ -99,6 +102,12 @@ pub Atlas is saved_state.Stored {
       }
     }
   }
+}
+
+// So a house can't be moved, or be lost in the course of another edit.
+inline fn Atlas.changes_only(self, spot: Spot, before: Atlas) -> Bool {
+  @houses.all_changes(before.houses, (changed, _, _) => changed == spot)
+    and @segments.all_changes(before.segments, (_, _, _) => false)
 }
 
 // The news comes from comparing the tables, so no edit can forget to tell the subscribers.
@@ -120,10 +129,8 @@ pub fn Atlas.publish_changes(edit self, before: Atlas) {
 
   // A house that got a new street is listed with its segment.
   _ = @houses.all_changes(before.houses, (spot, was, now) => {
-    if was is none and now is some(house) {
-      (piece, place) = @locate(spot)
-      news.push(:house(Listing { house, segment: piece.id, place, point: spot.point() }))
-    }
+    if was is none and now is some(house) { news.push(:house(@listing(spot, house))) }
+    if now is none and was is some(house) { news.push(:removed(@listing(spot, house))) }
 
     true
   })
@@ -301,7 +308,17 @@ pub spec fn Atlas.keeps_numbers_of(self, earlier: Atlas) -> Bool {
   }
 }
 
-pub fn Atlas.has_house_at(self, spot: Spot) -> Bool { @houses.has(spot) }
+pub fn Atlas.house_at(self, spot: Spot) -> House? {
+  claim result == @house(spot)
+
+  @houses.get(spot)
+}
+
+// Shows a house in terms of the segment that it's beside now.
+fn Atlas.listing(self, spot: Spot, house: House) -> Listing {
+  (piece, place) = @locate(spot)
+  Listing { house, segment: piece.id, place, point: spot.point() }
+}
 
 // The houses on one side of a stretch, in the order that it passes them.
 pub fn Atlas.houses_beside(self, stretch: Stretch, side: Side) -> List<(Spot, House)> {
@@ -453,6 +470,14 @@ pub fn Atlas.add_house(edit self, spot: Spot, take house: House) {
   }
 
   @check_size(house.street)
+}
+
+pub fn Atlas.remove_house(edit self, spot: Spot) {
+  claim @house(spot) is none and @differs_only_at(spot, old self)
+  claim if (old self).is_sound() { @is_sound() }
+
+  @houses.remove(spot)
+  proof same_numbers_keep_order(old @houses, @houses)
 }
 
 // ## Streets

@@ -26,6 +26,14 @@ test "a house can't be renumbered or moved across the street" {
   })
 }
 
+test "a house can only be removed by a change that does nothing else" {
+  expect is_allowed((map, spot, _) => map.houses.remove(spot))
+  expect not is_allowed((map, spot, _) => {
+    map.houses.remove(spot)
+    map.set_range(map.piece(SegmentId(1)), :left, Range { scheme: :odd, first: 1, last: 3 })
+  })
+}
+
 test "a subscriber whose news has been dropped gets its rectangle afresh, and nothing else" {
   var map = elm_street()
   for house in ["1 10 left 3", "1 70 right 14"] { _ = build(edit map, house) }

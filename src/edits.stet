@@ -295,7 +295,7 @@ fn find_site(atlas: Atlas, id: SegmentId, asked: Place) -> Site {
   }
 
   spot = atlas.route(id).spot(asked) else fail Refusal.off_end
-  if atlas.has_house_at(spot) { fail Refusal.occupied }
+  if atlas.house_at(spot) is not none { fail Refusal.occupied }
   (piece, place) = atlas.locate(spot)
   gap = frontage.gap(atlas, piece.segment, place.side, place.at, place.at + 1)
     else fail Refusal.no_range
@@ -466,4 +466,36 @@ pub fn place_house(
   listing = site.listing(number)
   atlas.add_house(site.spot, listing.house)
   listing
+}
+
+// The number guards against a stale view, in which the place had another house.
+fn find_house(atlas: Atlas, id: SegmentId, place: Place, number: HouseNumber) -> Spot {
+  claim if succeeds {
+    atlas.ground(id, place.at, place.side) == result and atlas.house(result)?.number == number
+  }
+
+  spot = atlas.route(id).spot(place) else fail Refusal.off_end
+  if atlas.house_at(spot)?.number != number { fail Refusal.no_house }
+  spot
+}
+
+pub fn remove_house(edit atlas: Atlas, id: SegmentId, place: Place, number: HouseNumber) {
+  claim if succeeds { has_removed(old atlas, atlas, id, place, number) }
+  claim if succeeds and (old atlas).is_sound() { atlas.is_sound() }
+
+  atlas.remove_house(find_house(atlas, id, place, number))
+}
+
+// The spot that the clerk named had that number and is now empty, and nothing else has changed.
+pub spec fn has_removed(
+  before: Atlas,
+  after: Atlas,
+  id: SegmentId,
+  place: Place,
+  number: HouseNumber,
+) -> Bool {
+  before.ground(id, place.at, place.side) is some(spot)
+    and before.house(spot)?.number == number
+    and after.house(spot) is none
+    and after.differs_only_at(spot, before)
 }

@@ -152,6 +152,33 @@ test "a new house keeps its side in order, letters and all, if any number would"
   }
 }
 
+// ## Removing
+
+test "a removed house's place and address are free, and no range or other house changes" {
+  var map = elm_street()
+  for house in ["1 10 left 5", "1 20 left 5A", "1 10 right 4"] { _ = build(edit map, house) }
+
+  expect ask(edit map, "REMOVE 1 10 left 5") == "OK"
+  expect houses_on(edit map, 1) == ["5A at 1 20 left", "4 at 1 10 right"]
+  expect pieces_of(edit map, 1) == ["1 odd:1-19 even:2-20 0,0;100,0"]
+  (at, number) = each((10, "3"), (15, "5"))
+  expect build(edit map, "1 {at} left {number}") == number
+}
+
+test "a removal is refused unless that very number is at that place" {
+  var map = elm_street()
+  expect ask(edit map, "ADD Oak Ashby none none 0,9;9,9") == "OK 2"
+  expect build(edit map, "1 20 left 5A") == "5A"
+  for house in ["1 20 left 5", "1 20 left 5B", "1 21 left 5A", "1 20 right 5A", "2 0 left 5A"] {
+    expect ask(edit map, "REMOVE {house}") == "ERR no_house"
+  }
+
+  expect ask(edit map, "REMOVE 1 100 left 5A") == "ERR off_end"
+  expect ask(edit map, "REMOVE 3 20 left 5A") == "ERR missing"
+  expect ask(edit map, "REMOVE 1 20 left 5a") == "OK"
+  expect ask(edit map, "REMOVE 1 20 left 5a") == "ERR no_house"
+}
+
 // ## Splitting
 
 test "a split divides the road and its ranges, and each house stays where it was" {

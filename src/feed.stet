@@ -9,19 +9,19 @@ import ./geometry { Area }
 const max_weight = 200_000
 
 // One line of a view or a change.
-pub type Entry = gone(Piece) | segment(Piece) | house(Listing)
+pub type Entry = gone(Piece) | segment(Piece) | house(Listing) | removed(Listing)
 
 pub fn Entry.touches(self, area: Area) -> Bool {
   match self {
     :gone(piece) | :segment(piece) => piece.segment.route.touches(area)
-    :house(listing) => area.has(listing.point)
+    :house(listing) | :removed(listing) => area.has(listing.point)
   }
 }
 
 fn Entry.weight(self) -> Int {
   match self {
     :gone(piece) | :segment(piece) => 1 + piece.segment.route.stretches.size
-    :house(_) => 1
+    :house(_) | :removed(_) => 1
   }
 }
 

@@ -174,7 +174,10 @@ proof fn new_house_keeps_side(
 }
 
 proof fn same_numbers_keep_order(before: Houses, after: Houses) {
-  require every spot: Spot { after.row(spot)?.number == before.row(spot)?.number }
+  require every spot: Spot {
+    after.row(spot) is none or after.row(spot)?.number == before.row(spot)?.number
+  }
+
   claim every route: Route, side: Side, range: Range? {
     if is_in_order(before, route, side, range) { is_in_order(after, route, side, range) }
   }

@@ -124,6 +124,9 @@ fn Picture.read(edit self, text: Str) {
           side,
         }
       }
+      ["REMOVED", id, at, side] => {
+        expect @homes.swap_remove((int(id), int(at), side)) is not none
+      }
       ["GONE", id] => {
         expect @roads.swap_remove(int(id)) is not none
         @homes.retain((_, home) => home.road != int(id))
@@ -361,6 +364,18 @@ fn expect_ranges_moved(before: Picture, after: Picture, run: [(Int, Road)], side
     == numbers
 }
 
+fn expect_removed(before: Picture, after: Picture, site: Meter, label: Str, reply: Str) {
+  place = before.find(site)
+  if before.homes.get(place)?.label() != parse_label(label) {
+    expect reply == "ERR no_house"
+    return
+  }
+
+  var rest = copy before
+  rest.homes.swap_remove(place)
+  expect reply == "OK" and after == rest
+}
+
 fn expect_split(before: Picture, after: Picture, meter: Meter, reply: Str) {
   (id, at, side) = before.find(meter)
   road = before.road(id)
@@ -525,13 +540,14 @@ fn random_label(edit rng: random.Rng) -> Text {
   "{1 + rng.below(11)}{pick(edit rng, ["", "", "A", "B"])}"
 }
 
-type Verb = add | place | split | reverse | join | rename | assign
+type Verb = add | place | remove | split | reverse | join | rename | assign
 
 const verbs: List<Verb> = [
   :add,
   :place,
   :place,
   :place,
+  :remove,
   :split,
   :reverse,
   :join,
@@ -557,9 +573,13 @@ fn Town.send(edit self, request: Str) -> (Text, Picture) {
   if reply.starts_with("ERR") { expect @picture == before }
   expect_sound(@picture)
 
-  numbers = @picture.numbers_by_site()
-  expect before.numbers_by_site().all((site, number) => numbers.get(site) == number)
-  if not request.starts_with("PLACE") { expect numbers.size == before.homes.size }
+  // `expect_removed` checks what's left after a removal.
+  if not request.starts_with("REMOVE") {
+    numbers = @picture.numbers_by_site()
+    expect before.numbers_by_site().all((site, number) => numbers.get(site) == number)
+    if not request.starts_with("PLACE") { expect numbers.size == before.homes.size }
+  }
+
   if not request.starts_with("ADD") { expect @picture.meters().size == before.meters().size }
 
   for id, road in @picture.roads { expect @known.get_or_insert(id, road).meters == road.meters }
@@ -615,6 +635,21 @@ fn Town.pick_partner(edit self, road: Road) -> Int {
   meeting[@rng.below(meeting.size)]
 }
 
+// A place on this road and a number. They're usually a house's, if the road has any.
+fn Town.pick_house(edit self, road: Road) -> (Int, Text, Text) {
+  side = pick(edit @rng, ["left", "right"])
+  homes = @picture.homes_by_site()
+  built = List.filled_by(road.meters.size, at => at).filter(at => homes.has(road.site(at, side)))
+  if built.is_empty() {
+    return (@rng.below(road.meters.size), side, random_label(edit @rng))
+  }
+
+  at = built[@rng.below(built.size)]
+  home = homes.get(road.site(at, side)) else panic("it's built on")
+  label = if @rng.below(4) == 0 { random_label(edit @rng) } else { "{home.number}{home.letters}" }
+  (at, side, label)
+}
+
 // Returns the reply.
 fn Town.edit_at_random(edit self, verb: Verb) -> Text {
   id = 1 + @rng.below(@known.size)
@@ -627,6 +662,12 @@ fn Town.edit_at_random(edit self, verb: Verb) -> Text {
       wanted = if @rng.below(3) == 0 { random_label(edit @rng) } else { "" }
       (reply, before) = @send("PLACE {id} {at} {side} {wanted}")
       expect_placed(before, @picture, road.site(at, side), wanted, reply)
+      reply
+    }
+    :remove => {
+      (meter, side, label) = @pick_house(road)
+      (reply, before) = @send("REMOVE {id} {meter} {side} {label}")
+      expect_removed(before, @picture, road.site(meter, side), label, reply)
       reply
     }
     :split => {
@@ -720,8 +761,14 @@ test "the rules hold in long runs, which have every kind of edit and refusal" {
   }
 
   for outcome in [
-    "add ERR drawn", "split ERR junction", "rename ERR taken", "assign ERR taken",
-    "assign ERR joined", "place ERR unfit", "place ERR taken",
+    "add ERR drawn",
+    "split ERR junction",
+    "rename ERR taken",
+    "assign ERR taken",
+    "assign ERR joined",
+    "place ERR unfit",
+    "place ERR taken",
+    "remove ERR no_house",
   ] {
     expect outcomes.has(outcome)
   }

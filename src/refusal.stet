@@ -14,6 +14,7 @@ pub type Refusal =
   | ranges    // One's numbers don't carry on from the other's.
   | no_range  // That side of the segment has no numbers.
   | occupied  // There's already a house there.
+  | no_house  // No house there has that number.
   | unfit     // The run doesn't have the number, or it isn't between the neighbors' numbers.
   | taken     // Two houses would have the same address.
   | too_big   // A street or a segment would be over its limit.

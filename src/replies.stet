@@ -11,7 +11,13 @@ import ./streets { Street }
 import ./routes { Spot }
 
 pub fn to_command(edit atlas: Atlas, command: Command) -> Text {
-  claim atlas.keeps_numbers_of(old atlas)
+  // Only REMOVE takes a house away, and just the one that it names.
+  claim if command is :remove(id, place, number) {
+    if succeeds { edits.has_removed(old atlas, atlas, id, place, number) }
+  } else {
+    atlas.keeps_numbers_of(old atlas)
+  }
+
   claim if succeeds and (old atlas).is_sound() {
     atlas.is_sound() and atlas.keeps_ids_of(old atlas)
   }
@@ -40,6 +46,10 @@ pub fn to_command(edit atlas: Atlas, command: Command) -> Text {
     }
     :place(id, place, wanted) =>
       "OK {house_text(edits.place_house(edit atlas, id, place, wanted))}\n"
+    :remove(id, place, number) => {
+      edits.remove_house(edit atlas, id, place, number)
+      "OK\n"
+    }
   }
 }
 
@@ -94,6 +104,7 @@ fn entry_line(entry: Entry) -> Text {
     :gone(piece) => "GONE {piece.id}\n"
     :segment(piece) => segment_line(piece)
     :house(listing) => "HOUSE {house_text(listing)}\n"
+    :removed(listing) => "REMOVED {place_text(listing)}\n"
   }
 }
 
@@ -105,9 +116,13 @@ fn segment_line(piece: Piece) -> Text {
 }
 
 fn house_text(listing: Listing) -> Text {
-  Listing { house, segment, place, point } = listing
+  Listing { house, point, .. } = listing
   address = "{house.number.text()} {street_text(house.street)}"
-  "{address} {segment} {place.at} {place.side.name} {point_text(point)}"
+  "{address} {place_text(listing)} {point_text(point)}"
+}
+
+fn place_text(listing: Listing) -> Text {
+  "{listing.segment} {listing.place.at} {listing.place.side.name}"
 }
 
 fn street_text(street: Street) -> Text { "\"{street.name}\" \"{street.town}\"" }

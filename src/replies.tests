@@ -73,6 +73,16 @@ test "moved ranges and their new house are one change, which has no other segmen
   expect news(map, 91, 100, 5) == ""
 }
 
+test "a removal is news where the house stood, in terms of today's segment" {
+  var map = elm_street()
+  for request in ["PLACE 1 10 left 3", "REVERSE 1", "REMOVE 1 10 left 3"] {
+    expect ask(edit map, request).starts_with("OK")
+  }
+
+  expect news(map, 11, 11, 3) == "CHANGE 4, REMOVED 2, END"
+  expect news(map, 12, 100, 3) == ""
+}
+
 test "a request that changes nothing isn't news" {
   var map = elm_street()
   _ = ask(edit map, each("SPLIT 1 0", "RENAME Elm Ashby Elm", "ASSIGN 1 elm ashby"))

@@ -19,6 +19,7 @@ pub type Command =
   | rename(Street, Name)
   | assign(SegmentId, Street)
   | place(id: SegmentId, place: Place, wanted: HouseNumber?)
+  | remove(id: SegmentId, place: Place, number: HouseNumber)
 
 pub fn parse(line: [u8]) -> Request {
   (verb, rest) = line.cut(' ')
@@ -58,6 +59,10 @@ pub fn parse(line: [u8]) -> Request {
       [id, at, side, number] =>
         :command(:place(parse_id(id), parse_place(at, side), parse_house_number(number)))
       else => fail Refusal.bad
+    }
+    "REMOVE" => {
+      [id, at, side, number] = arguments(rest)[..] else fail Refusal.bad
+      :command(:remove(parse_id(id), parse_place(at, side), parse_house_number(number)))
     }
     "PROPOSE" => {
       [id, at, side] = arguments(rest)[..] else fail Refusal.bad

@@ -9,6 +9,10 @@ test "a malformed argument is refused" {
       "PLACE 1 5 north",
       "PLACE 1 5 left A",
       "PROPOSE 1 5 left 7",
+      "REMOVE 1 5 left",
+      "REMOVE 1 -5 left 7",
+      "REMOVE 1 5 left A",
+      "REMOVE 1 5 left 7 7",
       "SHOW 99999999999999999999",
       `ADD "Elm Ashby none none 0,0;1,0`,
       `ADD "Elm"Ashby none none 0,0;1,0`,

@@ -109,6 +109,12 @@ pub spec fn Atlas.has_room_for(self, segment: Segment) -> Bool {
 
 pub spec fn Atlas.has_houses_of(self, earlier: Atlas) -> Bool { identical(@houses, earlier.houses) }
 
+// Every segment, range and id is as it was, and so is every other house.
+pub spec fn Atlas.differs_only_at(self, spot: Spot, earlier: Atlas) -> Bool {
+  identical(self, Atlas { ..earlier, houses: @houses })
+    and every other: Spot { other == spot or @house(other) == earlier.house(other) }
+}
+
 pub spec fn Atlas.has_address(self, street: Street, number: HouseNumber) -> Bool {
   any spot: Spot {
     @house(spot) is some(house) and house.number == number and house.street.is_same_as(street)
