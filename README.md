@@ -44,9 +44,10 @@ A request is one line of UTF-8. Its reply is any lines of data, and then `OK …
 | `REVERSE id` | turns a segment round | `OK id …` |
 | `RENAME street town name` | renames a whole street | `OK` |
 | `ASSIGN id street town` | moves one segment to another street | `OK` |
-| `PLACE id at side [number]` | adds a house, with your number or the server's | `OK house` |
+| `PLACE id at side [number]` | adds a house, with your number or the server's, or rebuilds a lot | `OK house` |
 | `PROPOSE id at side` | says what PLACE would add, and reserves nothing | `OK house` |
-| `REMOVE id at side number` | takes the house there off the map, if that's its number | `OK` |
+| `REMOVE id at side number` | takes the house or lot there off the map, if that's its number | `OK` |
+| `DEMOLISH id at side number` | makes the house there a lot, if that's its number | `OK` |
 | `SHOW id` | lists what a segment has become, with the houses | lines, `OK` |
 | `VIEW point point` | lists a rectangle, given two opposite corners | lines, `OK version` |
 | `WATCH point point` | the same, and then sends its changes | lines, `OK version` |
@@ -59,6 +60,8 @@ A request is one line of UTF-8. Its reply is any lines of data, and then `OK …
 - A range is `odd:1-99`, `even:98-2`, `mixed:1-20` or `none`, from the segment's start to its end.
 - A house stands beside one meter of a segment. `at` counts those from 0, and `side` is `left` or
   `right`, facing from the start to the end.
+- A *lot* keeps a demolished house's place and number, and counts as a house in every rule. PLACE
+  there rebuilds the house with that number and no other, even on a street that's at its limit.
 - SPLIT, JOIN and REVERSE retire their ids and issue new ones. A retired id works for good, and its
   distances and sides mean what they did when you saw it.
 
@@ -66,14 +69,15 @@ The lines of data are these, and `house` above is what follows `HOUSE`:
 
     SEGMENT id "street" "town" left right points length
     HOUSE number "street" "town" id at side point
+    LOT number "street" "town" id at side point
     GONE id
     REMOVED id at side
 
 A subscriber gets `CHANGE version`, the lines of that change that touch its rectangle, and `END`,
-always between replies. To keep a copy, let `SEGMENT` replace the segment with its id, `HOUSE` replace
-the house at its id, `at` and side, `REMOVED` remove that house, and `GONE` remove a segment and its
-houses. One that falls far behind gets `RESET version`, the whole rectangle and `END`, and should
-drop its old copy.
+always between replies. To keep a copy, let `SEGMENT` replace the segment with its id, `HOUSE` or `LOT`
+replace what's at its id, `at` and side, `REMOVED` remove what's there, and `GONE` remove a segment
+with its houses and lots. One that falls far behind gets `RESET version`, the whole rectangle and
+`END`, and should drop its old copy.
 
 An edit gets `OK` once it's on disk. [src/refusal.stet](src/refusal.stet) explains each word that
 refuses a request. There are also `unsaved` (the disk or memory is full or failing, and nothing

@@ -46,7 +46,8 @@ SegmentIndexes is store.Indexes<SegmentId, Segment> {
   }
 }
 
-pub data House { street: Street, number: HouseNumber }
+// A demolished house is a *lot*. It stays in the table, so it counts as a house in every rule.
+pub data House { street: Street, number: HouseNumber, is_lot: Bool = false }
 
 // The apostrophes come last, and no lookup goes by them. They let a map open though two houses on
 // twin streets have the same address.
@@ -129,8 +130,11 @@ pub fn Atlas.publish_changes(edit self, before: Atlas) {
 
   // A house that got a new street is listed with its segment.
   _ = @houses.all_changes(before.houses, (spot, was, now) => {
-    if was is none and now is some(house) { news.push(:house(@listing(spot, house))) }
-    if now is none and was is some(house) { news.push(:removed(@listing(spot, house))) }
+    if now is some(house) and was?.is_lot != house.is_lot {
+      news.push(:house(@listing(spot, house)))  // It's new, demolished or rebuilt.
+    } else if now is none and was is some(house) {
+      news.push(:removed(@listing(spot, house)))
+    }
 
     true
   })
@@ -315,7 +319,7 @@ pub fn Atlas.house_at(self, spot: Spot) -> House? {
 }
 
 // Shows a house in terms of the segment that it's beside now.
-fn Atlas.listing(self, spot: Spot, house: House) -> Listing {
+pub fn Atlas.listing(self, spot: Spot, house: House) -> Listing {
   (piece, place) = @locate(spot)
   Listing { house, segment: piece.id, place, point: spot.point() }
 }
@@ -477,6 +481,18 @@ pub fn Atlas.remove_house(edit self, spot: Spot) {
   claim if (old self).is_sound() { @is_sound() }
 
   @houses.remove(spot)
+  proof same_numbers_keep_order(old @houses, @houses)
+}
+
+// Demolishes or rebuilds a house. No address changes, so there's no limit or clash to check.
+pub fn Atlas.set_is_lot(edit self, spot: Spot, is_lot: Bool) {
+  proved require @house(spot) is not none
+  claim (old self).house(spot) is some(house) and @house(spot) == House { ..house, is_lot }
+  claim @differs_only_at(spot, old self)
+  claim if (old self).is_sound() { @is_sound() }
+
+  house = @houses.get(spot) else panic("the caller found it")
+  @houses.put(spot, House { ..house, is_lot })
   proof same_numbers_keep_order(old @houses, @houses)
 }
 

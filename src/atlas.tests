@@ -102,3 +102,9 @@ test "twins can still be edited, and no new house gets an address that either ha
   expect ask(edit map, "ADD {typed} Ashby none none 0,9;9,9") == "OK 6"
   expect ask(edit map, "SHOW 6").contains("\"{spelled}\"")
 }
+
+test "a lot can be rebuilt, though a twin street has a house with its address" {
+  var map = twins("Jo's Ashby", "Jo’s Ashby", 1)
+  expect ask(edit map, "DEMOLISH 2 5 left 1") == "OK"
+  expect build(edit map, "2 5 left") == "1"
+}

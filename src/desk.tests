@@ -46,10 +46,11 @@ pub fn build(edit atlas: Atlas, arguments: Str) -> Text {
   (reply.strip_prefix("OK ") else return reply).cut(' ').0
 }
 
-// What SHOW says of each house, as in "7 at 1 35 left".
+// What SHOW says of each house, as in "7 at 1 35 left" or "lot 7 at 1 35 left".
 pub fn houses_on(edit atlas: Atlas, id: Int) -> List<Text> {
   ask(edit atlas, "SHOW {id}").lines().filter_map(line => match line.words().list()[..] {
     ["HOUSE", number, .., segment, at, side, _] => some("{number} at {segment} {at} {side}")
+    ["LOT", number, .., segment, at, side, _] => some("lot {number} at {segment} {at} {side}")
     else => none
   })
 }

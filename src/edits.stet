@@ -289,13 +289,10 @@ spec fn Site.is_on(self, atlas: Atlas) -> Bool {
     and frontage.is_gap(atlas, segment.route, place.side, place.at, place.at + 1, @gap)
 }
 
-fn find_site(atlas: Atlas, id: SegmentId, asked: Place) -> Site {
-  claim if succeeds {
-    result.is_on(atlas) and atlas.ground(id, asked.at, asked.side) == result.spot
-  }
+fn find_site(atlas: Atlas, spot: Spot) -> Site {
+  proved require atlas.house(spot) is none
+  claim if succeeds { result.is_on(atlas) and result.spot == spot }
 
-  spot = atlas.route(id).spot(asked) else fail Refusal.off_end
-  if atlas.house_at(spot) is not none { fail Refusal.occupied }
   (piece, place) = atlas.locate(spot)
   gap = frontage.gap(atlas, piece.segment, place.side, place.at, place.at + 1)
     else fail Refusal.no_range
@@ -403,11 +400,13 @@ fn Site.listing(self, number: HouseNumber) -> Listing {
 // A dry run of `place_house`, so the two can't disagree. The store's tables share their rows with a
 // copy, so this takes no longer on a large map.
 pub fn propose_house(atlas: Atlas, id: SegmentId, place: Place) -> Listing {
-  claim if succeeds and atlas.is_sound() { atlas.is_good_proposal(result) }
   claim if succeeds {
     atlas.ground(id, place.at, place.side) is some(spot)
-      and atlas.house(spot) is none
       and atlas.ground(result.segment, result.place.at, result.place.side) == spot
+      and match atlas.house(spot) {
+        some(lot) => lot.is_lot and result.house == House { ..lot, is_lot: false }
+        none => if atlas.is_sound() { atlas.is_good_proposal(result) }
+      }
   }
 
   var draft = copy atlas
@@ -428,12 +427,11 @@ pub fn place_house(
     atlas.is_sound() and atlas.keeps_ids_of(old atlas)
   }
 
-  // One house is added, on the empty spot that the clerk named, and the result says where that is
-  // now.
+  // One house is built, on the spot that the clerk named, and the result says where that is now.
   claim if succeeds {
     (old atlas).ground(id, place.at, place.side) is some(spot)
-      and (old atlas).house(spot) is none
       and atlas.house(spot) == result.house
+      and not result.house.is_lot
       and atlas.segment(result.segment) is some(segment)
       and segment.route.ground(result.place.at, result.place.side) == spot
       and every other: Spot {
@@ -448,14 +446,28 @@ pub fn place_house(
 
   claim if succeeds and wanted is some(number) { result.house.number == number }
 
-  // The server's own number is a good one, and is never refused.
-  claim if succeeds and wanted is none and (old atlas).is_sound() {
-    (old atlas).is_good_proposal(result)
+  // The spot was a lot, whose address the house has, and no range has moved. Or it was empty, and
+  // the server's own number is a good one.
+  claim if succeeds and (old atlas).ground(id, place.at, place.side) is some(spot) {
+    match (old atlas).house(spot) {
+      some(lot) => lot.is_lot
+        and result.house == House { ..lot, is_lot: false }
+        and atlas.differs_only_at(spot, old atlas)
+      none => if wanted is none and (old atlas).is_sound() { (old atlas).is_good_proposal(result) }
+    }
   }
 
+  // The server's own number is never refused.
   claim if fails reason and wanted is none { reason != :unfit and reason != :taken }
 
-  site = find_site(atlas, id, place)
+  spot = atlas.route(id).spot(place) else fail Refusal.off_end
+  if atlas.house_at(spot) is some(house) {
+    if not house.is_lot or (wanted is some(own) and own != house.number) { fail Refusal.occupied }
+    atlas.set_is_lot(spot, false)
+    return atlas.listing(spot, House { ..house, is_lot: false })
+  }
+
+  site = find_site(atlas, spot)
   proof site.neighbors_decide(atlas)
   number = match wanted {
     some(own) => site.take_number(edit atlas, own)
@@ -498,4 +510,23 @@ pub spec fn has_removed(
     and before.house(spot)?.number == number
     and after.house(spot) is none
     and after.differs_only_at(spot, before)
+}
+
+pub fn demolish(edit atlas: Atlas, id: SegmentId, place: Place, number: HouseNumber) {
+  claim atlas.keeps_numbers_of(old atlas)
+  claim if succeeds and (old atlas).is_sound() { atlas.is_sound() }
+
+  // The house that the clerk named is now a lot with the same address, and nothing else changes.
+  claim if succeeds {
+    (old atlas).ground(id, place.at, place.side) is some(spot)
+      and (old atlas).house(spot) is some(house)
+      and house.number == number
+      and not house.is_lot
+      and atlas.house(spot) == House { ..house, is_lot: true }
+      and atlas.differs_only_at(spot, old atlas)
+  }
+
+  spot = find_house(atlas, id, place, number)
+  if atlas.house_at(spot)?.is_lot == true { fail Refusal.no_house }
+  atlas.set_is_lot(spot, true)
 }

@@ -152,7 +152,7 @@ test "a new house keeps its side in order, letters and all, if any number would"
   }
 }
 
-// ## Removing
+// ## Removing and demolishing
 
 test "a removed house's place and address are free, and no range or other house changes" {
   var map = elm_street()
@@ -165,18 +165,66 @@ test "a removed house's place and address are free, and no range or other house 
   expect build(edit map, "1 {at} left {number}") == number
 }
 
-test "a removal is refused unless that very number is at that place" {
+test "a removal or a demolition is refused unless that very number is at that place" {
   var map = elm_street()
+  verb = each("REMOVE", "DEMOLISH")
   expect ask(edit map, "ADD Oak Ashby none none 0,9;9,9") == "OK 2"
   expect build(edit map, "1 20 left 5A") == "5A"
   for house in ["1 20 left 5", "1 20 left 5B", "1 21 left 5A", "1 20 right 5A", "2 0 left 5A"] {
-    expect ask(edit map, "REMOVE {house}") == "ERR no_house"
+    expect ask(edit map, "{verb} {house}") == "ERR no_house"
   }
 
-  expect ask(edit map, "REMOVE 1 100 left 5A") == "ERR off_end"
-  expect ask(edit map, "REMOVE 3 20 left 5A") == "ERR missing"
-  expect ask(edit map, "REMOVE 1 20 left 5a") == "OK"
-  expect ask(edit map, "REMOVE 1 20 left 5a") == "ERR no_house"
+  expect ask(edit map, "{verb} 1 100 left 5A") == "ERR off_end"
+  expect ask(edit map, "{verb} 3 20 left 5A") == "ERR missing"
+  expect ask(edit map, "{verb} 1 20 left 5a") == "OK"
+  expect ask(edit map, "{verb} 1 20 left 5a") == "ERR no_house"
+}
+
+fn elm_street_with_a_lot() -> Atlas {
+  var map = elm_street()
+  expect build(edit map, "1 20 left 5A") == "5A"
+  expect ask(edit map, "DEMOLISH 1 20 left 5A") == "OK"
+  map
+}
+
+test "a lot is a neighbor, and keeps its address from other houses until it's removed" {
+  var map = elm_street_with_a_lot()
+  expect ask(edit map, "ADD Oak Ashby odd:1-9 none 0,9;9,9") == "OK 2"
+  expect build(edit map, "2 0 left 5A") == "5A"
+  is_removed = each(false, true)
+  if is_removed { expect ask(edit map, "REMOVE 1 20 left 5A") == "OK" }
+
+  (request, refusal) = each(
+    ("PLACE 1 10 left 7", "ERR unfit"),
+    ("PLACE 1 10 left 5A", "ERR taken"),
+    ("RENAME Oak Ashby Elm", "ERR taken"),
+    ("ASSIGN 1 Oak Ashby", "ERR taken"),
+  )
+  expect ask(edit map, request).starts_with(if is_removed { "OK" } else { refusal })
+}
+
+test "a lot follows its road, and stays a lot" {
+  var map = elm_street_with_a_lot()
+  for request in [
+    "SPLIT 1 40",
+    "REVERSE 2",
+    "JOIN 4 3",
+    "RENAME Elm Ashby Oak",
+    "ASSIGN 1 Oak Barton",
+  ] {
+    expect ask(edit map, request).starts_with("OK")
+  }
+
+  expect ask(edit map, "VIEW 21,0 21,0").lines()[1] == `LOT 5A "Oak" "Barton" 5 79 right 21,0`
+}
+
+test "a house is rebuilt with its lot's number and no other, even where a plain one is free" {
+  var map = elm_street_with_a_lot()
+  expect build(edit map, "1 20 left {each("5", "5B", "7", "8")}") == "ERR occupied"
+  expect houses_on(edit map, 1) == ["lot 5A at 1 20 left"]
+  expect build(edit map, each("1 20 left", "1 20 left 5a")) == "5A"
+  expect houses_on(edit map, 1) == ["5A at 1 20 left"]
+  expect build(edit map, each("1 20 left", "1 20 left 5A")) == "ERR occupied"
 }
 
 // ## Splitting

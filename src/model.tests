@@ -16,7 +16,7 @@ data Meter { from: Xy, to: Xy }
 fn Meter.turned(self) -> Meter { Meter { from: @to, to: @from } }
 
 data Road { street: Text, corners: List<Xy>, meters: List<Meter>, left: Text, right: Text }
-data Home { number: Int, letters: Text, street: Text, road: Int, at: Int, side: Text }
+data Home { number: Int, letters: Text, street: Text, road: Int, at: Int, side: Text, is_lot: Bool }
 
 fn Home.label(self) -> (Int, Text) { (@number, @letters) }
 
@@ -113,7 +113,7 @@ fn Picture.read(edit self, text: Str) {
           right,
         }
       }
-      ["HOUSE", label, name, town, id, at, side, _] => {
+      [kind, label, name, town, id, at, side, _] if kind is "HOUSE" | "LOT" => {
         (number, letters) = parse_label(label)
         @homes[(int(id), int(at), side)] = Home {
           number,
@@ -122,6 +122,7 @@ fn Picture.read(edit self, text: Str) {
           road: int(id),
           at: int(at),
           side,
+          is_lot: kind == "LOT",
         }
       }
       ["REMOVED", id, at, side] => {
@@ -138,8 +139,18 @@ fn Picture.read(edit self, text: Str) {
 
 fn Picture.road(self, id: Int) -> Road { @roads.get(id) else panic("a house has no road") }
 
+fn Picture.with_home(self, home: Home) -> Picture {
+  var changed = copy self
+  changed.homes[(home.road, home.at, home.side)] = home
+  changed
+}
+
 fn Picture.homes_by_site(self) -> Map<Meter, Home> {
   Map.of(@homes.values(), home => (@road(home.road).site(home.at, home.side), home))
+}
+
+fn Picture.lots(self) -> Set<Meter> {
+  Set.of(@homes_by_site().filter((_, home) => home.is_lot).keys())
 }
 
 fn Picture.numbers_by_site(self) -> Map<Meter, (Int, Text)> {
@@ -279,8 +290,14 @@ fn expect_sound(picture: Picture) {
 fn expect_placed(before: Picture, after: Picture, site: Meter, wanted: Str, reply: Str) {
   (id, at, side) = before.find(site)
   road = before.road(id)
-  if before.homes_by_site().has(site) {
-    expect reply == "ERR occupied"
+  if before.homes.get((id, at, side)) is some(there) {
+    if there.is_lot and (wanted.is_empty() or parse_label(wanted) == there.label()) {
+      expect reply.starts_with("OK {there.number}{there.letters} {road.street} {id} {at} {side} ")
+      expect after == before.with_home(Home { ..there, is_lot: false })
+    } else {
+      expect reply == "ERR occupied"
+    }
+
     return
   }
 
@@ -304,7 +321,7 @@ fn expect_placed(before: Picture, after: Picture, site: Meter, wanted: Str, repl
   }
 
   home = after.homes.get((id, at, side)) else panic("the house isn't on its site: {reply}")
-  expect after.homes.size == before.homes.size + 1
+  expect not home.is_lot and after.homes == before.with_home(home).homes
   expect row.numbers_between().has(home.number)
   if wanted.is_empty() {
     expect_picked(before, before.row_along([(id, road)], side, site), row, home)
@@ -374,6 +391,16 @@ fn expect_removed(before: Picture, after: Picture, site: Meter, label: Str, repl
   var rest = copy before
   rest.homes.swap_remove(place)
   expect reply == "OK" and after == rest
+}
+
+fn expect_demolished(before: Picture, after: Picture, site: Meter, label: Str, reply: Str) {
+  if before.homes.get(before.find(site)) is some(home)
+      and home.label() == parse_label(label)
+      and not home.is_lot {
+    expect reply == "OK" and after == before.with_home(Home { ..home, is_lot: true })
+  } else {
+    expect reply == "ERR no_house"
+  }
 }
 
 fn expect_split(before: Picture, after: Picture, meter: Meter, reply: Str) {
@@ -540,7 +567,7 @@ fn random_label(edit rng: random.Rng) -> Text {
   "{1 + rng.below(11)}{pick(edit rng, ["", "", "A", "B"])}"
 }
 
-type Verb = add | place | remove | split | reverse | join | rename | assign
+type Verb = add | place | remove | demolish | rebuild | split | reverse | join | rename | assign
 
 const verbs: List<Verb> = [
   :add,
@@ -548,6 +575,8 @@ const verbs: List<Verb> = [
   :place,
   :place,
   :remove,
+  :demolish,
+  :rebuild,
   :split,
   :reverse,
   :join,
@@ -578,6 +607,10 @@ fn Town.send(edit self, request: Str) -> (Text, Picture) {
     numbers = @picture.numbers_by_site()
     expect before.numbers_by_site().all((site, number) => numbers.get(site) == number)
     if not request.starts_with("PLACE") { expect numbers.size == before.homes.size }
+  }
+
+  if request.cut(' ').0 is not "PLACE" | "REMOVE" | "DEMOLISH" {
+    expect @picture.lots() == before.lots()
   }
 
   if not request.starts_with("ADD") { expect @picture.meters().size == before.meters().size }
@@ -669,6 +702,19 @@ fn Town.edit_at_random(edit self, verb: Verb) -> Text {
       (reply, before) = @send("REMOVE {id} {meter} {side} {label}")
       expect_removed(before, @picture, road.site(meter, side), label, reply)
       reply
+    }
+    :demolish => {
+      (meter, side, label) = @pick_house(road)
+      (reply, before) = @send("DEMOLISH {id} {meter} {side} {label}")
+      expect_demolished(before, @picture, road.site(meter, side), label, reply)
+      reply
+    }
+    :rebuild => {
+      (meter, side, label) = @pick_house(road)
+      wanted = if @rng.below(2) == 0 { label } else { "" }
+      (reply, before) = @send("PLACE {id} {meter} {side} {wanted}")
+      expect_placed(before, @picture, road.site(meter, side), wanted, reply)
+      if @picture.lots() == before.lots() and reply.starts_with("OK") { "no lot" } else { reply }
     }
     :split => {
       (reply, before) = @send("SPLIT {id} {at}")
@@ -769,6 +815,8 @@ test "the rules hold in long runs, which have every kind of edit and refusal" {
     "place ERR unfit",
     "place ERR taken",
     "remove ERR no_house",
+    "demolish ERR no_house",
+    "rebuild ERR occupied",
   ] {
     expect outcomes.has(outcome)
   }
@@ -802,10 +850,12 @@ test "the rules hold as a street of many segments fills up" (seed: u64) {
   set_time_limit(120s)
   var town = Town { rng: random.new(seed) }
   town.draw_block()
-  for _ in 0..40 {
-    _ = town.edit_at_random(match town.rng.below(12) {
+  for _ in 0..46 {
+    _ = town.edit_at_random(match town.rng.below(14) {
       0 => :split
       1 => :reverse
+      2 => :remove
+      3 => :demolish
       else => :place
     })
   }

@@ -13,8 +13,8 @@ pub type Refusal =
   | streets   // They're on different streets.
   | ranges    // One's numbers don't carry on from the other's.
   | no_range  // That side of the segment has no numbers.
-  | occupied  // There's already a house there.
-  | no_house  // No house there has that number.
+  | occupied  // There's already a house there, or a lot with another number.
+  | no_house  // Nothing there has that number, or it has been demolished already.
   | unfit     // The run doesn't have the number, or it isn't between the neighbors' numbers.
   | taken     // Two houses would have the same address.
   | too_big   // A street or a segment would be over its limit.

@@ -50,6 +50,10 @@ pub fn to_command(edit atlas: Atlas, command: Command) -> Text {
       edits.remove_house(edit atlas, id, place, number)
       "OK\n"
     }
+    :demolish(id, place, number) => {
+      edits.demolish(edit atlas, id, place, number)
+      "OK\n"
+    }
   }
 }
 
@@ -103,6 +107,7 @@ fn entry_line(entry: Entry) -> Text {
   match entry {
     :gone(piece) => "GONE {piece.id}\n"
     :segment(piece) => segment_line(piece)
+    :house(listing) if listing.house.is_lot => "LOT {house_text(listing)}\n"
     :house(listing) => "HOUSE {house_text(listing)}\n"
     :removed(listing) => "REMOVED {place_text(listing)}\n"
   }

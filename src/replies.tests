@@ -83,6 +83,22 @@ test "a removal is news where the house stood, in terms of today's segment" {
   expect news(map, 12, 100, 3) == ""
 }
 
+test "a demolition and a rebuilding are each one line, and a lot is sent with its segment" {
+  var map = elm_street()
+  for request in [
+    "PLACE 1 10 left 3",
+    "DEMOLISH 1 10 left 3",
+    "RENAME Elm Ashby Oak",
+    "PLACE 1 10 left",
+  ] {
+    expect ask(edit map, request).starts_with("OK")
+  }
+
+  expect news(map, 11, 11, 2)
+    == "CHANGE 3, LOT 3, END, CHANGE 4, SEGMENT 1, LOT 3, END, CHANGE 5, HOUSE 3, END"
+  expect news(map, 12, 100, 2) == "CHANGE 4, SEGMENT 1, END"
+}
+
 test "a request that changes nothing isn't news" {
   var map = elm_street()
   _ = ask(edit map, each("SPLIT 1 0", "RENAME Elm Ashby Elm", "ASSIGN 1 elm ashby"))

@@ -20,6 +20,7 @@ pub type Command =
   | assign(SegmentId, Street)
   | place(id: SegmentId, place: Place, wanted: HouseNumber?)
   | remove(id: SegmentId, place: Place, number: HouseNumber)
+  | demolish(id: SegmentId, place: Place, number: HouseNumber)
 
 pub fn parse(line: [u8]) -> Request {
   (verb, rest) = line.cut(' ')
@@ -63,6 +64,10 @@ pub fn parse(line: [u8]) -> Request {
     "REMOVE" => {
       [id, at, side, number] = arguments(rest)[..] else fail Refusal.bad
       :command(:remove(parse_id(id), parse_place(at, side), parse_house_number(number)))
+    }
+    "DEMOLISH" => {
+      [id, at, side, number] = arguments(rest)[..] else fail Refusal.bad
+      :command(:demolish(parse_id(id), parse_place(at, side), parse_house_number(number)))
     }
     "PROPOSE" => {
       [id, at, side] = arguments(rest)[..] else fail Refusal.bad

@@ -13,6 +13,8 @@ test "a malformed argument is refused" {
       "REMOVE 1 -5 left 7",
       "REMOVE 1 5 left A",
       "REMOVE 1 5 left 7 7",
+      "DEMOLISH 1 5 left",
+      "DEMOLISH 1 5 north 7",
       "SHOW 99999999999999999999",
       `ADD "Elm Ashby none none 0,0;1,0`,
       `ADD "Elm"Ashby none none 0,0;1,0`,
