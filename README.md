@@ -44,6 +44,7 @@ A request is one line of UTF-8. Its reply is any lines of data, and then `OK …
 | `REVERSE id` | turns a segment round | `OK id …` |
 | `RENAME street town name` | renames a whole street | `OK` |
 | `ASSIGN id street town` | moves one segment to another street | `OK` |
+| `RANGE id side range` | sets one side's range | `OK` |
 | `PLACE id at side [number]` | adds a house, with your number or the server's, or rebuilds a lot | `OK house` |
 | `PROPOSE id at side` | says what PLACE would add, and reserves nothing | `OK house` |
 | `REMOVE id at side number` | takes the house or lot there off the map, if that's its number | `OK` |
@@ -105,6 +106,17 @@ as at `5-5` between `1-3` and `3-1`, the run is that segment alone.
   keeps it, and one that would be left empty has just that number.
 - The segments keep their ids, and subscribers get the new ranges and the house in one change.
 
+## Correcting a range
+RANGE goes by the id's own side and direction. If that road is now in several segments, they share
+the range as if it had been set on the whole, with today's houses, and SPLIT had then cut at each
+junction in turn from the id's start. They keep their ids, and subscribers get just those whose range
+changed. No other range moves, even if a run is made or broken. The first of these refusals applies:
+
+1. `joined`: one of the segments isn't just an unbroken part of the id's road.
+2. `streets`: they're on different streets.
+3. `unfit`: a house or lot on that side would be outside the range or out of its order, letters
+   aside. So `none` needs an empty side.
+
 ## Limits
 - There's no sign-in, so anyone who can reach the port may edit any town.
 - A segment is in one town, even on a border.
@@ -118,7 +130,7 @@ as at `5-5` between `1-3` and `3-1`, the run is that segment alone.
   name to Ash, a late `RENAME Elm` renames Ash.
 - A retired id works for good, and takes memory for good. About 13,000 reversals of a 200-point
   segment filled a server with 200 MB, and the next got `ERR unsaved`.
-- Nothing removes a segment, and no command sets a range.
+- Nothing removes a segment.
 
 ## How it's built
 A house is stored beside a straight line of road as it was first drawn, and a segment is a route

@@ -286,7 +286,7 @@ pub fn Atlas.retire(edit self, piece: Piece) {
 }
 
 // The segment keeps its id.
-pub fn Atlas.set_range(edit self, piece: Piece, side: Side, range: Range) {
+pub fn Atlas.set_range(edit self, piece: Piece, side: Side, range: Range?) {
   proved require @segment(piece.id) == piece.segment
   claim @has_houses_of(old self) and @has_roads_of(old self) and @keeps_ids_of(old self)
   claim @segment(piece.id) == piece.segment.with_range(side, range)

@@ -108,3 +108,10 @@ test "a lot can be rebuilt, though a twin street has a house with its address" {
   expect ask(edit map, "DEMOLISH 2 5 left 1") == "OK"
   expect build(edit map, "2 5 left") == "1"
 }
+
+test "a range isn't shared between twins" {
+  var map = elm_street()
+  expect ask(edit map, "RENAME Elm Ashby Jo's") == "OK" and ask(edit map, "SPLIT 1 40") == "OK 2 3"
+  map.move_to_street(map.piece(SegmentId(3)), Street { name: "Jo’s", town: "Ashby" })
+  expect ask(edit map, "RANGE 1 left odd:1-9") == "ERR streets"
+}

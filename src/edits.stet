@@ -230,6 +230,54 @@ fn Arm.outward(self) -> Segment {
   if @runs_outward { @piece.segment } else { @piece.segment.reversed() }
 }
 
+// ## Ranges
+
+// Sets the range as if on the id's whole road, and then splits that at each junction in turn.
+pub fn set_range(edit atlas: Atlas, id: SegmentId, side: Side, range: Range?) {
+  route = atlas.route(id)
+  parts = unbroken_parts(atlas, route)
+  street = parts[0].piece.segment.street
+  if parts.any(part => part.piece.segment.street != street) { fail Refusal.streets }
+  if not frontage.fits(atlas, route, side, range) { fail Refusal.unfit }
+
+  var rest = Segment { street, route, left: none, right: none }.with_range(side, range)
+  for part in parts[..parts.size - 1] {
+    (near, far) = rest.route.cut(part.piece.segment.route.length())
+    (share, beyond) = split_side(atlas, rest, side, near, far)
+    part.set_range(edit atlas, side, share)
+    rest = Segment { ..rest, route: far }.with_range(side, beyond)
+  }
+
+  parts[parts.size - 1].set_range(edit atlas, side, rest.range(side))
+}
+
+// A segment on an id's road. It may have been turned round, and run against the id.
+data Part { piece: Piece, is_turned: Bool }
+
+// The segments that a route is now in, from its start. Each has to be one unbroken part of it.
+fn unbroken_parts(atlas: Atlas, route: Route) -> List<Part> {
+  var parts = List<Part>(), rest = route
+  for piece in atlas.pieces(route) {
+    own = piece.segment.route
+    if own.length() > rest.length() { fail Refusal.joined }
+    (near, far) = rest.cut(own.length())
+    if near != own and near != own.reversed() { fail Refusal.joined }
+    parts.push(Part { piece, is_turned: near != own })
+    rest = far
+  }
+
+  parts
+}
+
+// The side and the range are given as the id runs.
+fn Part.set_range(self, edit atlas: Atlas, side: Side, range: Range?) {
+  if @is_turned {
+    atlas.set_range(@piece, side.other(), range.map(numbers => numbers.reversed()))
+  } else {
+    atlas.set_range(@piece, side, range)
+  }
+}
+
 // ## Names
 
 // If the town already has a street of that name, the two become one.

@@ -4,6 +4,7 @@ import ./feed { Entry }
 import ./gaps { Edge, Gap }
 import ./geometry { Point }
 import ./house_numbers { HouseNumber }
+import ./ranges { Range }
 import ./routes { Place, Route, Side }
 import ./segments { Segment, SegmentId }
 
@@ -60,6 +61,19 @@ spec fn is_right(atlas: Atlas, piece: Piece, side: Side, listing: Listing) -> Bo
     and piece.segment.route.ground(listing.place.at, side) is some(spot)
     and atlas.house(spot) == listing.house
     and listing.point == spot.point()
+}
+
+// Whether the houses on one side of a route are all in a range, and in its order.
+pub fn fits(atlas: Atlas, route: Route, side: Side, range: Range?) -> Bool {
+  houses = route.stretches.flat_map(stretch => atlas.houses_beside(stretch, side))
+  numbers = range else return houses.is_empty()
+  var reached = numbers.first
+  for (_, house) in houses {
+    if not Range { ..numbers, first: reached }.has(house.number.number) { return false }
+    reached = house.number.number
+  }
+
+  true
 }
 
 // What lies on each side of the meters `from..to`. Returns none if that side has no range.

@@ -47,7 +47,10 @@ fn Road.range(self, side: Str) -> Text {
 }
 
 fn Road.with_numbers(self, side: Str, numbers: [Int]) -> Road {
-  range = "{@range(side).cut(':').0}:{numbers[0]}-{numbers[numbers.size - 1]}"
+  @with_range(side, "{@range(side).cut(':').0}:{numbers[0]}-{numbers[numbers.size - 1]}")
+}
+
+fn Road.with_range(self, side: Str, range: Str) -> Road {
   if side == "left" { Road { ..self, left: range } } else { Road { ..self, right: range } }
 }
 
@@ -84,6 +87,8 @@ fn int(word: Str) -> Int { word.to_int() else panic("not a number") }
 fn corners_of(points: Str) -> List<Xy> {
   points.split(';').list().map(point => (int(point.cut(',').0), int(point.cut(',').1 else "")))
 }
+
+fn points_of(corners: [Xy]) -> Text { corners.map(corner => "{corner.0},{corner.1}").join(";") }
 
 fn meters_through(corners: [Xy]) -> List<Meter> {
   var meters = List<Meter>(), from = corners[0]
@@ -519,6 +524,63 @@ fn expect_assigned(before: Picture, after: Picture, road: Road, street: Str, rep
   }
 }
 
+fn expect_range_set(
+  before: Picture,
+  after: Picture,
+  road: Road,
+  side: Str,
+  range: Str,
+  reply: Str,
+) {
+  var ways = road.meters.map(meter => before.road_along(meter))
+  ways.dedup()
+  if ways.flat_map(way => way.meters) != road.meters {
+    expect reply == "ERR joined"
+    return
+  }
+
+  if ways.any(way => way.street != ways[0].street) {
+    expect reply == "ERR streets"
+    return
+  }
+
+  whole = road.with_range(side, range)
+  homes = before.homes_by_site()
+  numbers = road.sites(side).filter_map(site => homes.get(site)?.number)
+  ranks = numbers.filter_map(number => whole.numbers(side).find(number))
+  if ranks.size < numbers.size or not ranks.is_sorted() {
+    expect reply == "ERR unfit"
+    return
+  }
+
+  var expected = copy before
+  split = split_afresh(whole, side, homes, ways)
+  for way in ways {
+    (id, _, stored_side) = before.find(way.meters[0])
+    changed = way.with_range(side, split.road_along(way.meters[0]).range(side))
+    expected.roads[id] = if stored_side == "left" { changed } else { changed.turned() }
+  }
+
+  expect reply == "OK" and after == expected
+}
+
+// Draws the road on a new map with one side's houses, and splits it into `ways` from its start.
+fn split_afresh(road: Road, side: Str, homes: Map<Meter, Home>, ways: [Road]) -> Picture {
+  var map = Atlas(), junction = 0
+  expect ask(edit map, "ADD Elm Ashby {road.left} {road.right} {points_of(road.corners)}") == "OK 1"
+  for at, site in road.sites(side) {
+    home = homes.get(site) else continue
+    expect ask(edit map, "PLACE 1 {at} {side} {home.number}{home.letters}").starts_with("OK")
+  }
+
+  for way in ways[..ways.size - 1] {
+    junction += way.meters.size
+    expect ask(edit map, "SPLIT 1 {junction}").starts_with("OK")
+  }
+
+  view(edit map, whole_town)
+}
+
 fn quoted(street: Str) -> Text { street.words().map(word => "\"{word}\"").join(" ") }
 
 // The segment that has this meter, turned to run the same way.
@@ -567,7 +629,18 @@ fn random_label(edit rng: random.Rng) -> Text {
   "{1 + rng.below(11)}{pick(edit rng, ["", "", "A", "B"])}"
 }
 
-type Verb = add | place | remove | demolish | rebuild | split | reverse | join | rename | assign
+type Verb =
+  | add
+  | place
+  | remove
+  | demolish
+  | rebuild
+  | split
+  | reverse
+  | join
+  | rename
+  | assign
+  | range
 
 const verbs: List<Verb> = [
   :add,
@@ -583,6 +656,7 @@ const verbs: List<Verb> = [
   :join,
   :rename,
   :assign,
+  :range,
 ]
 
 type Town {
@@ -641,7 +715,7 @@ fn Town.add_at_random(edit self, near: Road) -> Text {
   meters = meters_through(corners)
   if not is_drawn and @picture.roads.any((_, road) => road.shares_ground(meters)) { return "" }
 
-  points = corners.map(corner => "{corner.0},{corner.1}").join(";")
+  points = points_of(corners)
   (reply, _) = @send("ADD {random_street(edit @rng)} {random_ranges(edit @rng)} {points}")
   if is_drawn {
     expect reply == "ERR drawn"
@@ -683,9 +757,16 @@ fn Town.pick_house(edit self, road: Road) -> (Int, Text, Text) {
   (at, side, label)
 }
 
+// Few roads have a lot, so a rebuilding looks for one that does.
+fn Town.pick_id(edit self, verb: Verb) -> Int {
+  lots = if verb is :rebuild { @picture.lots().keys() } else { [] }
+  ids = @known.filter((_, road) => lots.is_empty() or road.shares_ground(lots)).keys()
+  ids[@rng.below(ids.size)]
+}
+
 // Returns the reply.
 fn Town.edit_at_random(edit self, verb: Verb) -> Text {
-  id = 1 + @rng.below(@known.size)
+  id = @pick_id(verb)
   road = @known.get(id) else panic("ids count from 1")
   at = @rng.below(road.meters.size)
   match verb {
@@ -750,6 +831,15 @@ fn Town.edit_at_random(edit self, verb: Verb) -> Text {
       expect_assigned(before, @picture, road, street, reply)
       reply
     }
+    :range => {
+      side = pick(edit @rng, ["left", "right"])
+      range = pick(edit @rng, [
+        "none", "odd:1-21", "odd:21-1", "odd:5-5", "even:2-12", "mixed:1-21", "mixed:11-1",
+      ])
+      (reply, before) = @send("RANGE {id} {side} {range}")
+      expect_range_set(before, @picture, road, side, range, reply)
+      reply
+    }
   }
 }
 
@@ -791,14 +881,14 @@ fn run_clerks(seed: u64, edits: Int) -> Set<Text> {
   outcomes
 }
 
-test "the rules hold in short runs" (seed: u64) { _ = run_clerks(seed, 25) }
+test "the rules hold in short runs" (seed: u64) { _ = run_clerks(seed, 35) }
 
 test "the rules hold in long runs, which have every kind of edit and refusal" {
   set_time_limit(120s)
   var outcomes = Set<Text>()
-  for seed in 1..=8 {
-    run = run_clerks(u64(seed), 400)
-    expect Verb.all.all(verb => run.has("{verb.name} OK"))
+  for seed in 1..=16 {
+    run = run_clerks(u64(seed), 560)
+    expect Verb.all.filter(verb => not run.has("{verb.name} OK")) == []
     outcomes.add_all(run)
   }
 
@@ -817,6 +907,9 @@ test "the rules hold in long runs, which have every kind of edit and refusal" {
     "remove ERR no_house",
     "demolish ERR no_house",
     "rebuild ERR occupied",
+    "range ERR joined",
+    "range ERR streets",
+    "range ERR unfit",
   ] {
     expect outcomes.has(outcome)
   }
@@ -850,12 +943,13 @@ test "the rules hold as a street of many segments fills up" (seed: u64) {
   set_time_limit(120s)
   var town = Town { rng: random.new(seed) }
   town.draw_block()
-  for _ in 0..46 {
-    _ = town.edit_at_random(match town.rng.below(14) {
+  for _ in 0..50 {
+    _ = town.edit_at_random(match town.rng.below(15) {
       0 => :split
       1 => :reverse
       2 => :remove
       3 => :demolish
+      4 => :range
       else => :place
     })
   }

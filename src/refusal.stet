@@ -15,6 +15,6 @@ pub type Refusal =
   | no_range  // That side of the segment has no numbers.
   | occupied  // There's already a house there, or a lot with another number.
   | no_house  // Nothing there has that number, or it has been demolished already.
-  | unfit     // The run doesn't have the number, or it isn't between the neighbors' numbers.
+  | unfit     // A house's number would be outside its run or its range, or out of order.
   | taken     // Two houses would have the same address.
   | too_big   // A street or a segment would be over its limit.

@@ -44,6 +44,10 @@ pub fn to_command(edit atlas: Atlas, command: Command) -> Text {
       edits.assign(edit atlas, id, street)
       "OK\n"
     }
+    :range(id, side, range) => {
+      edits.set_range(edit atlas, id, side, range)
+      "OK\n"
+    }
     :place(id, place, wanted) =>
       "OK {house_text(edits.place_house(edit atlas, id, place, wanted))}\n"
     :remove(id, place, number) => {

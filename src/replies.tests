@@ -99,8 +99,21 @@ test "a demolition and a rebuilding are each one line, and a lot is sent with it
   expect news(map, 12, 100, 2) == "CHANGE 4, SEGMENT 1, END"
 }
 
+test "a new range is one change, with just the segments whose ranges changed" {
+  var map = elm_street()
+  for request in ["PLACE 1 35 left 7", "SPLIT 1 36", "SPLIT 1 70", "RANGE 1 left odd:1-23"] {
+    expect ask(edit map, request).starts_with("OK")
+  }
+
+  expect news(map, 0, 100, 4) == "CHANGE 5, SEGMENT 4, SEGMENT 5, END"
+  expect news(map, 0, 35, 4) == ""
+}
+
 test "a request that changes nothing isn't news" {
   var map = elm_street()
-  _ = ask(edit map, each("SPLIT 1 0", "RENAME Elm Ashby Elm", "ASSIGN 1 elm ashby"))
+  _ = ask(
+    edit map,
+    each("SPLIT 1 0", "RENAME Elm Ashby Elm", "ASSIGN 1 elm ashby", "RANGE 1 left odd:1-19"),
+  )
   expect map.feed.version == 1
 }

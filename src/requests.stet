@@ -18,6 +18,7 @@ pub type Command =
   | join(SegmentId, SegmentId)
   | rename(Street, Name)
   | assign(SegmentId, Street)
+  | range(id: SegmentId, side: Side, range: Range?)
   | place(id: SegmentId, place: Place, wanted: HouseNumber?)
   | remove(id: SegmentId, place: Place, number: HouseNumber)
   | demolish(id: SegmentId, place: Place, number: HouseNumber)
@@ -54,6 +55,10 @@ pub fn parse(line: [u8]) -> Request {
     "ASSIGN" => {
       [id, name, town] = arguments(rest)[..] else fail Refusal.bad
       :command(:assign(parse_id(id), parse_new_street(name, town)))
+    }
+    "RANGE" => {
+      [id, side, range] = arguments(rest)[..] else fail Refusal.bad
+      :command(:range(parse_id(id), parse_side(side), parse_range(range)))
     }
     "PLACE" => match arguments(rest)[..] {
       [id, at, side] => :command(:place(parse_id(id), parse_place(at, side), none))
@@ -124,8 +129,10 @@ fn parse_number(word: Str) -> Number { Number.of(parse_digits(word)) else fail R
 
 fn parse_house_number(word: Str) -> HouseNumber { house_numbers.parse(word) else fail Refusal.bad }
 
+fn parse_side(word: Str) -> Side { Side.from_name(word) else fail Refusal.bad }
+
 fn parse_place(at: Str, side: Str) -> Place {
-  Place { at: parse_digits(at), side: Side.from_name(side) else fail Refusal.bad }
+  Place { at: parse_digits(at), side: parse_side(side) }
 }
 
 // Reads "odd:1-99" or "none".

@@ -15,6 +15,10 @@ test "a malformed argument is refused" {
       "REMOVE 1 5 left 7 7",
       "DEMOLISH 1 5 left",
       "DEMOLISH 1 5 north 7",
+      "RANGE 1 left",
+      "RANGE 1 north none",
+      "RANGE 1 left odd:2-9",
+      "RANGE 1 left none none",
       "SHOW 99999999999999999999",
       `ADD "Elm Ashby none none 0,0;1,0`,
       `ADD "Elm"Ashby none none 0,0;1,0`,

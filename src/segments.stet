@@ -17,7 +17,7 @@ pub fn Segment.range(self, side: Side) -> Range? {
   if side is :left { @left } else { @right }
 }
 
-pub fn Segment.with_range(self, side: Side, range: Range) -> Segment {
+pub fn Segment.with_range(self, side: Side, range: Range?) -> Segment {
   if side is :left { Segment { ..self, left: range } } else { Segment { ..self, right: range } }
 }
 
