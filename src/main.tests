@@ -195,6 +195,37 @@ test "a rename and a new house can't together make two of one address" {
   })
 }
 
+test "of two clerks who remove, demolish or rebuild one house at once, one is refused" {
+  with_server(() => {
+    for request in [add_elm, "PLACE 1 35 left 7"] { _ = send("ann", request) }
+
+    (request, refusal) = each(
+      ("REMOVE 1 35 left 7", "ERR no_house"),
+      ("DEMOLISH 1 35 left 7", "ERR no_house"),
+      ("PLACE 1 35 left", "ERR occupied"),
+    )
+    if request.starts_with("PLACE") { expect send("ann", "DEMOLISH 1 35 left 7") == "OK" }
+    replies = simulate(only: [], () => tasks.map_index(2, i => send("clerk-{i}", request)))
+    expect replies.count(reply => reply.starts_with("OK")) == 1 and replies.has(refusal)
+  })
+}
+
+test "a new range, a split and a new house can't together leave a house outside its range" {
+  with_server(() => {
+    expect send("ann", add_elm) == "OK 1"
+    requests = ["RANGE 1 left odd:1-9", "PLACE 1 75 left 15", "SPLIT 1 40"]
+    replies = simulate(only: [], () => tasks.map_index(3, i => send("clerk-{i}", requests[i])))
+    expect replies[2] == "OK 2 3"
+    if replies[0] == "OK" {
+      expect replies[1] == "ERR unfit"
+      expect_replies([("SHOW 1", "2 odd:1-3 even:2-8, 3 odd:5-9 even:10-20")])
+    } else {
+      expect replies[0] == "ERR unfit" and replies[1].starts_with("OK 15 ")
+      expect_replies([("SHOW 1", "2 odd:1-7 even:2-8, 3 odd:9-19 even:10-20")])
+    }
+  })
+}
+
 // This runs many times, with a crash, a power loss or a bad disk at each write and sync in turn.
 test "whatever fails, a split happens whole or not at all, and a confirmed one is kept" {
   with_server(() => {
@@ -211,6 +242,26 @@ test "whatever fails, a split happens whole or not at all, and a confirmed one i
       "OK",
     ]
     expect if was_saved { reply != "ERR unsaved" } else { shown == unsplit and reply != "OK 2 3" }
+  })
+}
+
+test "whatever fails, a correction happens whole or not at all, and a confirmed one is kept" {
+  with_server(() => {
+    for request in [add_elm, "PLACE 1 75 left 15", "SPLIT 1 40"] { _ = send("ann", request) }
+
+    before = send("ann", "SHOW 1")
+    (request, after) = each(
+      ("REMOVE 1 75 left 15", before.replace(`HOUSE 15 "Elm" "Ashby" 3 35 left 76,0` + "\n", "")),
+      ("DEMOLISH 1 75 left 15", before.replace("HOUSE", "LOT")),
+      (
+        "RANGE 1 left mixed:15-15",
+        before.replace("odd:1-7", "mixed:15-15").replace("odd:9-19", "mixed:15-15"),
+      ),
+    )
+    reply = simulate(() => send("ann", request))
+
+    shown = send("bo", "SHOW 1")
+    expect if shown == before { reply != "OK" } else { shown == after and reply != "ERR unsaved" }
   })
 }
 
@@ -375,5 +426,109 @@ test "neighbors count across a junction, apostrophes are alike, and moved ranges
       "bo",
     )
     expect send("bo", "SHOW 16").contains(`HOUSE 12 "Ash" "Ashby" 16 5 left `)
+  })
+}
+
+// The lines of the one change that the subscriber has been sent since it last looked.
+fn only_change() -> List<Text> {
+  news = receive("map")
+  lines = news.lines().map(line => "{line}")
+  expect news.count("CHANGE ") == 1 and news.starts_with("CHANGE ") and lines.last() == "END"
+  copy lines[1..lines.size - 1]
+}
+
+test "a slip is removed, a house is demolished and rebuilt, and ranges are corrected" {
+  with_server(() => {
+    for id in 1..=16 {
+      expect send("ann", "ADD Elm Ashby none none 0,{id};9,{id}") == "OK {id}"
+    }
+
+    expect_replies([
+      ("ADD Yew Ashby odd:1-19 none 0,500;100,500", "OK 17"),
+      ("PLACE 17 10 left 1", `OK 1 "Yew" "Ashby" 17 10 left 11,500`),
+      ("PLACE 17 30 left 17", `OK 17 "Yew" "Ashby" 17 30 left 31,500`),
+      ("PLACE 17 50 left 9", "ERR unfit"),
+      ("SPLIT 17 40", "OK 18 19"),
+      ("REVERSE 18", "OK 20"),
+      ("REMOVE 17 30 left 7", "ERR no_house"),
+      ("REMOVE 17 30 right 17", "ERR no_house"),
+      ("REMOVE 17 100 left 17", "ERR off_end"),
+    ])
+
+    _ = send("map", "WATCH 25,495 35,505")
+    expect_replies([
+      ("REMOVE 17 30 left 17", "OK"),
+      ("REMOVE 17 30 left 17", "ERR no_house"),
+      ("SHOW 17", "20 none odd:17-1, 19 odd:19-19 none"),
+    ])
+    expect only_change() == ["REMOVED 20 9 right"]
+
+    expect_replies([("RANGE 17 left odd:1-19", "OK"), ("SHOW 19", "19 odd:7-19 none")])
+    expect only_change() == [`SEGMENT 20 "Yew" "Ashby" none odd:5-1 40,500;0,500 40`]
+    expect_replies([
+      ("PLACE 17 30 left 7", `OK 7 "Yew" "Ashby" 20 9 right 31,500`),
+      ("PLACE 17 50 left 9", `OK 9 "Yew" "Ashby" 19 10 left 51,500`),
+    ])
+    _ = receive("map")
+
+    expect_replies([("DEMOLISH 17 30 left 7", "OK"), ("DEMOLISH 17 30 left 7", "ERR no_house")])
+    expect only_change() == [`LOT 7 "Yew" "Ashby" 20 9 right 31,500`]
+    expect_replies([
+      ("PLACE 17 25 left 7", "ERR taken"),
+      ("PLACE 17 35 left", `OK 7A "Yew" "Ashby" 20 4 right 36,500`),
+      ("ADD Bay Ashby odd:1-9 none 0,600;50,600", "OK 21"),
+      ("PLACE 21 10 left 7", `OK 7 "Bay" "Ashby" 21 10 left 11,600`),
+      ("RENAME Bay Ashby Yew", "ERR taken"),
+      ("RENAME Yew Ashby Holly", "OK"),
+    ])
+    expect only_change() == [
+      `SEGMENT 20 "Holly" "Ashby" none odd:7-1 40,500;0,500 40`,
+      `LOT 7 "Holly" "Ashby" 20 9 right 31,500`,
+    ]
+
+    expect_replies([
+      ("RANGE 17 left odd:1-7", "ERR unfit"),
+      ("RANGE 17 left odd:19-1", "ERR unfit"),
+      ("RANGE 17 left none", "ERR unfit"),
+      ("RANGE 17 right even:2-20", "OK"),
+      ("RANGE 19 left odd:9-41", "OK"),
+      ("PLACE 17 90 left 41", `OK 41 "Holly" "Ashby" 19 50 left 91,500`),
+      ("SHOW 17", "20 even:8-2 odd:7-1, 19 odd:9-41 even:10-20"),
+
+      ("ASSIGN 19 Box Ashby", "OK"),
+      ("RANGE 17 right even:2-30", "ERR streets"),
+      ("ASSIGN 19 Holly Ashby", "OK"),
+      ("JOIN 20 19", "OK 22"),
+      ("RANGE 19 right even:2-30", "ERR joined"),
+      ("RANGE 17 right even:2-30", "OK"),
+      ("SHOW 22", "22 even:30-2 odd:41-1"),
+    ])
+
+    power_loss()
+    start([])
+    shown = send("bo", "SHOW 17")
+    lot = `LOT 7 "Holly" "Ashby" 22 69 right 31,500`
+    expect shown.lines() == [
+      `SEGMENT 22 "Holly" "Ashby" even:30-2 odd:41-1 100,500;0,500 100`,
+      `HOUSE 41 "Holly" "Ashby" 22 9 right 91,500`,
+      `HOUSE 9 "Holly" "Ashby" 22 49 right 51,500`,
+      `HOUSE 7A "Holly" "Ashby" 22 64 right 36,500`,
+      lot,
+      `HOUSE 1 "Holly" "Ashby" 22 89 right 11,500`,
+      "OK",
+    ]
+    expect_replies(
+      [
+        ("PLACE 17 30 left 5", "ERR occupied"),
+        ("PROPOSE 17 30 left", `OK 7 "Holly" "Ashby" 22 69 right 31,500`),
+        ("PLACE 17 30 left", `OK 7 "Holly" "Ashby" 22 69 right 31,500`),
+      ],
+      "bo",
+    )
+    expect send("bo", "SHOW 17") == shown.replace("LOT", "HOUSE")
+
+    expect_replies([("DEMOLISH 17 30 left 7", "OK"), ("REMOVE 22 69 right 7", "OK")], "bo")
+    expect send("bo", "SHOW 17") == shown.replace("{lot}\n", "")
+    expect send("bo", "RENAME Bay Ashby Holly") == "OK"
   })
 }

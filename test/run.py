@@ -1,6 +1,6 @@
 #!/usr/bin/env python3
 """Tries the built server with an older map, many clerks at once, a kill, the largest street, the
-longest run and too many clients.
+longest run, the most widely shared range and too many clients.
 
 The test runner starts this in an empty folder, and sets PROGRAM and PORT.
 """
@@ -112,6 +112,17 @@ def labels_of_one(count):
     return [f"1{letters(n)}" for n in range(1, count + 1)]
 
 
+def correct_the_largest_street(busy):
+    """A lot counts toward the street's limit, and can be rebuilt though the street is full."""
+    clerk = Client()
+    clerk.ok(f"DEMOLISH {busy} 0 left 1A")
+    assert clerk.ask(f"PLACE {busy} 19001 left") == ["ERR too_big"]
+    assert clerk.ok(f"PROPOSE {busy} 0 left")[0] == clerk.ok(f"PLACE {busy} 0 left")[0] == "1A"
+    clerk.ok(f"REMOVE {busy} 0 left 1A")
+    clerk.ok(f"PLACE {busy} 0 left 1A")
+    assert clerk.ask(f"RANGE {busy} left mixed:2-9") == ["ERR unfit"]
+
+
 def edit_the_largest_street(busy):
     clerk, stalled = Client(), Client()
     stalled.ok(f"WATCH {WHOLE_MAP}")
@@ -169,6 +180,32 @@ def move_the_longest_run():
     assert clerk.ok(f"PLACE {ids[-1]} 9 left")[0] == "9000A"
 
 
+def share_the_widest_range():
+    """A road of 200 points is in 1,000 segments, with 10,000 houses on one side and none on the other."""
+    clerk = Client()
+    road = ";".join(f"{100 * i},{-2000 - i % 2}" for i in range(200))
+    [whole] = clerk.ok(f"ADD Cut Ashby mixed:1-10000 even:2-999998 {road}")
+    run_at_once([f"PLACE {whole} {at} left {at + 1}" for at in range(10_000)])
+    for junction in range(1, 1000):
+        clerk.ok(f"SPLIT {whole} {19 * junction}")
+    clerk.ok(f"DEMOLISH {whole} 9999 left 10000")
+    shown = clerk.ask(f"SHOW {whole}")
+
+    subscriber = Client()
+    subscriber.ok("WATCH 0,-2001 19900,-2000")
+    assert clerk.ask(f"RANGE {whole} left mixed:1-9999") == ["ERR unfit"]
+    clerk.ok(f"RANGE {whole} right none")
+    _, *segments, _ = subscriber.read_until("END")
+    assert [line.split()[5] for line in segments] == ["none"] * 1000
+    clerk.ok(f"RANGE {whole} left mixed:1-999999")
+    assert clerk.ask(f"SHOW {whole}")[-2].split()[4].endswith("-999999")
+
+    # The first ranges are shared out again just as the splits shared them.
+    clerk.ok(f"RANGE {whole} left mixed:1-10000")
+    clerk.ok(f"RANGE {whole} right even:2-999998")
+    assert clerk.ask(f"SHOW {whole}") == shown
+
+
 def allow_few_files():
     resource.setrlimit(resource.RLIMIT_NOFILE, (128, 128))
 
@@ -193,7 +230,7 @@ def open_an_older_map():
 
     def addresses():
         lines = Client().ask(f"VIEW {WHOLE_MAP}")
-        return sorted(line.split(' "Ashby"')[0] for line in lines if line.startswith("HOUSE"))
+        return sorted(line.split(' "Ashby"')[0] for line in lines if line.startswith(("HOUSE", "LOT")))
 
     with running_server(data="older/data"):
         assert addresses() == ['HOUSE 1 "John\'s Way"', 'HOUSE 1 "John’s Way"', 'HOUSE 3 "John’s Way"']
@@ -204,6 +241,10 @@ def open_an_older_map():
 
     with running_server(data="older/data"):
         assert addresses() == ['HOUSE 1 "John\'s Way"', 'HOUSE 1 "Mews"', 'HOUSE 3 "Mews"']
+        Client().ok("DEMOLISH 1 10 left 1")
+
+    with running_server(data="older/data"):
+        assert addresses() == ['HOUSE 1 "Mews"', 'HOUSE 3 "Mews"', 'LOT 1 "John\'s Way"']
 
 
 open_an_older_map()
@@ -211,10 +252,12 @@ open_an_older_map()
 with running_server():
     crowd_one_street()
     busy = fill_the_largest_street()
+    correct_the_largest_street(busy)
     edit_the_largest_street(busy)
     refuse_one_house_too_many()
     refuse_to_reverse_too_many_houses(busy)
     move_the_longest_run()
+    share_the_widest_range()
     before_kill = Client().ask(f"VIEW {WHOLE_MAP}")
 
 with running_server() as restarted:
