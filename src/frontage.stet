@@ -65,15 +65,35 @@ spec fn is_right(atlas: Atlas, piece: Piece, side: Side, listing: Listing) -> Bo
 
 // Whether the houses on one side of a route are all in a range, and in its order.
 pub fn fits(atlas: Atlas, route: Route, side: Side, range: Range?) -> Bool {
-  houses = route.stretches.flat_map(stretch => atlas.houses_beside(stretch, side))
-  numbers = range else return houses.is_empty()
-  var reached = numbers.first
-  for (_, house) in houses {
-    if not Range { ..numbers, first: reached }.has(house.number.number) { return false }
-    reached = house.number.number
-  }
+  proved require route.meters() <= routes.max_meters
+  claim result == atlas.is_in_order(route, side, range)
 
-  true
+  numbers = range else return first_house(atlas, route, side) is none
+  var rest = route, reached = numbers.first
+  loop {
+    spec passed = route.meters() - rest.meters()
+
+    invariant routes.is_part_of(rest, route, passed) and numbers.has(reached)
+    invariant every near: Int, far: Int {
+      if near <= far < passed
+          and atlas.number_at(route, near, side) is some(first)
+          and atlas.number_at(route, far, side) is some(second) {
+        numbers.has_in_order(first.number, second.number)
+          and numbers.has_in_order(second.number, reached)
+      }
+    }
+
+    invariant reached == numbers.first or any at: Int {
+      at < passed and atlas.number_at(route, at, side)?.number == reached
+    }
+
+    next = look_along(atlas, rest, side)
+    house = next.house else return true
+    prove atlas.number_at(route, passed + next.room, side) == house
+    if not Range { ..numbers, first: reached }.has(house.number) { return false }
+    reached = house.number
+    rest = rest.cut(next.room + 1).1
+  }
 }
 
 // What lies on each side of the meters `from..to`. Returns none if that side has no range.

@@ -24,6 +24,24 @@ pub proof fn Atlas.reversal_keeps_order(self, segment: Segment) {
   @reversal_keeps_numbers(segment.route)
 }
 
+pub proof fn Atlas.turning_back_keeps_order(self, route: Route, side: Side, range: Range?) {
+  require route.meters() <= routes.max_meters and @is_in_order(route.reversed(), side, range)
+  claim @is_in_order(route, side.other(), range.map(numbers => numbers.reversed()))
+
+  @reversal_keeps_numbers(route)
+  prove every at in 0..route.meters() {
+    @number_at(route, at, side.other())
+      == @number_at(route.reversed(), route.meters() - 1 - at, side)
+  }
+}
+
+// Two routes that pass the same spots have the same houses.
+pub proof fn Atlas.same_way_keeps_order(self, one: Route, other: Route, side: Side, range: Range?) {
+  require @is_in_order(one, side, range)
+  require every at: Int { one.ground(at, side) == other.ground(at, side) }
+  claim @is_in_order(other, side, range)
+}
+
 proof fn Atlas.cut_keeps_numbers(self, whole: Route, head: Route, tail: Route, side: Side) {
   require routes.is_made_of(whole, head, tail) and whole.meters() <= routes.max_meters
   claim every at in 0..head.meters() { @number_at(head, at, side) == @number_at(whole, at, side) }

@@ -312,6 +312,13 @@ pub spec fn is_made_of(whole: Route, first: Route, second: Route) -> Bool {
   }
 }
 
+// The part passes the whole's spots from meter `from` on, in order and on the same sides.
+pub spec fn is_part_of(part: Route, whole: Route, from: Int) -> Bool {
+  0 <= from <= whole.meters() - part.meters() and every at: Int, side: Side {
+    if 0 <= at < part.meters() { part.ground(at, side) == whole.ground(from + at, side) }
+  }
+}
+
 pub spec fn has_road_of(whole: Route, first: Route, second: Route) -> Bool {
   every spot: Spot {
     whole.times_past(spot) == first.times_past(spot) + second.times_past(spot)
@@ -337,6 +344,18 @@ pub proof fn walk_within(stretches: [Stretch], i: Int) {
   }
 
   prove stretches == stretches[..i] + stretches[i..]
+}
+
+pub proof fn cut_part(part: Route, whole: Route, from: Int, near: Route, far: Route) {
+  require whole.meters() <= max_meters
+  require is_part_of(part, whole, from) and is_made_of(part, near, far)
+  claim is_part_of(near, whole, from) and is_part_of(far, whole, from + near.meters())
+
+  prove every at: Int, side: Side {
+    if 0 <= at < far.meters() {
+      far.ground(at, side) == part.ground(near.meters() + at, side)
+    }
+  }
 }
 
 // A route that passes a spot once has just one place for it.
