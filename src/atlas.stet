@@ -481,7 +481,6 @@ pub fn Atlas.remove_house(edit self, spot: Spot) {
   claim if (old self).is_sound() { @is_sound() }
 
   @houses.remove(spot)
-  proof same_numbers_keep_order(old @houses, @houses)
 }
 
 // Demolishes or rebuilds a house. No address changes, so there's no limit or clash to check.

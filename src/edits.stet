@@ -313,10 +313,9 @@ fn unbroken_parts(atlas: Atlas, route: Route) -> List<Part> {
   var parts = List<Part>(), rest = route
   for i, piece in pieces {
     invariant parts.size == i and every j in 0..i { parts[j].piece == pieces[j] }
+
+    // `rest` is the road beyond the parts that have been found.
     invariant routes.is_part_of(rest, route, meters_of(parts))
-    invariant every j in 0..i {
-      routes.is_part_of(parts[j].way(), route, meters_of(parts[..j]))
-    }
 
     own = piece.segment.route
     if own.length() > rest.length() { fail Refusal.joined }
@@ -344,11 +343,8 @@ fn Part.set_range(self, edit atlas: Atlas, side: Side, range: Range?) {
   }
 
   if @is_turned {
-    proof if atlas.is_sound() {
-      atlas.segment_is_numbered(@piece)
-      if atlas.is_in_order(@way(), side, range) {
-        atlas.turning_back_keeps_order(@piece.segment.route, side, range)
-      }
+    proof if atlas.is_sound() and atlas.is_in_order(@way(), side, range) {
+      atlas.turning_back_keeps_order(@piece.segment.route, side, range)
     }
 
     atlas.set_range(@piece, side.other(), range.map(numbers => numbers.reversed()))

@@ -28,7 +28,6 @@ pub proof fn Atlas.turning_back_keeps_order(self, route: Route, side: Side, rang
   require route.meters() <= routes.max_meters and @is_in_order(route.reversed(), side, range)
   claim @is_in_order(route, side.other(), range.map(numbers => numbers.reversed()))
 
-  @reversal_keeps_numbers(route)
   prove every at in 0..route.meters() {
     @number_at(route, at, side.other())
       == @number_at(route.reversed(), route.meters() - 1 - at, side)
@@ -192,10 +191,7 @@ proof fn new_house_keeps_side(
 }
 
 proof fn same_numbers_keep_order(before: Houses, after: Houses) {
-  require every spot: Spot {
-    after.row(spot) is none or after.row(spot)?.number == before.row(spot)?.number
-  }
-
+  require every spot: Spot { after.row(spot)?.number == before.row(spot)?.number }
   claim every route: Route, side: Side, range: Range? {
     if is_in_order(before, route, side, range) { is_in_order(after, route, side, range) }
   }

@@ -350,12 +350,6 @@ pub proof fn cut_part(part: Route, whole: Route, from: Int, near: Route, far: Ro
   require whole.meters() <= max_meters
   require is_part_of(part, whole, from) and is_made_of(part, near, far)
   claim is_part_of(near, whole, from) and is_part_of(far, whole, from + near.meters())
-
-  prove every at: Int, side: Side {
-    if 0 <= at < far.meters() {
-      far.ground(at, side) == part.ground(near.meters() + at, side)
-    }
-  }
 }
 
 // A route that passes a spot once has just one place for it.
