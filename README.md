@@ -2,8 +2,9 @@
 
 A TCP server for one map of streets and house numbers that clerks in several towns edit at once.
 An edit to a segment that someone has just split, joined or reversed goes to the right piece. A new
-house gets a number that fits between its neighbors, or else a letter. Subscribers get each change
-that touches their rectangle.
+house gets a number that fits between its neighbors, or else a letter. A wrong house can be removed,
+a demolished one keeps its address, and a range can be corrected. Subscribers get each change that
+touches their rectangle.
 
     stet build
     tmp/main --listen 127.0.0.1:7000 --data data
@@ -146,9 +147,12 @@ redirected by going from its route to the ground, and from there to the segment 
 
 The map and all retired routes are kept in memory. On one machine, 100,000 segments and 400,000
 houses took 120 MB, and 50 clerks made 15,000 edits a second, or 900 with 1,000 subscribers. A PLACE
-that had to follow a run of 1,000 segments took 1 to 5 ms, or 40 to 150 ms if each had 200 points.
+that had to follow a run of 1,000 segments took 1 to 5 ms, or 40 to 150 ms if each had 200 points. A
+RANGE that was shared among 1,000 segments took 10 to 60 ms.
 
 ## What's proved, and what isn't
+A lot counts as a house in all of this.
+
 Proved for a new map and after every change to it, so also for any command that's added later:
 - No edit changes a house's number, the meter that it stands beside or its side of the line. An edit
   that removes a house changes no other house and no segment.
@@ -160,12 +164,18 @@ Proved for a new map and after every change to it, so also for any command that'
 
 Proved of today's commands:
 - SPLIT, JOIN and REVERSE change nothing about any house, and only ADD makes new road.
-- PLACE adds one house, on the spot and real side that the id meant, however old the id is. PROPOSE
+- PLACE builds one house, on the spot and real side that the id meant, however old the id is. PROPOSE
   answers for that spot, and SPLIT puts its junction where the id meant.
-- The number that PLACE or PROPOSE picks isn't in use on the street, and is in order with the
-  segment's houses on that side. It has a letter, or is outside the segment's range, only if each
-  number of that range that fits is in use, with or without a letter. PLACE never refuses its own
-  pick as `unfit` or `taken`.
+- Only REMOVE takes a house off the map. It takes the one at the spot that the id meant, only if that
+  has the number that was given, and changes nothing else.
+- DEMOLISH likewise makes just the house that was named into a lot, with the same address. PLACE on a
+  lot gives the house that address and changes nothing else, and PROPOSE there offers it.
+- RANGE changes no house. It's accepted only if the range has all of that side's houses in order,
+  and is `unfit` only if it doesn't.
+- The number that PLACE or PROPOSE picks for an empty spot isn't in use on the street, and is in
+  order with the segment's houses on that side. It has a letter, or is outside the segment's range,
+  only if each number of that range that fits is in use, with or without a letter. PLACE never
+  refuses its own pick as `unfit` or `taken`.
 - Given the neighbors along a run and the numbers in use, a pick from beyond that range is the
   nearest free one between them, and has a letter only if there's none. That it's given the right
   run, neighbors and numbers is only tested.
@@ -187,11 +197,13 @@ Where the proofs stop:
 Checked at run time as well, on every edit: no house is renumbered or moved, an edit that removes one
 changes no other house or segment, and no two are stored with one address and the same apostrophes.
 
-Only tested: which letter a house gets, how far each range moves, which segments JOIN, REVERSE,
-RENAME and ASSIGN act on, that an edit stores the street and ranges that it was given or worked out,
-that joined pieces really meet, which edits are refused, the limits, the geometry, views and
-subscriptions, the protocol, and that confirmed edits survive crashes and refused ones change
-nothing. The tests include random edits by old ids whose replies are foreseen from a plain picture of
-the town, clerks who race, simulated disk faults, and the built server with the largest street, the
-longest run and an older map that has both apostrophes. [slow/reader.py](slow/reader.py), which is
-run by hand, tests that a client is closed if it reads one message for ten minutes.
+Only tested: which letter a house gets, how far each range moves, how RANGE shares one out and that
+it leaves the others alone, which segments JOIN, REVERSE, RENAME, ASSIGN and RANGE act on, that a
+lot stays a lot through RENAME and ASSIGN, that an edit stores the street and ranges that it was
+given or worked out, that joined pieces really meet, which edits are refused and why, the limits,
+the geometry, views and subscriptions, the protocol, and that confirmed edits survive crashes and
+refused ones change nothing. The tests include random edits by old ids whose replies are foreseen
+from a plain picture of the town, clerks who race, simulated disk faults, and the built server with
+the largest street, the longest run, a range that 1,000 segments share and an older map that has
+both apostrophes. [slow/reader.py](slow/reader.py), which is run by hand, tests that a client is
+closed if it reads one message for ten minutes.
