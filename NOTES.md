@@ -1,7 +1,8 @@
 # Notes
 
 ## Open questions
-None.
+- Should ERASE take a road's houses with it? Its ticket doesn't mention them, and rule 8 says that
+  only REMOVE takes one away. So it gets `ERR occupied` until each house and lot has been removed.
 
 ## Rules that must always hold
 A *lot* is what a demolished house leaves. It counts as a house in every rule on this page.
@@ -21,6 +22,9 @@ A *lot* is what a demolished house leaves. It counts as a house in every rule on
 8. Only REMOVE takes a house or lot off the map, and only the one that I named. No edit renumbers or
    moves either.
 9. After RANGE, every house and lot is in its own segment's range, and in order.
+10. ERASE takes only road that my id had, and every other segment stays as it was.
+11. A subscriber's copy has just what VIEW would list, after an ERASE as after any other change.
+12. A road that's drawn again is new road, and no older id leads to it.
 
 ## Other rules
 - A full address is a town, a street, a number and its letter. Names that differ only in case, by
@@ -37,6 +41,9 @@ A *lot* is what a demolished house leaves. It counts as a house in every rule on
 - A road can't be drawn twice between the same two points, whether the first was drawn that way or a
   split left it there. Roads that cross or overlap in any other way aren't noticed, even if a later
   split gives them the same ends. ADD makes no junction in another segment.
+- SPLIT goes by the meter that begins at its distance. So where an id's erased road begins it gets
+  `ERR missing`, even at 0, and where the road that's left begins again it gets `ERR junction`.
+- A distance past an id's end gets `ERR off_end` while any of its road is left, even if that end isn't.
 - Two segments of a street may have ranges that overlap. A proposal skips the numbers in use.
 - A proposal spreads its own range's free numbers evenly between the neighbors on its segment. That
   looks at nothing across a junction, so where two ranges share 5, it may come after a 5A there.
