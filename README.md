@@ -3,8 +3,8 @@
 A TCP server for one map of streets and house numbers that clerks in several towns edit at once.
 An edit to a segment that someone has just split, joined or reversed goes to the right piece. A new
 house gets a number that fits between its neighbors, or else a letter. A wrong house can be removed,
-a demolished one keeps its address, and a range can be corrected. Subscribers get each change that
-touches their rectangle.
+a demolished one keeps its address, a range can be corrected, and a wrong road can be erased.
+Subscribers get each change that touches their rectangle.
 
     stet build
     tmp/main --listen 127.0.0.1:7000 --data data
@@ -40,6 +40,7 @@ A request is one line of UTF-8. Its reply is any lines of data, and then `OK …
 | Request | Does | Reply |
 |-|-|-|
 | `ADD street town left right points` | draws a segment, with a range for each side | `OK id` |
+| `ERASE id` | takes a road with no houses off the map | `OK` |
 | `SPLIT id meters` | adds a junction that far from the start | `OK id id` |
 | `JOIN id id` | removes the junction between two segments | `OK id` |
 | `REVERSE id` | turns a segment round | `OK id …` |
@@ -64,8 +65,8 @@ A request is one line of UTF-8. Its reply is any lines of data, and then `OK …
   `right`, facing from the start to the end.
 - A *lot* keeps a demolished house's place and number, and counts as a house in every rule. PLACE
   there rebuilds the house with that number and no other, even on a street that's at its limit.
-- SPLIT, JOIN and REVERSE retire their ids and issue new ones. A retired id works for good, and its
-  distances and sides mean what they did when you saw it.
+- SPLIT, JOIN and REVERSE retire their ids and issue new ones. A retired id works until its road is
+  erased, and its distances and sides mean what they did when you saw it.
 
 The lines of data are these, and `house` above is what follows `HOUSE`:
 
@@ -118,6 +119,25 @@ changed. No other range moves, even if a run is made or broken. The first of the
 3. `unfit`: a house or lot on that side would be outside the range or out of its order, letters
    aside. So `none` needs an empty side.
 
+## Erasing a road
+ERASE takes all of the segments that the id's road is now in, whichever way they run and whatever
+streets they're on. Subscribers get one change, with `GONE` for each. Other segments keep their ids
+and ranges, even if a run is made or broken. The first of these refusals applies, and changes nothing:
+
+1. `bad`: the request doesn't have just one id.
+2. `missing`: there's no such id, or some of its road has been erased already. SHOW gives the ids of
+   what's left.
+3. `joined`: other road has been joined on. SPLIT it off first.
+4. `occupied`: the road has a house or lot, on either side. REMOVE each one first.
+
+Erased road doesn't count at a junction or toward a limit, and a street with no segment left is gone.
+ADD can draw between two points again once nothing is left of the road that ran between them. That's
+new road, and no older id leads to it.
+
+An id with no road left gets `missing` in every request. If it has lost only part, SHOW lists what's
+left, and places there keep their distances and sides. A place on the erased part gets `missing`, and
+so do JOIN, REVERSE, ASSIGN, RANGE and ERASE of that id.
+
 ## Limits
 - There's no sign-in, so anyone who can reach the port may edit any town.
 - A segment is in one town, even on a border.
@@ -129,9 +149,8 @@ changed. No other range moves, even if a run is made or broken. The first of the
   streets, and so are `Οδός` and `ΟΔΟΣ`, so each can have a house 1.
 - RENAME means the street that has the name now. If others have since renamed Elm, and given that
   name to Ash, a late `RENAME Elm` renames Ash.
-- A retired id works for good, and takes memory for good. About 13,000 reversals of a 200-point
-  segment filled a server with 200 MB, and the next got `ERR unsaved`.
-- Nothing removes a segment.
+- A retired id takes memory for good, even if its road is erased. About 13,000 reversals of a
+  200-point segment filled a server with 200 MB, and the next got `ERR unsaved`.
 
 ## How it's built
 A house is stored beside a straight line of road as it was first drawn, and a segment is a route

@@ -70,6 +70,9 @@ pub type Atlas {
   segments: store.Table<SegmentId, Segment, store.InMemory, SegmentIndexes> = store.Table(),
   retired: store.Table<SegmentId, Route> = store.Table(),
   houses: store.Table<Spot, House, store.InMemory, HouseIndexes> = store.Table(),
+
+  // A line is *cleared* when the last of its road is erased. This has what `last_id` was then.
+  cleared: store.Table<Line, Int> = store.Table(),
   pub readonly feed: Feed = Feed(),
 }
 
@@ -147,11 +150,39 @@ pub fn Atlas.publish_changes(edit self, before: Atlas) {
 // A segment that's on the map now.
 pub data Piece { id: SegmentId, segment: Segment }
 
-// The route that an id names, even if it has been retired.
-pub fn Atlas.route(self, id: SegmentId) -> Route {
+// The route that an id names, even if it has been retired or its road has been erased.
+fn Atlas.named_route(self, id: SegmentId) -> Route {
   claim if succeeds { result == @route_of(id) }
 
   @segments.get(id)?.route else @retired.get(id) else fail Refusal.missing
+}
+
+// The same for an edit to an id's whole road, so it's `missing` if any of that has been erased.
+pub fn Atlas.route(self, id: SegmentId) -> Route {
+  claim if succeeds { result == @route_of(id) }
+
+  route = @named_route(id)
+  if @segments.has(id) { return route }
+  if not route.stretches.all(stretch => @has_all_of(id, stretch)) { fail Refusal.missing }
+  route
+}
+
+// The spot that a place on an id's route means. It's `missing` if the road there has been erased.
+pub fn Atlas.spot(self, id: SegmentId, place: Place) -> Spot {
+  claim if succeeds { result == @ground(id, place.at, place.side) }
+
+  route = @named_route(id)
+  spot = route.spot(place) else {
+    is_erased = route.stretches.all(stretch => @ids_along(id, stretch).is_empty())
+    fail if is_erased { Refusal.missing } else { Refusal.off_end }
+  }
+
+  if @segments.has(id) { return spot }
+  if @is_cleared_since(id, spot.line) or @road_at(spot.line, spot.meter) is none {
+    fail Refusal.missing
+  }
+
+  spot
 }
 
 // Finds the segment that a spot is beside now. It takes one lookup, however many edits there have
@@ -160,24 +191,47 @@ pub fn Atlas.locate(self, spot: Spot) -> (Piece, Place) {
   claim result.0.segment.route.ground(result.1.at, result.1.side) == spot
   claim @segment(result.0.id) == result.0.segment
 
-  piece = @piece(@id_at(spot.line, spot.meter))
-  (piece, piece.segment.route.place_of(spot) else panic("every meter of a road is on a segment"))
+  (id, _) = @road_at(spot.line, spot.meter) else panic("the spot is beside a road")
+  piece = @piece(id)
+  (piece, piece.segment.route.place_of(spot) else panic("the segment has that meter"))
 }
 
-// The segments that now have any part of a route, in the order that it meets them.
-pub fn Atlas.pieces(self, route: Route) -> List<Piece> {
-  claim @has_pieces(result)
+// The segments that now have any part of an id's road, in the order that it meets them.
+pub fn Atlas.pieces(self, id: SegmentId) -> List<Piece> {
+  claim if succeeds { @has_pieces(result) }
 
   var ids = Set<SegmentId>()
-  for stretch in route.stretches {
-    (line, low, high) = (stretch.line, stretch.low(), stretch.high())
-    var found = [@id_at(line, low)]
-      + @segments.all_by(it => it.stretch).after((line, low)).before((line, high)).keys()
-    if not stretch.is_forward() { found.reverse() }
-    ids.extend(found)
+  for stretch in @named_route(id).stretches { ids.extend(@ids_along(id, stretch)) }
+
+  if ids.is_empty() { fail Refusal.missing }
+  ids.map(found => @piece(found))
+}
+
+// The same for one stretch of the id's route.
+fn Atlas.ids_along(self, id: SegmentId, stretch: Stretch) -> List<SegmentId> {
+  (line, low, high) = (stretch.line, stretch.low(), stretch.high())
+  if @is_cleared_since(id, line) { return [] }
+  var ids = @segments.all_by(it => it.stretch).after((line, low)).before((line, high)).keys()
+  if @road_at(line, low) is some((first, _)) { ids.insert(0, first) }
+  if not stretch.is_forward() { ids.reverse() }
+  ids
+}
+
+// Whether none of this stretch of the id's route has been erased.
+fn Atlas.has_all_of(self, id: SegmentId, stretch: Stretch) -> Bool {
+  if @is_cleared_since(id, stretch.line) { return false }
+  var meter = stretch.low()
+  while meter < stretch.high() {
+    (_, found) = @road_at(stretch.line, meter) else return false
+    meter = found.high()
   }
 
-  ids.map(id => @piece(id))
+  true
+}
+
+// If so, any road on this line is newer than the id, which mustn't lead to it.
+fn Atlas.is_cleared_since(self, id: SegmentId, line: Line) -> Bool {
+  @cleared.get(line) is some(last_id) and Int(id) <= last_id
 }
 
 // Calls `visit` for each segment that touches the area.
@@ -206,16 +260,21 @@ fn Atlas.first_cell_from(self, cell: Cell) -> Cell? {
   grid.cell_of((try found.first()).route.bounds())
 }
 
-fn Atlas.id_at(self, line: Line, meter: Offset) -> SegmentId {
+// The segment that has a meter of a line now, and its stretch there.
+fn Atlas.road_at(self, line: Line, meter: Offset) -> (SegmentId, Stretch)? {
   walk = @segments.all_by(it => it.stretch).under(line).through((line, meter)).reversed()
-  walk.limit(1).keys().first() else panic("every meter of a road is on a segment")
+  id = try walk.limit(1).keys().first()
+  stretch = @segments.read(id, segment => segment.route.stretch_at(line, meter))
+    else panic("an index has only ids that are in its table")
+  (id, try stretch)
 }
 
 fn Atlas.piece(self, id: SegmentId) -> Piece {
   Piece { id, segment: @segments.get(id) else panic("an index has only ids that are in its table") }
 }
 
-// Whether a road was drawn between this line's points, or a split has left one between them.
+// Whether any is left of a road that was drawn between this line's points, or a split has left one
+// between them.
 pub fn Atlas.has_road_on(self, line: Line) -> Bool {
   claim if @is_sound() and not result {
     every spot: Spot {
@@ -223,8 +282,11 @@ pub fn Atlas.has_road_on(self, line: Line) -> Bool {
     }
   }
 
-  @segments.count_by(it => it.stretch, (line, 0)) > 0
-    or @segments.count_by(it => it.cut_stretch, (line.start, line.end)) > 0
+  @has_any_of(line) or @segments.count_by(it => it.cut_stretch, (line.start, line.end)) > 0
+}
+
+fn Atlas.has_any_of(self, line: Line) -> Bool {
+  @segments.all_by(it => it.stretch).under(line).count() > 0
 }
 
 pub fn Atlas.segments_ending_at(self, point: Point) -> Int {
@@ -268,7 +330,7 @@ pub fn Atlas.add_segment(edit self, take segment: Segment) -> SegmentId {
   SegmentId(@last_id)
 }
 
-// The caller has to add segments that cover the same road.
+// The caller has to add segments that cover the same road, unless it's `erase`.
 pub fn Atlas.retire(edit self, piece: Piece) {
   proved require @segment(piece.id) == piece.segment
   claim @has_houses_of(old self) and @keeps_ids_of(old self)
@@ -283,6 +345,18 @@ pub fn Atlas.retire(edit self, piece: Piece) {
 
   @segments.remove(piece.id)
   @retired.insert(piece.id, piece.segment.route)
+}
+
+// Takes a segment's road off the map, unless it has a house.
+pub fn Atlas.erase(edit self, piece: Piece) {
+  proved require @segment(piece.id) == piece.segment
+
+  route = piece.segment.route
+  if not @houses_along(route).is_empty() { fail Refusal.occupied }
+  @retire(piece)
+  for stretch in route.stretches {
+    if not @has_any_of(stretch.line) { @cleared.put(stretch.line, @last_id) }
+  }
 }
 
 // The segment keeps its id.

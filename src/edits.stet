@@ -42,6 +42,18 @@ pub fn add(edit atlas: Atlas, segment: Segment) -> SegmentId {
   atlas.add_segment(Segment { ..segment, street: atlas.usual_spelling(segment.street) })
 }
 
+pub fn erase(edit atlas: Atlas, id: SegmentId) {
+  for piece in own_pieces(atlas, id) { atlas.erase(piece) }
+}
+
+// The segments that have all of an id's road, and no road that the clerk didn't see.
+fn own_pieces(atlas: Atlas, id: SegmentId) -> List<Piece> {
+  route = atlas.route(id)
+  pieces = atlas.pieces(id)
+  if not pieces.all(piece => route.covers(piece.segment.route)) { fail Refusal.joined }
+  pieces
+}
+
 // Adds a junction `at` meters from the start, and returns the two new segments.
 pub fn split(edit atlas: Atlas, id: SegmentId, at: Int) -> (SegmentId, SegmentId) {
   claim atlas.has_houses_of(old atlas)
@@ -59,9 +71,8 @@ pub fn split(edit atlas: Atlas, id: SegmentId, at: Int) -> (SegmentId, SegmentId
       and (far.ground(0, :left) == spot or near.ground(near.meters() - 1, :right) == spot)
   }
 
-  route = atlas.route(id)
+  spot = atlas.spot(id, Place { at, side: :left })
   if at == 0 { fail Refusal.off_end }
-  spot = route.spot(Place { at, side: :left }) else fail Refusal.off_end
 
   // The junction is just before this meter, or just after it if the road has been turned round.
   (piece, place) = atlas.locate(spot)
@@ -130,7 +141,7 @@ pub fn reverse(edit atlas: Atlas, id: SegmentId) -> List<SegmentId> {
   }
 
   route = atlas.route(id)
-  pieces = atlas.pieces(route)
+  pieces = atlas.pieces(id)
   check_street_sized(atlas, pieces)
   var ids = List<SegmentId>()
   for i, piece in pieces {
@@ -248,7 +259,7 @@ pub fn set_range(edit atlas: Atlas, id: SegmentId, side: Side, range: Range?) {
   }
 
   route = atlas.route(id)
-  parts = unbroken_parts(atlas, route)
+  parts = unbroken_parts(route, atlas.pieces(id))
   street = parts[0].piece.segment.street
   if parts.any(part => part.piece.segment.street != street) { fail Refusal.streets }
   if not frontage.fits(atlas, route, side, range) { fail Refusal.unfit }
@@ -299,17 +310,16 @@ spec fn Part.way(self) -> Route {
 spec fn meters_of(parts: [Part]) -> Int { parts.sum(part => part.piece.segment.route.meters()) }
 
 // The segments that a route is now in, from its start. Each has to be one unbroken part of it.
-fn unbroken_parts(atlas: Atlas, route: Route) -> List<Part> {
+fn unbroken_parts(route: Route, pieces: [Piece]) -> List<Part> {
   require route.length() <= routes.max_meters
   claim if fails reason { reason == :joined }
-  claim if succeeds { atlas.has_pieces(result.map(part => part.piece)) }
+  claim if succeeds { result.map(part => part.piece) == pieces }
   claim if succeeds {
     every i in 0..result.size {
       routes.is_part_of(result[i].way(), route, meters_of(result[..i]))
     }
   }
 
-  pieces = atlas.pieces(route)
   var parts = List<Part>(), rest = route
   for i, piece in pieces {
     invariant parts.size == i and every j in 0..i { parts[j].piece == pieces[j] }
@@ -379,12 +389,7 @@ pub fn assign(edit atlas: Atlas, id: SegmentId, street: Street) {
     atlas.is_sound() and atlas.keeps_ids_of(old atlas)
   }
 
-  route = atlas.route(id)
-  pieces = atlas.pieces(route)
-
-  // More road than the clerk saw would mean new addresses for houses that the clerk didn't see.
-  if pieces.sum(piece => piece.segment.route.length()) > route.length() { fail Refusal.joined }
-  move_all(edit atlas, pieces, atlas.usual_spelling(street))
+  move_all(edit atlas, own_pieces(atlas, id), atlas.usual_spelling(street))
 }
 
 fn move_all(edit atlas: Atlas, pieces: [Piece], street: Street) {
@@ -583,7 +588,7 @@ pub fn place_house(
   // The server's own number is never refused.
   claim if fails reason and wanted is none { reason != :unfit and reason != :taken }
 
-  spot = atlas.route(id).spot(place) else fail Refusal.off_end
+  spot = atlas.spot(id, place)
   if atlas.house_at(spot) is some(house) {
     if not house.is_lot or (wanted is some(own) and own != house.number) { fail Refusal.occupied }
     atlas.set_is_lot(spot, false)
@@ -609,7 +614,7 @@ fn find_house(atlas: Atlas, id: SegmentId, place: Place, number: HouseNumber) ->
     atlas.ground(id, place.at, place.side) == result and atlas.house(result)?.number == number
   }
 
-  spot = atlas.route(id).spot(place) else fail Refusal.off_end
+  spot = atlas.spot(id, place)
   if atlas.house_at(spot)?.number != number { fail Refusal.no_house }
   spot
 }

@@ -57,6 +57,8 @@ test "a segment has at most 200 points, and a street at most 1,000 segments" {
   }
 
   expect ask(edit map, "ADD Elm Ashby none none 0,0;9,0") == "ERR too_big"
+  expect ask(edit map, "ERASE 1") == "OK"
+  expect ask(edit map, "ADD Elm Ashby none none 0,0;9,0") == "OK 1001"
 }
 
 // ## Houses
@@ -685,4 +687,157 @@ test "a merge is refused if the street would have over 1,000 segments" {
   // A full street can still be renamed.
   expect ask(edit map, "RENAME Elm Ashby ELM") == "OK"
   expect ask(edit map, "RENAME Elm Ashby Ash") == "OK"
+}
+
+// ## Erasing
+
+fn elm_street_after(requests: [Str]) -> Atlas {
+  var map = elm_street()
+  for request in requests { expect ask(edit map, request).starts_with("OK") }
+
+  map
+}
+
+test "a late erasure takes each piece, whichever way it runs and whatever street it's on" {
+  var map = elm_street_after(["SPLIT 1 40", "SPLIT 1 70", "REVERSE 5", "ASSIGN 4 Oak Barton"])
+  expect ask(edit map, "ERASE 3") == "OK"
+  expect ask(edit map, "VIEW 0,0 100,0").lines()
+    == [`SEGMENT 2 "Elm" "Ashby" odd:1-7 even:2-8 0,0;40,0 40`, "OK 6"]
+}
+
+test "an erasure is refused until each house and lot has been removed" {
+  house = each("1 0 left 1", "1 99 right 20")
+  var map = elm_street_after(["PLACE {house}", "SPLIT 1 40", "REVERSE 3"])
+  expect ask(edit map, "ERASE 1") == "ERR occupied"
+  expect ask(edit map, "DEMOLISH {house}") == "OK" and ask(edit map, "ERASE 1") == "ERR occupied"
+  expect ask(edit map, "REMOVE {house}") == "OK" and ask(edit map, "ERASE 1") == "OK"
+}
+
+test "a late erasure is refused for lost road, then for other road, and then for a house" {
+  var map = elm_street_after([
+    "PLACE 1 40 left",
+    "SPLIT 1 40",
+    "ADD Elm Ashby none none 100,0;101,0",
+    "JOIN 3 4",
+  ])
+  expect ask(edit map, "ERASE {each(1, 3, 4)}") == "ERR joined"
+  expect ask(edit map, "ERASE 2") == "OK" and ask(edit map, "ERASE 1") == "ERR missing"
+  expect ask(edit map, "SPLIT 5 60") == "OK 6 7"
+  expect ask(edit map, "ERASE 3") == "ERR occupied" and ask(edit map, "ERASE 4") == "OK"
+}
+
+test "a ring can be erased by an old id, wherever it starts now" {
+  var map = elm_street_after([
+    "ADD Oak Ashby none none 0,9;100,9;100,50;0,9",
+    "SPLIT 2 40",
+    "JOIN 4 3",
+    "SPLIT 2 110",
+    "JOIN 7 6",
+  ])
+  expect pieces_of(edit map, 2) == ["8 none none 100,19;100,50;0,9;100,9;100,19"]
+  expect ask(edit map, "ERASE {each(2, 5, 8)}") == "OK" and ask(edit map, "SHOW 8") == "ERR missing"
+}
+
+fn requests_for_place(id: Int, at: Int) -> List<Text> {
+  [
+    "SPLIT {id} {at}",
+    "PLACE {id} {at} left",
+    "REMOVE {id} {at} left 9",
+    "DEMOLISH {id} {at} left 9",
+  ]
+}
+
+fn requests_for_whole_road(id: Int, neighbor: Int) -> List<Text> {
+  [
+    "JOIN {id} {neighbor}",
+    "JOIN {neighbor} {id}",
+    "JOIN {id} {id}",
+    "REVERSE {id}",
+    "ASSIGN {id} Oak Ashby",
+    "RANGE {id} left odd:1-99",
+    "ERASE {id}",
+  ]
+}
+
+test "an id with no road left is missing in every request, even once the road is drawn again" {
+  var map = elm_street_after(["REVERSE 1", "ADD Elm Ashby none none 100,0;150,0", "ERASE 2"])
+  if each(false, true) {
+    expect ask(edit map, "ADD Elm Ashby odd:1-19 none 0,0;100,0") == "OK 4"
+    expect build(edit map, "4 50 left 9") == "9"
+  }
+
+  id = each(1, 2)
+  for request in [0, 50, 100].flat_map(at => requests_for_place(id, at))
+      + requests_for_whole_road(id, 3)
+      + ["SHOW {id}"] {
+    expect ask(edit map, request) == "ERR missing"
+  }
+}
+
+// The request's edit is discarded.
+fn reply_to(map: Atlas, request: Str) -> Text {
+  var draft = copy map
+  ask(edit draft, request)
+}
+
+test "an id that has lost part of its road still leads to the rest, and to nothing else" {
+  var map = elm_street_after([
+    "SPLIT 1 40",
+    "SPLIT 1 70",
+    "REVERSE 5",
+    "ADD Elm Ashby none none 100,0;150,0",
+  ])
+  var unerased = copy map
+  (piece, from, to) = each((2, 0, 40), (4, 40, 70), (6, 70, 100))
+  expect ask(edit map, "ERASE {piece}") == "OK"
+  expect ask(edit map, "ADD Elm Ashby none none 0,0;100,0") == "ERR drawn"
+
+  // A new road may fill the gap. The other map gets one too, so that both issue the same ids.
+  expect ask(edit map, "ADD Oak Ashby odd:1-19 none {each("{from},0;{to},0", "0,9;9,9")}") == "OK 8"
+  expect ask(edit unerased, "ADD Oak Ashby none none 0,9;9,9") == "OK 8"
+
+  expect pieces_of(edit map, 1)
+    == pieces_of(edit unerased, 1).filter(line => not line.starts_with("{piece} "))
+  for request in requests_for_whole_road(1, 7) { expect ask(edit map, request) == "ERR missing" }
+
+  for at in [0, 1, 39, 40, 41, 69, 70, 71, 99, 100] {
+    for request in requests_for_place(1, at) {
+      expect reply_to(map, request)
+        == if from <= at < to { "ERR missing" } else { reply_to(unerased, request) }
+    }
+  }
+}
+
+test "each drawing of a line has its own ids, though a segment has both old and new road" {
+  var map = Atlas()
+  expect ask(edit map, "ADD Elm Ashby odd:1-9 none 0,0;50,0;50,50") == "OK 1"
+  expect ask(edit map, "SPLIT 1 50") == "OK 2 3"
+  for id in 3..=5 {
+    expect ask(edit map, "ERASE {id}") == "OK"
+    expect ask(edit map, "ADD Elm Ashby none none 50,0;50,50") == "OK {id + 1}"
+  }
+
+  expect ask(edit map, "JOIN 2 6") == "OK 7"
+  expect pieces_of(edit map, each(1, 6)) == ["7 odd:1-5 none 0,0;50,0;50,50"]
+  expect ask(edit map, each("SHOW 3", "SHOW 4", "SHOW 5", "PLACE 1 50 left", "ERASE 1"))
+    == "ERR missing"
+  expect build(edit map, "1 49 left 1") == "1" and build(edit map, "6 0 left 3") == "3"
+}
+
+test "a street with no segment left is gone, and so is its spelling" {
+  var map = elm_street_after(["ERASE 1"])
+  expect ask(edit map, "RENAME Elm Ashby Oak") == "ERR missing"
+  expect ask(edit map, "ADD ELM Ashby none none 0,9;9,9") == "OK 2"
+  expect ask(edit map, "SHOW 2").starts_with(`SEGMENT 2 "ELM" `)
+}
+
+test "an erased branch no longer ends a run or holds a junction, and an erased piece breaks a run" {
+  var map = elm_street_after(["SPLIT 1 40", "SPLIT 1 70", "ADD Elm Ashby none none 40,0;40,50"])
+  shown = ask(edit map, "SHOW 1")
+  expect build(edit map, "1 10 left 19") == "ERR unfit"
+  expect ask(edit map, "ERASE 6") == "OK" and ask(edit map, "SHOW 1") == shown
+
+  (request, number) = each(("SHOW 4", "19"), ("JOIN 2 4", "19"), ("ERASE 4", "ERR unfit"))
+  expect not ask(edit map, request).starts_with("ERR")
+  expect build(edit map, "1 10 left 19") == number
 }

@@ -30,6 +30,10 @@ pub fn to_command(edit atlas: Atlas, command: Command) -> Text {
 
   match command {
     :add(segment) => "OK {edits.add(edit atlas, segment)}\n"
+    :erase(id) => {
+      edits.erase(edit atlas, id)
+      "OK\n"
+    }
     :split(id, at) => {
       (first, second) = edits.split(edit atlas, id, at)
       "OK {first} {second}\n"
@@ -67,7 +71,7 @@ pub fn to_query<E>(atlas: Atlas, query: Query, write: fn(Str) fails E) {
   match query {
     :propose(id, place) => write("OK {house_text(edits.propose_house(atlas, id, place))}\n")
     :show(id) => {
-      for piece in atlas.pieces(atlas.route(id)) {
+      for piece in atlas.pieces(id) {
         for entry in frontage.entries(atlas, piece) { write(entry_line(entry)) }
       }
 

@@ -109,6 +109,15 @@ test "a new range is one change, with just the segments whose ranges changed" {
   expect news(map, 0, 35, 4) == ""
 }
 
+test "an erasure is one change, with just the segments that touched the rectangle" {
+  var map = elm_street()
+  for request in ["SPLIT 1 40", "ERASE 1"] { expect ask(edit map, request).starts_with("OK") }
+
+  expect news(map, 40, 40, 2) == "CHANGE 3, GONE 2, GONE 3, END"
+  expect news(map, 41, 200, 2) == "CHANGE 3, GONE 3, END"
+  expect news(map, 101, 200, 2) == ""
+}
+
 test "a request that changes nothing isn't news" {
   var map = elm_street()
   _ = ask(

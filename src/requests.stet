@@ -13,6 +13,7 @@ pub type Query = show(SegmentId) | view(Area) | propose(SegmentId, Place)
 
 pub type Command =
   | add(Segment)
+  | erase(SegmentId)
   | split(id: SegmentId, at: Int)
   | reverse(SegmentId)
   | join(SegmentId, SegmentId)
@@ -34,6 +35,10 @@ pub fn parse(line: [u8]) -> Request {
         left: parse_range(left),
         right: parse_range(right),
       }))
+    }
+    "ERASE" => {
+      [id] = arguments(rest)[..] else fail Refusal.bad
+      :command(:erase(parse_id(id)))
     }
     "SPLIT" => {
       [id, at] = arguments(rest)[..] else fail Refusal.bad

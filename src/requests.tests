@@ -4,6 +4,9 @@ test "a malformed argument is refused" {
       "SHOW",
       "SHOW -1",
       "SHOW 1 2",
+      "ERASE",
+      "ERASE Elm",
+      "ERASE 1 2",
       "PLACE 1 5",
       "PLACE 1 -5 left",
       "PLACE 1 5 north",

@@ -138,6 +138,25 @@ pub fn Route.repeats_a_line(self) -> Bool {
 
 pub fn Route.touches(self, area: Area) -> Bool { @stretches.any(stretch => stretch.touches(area)) }
 
+// The stretch that has this meter of a line.
+pub fn Route.stretch_at(self, line: Line, meter: Offset) -> Stretch? {
+  @stretches.first_where(
+    stretch => stretch.line == line and stretch.low() <= meter < stretch.high()
+  )
+}
+
+// Whether this route has all of the other's road, in any order and either way round.
+pub fn Route.covers(self, other: Route) -> Bool {
+  for stretch in other.stretches {
+    var meter = stretch.low()
+    while meter < stretch.high() {
+      meter = (@stretch_at(stretch.line, meter) else return false).high()
+    }
+  }
+
+  true
+}
+
 // Returns none if the place is past either end.
 pub fn Route.spot(self, place: Place) -> Spot? {
   claim result == @ground(place.at, place.side)
