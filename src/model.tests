@@ -524,6 +524,18 @@ fn expect_assigned(before: Picture, after: Picture, road: Road, street: Str, rep
   }
 }
 
+fn expect_erased(before: Picture, after: Picture, road: Road, reply: Str) {
+  ids = before.roads.keys().filter(id => before.road(id).shares_ground(road.meters))
+  if ids.any(id => before.road(id).meters.any(meter => not road.shares_ground([meter]))) {
+    expect reply == "ERR joined"
+  } else if before.homes.any((_, home) => ids.has(home.road)) {
+    expect reply == "ERR occupied"
+  } else {
+    expect reply == "OK"
+    expect after == Picture { ..before, roads: before.roads.filter((id, _) => not ids.has(id)) }
+  }
+}
+
 fn expect_range_set(
   before: Picture,
   after: Picture,
@@ -631,6 +643,7 @@ fn random_label(edit rng: random.Rng) -> Text {
 
 type Verb =
   | add
+  | erase
   | place
   | remove
   | demolish
@@ -644,6 +657,8 @@ type Verb =
 
 const verbs: List<Verb> = [
   :add,
+  :add,
+  :erase,
   :place,
   :place,
   :place,
@@ -663,8 +678,9 @@ type Town {
   rng: random.Rng,
   map: Atlas = Atlas(),
   picture: Picture = Picture {},
-  known: Map<Int, Road> = Map(),  // every segment that there has ever been
-  drawn: Set<(Xy, Xy)> = Set(),   // the legs of each road that was added
+  known: Map<Int, Road> = Map(),      // every segment that there has ever been
+  lost: Set<(Int, Meter)> = Set(),    // the meters of those that have been erased
+  drawn: Map<(Xy, Xy), Int> = Map(),  // the legs of each road that was added, with its id
   subscriber: Picture = Picture {},
   seen: Int = 0,
 }
@@ -687,11 +703,57 @@ fn Town.send(edit self, request: Str) -> (Text, Picture) {
     expect @picture.lots() == before.lots()
   }
 
-  if not request.starts_with("ADD") { expect @picture.meters().size == before.meters().size }
+  if request.cut(' ').0 is not "ADD" | "ERASE" {
+    expect @picture.meters().size == before.meters().size
+  }
 
   for id, road in @picture.roads { expect @known.get_or_insert(id, road).meters == road.meters }
 
   (reply, before)
+}
+
+fn Town.has_lost(self, id: Int, meter: Meter) -> Bool {
+  @lost.has((id, meter)) or @lost.has((id, meter.turned()))
+}
+
+fn Town.is_whole(self, id: Int) -> Bool {
+  road = @known.get(id) else panic("ids count from 1")
+  not road.meters.any(meter => @has_lost(id, meter))
+}
+
+fn Town.expect_missing(edit self, request: Str) -> Text {
+  (reply, _) = @send(request)
+  expect reply == "ERR missing"
+  reply
+}
+
+// SHOW lists the segments that have what's left of an id's road.
+fn Town.expect_shown(edit self, id: Int, road: Road) {
+  left = road.meters.filter(meter => not @has_lost(id, meter))
+  reply = ask(edit @map, "SHOW {id}")
+  if left.is_empty() {
+    expect reply == "ERR missing"
+    return
+  }
+
+  var shown = Picture {}
+  shown.read(reply.trim_suffix("OK"))
+  expect shown.roads.keys() == Set.of(left.map(meter => @picture.find(meter).0)).keys()
+}
+
+fn Town.erase(edit self, id: Int, road: Road) -> Text {
+  if not @is_whole(id) { return @expect_missing("ERASE {id}") }
+  (reply, before) = @send("ERASE {id}")
+  expect_erased(before, @picture, road, reply)
+  if reply != "OK" { return reply }
+
+  for other, way in @known {
+    @lost.extend(
+      way.meters.filter(meter => road.shares_ground([meter])).map(meter => (other, meter))
+    )
+  }
+
+  reply
 }
 
 // Draws a road on the grid, a short one from where a segment once ended, or part of that segment
@@ -707,7 +769,8 @@ fn Town.add_at_random(edit self, near: Road) -> Text {
   legs = legs_of(corners)
   is_drawn = Set.of(legs).size < legs.size
     or legs.any(
-      leg => @drawn.has(leg) or @picture.roads.any((_, road) => legs_of(road.corners).has(leg))
+      leg => @has_any_left_of(leg)
+        or @picture.roads.any((_, road) => legs_of(road.corners).has(leg))
     )
 
   // The server takes a road that partly overlaps another, but this picture couldn't tell the two
@@ -721,10 +784,15 @@ fn Town.add_at_random(edit self, near: Road) -> Text {
     expect reply == "ERR drawn"
   } else {
     expect @picture.road(int(reply.trim_prefix("OK "))).corners == corners
-    @drawn.extend(legs)
+    for leg in legs { @drawn[leg] = int(reply.trim_prefix("OK ")) }
   }
 
   reply
+}
+
+fn Town.has_any_left_of(self, leg: (Xy, Xy)) -> Bool {
+  @drawn.get(leg) is some(id)
+    and meters_through([leg.0, leg.1]).any(meter => not @has_lost(id, meter))
 }
 
 // Usually one whose end meets this road's, since most joins would otherwise be refused as apart.
@@ -757,10 +825,14 @@ fn Town.pick_house(edit self, road: Road) -> (Int, Text, Text) {
   (at, side, label)
 }
 
-// Few roads have a lot, so a rebuilding looks for one that does.
+// Usually one that has all of its road. Few roads have a lot, so a rebuilding looks for one that
+// does.
 fn Town.pick_id(edit self, verb: Verb) -> Int {
   lots = if verb is :rebuild { @picture.lots().keys() } else { [] }
-  ids = @known.filter((_, road) => lots.is_empty() or road.shares_ground(lots)).keys()
+  ids = @known
+    .filter((id, road) => @is_whole(id) and (lots.is_empty() or road.shares_ground(lots)))
+    .keys()
+  if ids.is_empty() or @rng.below(6) == 0 { return 1 + @rng.below(@known.size) }
   ids[@rng.below(ids.size)]
 }
 
@@ -769,36 +841,48 @@ fn Town.edit_at_random(edit self, verb: Verb) -> Text {
   id = @pick_id(verb)
   road = @known.get(id) else panic("ids count from 1")
   at = @rng.below(road.meters.size)
+  @expect_shown(id, road)
   match verb {
     :add => @add_at_random(road)
+    :erase => @erase(id, road)
     :place => {
       side = pick(edit @rng, ["left", "right"])
       wanted = if @rng.below(3) == 0 { random_label(edit @rng) } else { "" }
-      (reply, before) = @send("PLACE {id} {at} {side} {wanted}")
+      request = "PLACE {id} {at} {side} {wanted}"
+      if @has_lost(id, road.meters[at]) { return @expect_missing(request) }
+      (reply, before) = @send(request)
       expect_placed(before, @picture, road.site(at, side), wanted, reply)
       reply
     }
     :remove => {
       (meter, side, label) = @pick_house(road)
-      (reply, before) = @send("REMOVE {id} {meter} {side} {label}")
+      request = "REMOVE {id} {meter} {side} {label}"
+      if @has_lost(id, road.meters[meter]) { return @expect_missing(request) }
+      (reply, before) = @send(request)
       expect_removed(before, @picture, road.site(meter, side), label, reply)
       reply
     }
     :demolish => {
       (meter, side, label) = @pick_house(road)
-      (reply, before) = @send("DEMOLISH {id} {meter} {side} {label}")
+      request = "DEMOLISH {id} {meter} {side} {label}"
+      if @has_lost(id, road.meters[meter]) { return @expect_missing(request) }
+      (reply, before) = @send(request)
       expect_demolished(before, @picture, road.site(meter, side), label, reply)
       reply
     }
     :rebuild => {
       (meter, side, label) = @pick_house(road)
       wanted = if @rng.below(2) == 0 { label } else { "" }
-      (reply, before) = @send("PLACE {id} {meter} {side} {wanted}")
+      request = "PLACE {id} {meter} {side} {wanted}"
+      if @has_lost(id, road.meters[meter]) { return @expect_missing(request) }
+      (reply, before) = @send(request)
       expect_placed(before, @picture, road.site(meter, side), wanted, reply)
       if @picture.lots() == before.lots() and reply.starts_with("OK") { "no lot" } else { reply }
     }
     :split => {
-      (reply, before) = @send("SPLIT {id} {at}")
+      request = "SPLIT {id} {at}"
+      if @has_lost(id, road.meters[at]) { return @expect_missing(request) }
+      (reply, before) = @send(request)
       if at == 0 {
         expect reply == "ERR off_end"
       } else {
@@ -808,14 +892,18 @@ fn Town.edit_at_random(edit self, verb: Verb) -> Text {
       reply
     }
     :reverse => {
-      (reply, before) = @send("REVERSE {id}")
+      request = "REVERSE {id}"
+      if not @is_whole(id) { return @expect_missing(request) }
+      (reply, before) = @send(request)
       expect_reversed(before, @picture, road)
       expect ask(edit @map, "REVERSE {id}") == reply
       reply
     }
     :join => {
       partner = @pick_partner(road)
-      (reply, before) = @send("JOIN {id} {partner}")
+      request = "JOIN {id} {partner}"
+      if not (@is_whole(id) and @is_whole(partner)) { return @expect_missing(request) }
+      (reply, before) = @send(request)
       expect_joined(before, @picture, road, @known.get(partner) else panic("it was picked"), reply)
       reply
     }
@@ -827,7 +915,9 @@ fn Town.edit_at_random(edit self, verb: Verb) -> Text {
     }
     :assign => {
       street = random_street(edit @rng)
-      (reply, before) = @send("ASSIGN {id} {street}")
+      request = "ASSIGN {id} {street}"
+      if not @is_whole(id) { return @expect_missing(request) }
+      (reply, before) = @send(request)
       expect_assigned(before, @picture, road, street, reply)
       reply
     }
@@ -836,7 +926,9 @@ fn Town.edit_at_random(edit self, verb: Verb) -> Text {
       range = pick(edit @rng, [
         "none", "odd:1-21", "odd:21-1", "odd:5-5", "even:2-12", "mixed:1-21", "mixed:11-1",
       ])
-      (reply, before) = @send("RANGE {id} {side} {range}")
+      request = "RANGE {id} {side} {range}"
+      if not @is_whole(id) { return @expect_missing(request) }
+      (reply, before) = @send(request)
       expect_range_set(before, @picture, road, side, range, reply)
       reply
     }
@@ -870,7 +962,8 @@ fn is_watched(point: Xy) -> Bool { 2 <= point.0 <= 9 and -3 <= point.1 <= 8 }
 fn run_clerks(seed: u64, edits: Int) -> Set<Text> {
   var town = Town { rng: random.new(seed) }, outcomes = Set<Text>()
   _ = town.send("ADD Elm Ashby odd:1-9 even:2-8 0,0;6,0;6,6")
-  town.drawn.extend(legs_of(town.picture.road(1).corners))
+  for leg in legs_of(town.picture.road(1).corners) { town.drawn[leg] = 1 }
+
   for _ in 0..edits {
     verb = verbs[town.rng.below(verbs.size)]
     reply = town.edit_at_random(verb)
@@ -881,23 +974,26 @@ fn run_clerks(seed: u64, edits: Int) -> Set<Text> {
   outcomes
 }
 
-test "the rules hold in short runs" (seed: u64) { _ = run_clerks(seed, 35) }
+test "the rules hold in short runs" (seed: u64) { _ = run_clerks(seed, 40) }
 
 test "the rules hold in long runs, which have every kind of edit and refusal" {
   set_time_limit(120s)
   var outcomes = Set<Text>()
   for seed in 1..=16 {
-    run = run_clerks(u64(seed), 560)
+    run = run_clerks(u64(seed), 640)
     expect Verb.all.filter(verb => not run.has("{verb.name} OK")) == []
     outcomes.add_all(run)
   }
 
+  expect Verb.all.filter(verb => not outcomes.has("{verb.name} ERR missing")) == [:add]
   for reason in ["apart", "same", "joined", "in_use", "streets", "ranges"] {
     expect outcomes.has("join ERR {reason}")
   }
 
   for outcome in [
     "add ERR drawn",
+    "erase ERR joined",
+    "erase ERR occupied",
     "split ERR junction",
     "rename ERR taken",
     "assign ERR taken",
