@@ -67,6 +67,16 @@ test "an edit that's refused halfway through changes nothing, and isn't news" {
   })
 }
 
+test "an erasure that's refused at its last piece erases none, and isn't news" {
+  with_server(() => {
+    for request in [add_elm, "PLACE 1 75 left", "SPLIT 1 40"] { _ = send("ann", request) }
+
+    shown = send("map", "WATCH 0,0 100,9")
+    expect send("ann", "ERASE 1") == "ERR occupied"
+    expect send("ann", "VIEW 0,0 100,9") == shown and receive("map") == ""
+  })
+}
+
 test "old ids, addresses and roads are all remembered after a power failure" {
   with_server(() => {
     for request in [
@@ -226,6 +236,25 @@ test "a new range, a split and a new house can't together leave a house outside 
   })
 }
 
+test "an erasure races with a new house, a join or another erasure, and just one is accepted" {
+  with_server(() => {
+    for request in [add_elm, "ADD Elm Ashby none none 100,0;150,0"] { _ = send("ann", request) }
+
+    (rival, acceptance, refusal) = each(
+      ("PLACE 1 75 left", `OK 15 "Elm" "Ashby" 1 75 left 76,0`, "ERR occupied"),
+      ("JOIN 1 2", "OK 3", "ERR joined"),
+      ("ERASE 1", "OK", "ERR missing"),
+    )
+    requests = ["ERASE 1", rival]
+    replies = simulate(only: [], () => tasks.map_index(2, i => send("clerk-{i}", requests[i])))
+    if replies[0] == "OK" {
+      expect replies[1] == "ERR missing"
+    } else {
+      expect replies[0] == refusal and replies[1] == acceptance
+    }
+  })
+}
+
 // This runs many times, with a crash, a power loss or a bad disk at each write and sync in turn.
 test "whatever fails, a split happens whole or not at all, and a confirmed one is kept" {
   with_server(() => {
@@ -262,6 +291,22 @@ test "whatever fails, a correction happens whole or not at all, and a confirmed 
 
     shown = send("bo", "SHOW 1")
     expect if shown == before { reply != "OK" } else { shown == after and reply != "ERR unsaved" }
+  })
+}
+
+test "whatever fails, an erasure happens whole or not at all, and a confirmed one is kept" {
+  with_server(() => {
+    for request in [add_elm, "SPLIT 1 40"] { _ = send("ann", request) }
+
+    before = send("ann", "SHOW 1")
+    reply = simulate(() => send("ann", "ERASE 1"))
+
+    (redrawn, shown) = (send("bo", add_elm), send("bo", "SHOW 1"))
+    if redrawn == "OK 4" {
+      expect shown == "ERR missing" and reply != "ERR unsaved"
+    } else {
+      expect redrawn == "ERR drawn" and shown == before and reply != "OK"
+    }
   })
 }
 
@@ -530,5 +575,81 @@ test "a slip is removed, a house is demolished and rebuilt, and ranges are corre
     expect_replies([("DEMOLISH 17 30 left 7", "OK"), ("REMOVE 22 69 right 7", "OK")], "bo")
     expect send("bo", "SHOW 17") == shown.replace("{lot}\n", "")
     expect send("bo", "RENAME Bay Ashby Holly") == "OK"
+  })
+}
+
+test "wrong roads are erased and drawn again, and old ids lead only to what's left of theirs" {
+  with_server(() => {
+    for id in 1..=22 {
+      expect send("ann", "ADD Elm Ashby none none 0,{id};9,{id}") == "OK {id}"
+    }
+
+    add_lime = "ADD Lime Ashby odd:1-19 none 0,700;50,700;100,700"
+    expect_replies([
+      ("ADD Lime Ashby odd:1-19 none 0,700;50,700;1000,700", "OK 23"),
+      (add_lime, "ERR drawn"),
+    ])
+    _ = send("map", "WATCH 0,690 200,710")
+    expect send("ann", "ERASE 23") == "OK"
+    expect only_change() == ["GONE 23"]
+    expect_replies([
+      ("ERASE 23", "ERR missing"),
+      ("SHOW 23", "ERR missing"),
+      ("ERASE 99", "ERR missing"),
+      ("RENAME Lime Ashby Larch", "ERR missing"),
+      ("ERASE", "ERR bad"),
+
+      (add_lime, "OK 24"),
+      ("SPLIT 24 40", "OK 25 26"),
+      ("ADD Spur Ashby none none 40,700;40,750", "OK 27"),
+      ("JOIN 25 26", "ERR in_use"),
+      ("ERASE 27", "OK"),
+      ("JOIN 25 26", "OK 28"),
+      ("ERASE 25", "ERR joined"),
+
+      ("SPLIT 24 60", "OK 29 30"),
+      ("ERASE 30", "OK"),
+    ])
+
+    lime = `SEGMENT 29 "Lime" "Ashby" odd:1-11 none 0,700;50,700;60,700 60`
+    house = `3 "Lime" "Ashby" 29 10 left 11,700`
+    expect send("ann", "SHOW 24") == "{lime}\nOK"
+    expect_replies([
+      ("PLACE 24 70 left", "ERR missing"),
+      ("REVERSE 24", "ERR missing"),
+      ("RANGE 24 left odd:1-9", "ERR missing"),
+      ("ERASE 24", "ERR missing"),
+      ("PLACE 24 10 left 3", "OK {house}"),
+
+      ("ADD Larch Ashby none none 50,700;100,700", "ERR drawn"),
+      ("ADD Larch Ashby none none 60,700;100,700", "OK 31"),
+    ])
+    expect send("ann", "SHOW 24") == "{lime}\nHOUSE {house}\nOK"
+
+    add_pine = "ADD Pine Ashby odd:1-9 none 0,705;90,705"
+    expect_replies([
+      (add_pine, "OK 32"),
+      ("SPLIT 32 30", "OK 33 34"),
+      ("REVERSE 34", "OK 35"),
+      ("ASSIGN 33 Box Ashby", "OK"),
+    ])
+    _ = receive("map")
+    expect send("ann", "ERASE 32") == "OK"
+    expect only_change().sorted() == ["GONE 33", "GONE 35"]
+
+    power_loss()
+    start([])
+    larch = `SEGMENT 31 "Larch" "Ashby" none none 60,700;100,700 40`
+    expect send("bo", "VIEW 0,690 1000,750") == "{lime}\nHOUSE {house}\n{larch}\nOK 38"
+    expect_replies(
+      [
+        ("SHOW 23", "ERR missing"),
+        ("SHOW 32", "ERR missing"),
+        ("PLACE 24 70 left", "ERR missing"),
+        (add_pine, "OK 36"),
+        ("ERASE 32", "ERR missing"),
+      ],
+      "bo",
+    )
   })
 }

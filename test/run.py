@@ -1,6 +1,6 @@
 #!/usr/bin/env python3
 """Tries the built server with an older map, many clerks at once, a kill, the largest street, the
-longest run, the most widely shared range and too many clients.
+longest run, the most widely shared range, the largest erasure and too many clients.
 
 The test runner starts this in an empty folder, and sets PROGRAM and PORT.
 """
@@ -121,6 +121,7 @@ def correct_the_largest_street(busy):
     clerk.ok(f"REMOVE {busy} 0 left 1A")
     clerk.ok(f"PLACE {busy} 0 left 1A")
     assert clerk.ask(f"RANGE {busy} left mixed:2-9") == ["ERR unfit"]
+    assert clerk.ask(f"ERASE {busy}") == ["ERR occupied"]
 
 
 def edit_the_largest_street(busy):
@@ -206,6 +207,27 @@ def share_the_widest_range():
     assert clerk.ask(f"SHOW {whole}") == shown
 
 
+def erase_the_most_pieces():
+    """A road of 200 points is in 2,000 segments, which fill two streets."""
+    clerk = Client()
+    road = ";".join(f"{100 * i},{-3000 - i % 2}" for i in range(200))
+    [whole] = clerk.ok(f"ADD Slip Ashby odd:1-9 none {road}")
+    near, far = clerk.ok(f"SPLIT {whole} 9950")
+    clerk.ok(f"ASSIGN {far} Slip Barton")
+    run_at_once([f"SPLIT {half} {9 * junction}" for half in [near, far] for junction in range(1, 1000)])
+    clerk.ok(f"PLACE {whole} 19899 left 9")
+    assert clerk.ask(f"ERASE {whole}") == ["ERR occupied"]
+    clerk.ok(f"REMOVE {whole} 19899 left 9")
+
+    subscriber = Client()
+    *segments, _ = subscriber.ask("WATCH 0,-3001 19900,-3000")
+    clerk.ok(f"ERASE {whole}")
+    _, *gone, _ = subscriber.read_until("END")
+    assert len(gone) == 2000 and set(gone) == {f"GONE {line.split()[1]}" for line in segments}
+    clerk.ok(f"ADD Slip Ashby odd:1-9 none {road}")
+    assert clerk.ask(f"SHOW {whole}") == ["ERR missing"]
+
+
 def allow_few_files():
     resource.setrlimit(resource.RLIMIT_NOFILE, (128, 128))
 
@@ -245,6 +267,12 @@ def open_an_older_map():
 
     with running_server(data="older/data"):
         assert addresses() == ['HOUSE 1 "Mews"', 'HOUSE 3 "Mews"', 'LOT 1 "John\'s Way"']
+        clerk = Client()
+        clerk.ok("REMOVE 1 10 left 1")
+        clerk.ok("ERASE 1")
+
+    with running_server(data="older/data"):
+        assert Client().ask("SHOW 1") == ["ERR missing"]
 
 
 open_an_older_map()
@@ -258,6 +286,7 @@ with running_server():
     refuse_to_reverse_too_many_houses(busy)
     move_the_longest_run()
     share_the_widest_range()
+    erase_the_most_pieces()
     before_kill = Client().ask(f"VIEW {WHOLE_MAP}")
 
 with running_server() as restarted:
