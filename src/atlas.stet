@@ -25,6 +25,7 @@ data SegmentIndexes {
   street: store.Index<(StreetKey, Text)>,  // with its apostrophes
   stretch: store.Index<(Line, Offset)>,
   cut_stretch: store.Index<(Point, Point)>,  // the ends of each that's only a part of its line
+  cut_line: store.Index<Line>,  // the line of each that doesn't have that line's first meter
   end: store.Index<(Point, Street)>,
   cell: store.Index<Cell>,
 }
@@ -32,6 +33,11 @@ data SegmentIndexes {
 SegmentIndexes is store.Indexes<SegmentId, Segment> {
   fn add_keys(edit self, _id: SegmentId, segment: Segment) {
     claim every stretch in segment.route.stretches { @stretch.has((stretch.line, stretch.low())) }
+    claim every line: Line {
+      @has_line(line)
+        == ((old self).has_line(line)
+          or segment.route.stretches.any(stretch => stretch.line == line))
+    }
 
     @street.add((segment.street.key(), segment.street.apostrophes()))
     @cell.add(grid.cell_of(segment.route.bounds()))
@@ -39,11 +45,21 @@ SegmentIndexes is store.Indexes<SegmentId, Segment> {
     @end.add((segment.route.end(), segment.street))
     for i, stretch in segment.route.stretches {
       invariant every done in segment.route.stretches[..i] { @stretch.has((done.line, done.low())) }
+      invariant every line: Line {
+        @has_line(line)
+          == ((old self).has_line(line)
+            or segment.route.stretches[..i].any(done => done.line == line))
+      }
 
       @stretch.add_unique((stretch.line, stretch.low()))
       if stretch.length() < stretch.line.length() { @cut_stretch.add(stretch.ends()) }
+      if stretch.low() > 0 { @cut_line.add(stretch.line) }
     }
   }
+}
+
+spec fn SegmentIndexes.has_line(self, line: Line) -> Bool {
+  @stretch.has((line, 0)) or @cut_line.has(line)
 }
 
 // A demolished house is a *lot*. It stays in the table, so it counts as a house in every rule.
@@ -101,9 +117,8 @@ pub Atlas is saved_state.Stored {
 
     if not tx.skips_proof {
       proved require if before.is_sound() { after.is_sound() and after.keeps_ids_of(before) }
-      proved require every spot: Spot {
-        if before.has_road_at(spot) { after.has_road_at(spot) }
-      }
+      proved require if before.is_sound() { after.revives_no_id_of(before) }
+      proved require after.keeps_roads_of(before) or after.only_lacks_segments_of(before)
     }
   }
 }
@@ -160,6 +175,9 @@ fn Atlas.named_route(self, id: SegmentId) -> Route {
 // The same for an edit to an id's whole road, so it's `missing` if any of that has been erased.
 pub fn Atlas.route(self, id: SegmentId) -> Route {
   claim if succeeds { result == @route_of(id) }
+  claim if succeeds {
+    every spot: Spot { @leads_to(id, spot) == result.passes(spot) }
+  }
 
   route = @named_route(id)
   if @segments.has(id) { return route }
@@ -199,6 +217,7 @@ pub fn Atlas.locate(self, spot: Spot) -> (Piece, Place) {
 // The segments that now have any part of an id's road, in the order that it meets them.
 pub fn Atlas.pieces(self, id: SegmentId) -> List<Piece> {
   claim if succeeds { @has_pieces(result) }
+  claim if fails reason { reason == :missing }
 
   var ids = Set<SegmentId>()
   for stretch in @named_route(id).stretches { ids.extend(@ids_along(id, stretch)) }
@@ -219,9 +238,17 @@ fn Atlas.ids_along(self, id: SegmentId, stretch: Stretch) -> List<SegmentId> {
 
 // Whether none of this stretch of the id's route has been erased.
 fn Atlas.has_all_of(self, id: SegmentId, stretch: Stretch) -> Bool {
+  claim every spot: Spot {
+    if result and stretch.has(spot) { @has_road_at(spot) and not @is_cleared_since(id, spot.line) }
+  }
+
   if @is_cleared_since(id, stretch.line) { return false }
   var meter = stretch.low()
   while meter < stretch.high() {
+    invariant every spot: Spot {
+      if stretch.has(spot) and spot.meter < meter { @has_road_at(spot) }
+    }
+
     (_, found) = @road_at(stretch.line, meter) else return false
     meter = found.high()
   }
@@ -262,6 +289,12 @@ fn Atlas.first_cell_from(self, cell: Cell) -> Cell? {
 
 // The segment that has a meter of a line now, and its stretch there.
 fn Atlas.road_at(self, line: Line, meter: Offset) -> (SegmentId, Stretch)? {
+  claim if result is some((_, found)) {
+    meter < found.high() and every spot: Spot {
+      if spot.line == line and meter <= spot.meter < found.high() { @has_road_at(spot) }
+    }
+  }
+
   walk = @segments.all_by(it => it.stretch).under(line).through((line, meter)).reversed()
   id = try walk.limit(1).keys().first()
   stretch = @segments.read(id, segment => segment.route.stretch_at(line, meter))
@@ -276,7 +309,7 @@ fn Atlas.piece(self, id: SegmentId) -> Piece {
 // Whether any is left of a road that was drawn between this line's points, or a split has left one
 // between them.
 pub fn Atlas.has_road_on(self, line: Line) -> Bool {
-  claim if @is_sound() and not result {
+  claim if not result {
     every spot: Spot {
       if spot.line == line { not @has_road_at(spot) }
     }
@@ -286,7 +319,19 @@ pub fn Atlas.has_road_on(self, line: Line) -> Bool {
 }
 
 fn Atlas.has_any_of(self, line: Line) -> Bool {
-  @segments.all_by(it => it.stretch).under(line).count() > 0
+  claim result == has_any_of(@segments, line)
+
+  prove every id: SegmentId {
+    if @segment(id) is some(segment)
+        and segment.route.stretches.any(stretch => stretch.line == line) {
+      has_any_of(@segments, line)
+    }
+  } by {
+    @stretch_is_road(id, line)
+  }
+
+  @segments.count_by(it => it.stretch, (line, 0)) > 0
+    or @segments.count_by(it => it.cut_line, line) > 0
 }
 
 pub fn Atlas.segments_ending_at(self, point: Point) -> Int {
@@ -305,6 +350,10 @@ pub fn Atlas.only_other_piece_at(self, point: Point, street: Street, id: Segment
 pub fn Atlas.add_segment(edit self, take segment: Segment) -> SegmentId {
   claim @has_houses_of(old self)
   claim if (old self).is_consistent() { @keeps_ids_of(old self) }
+  claim if succeeds {
+    every id: SegmentId { id == result or @route_of(id) == (old self).route_of(id) }
+  }
+
   claim if succeeds {
     (old self).segment(result) is none and @segment(result) == old segment
   }
@@ -338,6 +387,7 @@ pub fn Atlas.retire(edit self, piece: Piece) {
     @segment(id) == if id == piece.id { none } else { (old self).segment(id) }
   }
 
+  claim every id: SegmentId { @route_of(id) == (old self).route_of(id) }
   claim if (old self).is_consistent() { @is_consistent() and @has_room_for(piece.segment) }
   claim every spot: Spot {
     (old self).has_road_at(spot) == (@has_road_at(spot) or piece.segment.route.passes(spot))
@@ -350,11 +400,27 @@ pub fn Atlas.retire(edit self, piece: Piece) {
 // Takes a segment's road off the map, unless it has a house.
 pub fn Atlas.erase(edit self, piece: Piece) {
   proved require @segment(piece.id) == piece.segment
+  claim @has_houses_of(old self) and @keeps_ids_of(old self)
+  claim if succeeds {
+    every id: SegmentId {
+      @segment(id) == if id == piece.id { none } else { (old self).segment(id) }
+    }
+  }
+
+  claim if (old self).is_sound() { @is_sound() and @revives_no_id_of(old self) }
 
   route = piece.segment.route
   if not @houses_along(route).is_empty() { fail Refusal.occupied }
   @retire(piece)
-  for stretch in route.stretches {
+  for i, stretch in route.stretches {
+    invariant every line: Line {
+      if route.stretches[..i].any(done => done.line == line) and not has_any_of(@segments, line) {
+        @cleared.row(line) == @last_id
+      } else {
+        @cleared.row(line) == (old @cleared).row(line)
+      }
+    }
+
     if not @has_any_of(stretch.line) { @cleared.put(stretch.line, @last_id) }
   }
 }

@@ -14,7 +14,6 @@ import ./streets { Name, Street }
 // ## Segments
 
 pub fn add(edit atlas: Atlas, segment: Segment) -> SegmentId {
-  require segment.route.stretches.all(stretch => stretch.low() == 0)  // It has whole lines.
   claim if succeeds {
     every spot: Spot {
       atlas.has_road_at(spot) == ((old atlas).has_road_at(spot) or segment.route.passes(spot))
@@ -23,7 +22,7 @@ pub fn add(edit atlas: Atlas, segment: Segment) -> SegmentId {
 
   claim atlas.has_houses_of(old atlas)
   claim if succeeds and (old atlas).is_sound() {
-    atlas.is_sound() and atlas.keeps_ids_of(old atlas)
+    atlas.is_sound() and atlas.keeps_ids_of(old atlas) and atlas.revives_no_id_of(old atlas)
   }
 
   route = segment.route
@@ -35,19 +34,39 @@ pub fn add(edit atlas: Atlas, segment: Segment) -> SegmentId {
     atlas.empty_road_is_numbered(segment)
   }
 
-  prove every spot: Spot {
-    if route.passes(spot) { route.passes(Spot { ..spot, meter: 0 }) }
-  }
-
   atlas.add_segment(Segment { ..segment, street: atlas.usual_spelling(segment.street) })
 }
 
 pub fn erase(edit atlas: Atlas, id: SegmentId) {
+  claim atlas.has_houses_of(old atlas)
+  claim if succeeds { has_erased(old atlas, atlas, id) }
+  claim if succeeds and (old atlas).is_sound() {
+    atlas.is_sound() and atlas.keeps_ids_of(old atlas) and atlas.revives_no_id_of(old atlas)
+  }
+
   for piece in own_pieces(atlas, id) { atlas.erase(piece) }
+}
+
+// The id led to every meter of each segment that's gone, and no other segment or house has changed.
+pub spec fn has_erased(before: Atlas, after: Atlas, id: SegmentId) -> Bool {
+  after.only_lacks_segments_of(before) and every other: SegmentId, spot: Spot {
+    if before.segment(other) is some(segment) and segment.route.passes(spot) {
+      after.segment(other) == segment or before.leads_to(id, spot)
+    }
+  }
 }
 
 // The segments that have all of an id's road, and no road that the clerk didn't see.
 fn own_pieces(atlas: Atlas, id: SegmentId) -> List<Piece> {
+  claim if succeeds { atlas.has_pieces(result) }
+  claim if succeeds {
+    every piece in result {
+      every spot: Spot {
+        if piece.segment.route.passes(spot) { atlas.leads_to(id, spot) }
+      }
+    }
+  }
+
   route = atlas.route(id)
   pieces = atlas.pieces(id)
   if not pieces.all(piece => route.covers(piece.segment.route)) { fail Refusal.joined }
@@ -150,6 +169,7 @@ pub fn reverse(edit atlas: Atlas, id: SegmentId) -> List<SegmentId> {
     }
 
     invariant every j in i..pieces.size { atlas.segment(pieces[j].id) == pieces[j].segment }
+    invariant if (old atlas).is_sound() { atlas.is_sound() }
 
     if piece.segment.route.runs_with(route) {
       prove if atlas.is_consistent() { atlas.is_numbered(piece.segment.reversed()) } by {
@@ -209,7 +229,9 @@ pub fn join(edit atlas: Atlas, first_id: SegmentId, second_id: SegmentId) -> Seg
   atlas.retire(first.piece)
   atlas.retire(second.piece)
   prove if (old atlas).is_sound() { atlas.has_room_for(whole) }
-  atlas.add_segment(whole)
+  id = atlas.add_segment(whole)
+  proof if (old atlas).is_sound() { atlas.same_roads_empty_no_line(old atlas, id) }
+  id
 }
 
 // Turns both routes to start where they meet. If they meet twice, that's at the first one's end.

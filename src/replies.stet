@@ -8,7 +8,6 @@ import ./geometry { Area, Point }
 import ./ranges { Range }
 import ./requests { Command, Query }
 import ./streets { Street }
-import ./routes { Spot }
 
 pub fn to_command(edit atlas: Atlas, command: Command) -> Text {
   // Only REMOVE takes a house away, and just the one that it names.
@@ -19,12 +18,15 @@ pub fn to_command(edit atlas: Atlas, command: Command) -> Text {
   }
 
   claim if succeeds and (old atlas).is_sound() {
-    atlas.is_sound() and atlas.keeps_ids_of(old atlas)
+    atlas.is_sound() and atlas.keeps_ids_of(old atlas) and atlas.revives_no_id_of(old atlas)
   }
 
+  // Only ERASE takes road away, and only road that its id had.
   claim if succeeds {
-    every spot: Spot {
-      if (old atlas).has_road_at(spot) { atlas.has_road_at(spot) }
+    if command is :erase(id) {
+      edits.has_erased(old atlas, atlas, id)
+    } else {
+      atlas.keeps_roads_of(old atlas)
     }
   }
 

@@ -147,11 +147,25 @@ pub fn Route.stretch_at(self, line: Line, meter: Offset) -> Stretch? {
 
 // Whether this route has all of the other's road, in any order and either way round.
 pub fn Route.covers(self, other: Route) -> Bool {
-  for stretch in other.stretches {
-    var meter = stretch.low()
-    while meter < stretch.high() {
-      meter = (@stretch_at(stretch.line, meter) else return false).high()
+  claim every spot: Spot {
+    if result and other.passes(spot) { @passes(spot) }
+  }
+
+  other.stretches.all(stretch => @has_all_of(stretch))
+}
+
+fn Route.has_all_of(self, stretch: Stretch) -> Bool {
+  claim every spot: Spot {
+    if result and stretch.has(spot) { @passes(spot) }
+  }
+
+  var meter = stretch.low()
+  while meter < stretch.high() {
+    invariant every spot: Spot {
+      if stretch.has(spot) and spot.meter < meter { @passes(spot) }
     }
+
+    meter = (@stretch_at(stretch.line, meter) else return false).high()
   }
 
   true

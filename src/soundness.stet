@@ -6,7 +6,7 @@ type Segments = store.Table<SegmentId, Segment, store.InMemory, SegmentIndexes>
 type Houses = store.Table<Spot, House, store.InMemory, HouseIndexes>
 
 pub spec fn Atlas.is_sound(self) -> Bool {
-  @is_consistent() and has_whole_lines(@segments) and has_road_for_each(@segments, @houses)
+  @is_consistent() and @has_cleared_each_empty_line() and has_road_for_each(@segments, @houses)
 }
 
 // The part that still holds halfway through an edit, when a segment has been retired and its road
@@ -39,16 +39,42 @@ pub spec fn Atlas.route_of(self, id: SegmentId) -> Route? {
   if @segments.row(id) is some(segment) { segment.route } else { @retired.row(id) }
 }
 
-// So a distance and a side mean what they did when the clerk looked.
+// So a distance and a side mean what they did when the clerk looked. A retired id stays retired.
 pub spec fn Atlas.keeps_ids_of(self, earlier: Atlas) -> Bool {
   every id: SegmentId {
-    if earlier.route_of(id) is some(route) { @route_of(id) == route }
+    if earlier.route_of(id) is some(route) {
+      @route_of(id) == route and (@segment(id) is none or earlier.segment(id) is not none)
+    }
   }
 }
 
-// The spot that's `at` meters along one side of the route that an id names.
+// The spot is beside the id's route, and the road that the id had there hasn't been erased.
+pub spec fn Atlas.leads_to(self, id: SegmentId, spot: Spot) -> Bool {
+  @route_of(id) is some(route)
+    and route.passes(spot)
+    and (@segment(id) is not none or (@has_road_at(spot) and not @is_cleared_since(id, spot.line)))
+}
+
+// The spot that's `at` meters along one side of an id's route, if the id still leads there.
 pub spec fn Atlas.ground(self, id: SegmentId, at: Int, side: Side) -> Spot? {
-  (try @route_of(id)).ground(at, side)
+  spot = try (try @route_of(id)).ground(at, side)
+  if @leads_to(id, spot) { some(spot) } else { none }
+}
+
+// No id has gained road, as it would if it led to a road that was erased and drawn again.
+pub spec fn Atlas.revives_no_id_of(self, earlier: Atlas) -> Bool {
+  every id: SegmentId, spot: Spot {
+    if earlier.route_of(id) is not none and @leads_to(id, spot) { earlier.leads_to(id, spot) }
+  }
+}
+
+// So ADD, which draws only on lines that have no road, revives no id.
+spec fn Atlas.has_cleared_each_empty_line(self) -> Bool {
+  every id: SegmentId, spot: Spot {
+    if @route_of(id) is some(route) and route.passes(spot) {
+      has_any_of(@segments, spot.line) or @is_cleared_since(id, spot.line)
+    }
+  }
 }
 
 // ## Roads
@@ -72,12 +98,8 @@ spec fn has_no_road_twice(segments: Segments) -> Bool {
   }
 }
 
-// A line that has any road has its first meter, which is where ADD looks for it.
-spec fn has_whole_lines(segments: Segments) -> Bool {
-  opaque
-  every spot: Spot {
-    if has_road(segments, spot) { has_road(segments, Spot { ..spot, meter: 0 }) }
-  }
+spec fn has_any_of(segments: Segments, line: Line) -> Bool {
+  any spot: Spot { spot.line == line and has_road(segments, spot) }
 }
 
 pub spec fn Atlas.has_road_at(self, spot: Spot) -> Bool { has_road(@segments, spot) }
@@ -85,6 +107,18 @@ pub spec fn Atlas.has_road_at(self, spot: Spot) -> Bool { has_road(@segments, sp
 // No meter of road is lost or made up. On a sound map, each is on just one segment.
 pub spec fn Atlas.has_roads_of(self, earlier: Atlas) -> Bool {
   every spot: Spot { @has_road_at(spot) == earlier.has_road_at(spot) }
+}
+
+pub spec fn Atlas.keeps_roads_of(self, earlier: Atlas) -> Bool {
+  every spot: Spot {
+    if earlier.has_road_at(spot) { @has_road_at(spot) }
+  }
+}
+
+// Each segment is as it was or is gone, and every house is as it was.
+pub spec fn Atlas.only_lacks_segments_of(self, earlier: Atlas) -> Bool {
+  @has_houses_of(earlier)
+    and every id: SegmentId { @segment(id) is none or @segment(id) == earlier.segment(id) }
 }
 
 pub spec fn Atlas.segment(self, id: SegmentId) -> Segment? { @segments.row(id) }
