@@ -164,10 +164,6 @@ pub fn reverse(edit atlas: Atlas, id: SegmentId) -> List<SegmentId> {
   check_street_sized(atlas, pieces)
   var ids = List<SegmentId>()
   for i, piece in pieces {
-    invariant if (old atlas).is_consistent() {
-      atlas.is_consistent() and atlas.keeps_ids_of(old atlas)
-    }
-
     invariant every j in i..pieces.size { atlas.segment(pieces[j].id) == pieces[j].segment }
     invariant if (old atlas).is_sound() { atlas.is_sound() }
 
@@ -343,9 +339,7 @@ fn unbroken_parts(route: Route, pieces: [Piece]) -> List<Part> {
   }
 
   var parts = List<Part>(), rest = route
-  for i, piece in pieces {
-    invariant parts.size == i and every j in 0..i { parts[j].piece == pieces[j] }
-
+  for piece in pieces {
     // `rest` is the road beyond the parts that have been found.
     invariant routes.is_part_of(rest, route, meters_of(parts))
 

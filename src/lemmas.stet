@@ -17,7 +17,6 @@ proof fn Atlas.stretch_is_road(self, id: SegmentId, line: Line) {
   if @segment(id) is some(segment)
       and segment.route.stretches.first_where(stretch => stretch.line == line) is some(found) {
     prove times_past(@segments, id, Spot { line, is_left: true, meter: found.low() }) > 0
-    prove @has_road_at(Spot { line, is_left: true, meter: found.low() })
   }
 }
 
@@ -26,10 +25,6 @@ pub proof fn Atlas.same_roads_empty_no_line(self, earlier: Atlas, added: Segment
   require @segment(added) is not none
   require every id: SegmentId { id == added or @route_of(id) == earlier.route_of(id) }
   claim @has_cleared_each_empty_line()
-
-  prove every line: Line {
-    has_any_of(@segments, line) == has_any_of(earlier.segments, line)
-  }
 }
 
 pub proof fn Atlas.reversal_keeps_numbers(self, route: Route) {
