@@ -167,7 +167,8 @@ redirected by going from its route to the ground, and from there to the segment 
 The map and all retired routes are kept in memory. On one machine, 100,000 segments and 400,000
 houses took 120 MB, and 50 clerks made 15,000 edits a second, or 900 with 1,000 subscribers. A PLACE
 that had to follow a run of 1,000 segments took 1 to 5 ms, or 40 to 150 ms if each had 200 points. A
-RANGE that was shared among 1,000 segments took 10 to 60 ms.
+RANGE that was shared among 1,000 segments took 10 to 60 ms. ERASE has no limit on its pieces, and
+one of 50,000 held up other edits for about a second.
 
 ## What's proved, and what isn't
 A lot counts as a house in all of this.
@@ -176,13 +177,18 @@ Proved for a new map and after every change to it, so also for any command that'
 - No edit changes a house's number, the meter that it stands beside or its side of the line. An edit
   that removes a house changes no other house and no segment.
 - No two houses share a full address. That goes by the street of the segment that each stands on.
-- Every meter of road that has been drawn is on exactly one segment, and every house is beside one.
+- Every meter of road is on exactly one segment, and every house is beside one. An edit that takes
+  road away only removes segments, and changes no other segment and no house.
 - Each house is in the range of the side that it's on, and the numbers along a side are in the
   range's order. Letters are left out of that.
-- An id names the same route for good, even once it's retired.
+- An id names the same route for good, even once it's retired. It never gains road, so it doesn't
+  lead to a road that has been erased and drawn again.
 
 Proved of today's commands:
 - SPLIT, JOIN and REVERSE change nothing about any house, and only ADD makes new road.
+- Only ERASE takes road off the map, and only road that its id still had. Every other segment stays
+  as it was, and so does every house.
+- PLACE, PROPOSE, REMOVE, DEMOLISH and SPLIT are never accepted at a place that their id has lost.
 - PLACE builds one house, on the spot and real side that the id meant, however old the id is. PROPOSE
   answers for that spot, and SPLIT puts its junction where the id meant.
 - Only REMOVE takes a house off the map. It takes the one at the spot that the id meant, only if that
@@ -217,12 +223,13 @@ Checked at run time as well, on every edit: no house is renumbered or moved, an 
 changes no other house or segment, and no two are stored with one address and the same apostrophes.
 
 Only tested: which letter a house gets, how far each range moves, how RANGE shares one out and that
-it leaves the others alone, which segments JOIN, REVERSE, RENAME, ASSIGN and RANGE act on, that a
-lot stays a lot through RENAME and ASSIGN, that an edit stores the street and ranges that it was
-given or worked out, that joined pieces really meet, which edits are refused and why, the limits,
+it leaves the others alone, which segments JOIN, REVERSE, RENAME, ASSIGN and RANGE act on and SHOW
+lists, that ERASE takes all of its id's road, that an id still leads to all that's left of its own,
+that a lot stays a lot through RENAME and ASSIGN, that an edit stores the street and ranges that it
+was given or worked out, that joined pieces really meet, which edits are refused and why, the limits,
 the geometry, views and subscriptions, the protocol, and that confirmed edits survive crashes and
 refused ones change nothing. The tests include random edits by old ids whose replies are foreseen
 from a plain picture of the town, clerks who race, simulated disk faults, and the built server with
-the largest street, the longest run, a range that 1,000 segments share and an older map that has
-both apostrophes. [slow/reader.py](slow/reader.py), which is run by hand, tests that a client is
-closed if it reads one message for ten minutes.
+the largest street, the longest run, a range that 1,000 segments share, an ERASE of 2,000 and an
+older map that has both apostrophes. [slow/reader.py](slow/reader.py), which is run by hand, tests
+that a client is closed if it reads one message for ten minutes.
