@@ -171,65 +171,71 @@ RANGE that was shared among 1,000 segments took 10 to 60 ms. ERASE has no limit 
 one of 50,000 held up other edits for about a second.
 
 ## What's proved, and what isn't
-A lot counts as a house in all of this.
+A lot counts as a house in all of this. *In order* goes by numbers alone, so 5A may come before 5.
 
 Proved for a new map and after every change to it, so also for any command that's added later:
-- No edit changes a house's number, the meter that it stands beside or its side of the line. An edit
-  that removes a house changes no other house and no segment.
-- No two houses share a full address. That goes by the street of the segment that each stands on.
+- No edit changes a house's number, or moves it along or across the road. An edit that removes a
+  house changes no other house and no segment.
+- No two houses share a full address.
 - Every meter of road is on exactly one segment, and every house is beside one. An edit that takes
-  road away only removes segments, and changes no other segment and no house.
-- Each house is in the range of the side that it's on, and the numbers along a side are in the
-  range's order. Letters are left out of that.
-- An id names the same route for good, even once it's retired. It never gains road, so it doesn't
-  lead to a road that has been erased and drawn again.
+  road away only removes whole segments, and changes no other segment and no house.
+- The houses on each side of a segment are in that side's range, and in order.
+- An id's distances and sides keep their meaning, even once it's retired. An id never gains road, not
+  even when its erased road is drawn again.
 
 Proved of today's commands:
-- SPLIT, JOIN and REVERSE change nothing about any house, and only ADD makes new road.
-- Only ERASE takes road off the map, and only road that its id still had. Every other segment stays
-  as it was, and so does every house.
-- PLACE, PROPOSE, REMOVE, DEMOLISH and SPLIT are never accepted at a place that their id has lost.
-- PLACE builds one house, on the spot and real side that the id meant, however old the id is. PROPOSE
-  answers for that spot, and SPLIT puts its junction where the id meant.
-- Only REMOVE takes a house off the map. It takes the one at the spot that the id meant, only if that
-  has the number that was given, and changes nothing else.
-- DEMOLISH likewise makes just the house that was named into a lot, with the same address. PLACE on a
-  lot gives the house that address and changes nothing else, and PROPOSE there offers it.
+- SPLIT, JOIN and REVERSE change no house, and only ADD makes new road.
+- Only ERASE takes road off the map, and only road that its id still had.
+- PLACE, PROPOSE, REMOVE, DEMOLISH and SPLIT act at the place that the id meant, however old the id
+  is. They're refused if its road there has been erased, even if that has been drawn again.
+- PLACE builds one house, and changes no other.
+- Only REMOVE takes a house off the map. It takes just the one at that place, only if that has the
+  number that was given, and changes nothing else.
+- DEMOLISH makes just the house that was named into a lot, with the same address. PLACE on a lot
+  gives the house that address and changes nothing else, and PROPOSE there offers it.
 - RANGE changes no house. It's accepted only if the range has all of that side's houses in order,
   and is `unfit` only if it doesn't.
-- The number that PLACE or PROPOSE picks for an empty spot isn't in use on the street, and is in
-  order with the segment's houses on that side. It has a letter, or is outside the segment's range,
-  only if each number of that range that fits is in use, with or without a letter. PLACE never
-  refuses its own pick as `unfit` or `taken`.
-- Given the neighbors along a run and the numbers in use, a pick from beyond that range is the
-  nearest free one between them, and has a letter only if there's none. That it's given the right
-  run, neighbors and numbers is only tested.
-- When PLACE moves ranges, they have the same numbers between them as before.
-- The list of a side's houses, from which views and news are made, has each at its real place and
-  leaves none out.
-- A route that's cut, joined or reversed passes the same ground, with each spot on the same real
-  side. A split range loses no number, and a reversed or joined segment still has each of its
-  numbers on the same real side.
+- The number that PLACE or PROPOSE picks for an empty place isn't in use on the street, and is in
+  order with the segment's houses on that side. PLACE never refuses its own pick as `unfit` or `taken`.
+- That pick is a plain number from the segment's own range, if one fits that no house on the street
+  has, with or without a letter.
 
-Where the proofs stop:
-- They cover calls that return, and assume that the store's tables work as documented. A server
-  that refused every edit would meet them, so it's the tests that show that edits are accepted.
-- They start from a new map. Data that an earlier build saved isn't checked when it's loaded, and
-  may have two houses whose addresses differ only in an apostrophe.
-- A meter of road is a meter of one line as it was drawn. Two roads that overlap count as two.
-- Two names are the same if `Street.key` says so, which is only tested.
+Proved of single steps within those commands. That a command gives each step the right input, and
+stores or sends its answer, is only tested:
+- A pick from further along a run is the nearest free number between the neighbors, and has a letter
+  only if there's none. That leaves out the neighbors' own numbers, such as a free 5 before a 5A.
+- When ranges move to make room for a house, they have the same numbers between them as before.
+- Splitting, joining or reversing a segment keeps its road, and each of its numbers on the same real
+  side.
+- The list of a segment's houses has each at its real place, and leaves none out.
 
 Checked at run time as well, on every edit: no house is renumbered or moved, an edit that removes one
 changes no other house or segment, and no two are stored with one address and the same apostrophes.
 
-Only tested: which letter a house gets, how far each range moves, how RANGE shares one out and that
-it leaves the others alone, which segments JOIN, REVERSE, RENAME, ASSIGN and RANGE act on and SHOW
-lists, that ERASE takes all of its id's road, that an id still leads to all that's left of its own,
-that a lot stays a lot through RENAME and ASSIGN, that an edit stores the street and ranges that it
-was given or worked out, that joined pieces really meet, which edits are refused and why, the limits,
-the geometry, views and subscriptions, the protocol, and that confirmed edits survive crashes and
-refused ones change nothing. The tests include random edits by old ids whose replies are foreseen
-from a plain picture of the town, clerks who race, simulated disk faults, and the built server with
-the largest street, the longest run, a range that 1,000 segments share, an ERASE of 2,000 and an
-older map that has both apostrophes. [slow/reader.py](slow/reader.py), which is run by hand, tests
-that a client is closed if it reads one message for ten minutes.
+Where the proofs stop:
+- They don't rule out a crash or a hang, and they assume that the store works as documented. A server
+  that refused every edit would meet them, so it's the tests that show that edits are accepted.
+- They start from a new map. Data that an earlier build saved isn't checked when it's loaded, and
+  may have two houses whose addresses differ only in an apostrophe.
+- Roads that overlap count as different roads, so two houses can stand at one point.
+
+Only tested:
+- **Requests:** that each is read correctly and runs the right edit, what its reply says, which are
+  refused and why, and the limits.
+- **Old ids:** which segments JOIN, REVERSE, RENAME, ASSIGN and RANGE act on, and which SHOW lists,
+  even that it leaves out redrawn road. Also that ERASE takes all of its id's road, and that an id
+  still leads to all that's left of its own.
+- **Numbers:** finding a run and the neighbors along it, which letter a house gets, that a free 5 is
+  offered before a 5A, how far each range moves, and how RANGE shares one out. Also that an edit
+  stores the right ranges, and leaves the others alone.
+- **Names:** which spellings are one name, that an edit stores the right street, and that a lot stays
+  a lot through RENAME and ASSIGN.
+- **Geometry:** lengths and points, and that joined pieces really meet.
+- **Views and subscriptions:** what they list, and that a subscriber's copy matches VIEW.
+- **Saving:** that confirmed edits survive crashes, and refused ones change nothing.
+
+The tests include random edits by old ids, checked against a simple model of the town, clerks who
+race, and simulated disk faults. They also try the built server with the largest street, the longest
+run, a range that 1,000 segments share, an ERASE of 2,000 and an older map that has both apostrophes.
+[slow/reader.py](slow/reader.py), which is run by hand, tests that a client is closed if it reads one
+message for ten minutes.
