@@ -52,3 +52,43 @@ Each of these was seen, and could hurt a user, but isn't counted as a bug.
   gets `OK`, and isn't in that folder at the next start.
 
 The limits in README.md that the owner has already settled are as it says.
+
+## 2027-01-07, at eb38d42 (a second look)
+No new bug. The code hasn't changed, so the bug above is still open.
+
+All of this was tried on the built server:
+- 5,700 maps that three older builds saved, 1,380 of them with twin streets, some with a kill as the
+  new build started. Each opened unchanged. An old build refuses a map that has had an ERASE.
+- 400 random edits on each of those maps. A model written from README.md checked runs round rings and
+  turns, the ranges that moved, that no twin or doubled address was added, and a subscriber's copy.
+- Subscribers who stall until `RESET`, or are halfway through a request. A disk that fails and
+  recovers five times, with eight clerks and a subscriber.
+- Requests sent in bulk: with a blank line among them, during SIGTERM, and 1,500 of the slowest
+  PROPOSE, which held others up for 0.2 s at most. RENAME of the largest street with 1,000 subscribers
+  held them up for about 2 s.
+- 28,000 pairs of names that differ in case or in how an accent is typed, and numbers near 2^63.
+- A map of 250,000 segments and 980,000 houses that filled its memory limit. It restarted in 2 s.
+
+### For the owner to decide
+Each of these was seen, and could hurt a user, but isn't counted as a bug. The first matters most.
+- **Should SPLIT give its ids in the order that I saw the road?** On `0,0;100,0`, the second id from
+  `SPLIT 1 40` is the last 60 meters. If someone has just sent `REVERSE 1`, the reply is `OK 3 4`, and
+  4 is the *first* 40. So `ASSIGN 4 High Barton` moves the wrong houses to Barton, and `ERASE 4` takes
+  the wrong road. A test expects this order, but the reply, README.md and NOTES.md don't warn of it.
+- **Should a late ASSIGN bring back a street's old name?** After `RENAME Elm Ashby High`,
+  `ASSIGN 2 Elm Ashby` gets `OK` and starts a new Elm, even where it was `ERR taken` just before.
+  NOTES.md says that only of ADD, and its rule 4 has RENAME as the one exception.
+- **Should a split still cost a house its number at a fork?** On `odd:1-19`, with 3 at 10 m and 19 at
+  90 m, a house at 13 m is offered 5. If a spur of the same street begins at 15 m, even one with no
+  numbers, a split there makes that 3A, and 5 is `unfit`. Where `1-5` turns back as `3-1`, a split that
+  leaves `5-5` likewise gave 5A for 3. Both follow README.md's rules for a run.
+- **Should old news give way when memory is short?** The server keeps about 55 MB of it, even with no
+  subscriber. With `STET_MEMORY=64M`, 189,000 DEMOLISHes and PLACEs on a map of one house left ADD,
+  SPLIT and PLACE getting `ERR unsaved`, even a minute later. A restart frees the memory.
+- **Should an edit that runs out of memory midway get `ERR unsaved`?** With `STET_MEMORY=128M`, the
+  18th ASSIGN of 9,000 houses to names of about 120 bytes had its connection reset, with no reply.
+  Nothing changed. The server library stopped it, but README.md gives `unsaved` for full memory.
+- **Should Persian and Sinhala names be accepted?** Their usual spelling may have U+200C or U+200D, as
+  in Aliabad and Sri. Those get `ERR bad`, as invisible characters.
+- **How is a town's spelling corrected?** If Elm was drawn in `ashby`, `ASSIGN 1 Elm Ashby` and
+  `RENAME Elm Ashby Elm` each get `OK`, and leave it in `ashby`.
