@@ -482,12 +482,15 @@ fn only_change() -> List<Text> {
   copy lines[1..lines.size - 1]
 }
 
+fn use_ids_through(last: Int) {
+  for id in 1..=last {
+    expect send("ann", "ADD Elm Ashby none none 0,{id};9,{id}") == "OK {id}"
+  }
+}
+
 test "a slip is removed, a house is demolished and rebuilt, and ranges are corrected" {
   with_server(() => {
-    for id in 1..=16 {
-      expect send("ann", "ADD Elm Ashby none none 0,{id};9,{id}") == "OK {id}"
-    }
-
+    use_ids_through(16)
     expect_replies([
       ("ADD Yew Ashby odd:1-19 none 0,500;100,500", "OK 17"),
       ("PLACE 17 10 left 1", `OK 1 "Yew" "Ashby" 17 10 left 11,500`),
@@ -580,10 +583,7 @@ test "a slip is removed, a house is demolished and rebuilt, and ranges are corre
 
 test "wrong roads are erased and drawn again, and old ids lead only to what's left of theirs" {
   with_server(() => {
-    for id in 1..=22 {
-      expect send("ann", "ADD Elm Ashby none none 0,{id};9,{id}") == "OK {id}"
-    }
-
+    use_ids_through(22)
     add_lime = "ADD Lime Ashby odd:1-19 none 0,700;50,700;100,700"
     expect_replies([
       ("ADD Lime Ashby odd:1-19 none 0,700;50,700;1000,700", "OK 23"),
@@ -651,5 +651,32 @@ test "wrong roads are erased and drawn again, and old ids lead only to what's le
       ],
       "bo",
     )
+  })
+}
+
+test "a split's halves come in the order that the clerk saw, though the road has been turned" {
+  with_server(() => {
+    use_ids_through(36)
+    expect_replies([
+      ("ADD Teak Ashby odd:1-19 none 0,800;100,800", "OK 37"),
+      ("PLACE 37 10 left 3", `OK 3 "Teak" "Ashby" 37 10 left 11,800`),
+      ("PLACE 37 90 left 19", `OK 19 "Teak" "Ashby" 37 90 left 91,800`),
+      ("REVERSE 37", "OK 38"),
+      ("SPLIT 37 40", "OK 40 39"),
+      ("ASSIGN 39 Quay Barton", "OK"),
+    ])
+    expect send("ann", "SHOW 39").lines() == [
+      `SEGMENT 39 "Quay" "Barton" none odd:19-9 100,800;40,800 60`,
+      `HOUSE 19 "Quay" "Barton" 39 9 right 91,800`,
+      "OK",
+    ]
+
+    expect_replies([
+      ("SPLIT 38 20", "OK 41 42"),
+      ("REVERSE 40", "OK 43"),
+      ("SPLIT 38 90", "OK 45 44"),
+    ])
+    expect send("ann", "SHOW 42").contains(" 80,800;40,800 ")
+    expect send("ann", "SHOW 44").contains(" 0,800;10,800 ")
   })
 }
