@@ -81,13 +81,14 @@ pub fn split(edit atlas: Atlas, id: SegmentId, at: Int) -> (SegmentId, SegmentId
     atlas.is_sound() and atlas.keeps_ids_of(old atlas)
   }
 
-  // The two pieces meet just before the meter that the clerk named, whichever way the road runs
-  // now.
+  // The second piece has the meter that the clerk named, whichever way the road runs now. Going the
+  // clerk's way, it begins with that meter.
   claim if succeeds {
     (old atlas).ground(id, at, :left) is some(spot)
-      and atlas.segment(result.0)?.route is some(near)
+      and result.0 != result.1
+      and atlas.segment(result.0) is not none
       and atlas.segment(result.1)?.route is some(far)
-      and (far.ground(0, :left) == spot or near.ground(near.meters() - 1, :right) == spot)
+      and (far.ground(0, :left) == spot or far.ground(far.meters() - 1, :right) == spot)
   }
 
   spot = atlas.spot(id, Place { at, side: :left })

@@ -166,6 +166,15 @@ test "a house lands in the same spot, whether it's placed before or after a spli
   })
 }
 
+test "a split's second id has the road beyond it, whether it comes before or after a reversal" {
+  with_server(() => {
+    expect send("ann", add_elm) == "OK 1"
+    requests = ["SPLIT 1 40", "REVERSE 1"]
+    replies = simulate(only: [], () => tasks.map_index(2, i => send("clerk-{i}", requests[i])))
+    expect send("ann", "SHOW {replies[0].words().list()[2]}").ends_with(" 60\nOK")
+  })
+}
+
 test "clerks on both sides of a junction can't take numbers that pass each other" {
   with_server(() => {
     for request in [add_elm, "SPLIT 1 50"] { _ = send("ann", request) }

@@ -418,8 +418,12 @@ fn expect_split(before: Picture, after: Picture, meter: Meter, reply: Str) {
 
   cut = if side == "left" { at } else { at + 1 }
   ["OK", near, far] = reply.words().list()[..] else panic("the split was refused")
-  expect after.road(int(near)).meters == road.meters[..cut]
-  expect after.road(int(far)).meters == road.meters[cut..]
+  expect after.find(meter).0 == int(far)
+
+  // The pieces run as the segment did, and their ids are issued from its start.
+  (head, tail) = (min(int(near), int(far)), max(int(near), int(far)))
+  expect after.road(head).meters == road.meters[..cut]
+  expect after.road(tail).meters == road.meters[cut..]
   expect after.roads.size == before.roads.size + 1 and after.has_end_before(meter)
 }
 
