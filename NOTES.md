@@ -25,6 +25,7 @@ A *lot* is what a demolished house leaves. It counts as a house in every rule on
 10. ERASE takes only road that my id had, and every other segment stays as it was.
 11. A subscriber's copy has just what VIEW would list, after an ERASE as after any other change.
 12. A road that's drawn again is new road, and no older id leads to it.
+13. The second id from SPLIT has the road that begins at my distance, whatever others have done.
 
 ## Other rules
 - A full address is a town, a street, a number and its letter. Names that differ only in case, by

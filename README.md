@@ -67,6 +67,8 @@ A request is one line of UTF-8. Its reply is any lines of data, and then `OK …
   there rebuilds the house with that number and no other, even on a street that's at its limit.
 - SPLIT, JOIN and REVERSE retire their ids and issue new ones. A retired id works until its road is
   erased, and its distances and sides mean what they did when you saw it.
+- SPLIT gives its ids in the direction of the id that you named, even if the road has been reversed
+  since. The second is the piece that has the meter beginning at your distance.
 
 The lines of data are these, and `house` above is what follows `HOUSE`:
 

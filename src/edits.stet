@@ -73,7 +73,7 @@ fn own_pieces(atlas: Atlas, id: SegmentId) -> List<Piece> {
   pieces
 }
 
-// Adds a junction `at` meters from the start, and returns the two new segments.
+// Adds a junction `at` meters from the id's start, and returns the segments before and after it.
 pub fn split(edit atlas: Atlas, id: SegmentId, at: Int) -> (SegmentId, SegmentId) {
   claim atlas.has_houses_of(old atlas)
   claim if succeeds { atlas.has_roads_of(old atlas) }
@@ -117,7 +117,8 @@ pub fn split(edit atlas: Atlas, id: SegmentId, at: Int) -> (SegmentId, SegmentId
   prove if (old atlas).is_sound() { atlas.has_room_for(head) }
   head_id = atlas.add_segment(head)
   prove if (old atlas).is_sound() { atlas.has_room_for(tail) }
-  (head_id, atlas.add_segment(tail))
+  tail_id = atlas.add_segment(tail)
+  if place.side is :left { (head_id, tail_id) } else { (tail_id, head_id) }
 }
 
 // The ranges of one side, for the two routes that a segment's has been cut into.

@@ -338,7 +338,7 @@ test "an edit to a segment that has been reversed is read in the old direction" 
   var map = numbered_elm_street()
   expect ask(edit map, "REVERSE 1") == "OK 2"
   expect ask(edit map, "PLACE 1 2 left") == `OK 1 "Elm" "Ashby" 2 97 right 3,0`
-  expect ask(edit map, "SPLIT 1 40") == "OK 3 4"
+  expect ask(edit map, "SPLIT 1 40") == "OK 4 3"
   expect pieces_of(edit map, 1)
     == ["4 even:8-2 odd:7-1 40,0;0,0", "3 even:20-10 odd:19-9 100,0;40,0"]
 }

@@ -157,7 +157,7 @@ def refuse_one_house_too_many():
 def refuse_to_reverse_too_many_houses(busy):
     """The largest street's houses and one more, all on road that was once one segment."""
     clerk = Client()
-    empty, built = clerk.ok(f"SPLIT {busy} 19500")  # It has been turned round.
+    built, empty = clerk.ok(f"SPLIT {busy} 19500")
     clerk.ok(f"ASSIGN {empty} Tail Barton")
     clerk.ok(f"PLACE {empty} 0 right")
     assert clerk.ask(f"REVERSE {busy}") == ["ERR too_big"]
