@@ -689,3 +689,26 @@ test "a split's halves come in the order that the clerk saw, though the road has
     expect send("ann", "SHOW 44").contains(" 0,800;10,800 ")
   })
 }
+
+test "a run goes through a fork, unless two of its ways carry the numbers on" {
+  with_server(() => {
+    use_ids_through(45)
+    expect_replies([
+      ("ADD Plum Ashby odd:1-19 none 0,900;100,900", "OK 46"),
+      ("PLACE 46 10 left 3", `OK 3 "Plum" "Ashby" 46 10 left 11,900`),
+      ("PLACE 46 90 left 19", `OK 19 "Plum" "Ashby" 46 90 left 91,900`),
+      ("ADD Plum Ashby none none 15,900;15,950", "OK 47"),
+      ("SPLIT 46 15", "OK 48 49"),
+      ("PROPOSE 46 13 left", `OK 5 "Plum" "Ashby" 48 13 left 14,900`),
+
+      ("RANGE 47 left odd:5-9", "OK"),
+      ("PROPOSE 46 13 left", `OK 3A "Plum" "Ashby" 48 13 left 14,900`),
+      ("PLACE 46 13 left 5", "ERR unfit"),
+
+      ("RANGE 47 left odd:101-109", "OK"),
+      ("PLACE 46 13 left 5", `OK 5 "Plum" "Ashby" 48 13 left 14,900`),
+      ("SHOW 46", "48 odd:1-5 none, 49 odd:7-19 none"),
+      ("SHOW 47", "47 odd:101-109 none"),
+    ])
+  })
+}
