@@ -251,7 +251,19 @@ test "an edit to a segment that has been split goes to the right piece" {
     == ["4 odd:9-13 even:10-14 40,0;70,0", "5 odd:15-19 even:16-20 70,0;100,0"]
 }
 
-test "every house can be given its true number, however its street is split and turned" (
+// A spur or a loop of Elm at x meters. Only a loop may have numbers that carry on the main road's.
+fn random_branch(edit rng: random.Rng, x: Int) -> Text {
+  number = 1 + 2 * rng.below(20)
+  match rng.below(5) {
+    0 => "none none {x},0;{x},9"
+    1 => "none none {x},-9;{x},0"
+    2 => "odd:101-109 odd:109-101 {x},0;{x + 1},9"
+    3 => "mixed:{number}-40 even:{number + 1}-2 {x + 1},-9;{x},0"
+    else => "odd:{number}-{number} odd:{number}-{number} {x},0;{x + 2},9;{x + 3},9;{x},0"
+  }
+}
+
+test "every house can be given its true number, however its street is split, turned and forked" (
   seed: u64,
 ) {
   var rng = random.new(seed), map = Atlas()
@@ -266,8 +278,14 @@ test "every house can be given its true number, however its street is split and 
   sites = meters[..20].sorted()
   for i in order {
     while rng.below(3) == 0 {
-      if ask(edit map, "SPLIT 1 {rng.below(100)}").words().list()[..] is ["OK", near, _] {
+      at = rng.below(100)
+      if ask(edit map, "SPLIT 1 {at}").words().list()[..] is ["OK", near, _] {
         if rng.below(2) == 0 { expect ask(edit map, "REVERSE {near}").starts_with("OK") }
+      }
+
+      while rng.below(2) == 0 {
+        reply = ask(edit map, "ADD Elm Ashby {random_branch(edit rng, at)}")
+        expect reply.starts_with("OK") or reply == "ERR drawn"
       }
     }
 

@@ -70,6 +70,8 @@ fn turned_range(range: Str) -> Text {
   "{scheme}:{last}-{first}"
 }
 
+fn Road.is_loop(self) -> Bool { @corners.first() == @corners.last() }
+
 fn Road.shares_ground(self, meters: [Meter]) -> Bool {
   meters.any(meter => @meters.has(meter) or @meters.has(meter.turned()))
 }
@@ -210,14 +212,18 @@ fn Picture.run_through(self, id: Int, side: Str) -> List<(Int, Road)> {
 
 // The segments that carry on from the end of this one.
 fn Picture.follow(self, id: Int, road: Road, side: Str) -> List<(Int, Road)> {
-  ways = @roads.entry_list().flat_map(it => [(it.key, it.value), (it.key, it.value.turned())])
+  if road.is_loop() { return [] }
+  ways = @roads
+    .filter((_, other) => other.street == road.street and not other.is_loop())
+    .entry_list()
+    .flat_map(it => [(it.key, it.value), (it.key, it.value.turned())])
   var run: List<(Int, Road)> = [(id, road)]
   loop {
     back = run[run.size - 1].1.turned()
-    onward = ways.filter(
-      ((_, way)) => way.street == road.street and way.corners[0] == back.corners[0] and way != back
-    )
-    if onward.size != 1 or onward[0].0 == id or not counts_on(run + onward, side) { break }
+    onward = ways
+      .filter(((_, way)) => way.corners[0] == back.corners[0] and way != back)
+      .filter(next => counts_on(run + [next], side))
+    if onward.size != 1 or run.any(((passed, _)) => passed == onward[0].0) { break }
     run.append(onward)
   }
 
@@ -1036,9 +1042,16 @@ fn Town.draw_block(edit self) {
 
   // A side road, which may be a branch of the street, and may use up its numbers.
   expect @send("ADD {random_street(edit @rng)} odd:1-9 odd:9-1 4,0;4,-4").0.starts_with("OK")
+
+  // It may also have a spur, a road across the block and a loop, whose numbers often carry on.
+  for points in ["12,4;8,4", "4,0;4,4", "8,0;10,0;10,-2;8,-2;8,0"] {
+    if @rng.below(2) == 0 { continue }
+    ranges = List.filled_by(2, _ => "odd:{1 + 2 * @rng.below(6)}-{1 + 2 * @rng.below(6)}")
+    expect @send("ADD Elm Ashby {ranges.join(" ")} {points}").0.starts_with("OK")
+  }
 }
 
-// The town above seldom has a long run, a ring or numbers that turn back.
+// The town above seldom has a long run, a fork, a ring or numbers that turn back.
 test "the rules hold as a street of many segments fills up" (seed: u64) {
   set_time_limit(120s)
   var town = Town { rng: random.new(seed) }
