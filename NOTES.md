@@ -48,6 +48,10 @@ A *lot* is what a demolished house leaves. It counts as a house in every rule on
 - Two segments of a street may have ranges that overlap. A proposal skips the numbers in use.
 - A proposal spreads its own range's free numbers evenly between the neighbors on its segment. That
   looks at nothing across a junction, so where two ranges share 5, it may come after a 5A there.
+- At a fork, a segment that the run has already been along counts if its range would carry it on, so
+  the run ends there. From a range of one number, both higher and lower numbers carry a run on.
+- Ranges that PLACE moves may then carry on into another branch of a fork, so the next house's run
+  can differ. Rule 7 is about the segments of the run that was followed.
 - A letter goes on the lower neighbor's number, or on the only neighbor's, or with no neighbor on the
   lowest of the segment's own range. Letters run A to Z, AA and so on.
 - A range or a run of just one number goes the way that its first and last houses' letters do. With

@@ -91,15 +91,16 @@ connection closes after those last three, and after `unknown`. [NOTES.md](NOTES.
 rules and the limits on sizes.
 
 ## Numbers across a junction
-A *run* is one real side of a street, along segments that follow each other. It goes through a
-junction where just two of the street's segments end, if their ranges on that side carry on in one
-scheme and direction with no number skipped: `1-3` or `1-5`, then `5-19`. Other streets at the
-junction make no difference, nor does the way that a segment points. A segment that's a loop ends at
-its junction twice, so no run goes through there.
+A *run* is one real side of a street, along segments that follow each other. It's followed both ways
+from the new house's segment, and goes through a junction if just one other of the street's segments
+there carries it on. That segment's range on that side has to carry on in one scheme and direction
+with no number skipped: `1-3` or `1-5`, then `5-19`. If several do, the run ends there. Other streets
+at the junction make no difference, nor does the way that a segment points. A run never enters or
+leaves a segment that's a loop, but may pass one.
 
-**Rings, and numbers that turn back:** a run is followed both ways from the new house's segment, and
-ends before it would turn back or come round to that segment again. If the turn is at that segment,
-as at `5-5` between `1-3` and `3-1`, the run is that segment alone.
+**Rings, and numbers that turn back:** each way, a run ends before it would turn back, or come round
+to a segment that it has been along. If the turn is at the new house's segment, as at `5-5` between
+`1-3` and `3-1`, the run is that segment alone.
 
 - A house gets a free number from its own segment's range, if one fits.
 - Otherwise its neighbors are the nearest houses along the run. It gets the run's free number that

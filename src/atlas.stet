@@ -302,7 +302,7 @@ fn Atlas.road_at(self, line: Line, meter: Offset) -> (SegmentId, Stretch)? {
   (id, try stretch)
 }
 
-fn Atlas.piece(self, id: SegmentId) -> Piece {
+pub fn Atlas.piece(self, id: SegmentId) -> Piece {
   Piece { id, segment: @segments.get(id) else panic("an index has only ids that are in its table") }
 }
 
@@ -338,13 +338,9 @@ pub fn Atlas.segments_ending_at(self, point: Point) -> Int {
   @segments.all_by(it => it.end).under(point).count()
 }
 
-// Returns none unless segment `id` and just one other of its street end at this point.
-pub fn Atlas.only_other_piece_at(self, point: Point, street: Street, id: SegmentId) -> Piece? {
-  claim if result is some(piece) { @segment(piece.id) == piece.segment }
-
-  ids = @segments.all_with_key(it => it.end, (point, street)).limit(3).keys()
-  [other] = ids.filter(found => found != id)[..] else return none
-  @piece(other)
+// The street's segments that start or end at this point.
+pub fn Atlas.ids_at(self, point: Point, street: Street) -> List<SegmentId> {
+  @segments.all_with_key(it => it.end, (point, street)).keys()
 }
 
 pub fn Atlas.add_segment(edit self, take segment: Segment) -> SegmentId {

@@ -850,7 +850,7 @@ test "a street with no segment left is gone, and so is its spelling" {
 }
 
 test "an erased branch no longer ends a run or holds a junction, and an erased piece breaks a run" {
-  var map = elm_street_after(["SPLIT 1 40", "SPLIT 1 70", "ADD Elm Ashby none none 40,0;40,50"])
+  var map = elm_street_after(["SPLIT 1 40", "SPLIT 1 70", "ADD Elm Ashby odd:9-11 none 40,0;40,50"])
   shown = ask(edit map, "SHOW 1")
   expect build(edit map, "1 10 left 19") == "ERR unfit"
   expect ask(edit map, "ERASE 6") == "OK" and ask(edit map, "SHOW 1") == shown

@@ -3,6 +3,7 @@
 import ./atlas { Atlas, Piece }
 import ./frontage
 import ./gaps { Edge, Gap }
+import ./geometry { Point }
 import ./house_numbers { HouseNumber }
 import ./ranges { Number, Range }
 import ./refusal { Refusal }
@@ -23,27 +24,55 @@ fn Leg.outward_route(self) -> Route {
   if @runs_outward { @piece.segment.route } else { @piece.segment.route.reversed() }
 }
 
-// The leg past the junction at this one's far end, if the street has just one way on from there.
-fn Leg.next(self, atlas: Atlas) -> Leg? {
+fn Leg.far_end(self) -> Point {
+  if @runs_outward { @piece.segment.route.end() } else { @piece.segment.route.start() }
+}
+
+// The same real side of a segment that meets this leg's far end, with its house not yet looked for.
+// Returns none if that side has no range, or either segment is a loop.
+fn Leg.onto(self, take piece: Piece) -> Leg? {
+  onward = piece.segment.route
+  if @piece.segment.route.is_ring() or onward.is_ring() { return none }
+
+  runs_outward = onward.start() == @far_end()
+  side = if runs_outward == @runs_outward { @side } else { @side.other() }
+  range = try piece.segment.range(side)
+  outward_range = if runs_outward { range } else { range.reversed() }
+  Leg { piece, side, runs_outward, range: outward_range, house: none }
+}
+
+fn Leg.with_first_house(self, atlas: Atlas) -> Leg {
+  proved require @is_on(atlas)
+  claim result.is_on(atlas)
+  claim if atlas.is_sound() { result.has_first_house(atlas) }
+
+  proof if atlas.is_sound() { atlas.side_is_in_order(@piece, @side) }
+  route = @piece.segment.route
+  if @runs_outward {
+    Leg { ..self, house: frontage.first_house(atlas, route, @side) }
+  } else {
+    Leg { ..self, house: frontage.last_house(atlas, route, @side) }
+  }
+}
+
+// A way out of a junction, with the range that a run would have along it.
+data Exit { id: SegmentId, range: Range }
+
+// They include the way back, so they're the same for each leg of a reach that ends there.
+fn Leg.exits(self, atlas: Atlas) -> List<Exit> {
+  atlas.ids_at(@far_end(), @piece.segment.street)
+    .filter_map(id => @onto(atlas.piece(id)).map(leg => Exit { id, range: leg.range }))
+}
+
+// The leg past the junction at this one's far end, if just one other segment carries `numbers` on.
+fn Leg.next(self, atlas: Atlas, exits: [Exit], numbers: Range) -> Leg? {
   claim if result is some(leg) { leg.is_on(atlas) }
   claim if result is some(leg) and atlas.is_sound() { leg.has_first_house(atlas) }
 
-  Segment { street, route, .. } = @piece.segment
-  junction = if @runs_outward { route.end() } else { route.start() }
-  piece = try atlas.only_other_piece_at(junction, street, @piece.id)
-  onward = piece.segment.route
-  if route.is_ring() or onward.is_ring() { return none }
-
-  runs_outward = onward.start() == junction
-  side = if runs_outward == @runs_outward { @side } else { @side.other() }
-  range = try piece.segment.range(side)
-  proof if atlas.is_sound() { atlas.side_is_in_order(piece, side) }
-  if runs_outward {
-    Leg { piece, side, runs_outward, range, house: frontage.first_house(atlas, onward, side) }
-  } else {
-    house = frontage.last_house(atlas, onward, side)
-    Leg { piece, side, runs_outward, range: range.reversed(), house }
-  }
+  onward =
+    exits.filter(exit => exit.id != @piece.id and numbers.carried_on_by(exit.range) is not none)
+  [only] = onward[..] else return none
+  (try @onto(atlas.piece(only.id))).with_first_house(atlas)
 }
 
 // What's left of its range once the house's own has grown toward it. It keeps the new house's
@@ -89,11 +118,16 @@ fn follow(atlas: Atlas, own: Leg) -> Reach {
   claim result.own == own and result.is_on(atlas) and result.carries_on()
 
   var reach = Reach(own), seen = Set.of([own.piece.id])
+
+  // A run may come back hundreds of times to a junction of hundreds of segments.
+  var junctions = Map<Point, List<Exit>>()
   while reach.neighbor is none or reach.neighbor?.number == reach.numbers.last {
     invariant reach.own == own and reach.is_on(atlas) and reach.carries_on()
     invariant seen.has(own.piece.id) and every leg in reach.legs { seen.has(leg.piece.id) }
 
-    leg = (reach.legs.last() else own).next(atlas) else break
+    last = reach.legs.last() else own
+    exits = junctions.get_or_insert_by(last.far_end(), () => last.exits(atlas))
+    leg = last.next(atlas, exits, reach.numbers) else break
     numbers = reach.numbers.carried_on_by(leg.range) else break
     if not seen.add(leg.piece.id) { break }
     reach.numbers = numbers

@@ -63,19 +63,64 @@ test "a run ends where the numbers don't carry on" {
   expect build(edit map, "1 5 left 9") == "ERR unfit"
 }
 
-test "a run ends where its street ends, branches or meets a loop" {
+test "a run ends where its street ends, or goes on only as a loop" {
   var map = street_of(["1-5"])
-  for road in each(
-    ["Oak Ashby odd:7-19 none 10,0;20,0"],
-    ["Elm Barton odd:7-19 none 10,0;20,0"],
-    ["Elm Ashby odd:7-19 none 10,0;20,0", "Elm Ashby none none 10,9;10,0"],
-    ["Elm Ashby odd:7-19 none 10,0;20,0;20,9;10,0"],
-  )[..] {
-    expect ask(edit map, "ADD {road}").starts_with("OK")
-  }
-
+  road = each(
+    "Oak Ashby odd:7-19 none 10,0;20,0",
+    "Elm Barton odd:7-19 none 10,0;20,0",
+    "Elm Ashby odd:7-19 none 10,0;20,0;20,9;10,0",
+  )
+  expect ask(edit map, "ADD {road}") == "OK 2"
   expect build(edit map, "1 5 left 7") == "ERR unfit"
   expect build(edit map, "2 5 left 5") == "ERR unfit"
+}
+
+test "a run passes a branch or a loop that doesn't carry it on, and leaves its range alone" {
+  var map = street_of(["1-5", "7-19"])
+  branch = each(
+    "Elm Ashby none none 10,9;10,0",
+    "Elm Ashby none odd:7-9 10,0;10,9",
+    "Elm Ashby odd:9-7 none 10,9;10,0",
+    "Elm Ashby odd:9-11 none 10,0;10,9",
+    "Elm Ashby odd:5-1 none 10,0;10,9",
+    "Elm Ashby mixed:6-9 none 10,0;10,9",
+    "Elm Ashby odd:7-9 odd:9-7 10,0;10,9;15,9;10,0",
+    "Oak Ashby odd:7-9 none 10,0;10,9",
+  )
+  expect ask(edit map, "ADD {branch}") == "OK 3"
+  shown = ask(edit map, "SHOW 3")
+  (id, number, ranges) = each((1, "7", "1-7 9-19"), (2, "5", "1-3 5-19"))
+  expect build(edit map, "{id} 5 left {number}") == number
+  expect ranges_on(edit map, 2) == ranges and ask(edit map, "SHOW 3") == shown
+}
+
+test "a run ends where two segments carry it on, but comes back through there from either" {
+  var map = street_of(["1-5", "7-19"])
+  (branch, side) = each(("odd:7-9 none 10,0;10,9", "left"), ("none odd:9-5 10,9;10,0", "right"))
+  expect ask(edit map, "ADD Elm Ashby {branch}") == "OK 3"
+  expect build(edit map, "1 5 left 7") == "ERR unfit"
+  expect build(edit map, each("2 5 left 3", "3 5 {side} 3")) == "3"
+}
+
+test "a range of one number leaves a fork in the direction that its run has been counting" {
+  var map = street_of(["1-3", "5-5", "7-9"])
+  expect ask(edit map, "ADD Elm Ashby odd:3-1 none 20,0;20,9") == "OK 4"
+  expect build(edit map, "2 5 left 7") == "ERR unfit"  // From here, either could carry it on.
+  expect build(edit map, "1 5 left 7") == "7"
+  expect ranges_on(edit map, 4) == "1-7 7-7 9-9 3-1"
+}
+
+test "a run can come through a junction twice, but not along a segment twice" {
+  var map = street_of(["1-1", "3-3", "5-11"])
+  expect ask(edit map, "ADD Elm Ashby odd:13-15 none 30,0;25,5;20,0") == "OK 4"
+  (has_way_on, has_way_back) = (each(false, true), each(false, true))
+  if has_way_on {
+    expect ask(edit map, "ADD Elm Ashby odd:17-19 none 20,0;20,-9") == "OK 5"
+  }
+
+  if has_way_back { expect ask(edit map, "RANGE 2 right odd:19-17") == "OK" }
+  expect build(edit map, "{each(1, 2)} 5 left 17")
+    == if has_way_on and not has_way_back { "17" } else { "ERR unfit" }
 }
 
 test "where numbers turn back, the segment at the turn lends its number, and can't borrow" {

@@ -1,6 +1,7 @@
 #!/usr/bin/env python3
 """Tries the built server with an older map, many clerks at once, a kill, the largest street, the
-longest run, the most widely shared range, the largest erasure and too many clients.
+longest run, the busiest junction, the most widely shared range, the largest erasure and too many
+clients.
 
 The test runner starts this in an empty folder, and sets PROGRAM and PORT.
 """
@@ -181,6 +182,20 @@ def move_the_longest_run():
     assert clerk.ok(f"PLACE {ids[-1]} 9 left")[0] == "9000A"
 
 
+def cross_the_busiest_junction():
+    """1,000 segments of 200 points all end at one junction, and one run goes out and back along them."""
+    def road(i):
+        bends = [f"{1000 * (i // 2) + x},{-5001 - i % 2}" for x in range(198)]
+        points = ["0,-5000", *bends, f"{1000 * (i // 2) + 198},-5003"]
+        return ";".join(reversed(points) if i % 2 else points)
+
+    clerk = Client()
+    ids = [clerk.ok(f"ADD Hub Ashby mixed:{9 * i + 1}-{9 * i + 9} none {road(i)}")[0] for i in range(1000)]
+    assert clerk.ask(f"PLACE {ids[0]} 0 left 9001") == ["ERR unfit"]
+    clerk.ok(f"PLACE {ids[0]} 0 left 9000")
+    assert clerk.ask(f"SHOW {ids[-1]}")[0].split()[4] == "mixed:9000-9000"
+
+
 def share_the_widest_range():
     """A road of 200 points is in 1,000 segments, with 10,000 houses on one side and none on the other."""
     clerk = Client()
@@ -285,6 +300,7 @@ with running_server():
     refuse_one_house_too_many()
     refuse_to_reverse_too_many_houses(busy)
     move_the_longest_run()
+    cross_the_busiest_junction()
     share_the_widest_range()
     erase_the_most_pieces()
     before_kill = Client().ask(f"VIEW {WHOLE_MAP}")
