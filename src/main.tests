@@ -712,3 +712,35 @@ test "a run goes through a fork, unless two of its ways carry the numbers on" {
     ])
   })
 }
+
+test "a piece that has been split again or joined can't be drawn over until none of it is left" {
+  with_server(() => {
+    use_ids_through(49)
+    add_sloe = "ADD Sloe Ashby none none"
+    draw_over = "{add_sloe} 40,1000;100,1000"
+    expect_replies([
+      ("{add_sloe} 0,1000;100,1000", "OK 50"),
+      ("SPLIT 50 40", "OK 51 52"),
+      ("SPLIT 52 30", "OK 53 54"),
+      (draw_over, "ERR drawn"),
+      ("ERASE 54", "OK"),
+      (draw_over, "ERR drawn"),
+      ("JOIN 51 53", "OK 55"),
+      ("{add_sloe} 40,1000;0,1000", "ERR drawn"),
+      ("{add_sloe} 0,1000;30,1000", "OK 56"),
+    ])
+
+    power_loss()
+    start([])
+    expect_replies(
+      [
+        (draw_over, "ERR drawn"),
+        ("SPLIT 55 40", "OK 57 58"),
+        ("ERASE 58", "OK"),
+        (draw_over, "OK 59"),
+        ("SHOW 52", "ERR missing"),
+      ],
+      "bo",
+    )
+  })
+}
