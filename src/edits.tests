@@ -47,6 +47,47 @@ test "a road can't be drawn over such a piece once it's inside a longer segment"
   expect ask(edit map, "ADD Oak Ashby none none {each("0,0;40,0", "40,0;100,0")}") == "ERR drawn"
 }
 
+// Each two consecutive points of each segment on the map, both ways round, as ADD would take them.
+fn legs_on(edit map: Atlas) -> List<Text> {
+  var legs = List<Text>()
+  for line in ask(edit map, "VIEW 0,0 99,99").lines() {
+    ["SEGMENT", .., route, _] = line.words().list()[..] else continue
+    points = route.split(';').list()
+    for i in 1..points.size {
+      (from, to) = (points[i - 1], points[i])
+      if from != to { legs.append(["{from};{to}", "{to};{from}"]) }
+    }
+  }
+
+  legs
+}
+
+// These roads slant and overlap, which those in model.tests can't.
+test "whatever was once on the map stays drawn until it's erased, and then isn't" (seed: u64) {
+  var rng = random.new(seed), map = Atlas(), legs = Set<Text>(), last_id = 1
+  for _ in 0..30 {
+    (id, other) = (1 + rng.below(last_id), 1 + rng.below(last_id))
+    corners = List.filled_by(2 + rng.below(2), _ => "{3 * rng.below(3)},{4 * rng.below(3)}")
+    reply = ask(edit map, match rng.below(6) {
+      0 => "ADD Elm Ashby none none {corners.join(";")}"
+      1 => "REVERSE {id}"
+      2 | 3 => "JOIN {id} {other}"
+      else => "SPLIT {id} {1 + rng.below(6)}"
+    })
+
+    last_id = max(last_id, reply.words().filter_map(word => word.to_int()).max() else 0)
+    legs.extend(legs_on(edit map))
+    for leg in legs {
+      expect ask(edit map, "ADD Oak Ashby none none {leg}") == "ERR drawn"
+    }
+  }
+
+  for id in 1..=last_id { _ = ask(edit map, "ERASE {id}") }
+  for leg in legs {
+    expect reply_to(map, "ADD Oak Ashby none none {leg}").starts_with("OK")
+  }
+}
+
 test "a segment has at most 200 points, and a street at most 1,000 segments" {
   var map = Atlas()
   points = List.filled_by(201, i => "{i},-1")

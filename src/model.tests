@@ -688,9 +688,8 @@ type Town {
   rng: random.Rng,
   map: Atlas = Atlas(),
   picture: Picture = Picture {},
-  known: Map<Int, Road> = Map(),      // every segment that there has ever been
-  lost: Set<(Int, Meter)> = Set(),    // the meters of those that have been erased
-  drawn: Map<(Xy, Xy), Int> = Map(),  // the legs of each road that was added, with its id
+  known: Map<Int, Road> = Map(),    // every segment that there has ever been
+  lost: Set<(Int, Meter)> = Set(),  // the meters of those that have been erased
   subscriber: Picture = Picture {},
   seen: Int = 0,
 }
@@ -777,11 +776,7 @@ fn Town.add_at_random(edit self, near: Road) -> Text {
   }
 
   legs = legs_of(corners)
-  is_drawn = Set.of(legs).size < legs.size
-    or legs.any(
-      leg => @has_any_left_of(leg)
-        or @picture.roads.any((_, road) => legs_of(road.corners).has(leg))
-    )
+  is_drawn = Set.of(legs).size < legs.size or legs.any(leg => @has_any_left_of(leg))
 
   // The server takes a road that partly overlaps another, but this picture couldn't tell the two
   // apart.
@@ -794,15 +789,17 @@ fn Town.add_at_random(edit self, near: Road) -> Text {
     expect reply == "ERR drawn"
   } else {
     expect @picture.road(int(reply.trim_prefix("OK "))).corners == corners
-    for leg in legs { @drawn[leg] = int(reply.trim_prefix("OK ")) }
   }
 
   reply
 }
 
+// Whether any segment has ever had this leg, and hasn't lost all of its road there.
 fn Town.has_any_left_of(self, leg: (Xy, Xy)) -> Bool {
-  @drawn.get(leg) is some(id)
-    and meters_through([leg.0, leg.1]).any(meter => not @has_lost(id, meter))
+  meters = meters_through([leg.0, leg.1])
+  @known.any(
+    (id, road) => legs_of(road.corners).has(leg) and meters.any(meter => not @has_lost(id, meter))
+  )
 }
 
 // Usually one whose end meets this road's, since most joins would otherwise be refused as apart.
@@ -972,8 +969,6 @@ fn is_watched(point: Xy) -> Bool { 2 <= point.0 <= 9 and -3 <= point.1 <= 8 }
 fn run_clerks(seed: u64, edits: Int) -> Set<Text> {
   var town = Town { rng: random.new(seed) }, outcomes = Set<Text>()
   _ = town.send("ADD Elm Ashby odd:1-9 even:2-8 0,0;6,0;6,6")
-  for leg in legs_of(town.picture.road(1).corners) { town.drawn[leg] = 1 }
-
   for _ in 0..edits {
     verb = verbs[town.rng.below(verbs.size)]
     reply = town.edit_at_random(verb)
