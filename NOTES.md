@@ -26,6 +26,7 @@ A *lot* is what a demolished house leaves. It counts as a house in every rule on
 11. A subscriber's copy has just what VIEW would list, after an ERASE as after any other change.
 12. A road that's drawn again is new road, and no older id leads to it.
 13. The second id from SPLIT has the road that begins at my distance, whatever others have done.
+14. Splitting, joining or reversing never lets me draw a road that was `drawn` before.
 
 ## Other rules
 - A full address is a town, a street, a number and its letter. Names that differ only in case, by
@@ -39,9 +40,7 @@ A *lot* is what a demolished house leaves. It counts as a house in every rule on
 - A name has up to 120 bytes, single spaces between its words, and no quotes or invisible characters.
 - One meter of one side has at most one house, so a PLACE that's sent twice adds one.
 - REMOVE and DEMOLISH get `ERR no_house` at an empty place, even on a side with no range.
-- A road can't be drawn twice between the same two points, whether the first was drawn that way or a
-  split left it there. Roads that cross or overlap in any other way aren't noticed, even if a later
-  split gives them the same ends. ADD makes no junction in another segment.
+- A split may give two overlapping roads the same ends. ADD makes no junction in another segment.
 - SPLIT goes by the meter that begins at its distance. So where an id's erased road begins it gets
   `ERR missing`, even at 0, and where the road that's left begins again it gets `ERR junction`.
 - A distance past an id's end gets `ERR off_end` while any of its road is left, even if that end isn't.

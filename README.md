@@ -61,6 +61,8 @@ A request is one line of UTF-8. Its reply is any lines of data, and then `OK …
   whose apostrophes you type.
 - A point is `x,y` in whole meters, and `points` has `;` between them.
 - A range is `odd:1-99`, `even:98-2`, `mixed:1-20` or `none`, from the segment's start to its end.
+- ADD gets `ERR drawn` if two of its consecutive points were ever consecutive points of a segment,
+  either way round, and any of that segment's road between them is left.
 - A house stands beside one meter of a segment. `at` counts those from 0, and `side` is `left` or
   `right`, facing from the start to the end.
 - A *lot* keeps a demolished house's place and number, and counts as a house in every rule. PLACE
@@ -146,8 +148,8 @@ so do JOIN, REVERSE, ASSIGN, RANGE and ERASE of that id.
 - A segment is in one town, even on a border.
 - Letters may be out of order. Nothing sorts between 5 and 5A, and nobody is renumbered, so a house
   between them becomes 5B.
-- Overlapping roads are accepted. `0,0;40,0` can be drawn along an unsplit `0,0;100,0`, and each can
-  have a house at one place.
+- Overlaps that aren't `drawn` are accepted. `0,0;40,0` can be drawn along a `0,0;100,0` that never
+  had that piece, and each can have a house at one place.
 - Turkish and Greek capitals, and look-alike letters, make different names. `Işık` and `IŞIK` are two
   streets, and so are `Οδός` and `ΟΔΟΣ`, so each can have a house 1.
 - RENAME means the street that has the name now. If others have since renamed Elm, and given that

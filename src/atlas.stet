@@ -52,7 +52,7 @@ SegmentIndexes is store.Indexes<SegmentId, Segment> {
       }
 
       @stretch.add_unique((stretch.line, stretch.low()))
-      if stretch.length() < stretch.line.length() { @cut_stretch.add(stretch.ends()) }
+      if stretch.is_cut() { @cut_stretch.add(stretch.ends()) }
       if stretch.low() > 0 { @cut_line.add(stretch.line) }
     }
   }
@@ -60,6 +60,24 @@ SegmentIndexes is store.Indexes<SegmentId, Segment> {
 
 spec fn SegmentIndexes.has_line(self, line: Line) -> Bool {
   @stretch.has((line, 0)) or @cut_line.has(line)
+}
+
+// A stretch that's only a part of its line, after its two ends.
+type Cut = (Point, Point, Stretch)
+
+fn cuts_of(route: Route) -> List<Cut> {
+  route.stretches.filter(stretch => stretch.is_cut()).map(stretch => {
+    (start, end) = stretch.ends()
+    (start, end, stretch)
+  })
+}
+
+data RetiredIndexes { cut: store.Index<Cut> }
+
+RetiredIndexes is store.Indexes<SegmentId, Route> {
+  fn add_keys(edit self, _id: SegmentId, route: Route) {
+    for cut in cuts_of(route) { @cut.add(cut) }
+  }
 }
 
 // A demolished house is a *lot*. It stays in the table, so it counts as a house in every rule.
@@ -84,7 +102,7 @@ HouseIndexes is store.Indexes<Spot, House> {
 pub type Atlas {
   last_id: Int = 0,
   segments: store.Table<SegmentId, Segment, store.InMemory, SegmentIndexes> = store.Table(),
-  retired: store.Table<SegmentId, Route> = store.Table(),
+  retired: store.Table<SegmentId, Route, store.InMemory, RetiredIndexes> = store.Table(),
   houses: store.Table<Spot, House, store.InMemory, HouseIndexes> = store.Table(),
 
   // A line is *cleared* when the last of its road is erased. This has what `last_id` was then.
@@ -306,8 +324,7 @@ pub fn Atlas.piece(self, id: SegmentId) -> Piece {
   Piece { id, segment: @segments.get(id) else panic("an index has only ids that are in its table") }
 }
 
-// Whether any is left of a road that was drawn between this line's points, or a split has left one
-// between them.
+// Whether any road is left that a segment has ever had straight between this line's points.
 pub fn Atlas.has_road_on(self, line: Line) -> Bool {
   claim if not result {
     every spot: Spot {
@@ -315,7 +332,24 @@ pub fn Atlas.has_road_on(self, line: Line) -> Bool {
     }
   }
 
-  @has_any_of(line) or @segments.count_by(it => it.cut_stretch, (line.start, line.end)) > 0
+  @has_any_of(line)
+    or @segments.count_by(it => it.cut_stretch, (line.start, line.end)) > 0
+    or @has_retired_cut_between(line.start, line.end)
+}
+
+// Any number of ids may have had one cut. This asks only the newest, since an older one can't have
+// more of that road left.
+fn Atlas.has_retired_cut_between(self, start: Point, end: Point) -> Bool {
+  var tried: Cut? = none
+  loop {
+    untried = @retired.all_by(it => it.cut).under((start, end)).before(tried)
+    (id, route) = untried.reversed().limit(1).to_list().first() else return false
+    cuts = cuts_of(route).filter(it => (it.0, it.1) == (start, end))
+    cut = cuts.filter(it => not (tried is some(last) and it >= last)).max()
+      else panic("the index has only the route's own cuts")
+    if not @ids_along(id, cut.2).is_empty() { return true }
+    tried = cut
+  }
 }
 
 fn Atlas.has_any_of(self, line: Line) -> Bool {

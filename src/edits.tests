@@ -883,6 +883,51 @@ test "each drawing of a line has its own ids, though a segment has both old and 
   expect build(edit map, "1 49 left 1") == "1" and build(edit map, "6 0 left 3") == "3"
 }
 
+test "a road that's drawn again has only the pieces that it has been split into itself" {
+  var map = elm_street_after(["SPLIT 1 40", "ERASE 1", "ADD Elm Ashby none none 0,0;100,0"])
+  draw_over = "ADD Oak Ashby none none 40,0;100,0"
+  expect reply_to(map, draw_over) == "OK 5"
+  if each(false, true) { expect ask(edit map, "REVERSE 4") == "OK 5" }
+  halves = ask(edit map, "SPLIT 4 40").trim_prefix("OK ")
+  expect ask(edit map, "JOIN {halves}").starts_with("OK")
+  expect ask(edit map, draw_over) == "ERR drawn"
+}
+
+test "where overlapping roads had pieces with the same ends, each keeps those ends drawn" {
+  var map = Atlas(), pieces = List<Text>()
+  for west in [0, 10, 20] {
+    id = ask(edit map, "ADD Elm Ashby none none {west},0;100,0").trim_prefix("OK ")
+    pieces.push(ask(edit map, "SPLIT {id} {40 - west}").words().list()[2])
+    expect ask(edit map, "SPLIT {id} 60").starts_with("OK")
+  }
+
+  first = each(0..3)
+  for i in 0..3 {
+    expect ask(edit map, "ADD Oak Ashby none none 40,0;100,0") == "ERR drawn"
+    expect ask(edit map, "ERASE {pieces[(first + i) % 3]}") == "OK"
+  }
+
+  expect ask(edit map, "ADD Oak Ashby none none 40,0;100,0") == "OK 16"
+}
+
+test "a segment that went twice between two points keeps them drawn while either way is left" {
+  var map = elm_street_after([
+    "ADD Elm Ashby none none 100,0;10,0",
+    "SPLIT 1 40",
+    "SPLIT 2 60",
+    "JOIN 4 5",
+    "SPLIT 7 30",
+    "SPLIT 7 90",
+    "SPLIT 7 60",
+  ])
+  for id in each([4, 5], [5, 4]) {
+    expect ask(edit map, "ADD Oak Ashby none none 40,0;100,0") == "ERR drawn"
+    expect ask(edit map, "ERASE {id}") == "OK"
+  }
+
+  expect ask(edit map, "ADD Oak Ashby none none 40,0;100,0") == "OK 14"
+}
+
 test "a street with no segment left is gone, and so is its spelling" {
   var map = elm_street_after(["ERASE 1"])
   expect ask(edit map, "RENAME Elm Ashby Oak") == "ERR missing"

@@ -19,12 +19,14 @@ pub fn Spot.point(self) -> Point { @line.middle_of_meter(@meter) }
 
 // A part of a line. It runs against the line if `from` is the greater offset.
 pub data Stretch { line: Line, from: Offset, to: Offset } where from != to
+pub Stretch is Ordered
 
 pub fn Stretch.low(self) -> Offset { min(@from, @to) }
 pub fn Stretch.high(self) -> Offset { max(@from, @to) }
 pub fn Stretch.length(self) -> Int { @high() - @low() }
 
 pub fn Stretch.is_forward(self) -> Bool { @from < @to }
+pub fn Stretch.is_cut(self) -> Bool { @length() < @line.length() }
 
 // The lesser point comes first, as in a line.
 pub fn Stretch.ends(self) -> (Point, Point) {

@@ -3,6 +3,7 @@
 part of atlas
 
 type Segments = store.Table<SegmentId, Segment, store.InMemory, SegmentIndexes>
+type Retired = store.Table<SegmentId, Route, store.InMemory, RetiredIndexes>
 type Houses = store.Table<Spot, House, store.InMemory, HouseIndexes>
 
 pub spec fn Atlas.is_sound(self) -> Bool {
@@ -23,11 +24,7 @@ pub proof fn new_map_is_sound() { claim Atlas().is_sound() }
 
 // ## Ids
 
-spec fn has_issued_each_id(
-  segments: Segments,
-  retired: store.Table<SegmentId, Route>,
-  last_id: Int,
-) -> Bool {
+spec fn has_issued_each_id(segments: Segments, retired: Retired, last_id: Int) -> Bool {
   opaque
   every id: SegmentId {
     if segments.row(id) is not none or retired.row(id) is not none { Int(id) <= last_id }

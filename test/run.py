@@ -1,5 +1,5 @@
 #!/usr/bin/env python3
-"""Tries the built server with an older map, many clerks at once, a kill, the largest street, the
+"""Tries the built server with older maps, many clerks at once, a kill, the largest street, the
 longest run, the busiest junction, the most widely shared range, the largest erasure and too many
 clients.
 
@@ -259,11 +259,14 @@ def turn_away_one_client_too_many():
     assert all(client.read_until("END")[0].startswith("CHANGE") for client in subscribers)
 
 
+def unpack(name, folder):
+    with tarfile.open(os.path.join(os.path.dirname(__file__), "data", name)) as archive:
+        archive.extractall(folder)
+
+
 def open_an_older_map():
     """An older build saved John's Way with house 1, and John’s Way with houses 1 and 3."""
-    saved = os.path.join(os.path.dirname(__file__), "data", "both_apostrophes.tar.gz")
-    with tarfile.open(saved) as archive:
-        archive.extractall("older")
+    unpack("both_apostrophes.tar.gz", "older")
 
     def addresses():
         lines = Client().ask(f"VIEW {WHOLE_MAP}")
@@ -290,7 +293,26 @@ def open_an_older_map():
         assert Client().ask("SHOW 1") == ["ERR missing"]
 
 
+def open_a_doubled_road():
+    """An older build saved 6 and 7 on 40,0;100,0, each with a house. It had split 0,0;40,0 in two."""
+    unpack("doubled_road.tar.gz", "doubled")
+    with running_server(data="doubled/data"):
+        clerk = Client()
+        assert clerk.ask("VIEW 41,0 100,0") == [
+            'SEGMENT 6 "Elm" "Ashby" odd:9-19 none 40,0;100,0 60',
+            'HOUSE 11 "Elm" "Ashby" 6 10 left 51,0',
+            'SEGMENT 7 "Elm" "Ashby" odd:9-19 none 40,0;100,0 60',
+            'HOUSE 9 "Elm" "Ashby" 7 10 left 51,0',
+            "OK 8",
+        ]
+        assert clerk.ask("ADD Elm Ashby none none 0,0;40,0") == ["ERR drawn"]
+        for request in ["REVERSE 7", "SPLIT 7 30", "REMOVE 6 10 left 11", "ERASE 6"]:
+            clerk.ok(request)
+        assert clerk.ask("ADD Elm Ashby none none 40,0;100,0") == ["ERR drawn"]
+
+
 open_an_older_map()
+open_a_doubled_road()
 
 with running_server():
     crowd_one_street()
