@@ -2,64 +2,14 @@
 """Tries the built server with older maps, many clerks at once, a kill, the largest street, the
 longest run, the busiest junction, the most widely shared range, the largest erasure and too many
 clients.
-
-The test runner starts this in an empty folder, and sets PROGRAM and PORT.
 """
 import os
 import resource
-import socket
-import subprocess
 import tarfile
-from concurrent.futures import ThreadPoolExecutor
-from contextlib import contextmanager
 
-PORT = int(os.environ["PORT"])
+from harness import Client, run_at_once, running_server
+
 WHOLE_MAP = "-100000000,-100000000 100000000,100000000"
-
-
-@contextmanager
-def running_server(before_start=None, data="data"):
-    command = [os.environ["PROGRAM"], "--listen", f"127.0.0.1:{PORT}", "--data", data]
-    server = subprocess.Popen(command, stdout=subprocess.PIPE, preexec_fn=before_start)
-    try:
-        assert server.stdout.readline().startswith(b"listening")
-        yield server
-    finally:
-        server.kill()
-        server.wait()
-
-
-class Client:
-    def __init__(self):
-        self.socket = socket.create_connection(("127.0.0.1", PORT), timeout=120)
-        self.input = self.socket.makefile(encoding="utf-8")
-
-    def read_until(self, *last_words):
-        lines = []
-        while not lines or lines[-1].split()[0] not in last_words:
-            lines.append(self.input.readline().rstrip())
-        return lines
-
-    def ask(self, request):
-        self.socket.sendall(f"{request}\n".encode())
-        return self.read_until("OK", "ERR")
-
-    def ok(self, request):
-        """Returns the words after OK."""
-        status, *words = self.ask(request)[-1].split()
-        assert status == "OK", (request[:80], words)
-        return words
-
-
-def run_at_once(requests, clerks=50):
-    """Shares the requests among the clerks, and expects each to be accepted."""
-    def work(first):
-        clerk = Client()
-        for request in requests[first::clerks]:
-            clerk.ok(request)
-
-    with ThreadPoolExecutor(clerks) as pool:
-        list(pool.map(work, range(clerks)))
 
 
 def houses(lines):
