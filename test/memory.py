@@ -1,5 +1,7 @@
 #!/usr/bin/env python3
 """Checks that edits which add no house or id never use up the built server's memory."""
+from concurrent.futures import ThreadPoolExecutor
+
 from harness import Client, run_at_once, running_server
 
 
@@ -22,8 +24,64 @@ def assign_it_over_and_over():
         assert subscriber.read_until("END")[0] == f"CHANGE {9002 + n}"
 
 
-for memory, check in [
-    ("128M", assign_it_over_and_over),
-]:
-    with running_server(data=check.__name__, memory=memory):
+def winding_road(y):
+    return ";".join(f"{100 * i},{y + i % 2}" for i in range(200))
+
+
+def repeat_each_edit():
+    """Twenty clerks make each edit that adds no house or id, over and over, and then the others."""
+    def work(n):
+        clerk = Client()
+        street, town = long_names(n).split()
+        [road] = clerk.ok(f"ADD {street} {town} odd:1-9 none {winding_road(5 * n)}")
+        clerk.ok(f"PLACE {road} 0 left 1")
+        for there_and_back in [
+            [f"DEMOLISH {road} 0 left 1", f"PLACE {road} 0 left"],
+            [f"REMOVE {road} 0 left 1", f"PLACE {road} 0 left 1"],
+            [f"RANGE {road} left odd:1-11", f"RANGE {road} left odd:1-9"],
+            [f"RENAME {street} {town} Oak", f"ASSIGN {road} {street} {town}"],
+        ]:
+            for request in there_and_back * 250:
+                clerk.ok(request)
+        near, far = clerk.ok(f"SPLIT {road} 40")
+        clerk.ok(f"REVERSE {near}")
+        clerk.ok(f"JOIN {near} {far}")
+
+    with ThreadPoolExecutor(20) as pool:
+        list(pool.map(work, range(20)))
+
+
+def fill_the_memory():
+    clerk = Client()
+    for n in range(1, 20_000):
+        if (reply := clerk.ask(f"ADD Fill{n} Ashby none none {winding_road(-5 * n)}")) != [f"OK {n}"]:
+            break
+    assert reply == ["ERR unsaved"]
+
+
+def assign_past_a_stalled_subscriber():
+    """Each change is megabytes, and clerks make them at once. Only a subscriber who lags is reset."""
+    build_a_crowded_street()
+    prompt, stalled = Client(), Client()
+    prompt.ok("WATCH 0,0 5,0")
+    stalled.ok("WATCH 0,0 9000,0")
+    with ThreadPoolExecutor(1) as pool:
+        heard = pool.submit(lambda: [prompt.read_until("END")[0] for _ in range(40)])
+        run_at_once([f"ASSIGN 1 {long_names(n)}" for n in range(40)], clerks=4)
+        assert heard.result() == [f"CHANGE {9002 + n}" for n in range(40)]
+
+    while (news := stalled.read_until("END"))[0].startswith("CHANGE"):
+        pass
+    assert news == ["RESET 9041", *Client().ask("VIEW 0,0 9000,0")[:-1], "END"]
+
+
+for check in [assign_it_over_and_over, assign_past_a_stalled_subscriber]:
+    with running_server(data=check.__name__, memory="128M"):
         check()
+
+# This map leaves only a few megabytes free.
+with running_server(data="full", memory="32M"):
+    fill_the_memory()
+
+with running_server(data="full", memory="36M"):
+    repeat_each_edit()
