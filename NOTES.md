@@ -27,6 +27,8 @@ A *lot* is what a demolished house leaves. It counts as a house in every rule on
 12. A road that's drawn again is new road, and no older id leads to it.
 13. The second id from SPLIT has the road that begins at my distance, whatever others have done.
 14. Splitting, joining or reversing never lets me draw a road that was `drawn` before.
+15. Past edits that added no house or id, however many, never use up the memory that my next one
+    needs.
 
 ## Other rules
 - A full address is a town, a street, a number and its letter. Names that differ only in case, by
@@ -77,5 +79,8 @@ A *lot* is what a demolished house leaves. It counts as a house in every rule on
 - A connection watches one rectangle, and another WATCH replaces it. One that isn't watching is
   closed after an hour of silence. Any that stops reading a message for a minute, or takes ten
   minutes over one, is closed too.
+- A subscriber may get RESET once the news behind its next change takes over an eighth of the memory
+  that edits have left, but at least 256 KB and at most 32 MB. Changes elsewhere on the map count.
+  Waiting for its own edit's reply never costs it a change.
 - Limits: coordinates of ±100,000,000, numbers from 1 to 999,999, 200 points in a segment, 1,000
   segments and 10,000 houses in a street or in one REVERSE, and 8,192 bytes in a request.

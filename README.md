@@ -84,7 +84,8 @@ A subscriber gets `CHANGE version`, the lines of that change that touch its rect
 always between replies. To keep a copy, let `SEGMENT` replace the segment with its id, `HOUSE` or `LOT`
 replace what's at its id, `at` and side, `REMOVED` remove what's there, and `GONE` remove a segment
 with its houses and lots. One that falls far behind gets `RESET version`, the whole rectangle and
-`END`, and should drop its old copy.
+`END`, and should drop its old copy. That comes sooner when memory is short, but one that keeps up gets
+every change.
 
 An edit gets `OK` once it's on disk. [src/refusal.stet](src/refusal.stet) explains each word that
 refuses a request. There are also `unsaved` (the disk or memory is full or failing, and nothing
@@ -164,8 +165,8 @@ redirected by going from its route to the ground, and from there to the segment 
 
 - **geometry, routes, grid, segments, ranges, gaps, house_numbers** and **streets** are plain values.
 - **atlas** has the stored tables, **frontage** finds the houses along a segment, **runs** follows a
-  side across junctions, **edits** changes the map, and **feed** keeps the latest changes for
-  subscribers.
+  side across junctions, **edits** changes the map, and **feed** keeps each change until
+  **bookmarks** shows that no subscriber needs it.
 - **soundness** says what's true of the whole map, and **lemmas** has the steps of those proofs.
 - **requests** and **replies** are the protocol, and **talk** handles a connection.
 

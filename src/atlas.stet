@@ -178,6 +178,12 @@ pub fn Atlas.publish_changes(edit self, before: Atlas) {
   @feed.publish(gone + news)
 }
 
+pub fn Atlas.drop_news_through(edit self, version: Int) {
+  claim identical(self, Atlas { ..old self, feed: @feed })
+
+  @feed.drop_through(version)
+}
+
 // ## Segments
 
 // A segment that's on the map now.

@@ -38,9 +38,10 @@ test "a subscriber whose news has been dropped gets its rectangle afresh, and no
   var map = elm_street()
   for house in ["1 10 left 3", "1 70 right 14"] { _ = build(edit map, house) }
 
-  // Change 4 repeats change 2, and leaves no room for the others.
+  // Change 4 repeats change 2, and is the only one that's kept.
   again = map.feed.entries_of(2) else panic("the house was news")
-  map.feed.publish(copy again[..], room: 0)
+  map.feed.publish(copy again[..])
+  map.drop_news_through(3)
 
   var news = ""
   area = Area(Point { x: 0, y: -9 }, Point { x: 30, y: 9 })

@@ -1,12 +1,14 @@
 // The latest changes to the map, which all subscribers read, each at its own pace. They aren't
 // saved, since a subscriber starts afresh after a restart.
+import bytes
 import server/store
 import ./atlas { Piece }
+import ./bookmarks { Position }
 import ./frontage { Listing }
 import ./geometry { Area }
 
-// Roughly how many houses and stretches the feed holds.
-const max_weight = 200_000
+// Roughly the bytes that a change takes, apart from its entries.
+const row_overhead = 128
 
 // One line of a view or a change.
 pub type Entry = gone(Piece) | segment(Piece) | house(Listing) | removed(Listing)
@@ -18,15 +20,8 @@ pub fn Entry.touches(self, area: Area) -> Bool {
   }
 }
 
-fn Entry.weight(self) -> Int {
-  match self {
-    :gone(piece) | :segment(piece) => 1 + piece.segment.route.stretches.size
-    :house(_) | :removed(_) => 1
-  }
-}
-
-// `total_weight` includes every earlier change since the server started.
-data Change { entries: Frozen<List<Entry>>, total_weight: Int }
+// `start` and `end` are a running total of bytes, before this change and after it.
+data Change { entries: Frozen<List<Entry>>, start: Int, end: Int }
 
 pub type Feed {
   pub readonly version: Int = 0,  // how many changes the map has ever had
@@ -37,20 +32,35 @@ pub Feed is store.Tables
 
 pub fn Feed.new() -> Feed { Feed {} }
 
-// Returns none if the change has been dropped to make room.
+// Returns none if the change has been dropped.
 pub fn Feed.entries_of(self, version: Int) -> Frozen<List<Entry>>? {
   @changes.get(version)?.entries
 }
 
-pub fn Feed.publish(edit self, take entries: List<Entry>, room: Int = max_weight) {
+pub fn Feed.publish(edit self, take entries: List<Entry>) {
   if entries.is_empty() { return }
-  total_weight =
-    (@changes.get(@version)?.total_weight else 0) + entries.sum(entry => entry.weight())
+  size = row_overhead + (bytes.memory_size(entries) else panic("entries are plain data"))
+  start = @changes.get(@version)?.end else 0
   @version += 1
-  @changes.insert(@version, Change { entries: Frozen.of(entries), total_weight })
+  @changes.insert(@version, Change { entries: Frozen.of(entries), start, end: start + size })
+}
 
-  while @changes.all().limit(1).to_list().first() is some((version, oldest))
-      and total_weight - oldest.total_weight > room {
-    @changes.remove(version)
-  }
+// About how much memory is taken by the changes from `first` to `last` that are still here.
+pub fn Feed.bytes_of(self, first: Int, last: Int) -> Int {
+  oldest = @changes.all().from(first).through(last).limit(1).values().first() else return 0
+  newest = @changes.get(last) else panic("only the oldest changes are dropped")
+  newest.end - oldest.start
+}
+
+// The last change that no subscriber needs. One that has over `room` bytes of changes waiting
+// behind its next has fallen too far behind to count, and will get RESET.
+pub fn Feed.last_stale(self, subscribers: [Position], room: Int) -> Int {
+  keeping_up = subscribers
+    .filter(it => @changes.has(it.seen + 1))
+    .filter(it => it.is_editing or @bytes_of(it.seen + 2, @version) <= room)
+  keeping_up.map(it => it.seen).min() else @version
+}
+
+pub fn Feed.drop_through(edit self, last: Int) {
+  for version in @changes.all().through(last).keys() { @changes.remove(version) }
 }

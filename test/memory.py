@@ -15,6 +15,11 @@ def build_a_crowded_street():
     run_at_once([f"PLACE 1 {at} left {at + 1}" for at in range(9000)])
 
 
+def changes(count):
+    """The first lines of the changes that come after that."""
+    return [f"CHANGE {9002 + n}" for n in range(count)]
+
+
 def assign_it_over_and_over():
     build_a_crowded_street()
     clerk, subscriber = Client(), Client()
@@ -68,14 +73,33 @@ def assign_past_a_stalled_subscriber():
     with ThreadPoolExecutor(1) as pool:
         heard = pool.submit(lambda: [prompt.read_until("END")[0] for _ in range(40)])
         run_at_once([f"ASSIGN 1 {long_names(n)}" for n in range(40)], clerks=4)
-        assert heard.result() == [f"CHANGE {9002 + n}" for n in range(40)]
+        assert heard.result() == changes(40)
 
     while (news := stalled.read_until("END"))[0].startswith("CHANGE"):
         pass
     assert news == ["RESET 9041", *Client().ask("VIEW 0,0 9000,0")[:-1], "END"]
 
 
-for check in [assign_it_over_and_over, assign_past_a_stalled_subscriber]:
+def assign_while_watching():
+    """Six clerks each watch, and send five large edits in one go. Each hears of all thirty."""
+    def hear_all(client):
+        heard = []
+        while "CHANGE 9031" not in heard:
+            heard += client.read_until("END")
+            assert not any(line.startswith(("RESET", "ERR")) for line in heard)
+        assert [line for line in heard if line.startswith("CHANGE")] == changes(30)
+
+    build_a_crowded_street()
+    listener, *clerks = [Client() for _ in range(7)]
+    for client in [listener, *clerks]:
+        client.ok("WATCH 0,0 5,0")
+    for i, clerk in enumerate(clerks):
+        clerk.socket.sendall("".join(f"ASSIGN 1 {long_names(5 * i + n)}\n" for n in range(5)).encode())
+    with ThreadPoolExecutor(7) as pool:
+        list(pool.map(hear_all, [listener, *clerks]))
+
+
+for check in [assign_it_over_and_over, assign_past_a_stalled_subscriber, assign_while_watching]:
     with running_server(data=check.__name__, memory="128M"):
         check()
 
