@@ -1,8 +1,10 @@
 # Notes
 
 ## Open questions
-- Should ERASE take a road's houses with it? Its ticket doesn't mention them, and rule 8 says that
-  only REMOVE takes one away. So it gets `ERR occupied` until each house and lot has been removed.
+- Should a client that stops reading be closed at once when memory is short? It keeps the old version
+  of the map that it was being sent until it's closed, a minute later, and that falls short of rule 15.
+  With `STET_MEMORY=128M`, eight subscribers who stalled at different ASSIGNs of 9,000 houses left too
+  little for the next ASSIGN. Closing them sooner would cost them their RESET.
 
 ## Rules that must always hold
 A *lot* is what a demolished house leaves. It counts as a house in every rule on this page.
@@ -20,7 +22,7 @@ A *lot* is what a demolished house leaves. It counts as a house in every rule on
 7. When PLACE moves ranges, no house changes, each is still in its own segment's range and in order,
    and the run has the same numbers as before.
 8. Only REMOVE takes a house or lot off the map, and only the one that I named. No edit renumbers or
-   moves either.
+   moves either. So ERASE gets `ERR occupied` while its road has one.
 9. After RANGE, every house and lot is in its own segment's range, and in order.
 10. ERASE takes only road that my id had, and every other segment stays as it was.
 11. A subscriber's copy has just what VIEW would list, after an ERASE as after any other change.

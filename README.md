@@ -155,8 +155,19 @@ so do JOIN, REVERSE, ASSIGN, RANGE and ERASE of that id.
   streets, and so are `Οδός` and `ΟΔΟΣ`, so each can have a house 1.
 - RENAME means the street that has the name now. If others have since renamed Elm, and given that
   name to Ash, a late `RENAME Elm` renames Ash.
+- ASSIGN to a street's old name starts a new street.
+- JOIN fills a gap between two ranges, so `odd:1-3` and `odd:101-109` become `odd:1-109`.
+- Different dashes make different names, so `St-Jean` and `St–Jean` are two streets. The joiners
+  U+200C and U+200D, which some Persian and Sinhala names have, get `ERR bad`.
+- RENAME doesn't respell a town, and each street has its own spelling of its town. To move Elm from
+  `ashby` to `Ashby`, ASSIGN one of its segments to a name that the town doesn't use, as in
+  `ASSIGN 1 Spare Ashby`. Then send `RENAME Elm Ashby Spare` if Elm has other segments, and last
+  `RENAME Spare Ashby Elm`.
 - A retired id takes memory for good, even if its road is erased. About 13,000 reversals of a
   200-point segment filled a server with 200 MB, and the next got `ERR unsaved`.
+- An edit that's too large for the memory left may lose its connection, with no reply. Other edits
+  that are under way use memory too, and so does a client that has stalled partway through a message.
+- Cutting the data file short, or swapping its folder while the server runs, can lose confirmed edits.
 
 ## How it's built
 A house is stored beside a straight line of road as it was first drawn, and a segment is a route
@@ -194,6 +205,8 @@ Proved of today's commands:
 - Only ERASE takes road off the map, and only road that its id still had.
 - PLACE, PROPOSE, REMOVE, DEMOLISH and SPLIT act at the place that the id meant, however old the id
   is. They're refused if its road there has been erased, even if that has been drawn again.
+- Of the two segments that SPLIT returns, the second has the meter that begins at the distance given,
+  whichever way the road runs now. That the reply gives them in that order is only tested.
 - PLACE builds one house, and changes no other.
 - Only REMOVE takes a house off the map. It takes just the one at that place, only if that has the
   number that was given, and changes nothing else.
@@ -231,17 +244,20 @@ Only tested:
 - **Old ids:** which segments JOIN, REVERSE, RENAME, ASSIGN and RANGE act on, and which SHOW lists,
   even that it leaves out redrawn road. Also that ERASE takes all of its id's road, and that an id
   still leads to all that's left of its own.
-- **Numbers:** finding a run and the neighbors along it, which letter a house gets, that a free 5 is
-  offered before a 5A, how far each range moves, and how RANGE shares one out. Also that an edit
-  stores the right ranges, and leaves the others alone.
+- **Drawing:** that ADD refuses a piece that a split made, even after more splits, joins or reversals.
+- **Numbers:** finding a run, even through a fork, and the neighbors along it, which letter a house
+  gets, that a free 5 is offered before a 5A, how far each range moves, and how RANGE shares one out.
+  Also that an edit stores the right ranges, and leaves the others alone.
 - **Names:** which spellings are one name, that an edit stores the right street, and that a lot stays
   a lot through RENAME and ASSIGN.
 - **Geometry:** lengths and points, and that joined pieces really meet.
 - **Views and subscriptions:** what they list, and that a subscriber's copy matches VIEW.
+- **Memory:** that old news is freed, and that a subscriber who keeps up still gets every change.
 - **Saving:** that confirmed edits survive crashes, and refused ones change nothing.
 
 The tests include random edits by old ids, checked against a simple model of the town, clerks who
 race, and simulated disk faults. They also try the built server with the largest street, the longest
-run, a range that 1,000 segments share, an ERASE of 2,000 and an older map that has both apostrophes.
-[slow/reader.py](slow/reader.py), which is run by hand, tests that a client is closed if it reads one
-message for ten minutes.
+run, a junction of 1,000 segments, a range that 1,000 share, an ERASE of 2,000, older maps that have
+both apostrophes or a doubled road, and small memory limits. Two checks are run by hand.
+[slow/reader.py](slow/reader.py) tests that a client is closed if it reads one message for ten
+minutes, and [slow/rebuild.py](slow/rebuild.py) rebuilds one house 130,000 times in 64 MB.

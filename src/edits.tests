@@ -707,6 +707,21 @@ test "a street's spelling can be corrected" {
   expect ask(edit map, "SHOW 1").count(`"ELM" "Ashby"`) == 3
 }
 
+test "a town's spelling is corrected by way of a spare street name" {
+  var map = numbered_elm_street()
+  for request in ["SPLIT 1 40", "RENAME Elm ASHBY Elm", "ASSIGN 1 Elm ASHBY"] {
+    expect ask(edit map, request).starts_with("OK")
+  }
+
+  shown = ask(edit map, "SHOW 1")
+  expect shown.count(`"Elm" "Ashby"`) == 4
+  for request in ["ASSIGN 2 Spare ASHBY", "RENAME Elm Ashby Spare", "RENAME Spare Ashby Elm"] {
+    expect ask(edit map, request) == "OK"
+  }
+
+  expect ask(edit map, "SHOW 1") == shown.replace("Ashby", "ASHBY")
+}
+
 test "two streets become one, unless two houses would share an address" {
   var map = numbered_elm_street()
   expect ask(edit map, "ADD Oak Ashby odd:1-19 none 0,9;9,9") == "OK 2"
