@@ -45,7 +45,7 @@ A request is one line of UTF-8. Its reply is any lines of data, and then `OK …
 | `JOIN id id` | removes the junction between two segments | `OK id` |
 | `REVERSE id` | turns a segment round | `OK id …` |
 | `RENAME street town name` | renames a whole street | `OK` |
-| `ASSIGN id street town` | moves one segment to another street | `OK` |
+| `ASSIGN id street town` | moves all of an id's road to another street | `OK` |
 | `RANGE id side range` | sets one side's range | `OK` |
 | `PLACE id at side [number]` | adds a house, with your number or the server's, or rebuilds a lot | `OK house` |
 | `PROPOSE id at side` | says what PLACE would add, and reserves nothing | `OK house` |
@@ -91,7 +91,7 @@ An edit gets `OK` once it's on disk. [src/refusal.stet](src/refusal.stet) explai
 refuses a request. There are also `unsaved` (the disk or memory is full or failing, and nothing
 changed), `unsure` (the edit may have been saved), `busy` (too many connections) and `too_long`. The
 connection closes after those last three, and after `unknown`. [NOTES.md](NOTES.md) has the finer
-rules and the limits on sizes.
+rules.
 
 ## Numbers across a junction
 A *run* is one real side of a street, along segments that follow each other. It's followed both ways
@@ -145,6 +145,11 @@ left, and places there keep their distances and sides. A place on the erased par
 so do JOIN, REVERSE, ASSIGN, RANGE and ERASE of that id.
 
 ## Limits
+- Coordinates go up to ±100,000,000, and numbers from 1 to 999,999. A name has up to 120 bytes, a
+  request up to 8,192 bytes and a segment up to 200 points. A street has up to 1,000 segments and
+  10,000 houses, and so does one REVERSE.
+- A connection that isn't watching is closed after an hour of silence. Any that stops reading a message
+  for a minute, or takes ten minutes over one, is closed too.
 - There's no sign-in, so anyone who can reach the port may edit any town.
 - A segment is in one town, even on a border.
 - Letters may be out of order. Nothing sorts between 5 and 5A, and nobody is renumbered, so a house
@@ -155,7 +160,7 @@ so do JOIN, REVERSE, ASSIGN, RANGE and ERASE of that id.
   streets, and so are `Οδός` and `ΟΔΟΣ`, so each can have a house 1.
 - RENAME means the street that has the name now. If others have since renamed Elm, and given that
   name to Ash, a late `RENAME Elm` renames Ash.
-- ASSIGN to a street's old name starts a new street.
+- ADD or ASSIGN with a street's old name starts a new street.
 - JOIN fills a gap between two ranges, so `odd:1-3` and `odd:101-109` become `odd:1-109`.
 - Different dashes make different names, so `St-Jean` and `St–Jean` are two streets. The joiners
   U+200C and U+200D, which some Persian and Sinhala names have, get `ERR bad`.
@@ -166,7 +171,8 @@ so do JOIN, REVERSE, ASSIGN, RANGE and ERASE of that id.
 - A retired id takes memory for good, even if its road is erased. About 13,000 reversals of a
   200-point segment filled a server with 200 MB, and the next got `ERR unsaved`.
 - An edit that's too large for the memory left may lose its connection, with no reply. Other edits
-  that are under way use memory too, and so does a client that has stalled partway through a message.
+  that are under way use memory too, and so does a client that has stalled partway through a message,
+  until it's closed a minute later.
 - Cutting the data file short, or swapping its folder while the server runs, can lose confirmed edits.
 
 ## How it's built
