@@ -744,3 +744,65 @@ test "a piece that has been split again or joined can't be drawn over until none
     )
   })
 }
+
+test "a join fills the gap between two ranges, and a street's old name starts a new street" {
+  with_server(() => {
+    use_ids_through(59)
+    expect_replies([
+      ("ADD Reed Ashby odd:1-3 none 0,1100;50,1100", "OK 60"),
+      ("ADD Reed Ashby odd:101-109 none 50,1100;100,1100", "OK 61"),
+      ("PLACE 60 40 left 51", "ERR unfit"),
+      ("JOIN 60 61", "OK 62"),
+      ("SHOW 62", "62 odd:1-109 none"),
+      ("PLACE 60 40 left 51", `OK 51 "Reed" "Ashby" 62 40 left 41,1100`),
+
+      ("ADD Fern Ashby odd:51-51 none 0,1200;50,1200", "OK 63"),
+      ("PLACE 63 10 left", `OK 51 "Fern" "Ashby" 63 10 left 11,1200`),
+      ("ASSIGN 63 REED Ashby", "ERR taken"),
+      ("RENAME Reed Ashby Rush", "OK"),
+      ("ASSIGN 63 REED Ashby", "OK"),
+    ])
+    expect send("ann", "SHOW 63").contains(`HOUSE 51 "REED" "Ashby" 63 10 left 11,1200`)
+  })
+}
+
+test "different dashes make different names, and a joiner can't be in one" {
+  with_server(() => {
+    use_ids_through(63)
+    expect_replies([
+      ("ADD St-Jean Ashby odd:1-1 none 0,1300;9,1300", "OK 64"),
+      ("ADD St–Jean Ashby odd:1-1 none 0,1310;9,1310", "OK 65"),
+      ("PLACE 64 0 left", `OK 1 "St-Jean" "Ashby" 64 0 left 1,1300`),
+      ("PLACE 65 0 left", `OK 1 "St–Jean" "Ashby" 65 0 left 1,1310`),
+      ("RENAME St–Jean Ashby St-Jean", "ERR taken"),
+      ("RENAME St-Jean Ashby St\u{200c}Jean", "ERR bad"),
+      ("RENAME St-Jean Ashby St\u{200d}Jean", "ERR bad"),
+    ])
+  })
+}
+
+test "the highest number takes a letter, a bad WATCH changes nothing, and spacing is ignored" {
+  with_server(() => {
+    use_ids_through(65)
+    expect_replies([
+      ("ADD Top Ashby mixed:999999-1000000 none 0,1400;9,1400", "ERR bad"),
+      ("ADD Top Ashby mixed:999999-999999 none 0,1400;9,1400", "OK 66"),
+      ("PLACE 66 0 left", `OK 999999 "Top" "Ashby" 66 0 left 1,1400`),
+      ("PLACE 66 1 left", `OK 999999A "Top" "Ashby" 66 1 left 2,1400`),
+    ])
+
+    expect send("map", "UNWATCH") == "OK"
+    expect send("map", "WATCH 0,1400 9,1400").ends_with("OK 68")
+    expect send("map", "WATCH 0,0") == "ERR bad"
+    expect send("ann", "REMOVE 66 1 left 999999A") == "OK"
+    expect only_change() == ["REMOVED 66 1 left"]
+
+    shown = send("ann", "SHOW 66")
+    expect shown.starts_with("SEGMENT 66 ")
+    expect send("ann", "SHOW 66\r") == shown and send("ann", "SHOW   66  ") == shown
+    for i, line in ["show 66", ""] {
+      reply = write_bytes("stranger-{i}", "{line}\n", 1s)
+      expect reply.bytes() == "ERR unknown\n" and reply.is_closed()
+    }
+  })
+}
