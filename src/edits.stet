@@ -26,7 +26,7 @@ pub fn add(edit atlas: Atlas, segment: Segment) -> SegmentId {
   }
 
   route = segment.route
-  if route.repeats_a_line() or route.stretches.any(stretch => atlas.has_road_on(stretch.line)) {
+  if route.repeats_a_line() or route.stretches.any(stretch => atlas.is_drawn(stretch.line)) {
     fail Refusal.drawn
   }
 
@@ -67,7 +67,7 @@ fn own_pieces(atlas: Atlas, id: SegmentId) -> List<Piece> {
     }
   }
 
-  route = atlas.route(id)
+  route = atlas.intact_route(id)
   pieces = atlas.pieces(id)
   if not pieces.all(piece => route.covers(piece.segment.route)) { fail Refusal.joined }
   pieces
@@ -161,7 +161,7 @@ pub fn reverse(edit atlas: Atlas, id: SegmentId) -> List<SegmentId> {
     atlas.is_sound() and atlas.keeps_ids_of(old atlas)
   }
 
-  route = atlas.route(id)
+  route = atlas.intact_route(id)
   pieces = atlas.pieces(id)
   check_street_sized(atlas, pieces)
   var ids = List<SegmentId>()
@@ -202,7 +202,7 @@ pub fn join(edit atlas: Atlas, first_id: SegmentId, second_id: SegmentId) -> Seg
     atlas.is_sound() and atlas.keeps_ids_of(old atlas)
   }
 
-  (one, other) = away_from_junction(atlas.route(first_id), atlas.route(second_id))
+  (one, other) = away_from_junction(atlas.intact_route(first_id), atlas.intact_route(second_id))
   (first, second) = (find_arm(atlas, one), find_arm(atlas, other))
   if first.piece.id == second.piece.id { fail Refusal.same }
   if not (first.ends_there and second.ends_there) { fail Refusal.joined }
@@ -278,7 +278,7 @@ pub fn set_range(edit atlas: Atlas, id: SegmentId, side: Side, range: Range?) {
     }
   }
 
-  route = atlas.route(id)
+  route = atlas.intact_route(id)
   parts = unbroken_parts(route, atlas.pieces(id))
   street = parts[0].piece.segment.street
   if parts.any(part => part.piece.segment.street != street) { fail Refusal.streets }

@@ -364,11 +364,11 @@ test "a new road can be split at each of its meters, just once, however it winds
   reply = ask(edit drawn, "ADD Elm Ashby odd:1-9 none {corners.join(";")}")
   if reply is "ERR bad" | "ERR drawn" { return }  // It repeats a point or a line.
 
-  length = drawn.route(SegmentId(1)).length()
+  length = drawn.intact_route(SegmentId(1)).length()
   for at in 1..length {
     var map = copy drawn
     expect ask(edit map, "SPLIT 1 {at}") == "OK 2 3"
-    expect [2, 3].map(id => map.route(SegmentId(id)).length()) == [at, length - at]
+    expect [2, 3].map(id => map.intact_route(SegmentId(id)).length()) == [at, length - at]
     expect ask(edit map, "SPLIT 1 {at}") == "ERR junction"
   }
 }
@@ -606,7 +606,7 @@ test "a road that's split at any of its meters, however it winds, shares a range
   if ask(edit early, "ADD Elm Ashby odd:41-1 none {corners}") != "OK 1" { return }
   expect ask(edit late, "ADD Elm Ashby mixed:99-1 none {corners}") == "OK 1"
 
-  length = early.route(SegmentId(1)).length()
+  length = early.intact_route(SegmentId(1)).length()
   for at in List.filled_by(4, _ => rng.below(length)) {
     number = build(edit early, "1 {at} left")
     if number != "ERR occupied" { expect build(edit late, "1 {at} left {number}") == number }

@@ -41,6 +41,33 @@ fn Stretch.overlaps(self, other: Stretch) -> Bool {
   @line == other.line and max(@low(), other.low()) < min(@high(), other.high())
 }
 
+// Whether other stretches of this line have all of its meters. `stretch_at` finds the one that has
+// a meter, and is asked just once for each of them.
+pub inline fn Stretch.is_covered(self, stretch_at: pure fn(Offset) -> Stretch?) -> Bool {
+  claim every spot: Spot {
+    if result and @has(spot) {
+      any from: Offset {
+        stretch_at(from) is some(found) and from <= spot.meter < found.high()
+      }
+    }
+  }
+
+  var meter = @low()
+  while meter < @high() {
+    invariant every spot: Spot {
+      if @has(spot) and spot.meter < meter {
+        any from: Offset {
+          stretch_at(from) is some(found) and from <= spot.meter < found.high()
+        }
+      }
+    }
+
+    meter = (stretch_at(meter) else return false).high()
+  }
+
+  true
+}
+
 fn Stretch.touches(self, area: Area) -> Bool {
   @line.aims_at(area) and Area(@line.point_at(@from), @line.point_at(@to)).overlaps(area)
 }
@@ -153,24 +180,7 @@ pub fn Route.covers(self, other: Route) -> Bool {
     if result and other.passes(spot) { @passes(spot) }
   }
 
-  other.stretches.all(stretch => @has_all_of(stretch))
-}
-
-fn Route.has_all_of(self, stretch: Stretch) -> Bool {
-  claim every spot: Spot {
-    if result and stretch.has(spot) { @passes(spot) }
-  }
-
-  var meter = stretch.low()
-  while meter < stretch.high() {
-    invariant every spot: Spot {
-      if stretch.has(spot) and spot.meter < meter { @passes(spot) }
-    }
-
-    meter = (@stretch_at(stretch.line, meter) else return false).high()
-  }
-
-  true
+  other.stretches.all(stretch => stretch.is_covered(meter => @stretch_at(stretch.line, meter)))
 }
 
 // Returns none if the place is past either end.

@@ -12,14 +12,14 @@ fn cuts_of(route: Route) -> List<Cut> {
 }
 
 // Whether any road is left that a segment has ever had straight between this line's points.
-pub fn Atlas.has_road_on(self, line: Line) -> Bool {
+pub fn Atlas.is_drawn(self, line: Line) -> Bool {
   claim if not result {
     every spot: Spot {
       if spot.line == line { not @has_road_at(spot) }
     }
   }
 
-  @has_any_of(line)
+  @uses_line(line)
     or @segments.count_by(it => it.cut_stretch, (line.start, line.end)) > 0
     or @has_retired_cut_between(line.start, line.end)
 }

@@ -3,22 +3,22 @@
 part of atlas
 
 // The route that an id names, even if it has been retired or its road has been erased.
-fn Atlas.named_route(self, id: SegmentId) -> Route {
+fn Atlas.route_even_if_erased(self, id: SegmentId) -> Route {
   claim if succeeds { result == @route_of(id) }
 
   @segments.get(id)?.route else @retired.get(id) else fail Refusal.missing
 }
 
 // The same for an edit to an id's whole road, so it's `missing` if any of that has been erased.
-pub fn Atlas.route(self, id: SegmentId) -> Route {
+pub fn Atlas.intact_route(self, id: SegmentId) -> Route {
   claim if succeeds { result == @route_of(id) }
   claim if succeeds {
     every spot: Spot { @leads_to(id, spot) == result.passes(spot) }
   }
 
-  route = @named_route(id)
+  route = @route_even_if_erased(id)
   if @segments.has(id) { return route }
-  if not route.stretches.all(stretch => @has_all_of(id, stretch)) { fail Refusal.missing }
+  if not route.stretches.all(stretch => @is_intact(id, stretch)) { fail Refusal.missing }
   route
 }
 
@@ -26,7 +26,7 @@ pub fn Atlas.route(self, id: SegmentId) -> Route {
 pub fn Atlas.spot(self, id: SegmentId, place: Place) -> Spot {
   claim if succeeds { result == @ground(id, place.at, place.side) }
 
-  route = @named_route(id)
+  route = @route_even_if_erased(id)
   spot = route.spot(place) else {
     is_erased = route.stretches.all(stretch => @ids_along(id, stretch).is_empty())
     fail if is_erased { Refusal.missing } else { Refusal.off_end }
@@ -57,7 +57,7 @@ pub fn Atlas.pieces(self, id: SegmentId) -> List<Piece> {
   claim if fails reason { reason == :missing }
 
   var ids = Set<SegmentId>()
-  for stretch in @named_route(id).stretches { ids.extend(@ids_along(id, stretch)) }
+  for stretch in @route_even_if_erased(id).stretches { ids.extend(@ids_along(id, stretch)) }
 
   if ids.is_empty() { fail Refusal.missing }
   ids.map(found => @piece(found))
@@ -74,23 +74,13 @@ fn Atlas.ids_along(self, id: SegmentId, stretch: Stretch) -> List<SegmentId> {
 }
 
 // Whether none of this stretch of the id's route has been erased.
-fn Atlas.has_all_of(self, id: SegmentId, stretch: Stretch) -> Bool {
+fn Atlas.is_intact(self, id: SegmentId, stretch: Stretch) -> Bool {
   claim every spot: Spot {
     if result and stretch.has(spot) { @has_road_at(spot) and not @is_cleared_since(id, spot.line) }
   }
 
-  if @is_cleared_since(id, stretch.line) { return false }
-  var meter = stretch.low()
-  while meter < stretch.high() {
-    invariant every spot: Spot {
-      if stretch.has(spot) and spot.meter < meter { @has_road_at(spot) }
-    }
-
-    (_, found) = @road_at(stretch.line, meter) else return false
-    meter = found.high()
-  }
-
-  true
+  not @is_cleared_since(id, stretch.line)
+    and stretch.is_covered(meter => @road_at(stretch.line, meter).map(((_, found)) => found))
 }
 
 // If so, any road on this line is newer than the id, which mustn't lead to it.

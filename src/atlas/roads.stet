@@ -20,7 +20,7 @@ pub fn Atlas.piece(self, id: SegmentId) -> Piece {
   Piece { id, segment: @segments.get(id) else panic("an index has only ids that are in its table") }
 }
 
-fn Atlas.has_any_of(self, line: Line) -> Bool {
+fn Atlas.uses_line(self, line: Line) -> Bool {
   claim result == has_any_of(@segments, line)
 
   prove every id: SegmentId {
@@ -119,7 +119,7 @@ pub fn Atlas.erase(edit self, piece: Piece) {
       }
     }
 
-    if not @has_any_of(stretch.line) { @cleared.put(stretch.line, @last_id) }
+    if not @uses_line(stretch.line) { @cleared.put(stretch.line, @last_id) }
   }
 }
 
