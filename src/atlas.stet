@@ -26,10 +26,12 @@ expect max_houses_per_street < max_letter  // So every number has a free letter.
 data SegmentIndexes {
   street: store.Index<(StreetKey, Text)>,  // with its apostrophes
   stretch: store.Index<(Line, Offset)>,
-  cut_stretch: store.Index<(Point, Point)>,  // the ends of each that's only a part of its line
-  cut_line: store.Index<Line>,  // the line of each that doesn't have that line's first meter
   end: store.Index<(Point, Street)>,
   cell: store.Index<Cell>,
+
+  // atlas/drawn.stet explains these two.
+  cut: store.Index<Cut>,
+  later_part: store.Index<Line>,
 }
 
 SegmentIndexes is store.Indexes<SegmentId, Segment> {
@@ -54,21 +56,9 @@ SegmentIndexes is store.Indexes<SegmentId, Segment> {
       }
 
       @stretch.add_unique((stretch.line, stretch.low()))
-      if stretch.is_cut() { @cut_stretch.add(stretch.ends()) }
-      if stretch.low() > 0 { @cut_line.add(stretch.line) }
+      if cut_of(stretch) is some(cut) { @cut.add(cut) }
+      if stretch.low() > 0 { @later_part.add(stretch.line) }
     }
-  }
-}
-
-spec fn SegmentIndexes.has_line(self, line: Line) -> Bool {
-  @stretch.has((line, 0)) or @cut_line.has(line)
-}
-
-data RetiredIndexes { cut: store.Index<Cut> }
-
-RetiredIndexes is store.Indexes<SegmentId, Route> {
-  fn add_keys(edit self, _id: SegmentId, route: Route) {
-    for cut in cuts_of(route) { @cut.add(cut) }
   }
 }
 

@@ -20,22 +20,6 @@ pub fn Atlas.piece(self, id: SegmentId) -> Piece {
   Piece { id, segment: @segments.get(id) else panic("an index has only ids that are in its table") }
 }
 
-fn Atlas.uses_line(self, line: Line) -> Bool {
-  claim result == has_any_of(@segments, line)
-
-  prove every id: SegmentId {
-    if @segment(id) is some(segment)
-        and segment.route.stretches.any(stretch => stretch.line == line) {
-      has_any_of(@segments, line)
-    }
-  } by {
-    @stretch_is_road(id, line)
-  }
-
-  @segments.count_by(it => it.stretch, (line, 0)) > 0
-    or @segments.count_by(it => it.cut_line, line) > 0
-}
-
 pub fn Atlas.segments_ending_at(self, point: Point) -> Int {
   @segments.all_by(it => it.end).under(point).count()
 }
