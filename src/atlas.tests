@@ -1,5 +1,5 @@
 // These tests reach into the stored map, to do what no edit does.
-import ./desk { ask, build, elm_street }
+import ./desk { ask, build, elm_street, elm_street_after, prepare }
 import ./replies
 
 fn is_allowed(make_edit: fn(edit Atlas, Spot, House)) -> Bool {
@@ -35,8 +35,7 @@ test "a house can only be removed by a change that does nothing else" {
 }
 
 test "a subscriber whose news has been dropped gets its rectangle afresh, and nothing else" {
-  var map = elm_street()
-  for house in ["1 10 left 3", "1 70 right 14"] { _ = build(edit map, house) }
+  var map = elm_street_after(["PLACE 1 10 left 3", "PLACE 1 70 right 14"])
 
   // Change 4 repeats change 2, and is the only one that's kept.
   again = map.feed.entries_of(2) else panic("the house was news")
@@ -57,8 +56,7 @@ fn twins(first: Str, second: Str, number: Int) -> Atlas {
   var map = Atlas()
   expect ask(edit map, "ADD {first} odd:1-1 none 0,0;9,0") == "OK 1"
   expect ask(edit map, "ADD Oak Ashby odd:1-9 none 9,0;19,0") == "OK 2"
-  for house in ["1 0 left 1", "2 5 left {number}"] { _ = build(edit map, house) }
-
+  prepare(edit map, ["PLACE 1 0 left 1", "PLACE 2 5 left {number}"])
   [name, town] = second.words().list()[..] else panic("a street has a name and a town")
   street = Street { name, town }
   (spot, house) = map.houses.all().to_list()[1]

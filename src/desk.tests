@@ -13,6 +13,23 @@ pub fn ask(edit atlas: Atlas, line: Str) -> Text {
   reply
 }
 
+// Sends the requests that a test starts from. Each has to be accepted.
+pub fn prepare(edit atlas: Atlas, lines: [Str]) {
+  for line in lines { expect_accepted(line, ask(edit atlas, line)) }
+}
+
+// A failure shows the request beside its refusal.
+pub fn expect_accepted(request: Str, reply: Str) {
+  status = reply.lines().last() else ""
+  expect (request, if status.starts_with("OK") { "OK" } else { status }) == (request, "OK")
+}
+
+// Like `ask`, but the request's edit is discarded.
+pub fn reply_to(atlas: Atlas, line: Str) -> Text {
+  var draft = copy atlas
+  ask(edit draft, line)
+}
+
 fn run(edit atlas: Atlas, line: Str) -> Text {
   var draft = copy atlas
   reply = respond(edit draft, line) catch reason { return "ERR {reason.name}" }
@@ -40,6 +57,12 @@ pub fn elm_street() -> Atlas {
   atlas
 }
 
+pub fn elm_street_after(lines: [Str]) -> Atlas {
+  var atlas = elm_street()
+  prepare(edit atlas, lines)
+  atlas
+}
+
 // Adds a house, and returns its number or the refusal.
 pub fn build(edit atlas: Atlas, arguments: Str) -> Text {
   reply = ask(edit atlas, "PLACE {arguments}")
@@ -57,8 +80,14 @@ pub fn houses_on(edit atlas: Atlas, id: Int) -> List<Text> {
 
 // What SHOW says of each segment, as in "1 odd:1-19 none 0,0;100,0".
 pub fn pieces_of(edit atlas: Atlas, id: Int) -> List<Text> {
-  ask(edit atlas, "SHOW {id}").lines().filter_map(line => match line.words().list()[..] {
-    ["SEGMENT", piece, .., left, right, points, _] => some("{piece} {left} {right} {points}")
+  segments_in(ask(edit atlas, "SHOW {id}")).map(it => "{it.id} {it.left} {it.right} {it.points}")
+}
+
+pub data SegmentLine { id: Text, left: Text, right: Text, points: Text }
+
+pub fn segments_in(reply: Str) -> List<SegmentLine> {
+  reply.lines().filter_map(line => match line.words().list()[..] {
+    ["SEGMENT", id, .., left, right, points, _] => some(SegmentLine { id, left, right, points })
     else => none
   })
 }

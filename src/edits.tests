@@ -1,5 +1,7 @@
 import random
-import ./desk { ask, build, elm_street, houses_on, pieces_of }
+import ./desk {
+  ask, build, elm_street, elm_street_after, houses_on, pieces_of, prepare, reply_to, segments_in,
+}
 
 // ## Adding
 
@@ -48,23 +50,22 @@ test "a road can't be drawn over such a piece once it's inside a longer segment"
 }
 
 // Each two consecutive points of each segment on the map, both ways round, as ADD would take them.
-fn legs_on(edit map: Atlas) -> List<Text> {
-  var legs = List<Text>()
-  for line in ask(edit map, "VIEW 0,0 99,99").lines() {
-    ["SEGMENT", .., route, _] = line.words().list()[..] else continue
-    points = route.split(';').list()
+fn point_pairs_on(edit map: Atlas) -> List<Text> {
+  var pairs = List<Text>()
+  for segment in segments_in(ask(edit map, "VIEW 0,0 99,99")) {
+    points = segment.points.split(';').list()
     for i in 1..points.size {
       (from, to) = (points[i - 1], points[i])
-      if from != to { legs.append(["{from};{to}", "{to};{from}"]) }
+      if from != to { pairs.append(["{from};{to}", "{to};{from}"]) }
     }
   }
 
-  legs
+  pairs
 }
 
 // These roads slant and overlap, which those in model.tests can't.
 test "whatever was once on the map stays drawn until it's erased, and then isn't" (seed: u64) {
-  var rng = random.new(seed), map = Atlas(), legs = Set<Text>(), last_id = 1
+  var rng = random.new(seed), map = Atlas(), pairs = Set<Text>(), last_id = 1
   for _ in 0..30 {
     (id, other) = (1 + rng.below(last_id), 1 + rng.below(last_id))
     corners = List.filled_by(2 + rng.below(2), _ => "{3 * rng.below(3)},{4 * rng.below(3)}")
@@ -76,15 +77,20 @@ test "whatever was once on the map stays drawn until it's erased, and then isn't
     })
 
     last_id = max(last_id, reply.words().filter_map(word => word.to_int()).max() else 0)
-    legs.extend(legs_on(edit map))
-    for leg in legs {
-      expect ask(edit map, "ADD Oak Ashby none none {leg}") == "ERR drawn"
+    pairs.extend(point_pairs_on(edit map))
+    for pair in pairs {
+      expect ask(edit map, "ADD Oak Ashby none none {pair}") == "ERR drawn"
     }
   }
 
-  for id in 1..=last_id { _ = ask(edit map, "ERASE {id}") }
-  for leg in legs {
-    expect reply_to(map, "ADD Oak Ashby none none {leg}").starts_with("OK")
+  // A retired id may be refused, but each segment's own id takes it off the map.
+  for id in 1..=last_id {
+    expect ask(edit map, "ERASE {id}") is "OK" | "ERR missing" | "ERR joined"
+  }
+
+  expect point_pairs_on(edit map).is_empty()
+  for pair in pairs {
+    expect reply_to(map, "ADD Oak Ashby none none {pair}").starts_with("OK")
   }
 }
 
@@ -126,10 +132,9 @@ test "houses fill the numbers between their neighbors, and then take letters" {
 test "neighbors are found round bends, on lines that run either way" {
   var map = Atlas()
   expect ask(edit map, "ADD Elm Ashby odd:19-1 none 10,0;0,0;0,10;-10,10") == "OK 1"
-  for house in ["1 2 left 17", "1 4 left 13", "1 25 left 9", "1 27 left 3"] {
-    _ = build(edit map, house)
-  }
-
+  prepare(edit map, [
+    "PLACE 1 2 left 17", "PLACE 1 4 left 13", "PLACE 1 25 left 9", "PLACE 1 27 left 3",
+  ])
   expect build(edit map, "1 15 left") == "11"
   expect houses_on(edit map, 1)
     == ["17 at 1 2 left", "13 at 1 4 left", "11 at 1 15 left", "9 at 1 25 left", "3 at 1 27 left"]
@@ -198,9 +203,7 @@ test "a new house keeps its side in order, letters and all, if any number would"
 // ## Removing and demolishing
 
 test "a removed house's place and address are free, and no range or other house changes" {
-  var map = elm_street()
-  for house in ["1 10 left 5", "1 20 left 5A", "1 10 right 4"] { _ = build(edit map, house) }
-
+  var map = elm_street_after(["PLACE 1 10 left 5", "PLACE 1 20 left 5A", "PLACE 1 10 right 4"])
   expect ask(edit map, "REMOVE 1 10 left 5") == "OK"
   expect houses_on(edit map, 1) == ["5A at 1 20 left", "4 at 1 10 right"]
   expect pieces_of(edit map, 1) == ["1 odd:1-19 even:2-20 0,0;100,0"]
@@ -248,16 +251,13 @@ test "a lot is a neighbor, and keeps its address from other houses until it's re
 
 test "a lot follows its road, and stays a lot" {
   var map = elm_street_with_a_lot()
-  for request in [
+  prepare(edit map, [
     "SPLIT 1 40",
     "REVERSE 2",
     "JOIN 4 3",
     "RENAME Elm Ashby Oak",
     "ASSIGN 1 Oak Barton",
-  ] {
-    expect ask(edit map, request).starts_with("OK")
-  }
-
+  ])
   expect ask(edit map, "VIEW 21,0 21,0").lines()[1] == `LOT 5A "Oak" "Barton" 5 79 right 21,0`
 }
 
@@ -273,9 +273,7 @@ test "a house is rebuilt with its lot's number and no other, even where a plain 
 // ## Splitting
 
 test "a split divides the road and its ranges, and each house stays where it was" {
-  var map = elm_street()
-  for house in ["1 39 left 13", "1 40 left 15", "1 70 right 4"] { _ = build(edit map, house) }
-
+  var map = elm_street_after(["PLACE 1 39 left 13", "PLACE 1 40 left 15", "PLACE 1 70 right 4"])
   expect ask(edit map, "SPLIT 1 40") == "OK 2 3"
   expect pieces_of(edit map, 1)
     == ["2 odd:1-13 even:2-2 0,0;40,0", "3 odd:15-19 even:4-20 40,0;100,0"]
@@ -290,49 +288,6 @@ test "an edit to a segment that has been split goes to the right piece" {
   expect ask(edit map, "PROPOSE 3 5 right") == `OK 10 "Elm" "Ashby" 4 5 right 46,0`
   expect pieces_of(edit map, 3)
     == ["4 odd:9-13 even:10-14 40,0;70,0", "5 odd:15-19 even:16-20 70,0;100,0"]
-}
-
-// A spur or a loop of Elm at x meters. Only a loop may have numbers that carry on the main road's.
-fn random_branch(edit rng: random.Rng, x: Int) -> Text {
-  number = 1 + 2 * rng.below(20)
-  match rng.below(5) {
-    0 => "none none {x},0;{x},9"
-    1 => "none none {x},-9;{x},0"
-    2 => "odd:101-109 odd:109-101 {x},0;{x + 1},9"
-    3 => "mixed:{number}-40 even:{number + 1}-2 {x + 1},-9;{x},0"
-    else => "odd:{number}-{number} odd:{number}-{number} {x},0;{x + 2},9;{x + 3},9;{x},0"
-  }
-}
-
-test "every house can be given its true number, however its street is split, turned and forked" (
-  seed: u64,
-) {
-  var rng = random.new(seed), map = Atlas()
-  counts_down = rng.below(2) == 0
-  range = if counts_down { "odd:39-1" } else { "odd:1-39" }
-  expect ask(edit map, "ADD Elm Ashby {range} none 0,0;100,0") == "OK 1"
-
-  // Twenty houses are unevenly spaced, and are entered in any order.
-  var meters = List.filled_by(100, at => at), order = List.filled_by(20, i => i)
-  rng.shuffle(edit meters)
-  rng.shuffle(edit order)
-  sites = meters[..20].sorted()
-  for i in order {
-    while rng.below(3) == 0 {
-      at = rng.below(100)
-      if ask(edit map, "SPLIT 1 {at}").words().list()[..] is ["OK", near, _] {
-        if rng.below(2) == 0 { expect ask(edit map, "REVERSE {near}").starts_with("OK") }
-      }
-
-      while rng.below(2) == 0 {
-        reply = ask(edit map, "ADD Elm Ashby {random_branch(edit rng, at)}")
-        expect reply.starts_with("OK") or reply == "ERR drawn"
-      }
-    }
-
-    number = if counts_down { 39 - 2 * i } else { 1 + 2 * i }
-    expect build(edit map, "1 {sites[i]} left {number}") == "{number}"
-  }
 }
 
 test "a split is refused at an end, or where there's a junction" {
@@ -376,10 +331,7 @@ test "a new road can be split at each of its meters, just once, however it winds
 // ## Reversing
 
 fn numbered_elm_street() -> Atlas {
-  var map = elm_street()
-  for house in ["1 10 left 3", "1 70 right 14"] { _ = build(edit map, house) }
-
-  map
+  elm_street_after(["PLACE 1 10 left 3", "PLACE 1 70 right 14"])
 }
 
 test "a reversal swaps the names of the sides, and not the houses" {
@@ -405,8 +357,7 @@ test "an edit to a segment that has been reversed is read in the old direction" 
 test "a range of one number keeps its letters in order once it's reversed" {
   var map = Atlas()
   expect ask(edit map, "ADD Elm Ashby odd:5-5 none 0,0;100,0") == "OK 1"
-  for house in ["1 30 left 5A", "1 50 left 5C"] { _ = build(edit map, house) }
-
+  prepare(edit map, ["PLACE 1 30 left 5A", "PLACE 1 50 left 5C"])
   expect ask(edit map, "REVERSE 1") == "OK 2"
   (at, number) = each((10, "5"), (40, "5B"), (90, "5D"))
   expect build(edit map, "1 {at} left") == number
@@ -540,8 +491,7 @@ test "a side can be given numbers, more numbers, or none" {
 
 test "a range has to have the side's houses and lots in its order, letters aside" {
   var map = elm_street_with_a_lot()
-  for house in ["1 30 left 5", "1 60 left 9"] { _ = build(edit map, house) }
-
+  prepare(edit map, ["PLACE 1 30 left 5", "PLACE 1 60 left 9"])
   for range in ["none", "odd:7-19", "odd:1-7", "odd:19-1", "even:2-20", "odd:5-5"] {
     expect ask(edit map, "RANGE 1 left {range}") == "ERR unfit"
   }
@@ -557,10 +507,7 @@ test "a range has to have the side's houses and lots in its order, letters aside
 
 test "a late range is shared among the pieces, on the side and in the direction that were meant" {
   var map = numbered_elm_street()
-  for request in ["SPLIT 1 70", "SPLIT 1 40", "REVERSE 5"] {
-    expect ask(edit map, request).starts_with("OK")
-  }
-
+  prepare(edit map, ["SPLIT 1 70", "SPLIT 1 40", "REVERSE 5"])
   expect ask(edit map, "RANGE 1 left odd:1-41") == "OK"
   expect pieces_of(edit map, 1) == [
     "4 odd:1-15 even:2-6 0,0;40,0",
@@ -571,10 +518,7 @@ test "a late range is shared among the pieces, on the side and in the direction 
 
 test "a late range is refused for other road, then for two streets, and then for a house" {
   var map = numbered_elm_street()
-  for request in ["SPLIT 1 40", "ADD Elm Ashby none none 100,0;150,0"] {
-    expect ask(edit map, request).starts_with("OK")
-  }
-
+  prepare(edit map, ["SPLIT 1 40", "ADD Elm Ashby none none 100,0;150,0"])
   expect ask(edit map, "RANGE 1 left none") == "ERR unfit"
   expect ask(edit map, "ASSIGN 2 Elm Barton") == "OK"
   expect ask(edit map, "RANGE 1 left none") == "ERR streets"
@@ -709,16 +653,12 @@ test "a street's spelling can be corrected" {
 
 test "a town's spelling is corrected by way of a spare street name" {
   var map = numbered_elm_street()
-  for request in ["SPLIT 1 40", "RENAME Elm ASHBY Elm", "ASSIGN 1 Elm ASHBY"] {
-    expect ask(edit map, request).starts_with("OK")
-  }
-
+  prepare(edit map, ["SPLIT 1 40", "RENAME Elm ASHBY Elm", "ASSIGN 1 Elm ASHBY"])
   shown = ask(edit map, "SHOW 1")
   expect shown.count(`"Elm" "Ashby"`) == 4
-  for request in ["ASSIGN 2 Spare ASHBY", "RENAME Elm Ashby Spare", "RENAME Spare Ashby Elm"] {
-    expect ask(edit map, request) == "OK"
-  }
-
+  expect ask(edit map, "ASSIGN 2 Spare ASHBY") == "OK"
+  expect ask(edit map, "RENAME Elm Ashby Spare") == "OK"
+  expect ask(edit map, "RENAME Spare Ashby Elm") == "OK"
   expect ask(edit map, "SHOW 1") == shown.replace("Ashby", "ASHBY")
 }
 
@@ -764,13 +704,6 @@ test "a merge is refused if the street would have over 1,000 segments" {
 }
 
 // ## Erasing
-
-fn elm_street_after(requests: [Str]) -> Atlas {
-  var map = elm_street()
-  for request in requests { expect ask(edit map, request).starts_with("OK") }
-
-  map
-}
 
 test "a late erasure takes each piece, whichever way it runs and whatever street it's on" {
   var map = elm_street_after(["SPLIT 1 40", "SPLIT 1 70", "REVERSE 5", "ASSIGN 4 Oak Barton"])
@@ -846,12 +779,6 @@ test "an id with no road left is missing in every request, even once the road is
       + ["SHOW {id}"] {
     expect ask(edit map, request) == "ERR missing"
   }
-}
-
-// The request's edit is discarded.
-fn reply_to(map: Atlas, request: Str) -> Text {
-  var draft = copy map
-  ask(edit draft, request)
 }
 
 test "an id that has lost part of its road still leads to the rest, and to nothing else" {

@@ -1,4 +1,4 @@
-import ./desk { ask, build, elm_street }
+import ./desk { ask, build, elm_street, elm_street_after }
 
 // The first two words of each line, as in "SEGMENT 1, HOUSE 7, OK".
 fn outline(text: Str) -> Text {
@@ -8,9 +8,7 @@ fn outline(text: Str) -> Text {
 // ## Viewing
 
 test "a view has the segments that touch a rectangle, and the houses inside it" {
-  var map = elm_street()
-  for house in ["1 10 left 3", "1 70 right 14"] { _ = build(edit map, house) }
-
+  var map = elm_street_after(["PLACE 1 10 left 3", "PLACE 1 70 right 14"])
   expect outline(ask(edit map, "VIEW 0,0 100,0")) == "SEGMENT 1, HOUSE 3, HOUSE 14, OK 3"
   expect outline(ask(edit map, "VIEW 80,9 60,-9")) == "SEGMENT 1, HOUSE 14, OK 3"
   expect outline(ask(edit map, "VIEW 100,0 200,9")) == "SEGMENT 1, OK 3"
@@ -40,17 +38,13 @@ fn news(map: Atlas, west: geometry.Coordinate, east: geometry.Coordinate, seen: 
 }
 
 test "a subscriber gets the part of each change that touches its rectangle" {
-  var map = elm_street()
-  for request in [
+  var map = elm_street_after([
     "PLACE 1 10 left 3",
     "PLACE 1 70 right 14",
     "SPLIT 1 40",
     "REVERSE 3",
     "RENAME Elm Ashby Oak",
-  ] {
-    expect ask(edit map, request).starts_with("OK")
-  }
-
+  ])
   expect news(map, 0, 20, 1)
     == [
       "CHANGE 2, HOUSE 3, END",
@@ -63,56 +57,39 @@ test "a subscriber gets the part of each change that touches its rectangle" {
 }
 
 test "moved ranges and their new house are one change, which has no other segment or house" {
-  var map = elm_street()
-  for request in ["PLACE 1 10 left 3", "PLACE 1 50 right", "SPLIT 1 15", "SPLIT 1 90"] {
-    expect ask(edit map, request).starts_with("OK")
-  }
-
+  var map = elm_street_after(["PLACE 1 10 left 3", "PLACE 1 50 right", "SPLIT 1 15", "SPLIT 1 90"])
   expect build(edit map, "1 13 left 7") == "7"
   expect news(map, 0, 100, 5) == "CHANGE 6, SEGMENT 2, SEGMENT 4, HOUSE 7, END"
   expect news(map, 91, 100, 5) == ""
 }
 
 test "a removal is news where the house stood, in terms of today's segment" {
-  var map = elm_street()
-  for request in ["PLACE 1 10 left 3", "REVERSE 1", "REMOVE 1 10 left 3"] {
-    expect ask(edit map, request).starts_with("OK")
-  }
-
+  var map = elm_street_after(["PLACE 1 10 left 3", "REVERSE 1", "REMOVE 1 10 left 3"])
   expect news(map, 11, 11, 3) == "CHANGE 4, REMOVED 2, END"
   expect news(map, 12, 100, 3) == ""
 }
 
 test "a demolition and a rebuilding are each one line, and a lot is sent with its segment" {
-  var map = elm_street()
-  for request in [
+  var map = elm_street_after([
     "PLACE 1 10 left 3",
     "DEMOLISH 1 10 left 3",
     "RENAME Elm Ashby Oak",
     "PLACE 1 10 left",
-  ] {
-    expect ask(edit map, request).starts_with("OK")
-  }
-
+  ])
   expect news(map, 11, 11, 2)
     == "CHANGE 3, LOT 3, END, CHANGE 4, SEGMENT 1, LOT 3, END, CHANGE 5, HOUSE 3, END"
   expect news(map, 12, 100, 2) == "CHANGE 4, SEGMENT 1, END"
 }
 
 test "a new range is one change, with just the segments whose ranges changed" {
-  var map = elm_street()
-  for request in ["PLACE 1 35 left 7", "SPLIT 1 36", "SPLIT 1 70", "RANGE 1 left odd:1-23"] {
-    expect ask(edit map, request).starts_with("OK")
-  }
-
+  var map =
+    elm_street_after(["PLACE 1 35 left 7", "SPLIT 1 36", "SPLIT 1 70", "RANGE 1 left odd:1-23"])
   expect news(map, 0, 100, 4) == "CHANGE 5, SEGMENT 4, SEGMENT 5, END"
   expect news(map, 0, 35, 4) == ""
 }
 
 test "an erasure is one change, with just the segments that touched the rectangle" {
-  var map = elm_street()
-  for request in ["SPLIT 1 40", "ERASE 1"] { expect ask(edit map, request).starts_with("OK") }
-
+  var map = elm_street_after(["SPLIT 1 40", "ERASE 1"])
   expect news(map, 40, 40, 2) == "CHANGE 3, GONE 2, GONE 3, END"
   expect news(map, 41, 200, 2) == "CHANGE 3, GONE 3, END"
   expect news(map, 101, 200, 2) == ""
@@ -120,9 +97,12 @@ test "an erasure is one change, with just the segments that touched the rectangl
 
 test "a request that changes nothing isn't news" {
   var map = elm_street()
-  _ = ask(
-    edit map,
-    each("SPLIT 1 0", "RENAME Elm Ashby Elm", "ASSIGN 1 elm ashby", "RANGE 1 left odd:1-19"),
+  (request, reply) = each(
+    ("SPLIT 1 0", "ERR off_end"),
+    ("RENAME Elm Ashby Elm", "OK"),
+    ("ASSIGN 1 elm ashby", "OK"),
+    ("RANGE 1 left odd:1-19", "OK"),
   )
+  expect ask(edit map, request) == reply
   expect map.feed.version == 1
 }

@@ -1,4 +1,5 @@
-import ./desk { ask, build }
+import random
+import ./desk { ask, build, prepare, segments_in }
 
 // Segments 1, 2 and so on each go 10 meters east, with these odd ranges on their left.
 fn street_of(ranges: [Str]) -> Atlas {
@@ -12,8 +13,8 @@ fn street_of(ranges: [Str]) -> Atlas {
 }
 
 fn ranges_on(edit map: Atlas, count: Int) -> Text {
-  pieces = List.filled_by(count, i => desk.pieces_of(edit map, i + 1)[0])
-  pieces.map(piece => piece.words().list()[1].trim_prefix("odd:")).join(" ")
+  shown = List.filled_by(count, i => segments_in(ask(edit map, "SHOW {i + 1}"))[0])
+  shown.map(segment => segment.left.trim_prefix("odd:")).join(" ")
 }
 
 // Puts houses with these numbers on another part of the street, which is no part of the run.
@@ -39,7 +40,7 @@ test "with no free number, a letter goes on a neighbor's, however far away that 
     ("", [1, 3, 5, 7, 9, 11], "5A", "1-3 5-7 9-11"),
   )
   use_elsewhere(edit map, used)
-  if not neighbor.is_empty() { _ = build(edit map, neighbor) }
+  if not neighbor.is_empty() { prepare(edit map, ["PLACE {neighbor}"]) }
   expect build(edit map, "2 5 left") == number
   expect ranges_on(edit map, 3) == ranges
 }
@@ -51,7 +52,7 @@ test "each range in the way gives up the number, unless it has a house with it o
     ("4 0 left 9A", "1-9 9-9 9-9 9-13 15-19"),
     ("4 0 left 11", "1-9 9-9 9-9 11-13 15-19"),
   )
-  _ = build(edit map, neighbor)
+  prepare(edit map, ["PLACE {neighbor}"])
   expect build(edit map, "1 5 left 9") == "9"
   expect ranges_on(edit map, 5) == ranges
 }
@@ -142,13 +143,57 @@ test "a run goes round a ring, and not past where the numbers start again" {
 test "a ring of one number isn't followed for ever" {
   var map = street_of(["5-5"])
   expect ask(edit map, "ADD Elm Ashby odd:5-5 none 10,0;5,5;0,0") == "OK 2"
-  for number in [5, 7] { _ = build(edit map, "2 {number} left {number}") }
+  expect build(edit map, "2 5 left 5") == "5"
+  expect build(edit map, "2 7 left 7") == "ERR unfit"
   expect build(edit map, "1 5 left") == "5A"
 }
 
 test "letters follow the houses along a run of one number, whichever way a segment points" {
   var map = street_of(["5-5", "5-5", "5-5"])
-  for house in ["1 5 left 5E", "3 5 left 5B", "3 9 left 5"] { _ = build(edit map, house) }
+  prepare(edit map, ["PLACE 1 5 left 5E", "PLACE 3 5 left 5B", "PLACE 3 9 left 5"])
   if each(false, true) { expect ask(edit map, "REVERSE 2") == "OK 4" }
   expect build(edit map, "2 5 left") == "5C"
+}
+
+// A spur or a loop of Elm at x meters. Only a loop may have numbers that carry on the main road's.
+fn random_branch(edit rng: random.Rng, x: Int) -> Text {
+  number = 1 + 2 * rng.below(20)
+  match rng.below(5) {
+    0 => "none none {x},0;{x},9"
+    1 => "none none {x},-9;{x},0"
+    2 => "odd:101-109 odd:109-101 {x},0;{x + 1},9"
+    3 => "mixed:{number}-40 even:{number + 1}-2 {x + 1},-9;{x},0"
+    else => "odd:{number}-{number} odd:{number}-{number} {x},0;{x + 2},9;{x + 3},9;{x},0"
+  }
+}
+
+test "every house can be given its true number, however its street is split, turned and forked" (
+  seed: u64,
+) {
+  var rng = random.new(seed), map = Atlas()
+  counts_down = rng.below(2) == 0
+  range = if counts_down { "odd:39-1" } else { "odd:1-39" }
+  expect ask(edit map, "ADD Elm Ashby {range} none 0,0;100,0") == "OK 1"
+
+  // Twenty houses are unevenly spaced, and are entered in any order.
+  var meters = List.filled_by(100, at => at), order = List.filled_by(20, i => i)
+  rng.shuffle(edit meters)
+  rng.shuffle(edit order)
+  sites = meters[..20].sorted()
+  for i in order {
+    while rng.below(3) == 0 {
+      at = rng.below(100)
+      if ask(edit map, "SPLIT 1 {at}").words().list()[..] is ["OK", near, _] {
+        if rng.below(2) == 0 { expect ask(edit map, "REVERSE {near}").starts_with("OK") }
+      }
+
+      while rng.below(2) == 0 {
+        reply = ask(edit map, "ADD Elm Ashby {random_branch(edit rng, at)}")
+        expect reply.starts_with("OK") or reply == "ERR drawn"
+      }
+    }
+
+    number = if counts_down { 39 - 2 * i } else { 1 + 2 * i }
+    expect build(edit map, "1 {sites[i]} left {number}") == "{number}"
+  }
 }
