@@ -3,6 +3,7 @@ import tasks
 import server/scenarios {
   checkpoint, power_loss, send_sigterm, set_disk_fault, start, wait, write_bytes,
 }
+import ./desk { expect_accepted, segments_in }
 
 with scenarios
 
@@ -15,6 +16,22 @@ fn with_server(scenario: fn()) {
 // Sends a request on the named connection, which stays open, and returns what comes back.
 fn send(connection: Str, request: Str) -> Text {
   write_bytes(connection, "{request}\n", 10s).bytes().utf8_lossy().trim_end()
+}
+
+// Sends the requests in turn. Each has to be accepted.
+fn send_all(connection: Str, requests: [Str]) {
+  for request in requests { expect_accepted(request, send(connection, request)) }
+}
+
+// Sends the requests at once, on the connections "clerk-0", "clerk-1" and so on, and returns their
+// replies. The test is run many times, with the requests arriving in different orders.
+fn race(requests: [Str]) -> List<Text> {
+  simulate(only: [], () => tasks.map_index(requests.size, i => send("clerk-{i}", requests[i])))
+}
+
+// Returns what the connection has been sent since it last looked.
+fn receive(connection: Str) -> Text {
+  write_bytes(connection, "", 1s).bytes().utf8_lossy().trim_end()
 }
 
 test "a confirmed edit survives a power failure" {
@@ -48,17 +65,14 @@ test "an edit that may have been saved isn't called unsaved" {
 
 test "an edit that's refused halfway through changes nothing, and isn't news" {
   with_server(() => {
-    for request in [
+    send_all("ann", [
       add_elm,
       "PLACE 1 35 left 7",
       "ADD Oak Ashby odd:1-19 none 0,9;100,9",
       "PLACE 2 0 left 1",
       "PLACE 2 90 left 7",
       "SPLIT 2 50",
-    ] {
-      expect send("ann", request).starts_with("OK")
-    }
-
+    ])
     shown = send("map", "WATCH 0,0 100,9")
 
     // The first piece and its house can move, and the second's house can't.
@@ -69,8 +83,7 @@ test "an edit that's refused halfway through changes nothing, and isn't news" {
 
 test "an erasure that's refused at its last piece erases none, and isn't news" {
   with_server(() => {
-    for request in [add_elm, "PLACE 1 75 left", "SPLIT 1 40"] { _ = send("ann", request) }
-
+    send_all("ann", [add_elm, "PLACE 1 75 left", "SPLIT 1 40"])
     shown = send("map", "WATCH 0,0 100,9")
     expect send("ann", "ERASE 1") == "ERR occupied"
     expect send("ann", "VIEW 0,0 100,9") == shown and receive("map") == ""
@@ -79,16 +92,13 @@ test "an erasure that's refused at its last piece erases none, and isn't news" {
 
 test "old ids, addresses and roads are all remembered after a power failure" {
   with_server(() => {
-    for request in [
+    send_all("ann", [
       add_elm,
       "PLACE 1 35 left 7",
       "SPLIT 1 40",
       "REVERSE 3",
       "RENAME Elm Ashby Oak",
-    ] {
-      expect send("ann", request).starts_with("OK")
-    }
-
+    ])
     power_loss()
     start([])
     expect send("bo", "PLACE 1 75 left 15") == `OK 15 "Oak" "Ashby" 4 24 right 76,0`
@@ -137,9 +147,8 @@ test "a shutdown doesn't wait for an idle client" {
 
 test "clerks who build in one gap at once get different numbers" {
   with_server(() => {
-    for request in [add_elm, "PLACE 1 10 left 3", "PLACE 1 30 left 7"] { _ = send("ann", request) }
-    replies =
-      simulate(only: [], () => tasks.map_index(3, i => send("clerk-{i}", "PLACE 1 {15 + i} left")))
+    send_all("ann", [add_elm, "PLACE 1 10 left 3", "PLACE 1 30 left 7"])
+    replies = race(["PLACE 1 15 left", "PLACE 1 16 left", "PLACE 1 17 left"])
     expect replies.map(reply => "{reply.words().list()[1]}").sorted() is ["3A", "3B", "5"]
       | ["3A", "5", "5A"]
       | ["5", "5A", "5B"]
@@ -149,10 +158,7 @@ test "clerks who build in one gap at once get different numbers" {
 test "of two clerks who accept the same proposal, one is refused" {
   with_server(() => {
     expect send("ann", add_elm) == "OK 1"
-    replies = simulate(
-      only: [],
-      () => tasks.map_index(2, i => send("clerk-{i}", "PLACE 1 {35 + i} left 7")),
-    )
+    replies = race(["PLACE 1 35 left 7", "PLACE 1 36 left 7"])
     expect replies.count(reply => reply.starts_with("OK 7 ")) == 1 and replies.has("ERR taken")
   })
 }
@@ -160,8 +166,7 @@ test "of two clerks who accept the same proposal, one is refused" {
 test "a house lands in the same spot, whether it's placed before or after a split" {
   with_server(() => {
     expect send("ann", add_elm) == "OK 1"
-    requests = ["SPLIT 1 40", "PLACE 1 75 left 15"]
-    _ = simulate(only: [], () => tasks.map_index(2, i => send("clerk-{i}", requests[i])))
+    expect race(["SPLIT 1 40", "PLACE 1 75 left 15"]).all(reply => reply.starts_with("OK"))
     expect send("ann", "SHOW 3").contains(`HOUSE 15 "Elm" "Ashby" 3 35 left 76,0`)
   })
 }
@@ -169,33 +174,27 @@ test "a house lands in the same spot, whether it's placed before or after a spli
 test "a split's second id has the road beyond it, whether it comes before or after a reversal" {
   with_server(() => {
     expect send("ann", add_elm) == "OK 1"
-    requests = ["SPLIT 1 40", "REVERSE 1"]
-    replies = simulate(only: [], () => tasks.map_index(2, i => send("clerk-{i}", requests[i])))
+    replies = race(["SPLIT 1 40", "REVERSE 1"])
     expect send("ann", "SHOW {replies[0].words().list()[2]}").ends_with(" 60\nOK")
   })
 }
 
 test "clerks on both sides of a junction can't take numbers that pass each other" {
   with_server(() => {
-    for request in [add_elm, "SPLIT 1 50"] { _ = send("ann", request) }
-
-    requests = ["PLACE 1 45 left 15", "PLACE 1 55 left 5"]
-    replies = simulate(only: [], () => tasks.map_index(2, i => send("clerk-{i}", requests[i])))
+    send_all("ann", [add_elm, "SPLIT 1 50"])
+    replies = race(["PLACE 1 45 left 15", "PLACE 1 55 left 5"])
     expect replies.count(reply => reply.starts_with("OK")) == 1 and replies.has("ERR unfit")
   })
 }
 
 test "a house that's refused after the ranges made room for it moves none of them" {
   with_server(() => {
-    for request in [
+    send_all("ann", [
       add_elm,
       "SPLIT 1 50",
       "ADD Elm Ashby odd:15-15 none 0,9;9,9",
       "PLACE 4 0 left",
-    ] {
-      expect send("ann", request).starts_with("OK")
-    }
-
+    ])
     shown = send("map", "WATCH 0,0 100,9")
     expect send("ann", "PLACE 1 45 left 15") == "ERR taken"
     expect send("ann", "VIEW 0,0 100,9") == shown and receive("map") == ""
@@ -204,27 +203,22 @@ test "a house that's refused after the ranges made room for it moves none of the
 
 test "a rename and a new house can't together make two of one address" {
   with_server(() => {
-    for request in [add_elm, "PLACE 1 35 left 7", "ADD Oak Ashby odd:1-19 none 0,9;9,9"] {
-      _ = send("ann", request)
-    }
-
-    requests = ["RENAME Oak Ashby Elm", "PLACE 2 0 left 7"]
-    replies = simulate(only: [], () => tasks.map_index(2, i => send("clerk-{i}", requests[i])))
+    send_all("ann", [add_elm, "PLACE 1 35 left 7", "ADD Oak Ashby odd:1-19 none 0,9;9,9"])
+    replies = race(["RENAME Oak Ashby Elm", "PLACE 2 0 left 7"])
     expect replies.count(reply => reply.starts_with("OK")) == 1 and replies.has("ERR taken")
   })
 }
 
 test "of two clerks who remove, demolish or rebuild one house at once, one is refused" {
   with_server(() => {
-    for request in [add_elm, "PLACE 1 35 left 7"] { _ = send("ann", request) }
-
+    send_all("ann", [add_elm, "PLACE 1 35 left 7"])
     (request, refusal) = each(
       ("REMOVE 1 35 left 7", "ERR no_house"),
       ("DEMOLISH 1 35 left 7", "ERR no_house"),
       ("PLACE 1 35 left", "ERR occupied"),
     )
     if request.starts_with("PLACE") { expect send("ann", "DEMOLISH 1 35 left 7") == "OK" }
-    replies = simulate(only: [], () => tasks.map_index(2, i => send("clerk-{i}", request)))
+    replies = race([request, request])
     expect replies.count(reply => reply.starts_with("OK")) == 1 and replies.has(refusal)
   })
 }
@@ -232,8 +226,7 @@ test "of two clerks who remove, demolish or rebuild one house at once, one is re
 test "a new range, a split and a new house can't together leave a house outside its range" {
   with_server(() => {
     expect send("ann", add_elm) == "OK 1"
-    requests = ["RANGE 1 left odd:1-9", "PLACE 1 75 left 15", "SPLIT 1 40"]
-    replies = simulate(only: [], () => tasks.map_index(3, i => send("clerk-{i}", requests[i])))
+    replies = race(["RANGE 1 left odd:1-9", "PLACE 1 75 left 15", "SPLIT 1 40"])
     expect replies[2] == "OK 2 3"
     if replies[0] == "OK" {
       expect replies[1] == "ERR unfit"
@@ -247,15 +240,13 @@ test "a new range, a split and a new house can't together leave a house outside 
 
 test "an erasure races with a new house, a join or another erasure, and just one is accepted" {
   with_server(() => {
-    for request in [add_elm, "ADD Elm Ashby none none 100,0;150,0"] { _ = send("ann", request) }
-
+    send_all("ann", [add_elm, "ADD Elm Ashby none none 100,0;150,0"])
     (rival, acceptance, refusal) = each(
       ("PLACE 1 75 left", `OK 15 "Elm" "Ashby" 1 75 left 76,0`, "ERR occupied"),
       ("JOIN 1 2", "OK 3", "ERR joined"),
       ("ERASE 1", "OK", "ERR missing"),
     )
-    requests = ["ERASE 1", rival]
-    replies = simulate(only: [], () => tasks.map_index(2, i => send("clerk-{i}", requests[i])))
+    replies = race(["ERASE 1", rival])
     if replies[0] == "OK" {
       expect replies[1] == "ERR missing"
     } else {
@@ -267,8 +258,7 @@ test "an erasure races with a new house, a join or another erasure, and just one
 // This runs many times, with a crash, a power loss or a bad disk at each write and sync in turn.
 test "whatever fails, a split happens whole or not at all, and a confirmed one is kept" {
   with_server(() => {
-    for request in [add_elm, "PLACE 1 75 left 15"] { _ = send("ann", request) }
-
+    send_all("ann", [add_elm, "PLACE 1 75 left 15"])
     unsplit = send("ann", "SHOW 1")
     reply = simulate(() => send("ann", "SPLIT 1 40"))
 
@@ -285,8 +275,7 @@ test "whatever fails, a split happens whole or not at all, and a confirmed one i
 
 test "whatever fails, a correction happens whole or not at all, and a confirmed one is kept" {
   with_server(() => {
-    for request in [add_elm, "PLACE 1 75 left 15", "SPLIT 1 40"] { _ = send("ann", request) }
-
+    send_all("ann", [add_elm, "PLACE 1 75 left 15", "SPLIT 1 40"])
     before = send("ann", "SHOW 1")
     (request, after) = each(
       ("REMOVE 1 75 left 15", before.replace(`HOUSE 15 "Elm" "Ashby" 3 35 left 76,0` + "\n", "")),
@@ -305,8 +294,7 @@ test "whatever fails, a correction happens whole or not at all, and a confirmed 
 
 test "whatever fails, an erasure happens whole or not at all, and a confirmed one is kept" {
   with_server(() => {
-    for request in [add_elm, "SPLIT 1 40"] { _ = send("ann", request) }
-
+    send_all("ann", [add_elm, "SPLIT 1 40"])
     before = send("ann", "SHOW 1")
     reply = simulate(() => send("ann", "ERASE 1"))
 
@@ -321,10 +309,6 @@ test "whatever fails, an erasure happens whole or not at all, and a confirmed on
 
 // ## Subscriptions
 
-fn receive(connection: Str) -> Text {
-  write_bytes(connection, "", 1s).bytes().utf8_lossy().trim_end()
-}
-
 test "a subscriber gets its rectangle, and then each change until it stops watching" {
   with_server(() => {
     expect send("ann", add_elm) == "OK 1"
@@ -332,13 +316,13 @@ test "a subscriber gets its rectangle, and then each change until it stops watch
       == [`SEGMENT 1 "Elm" "Ashby" odd:1-19 even:2-20 0,0;100,0 100`, "OK 1"]
 
     wait(2h)
-    for request in ["PLACE 1 70 left", "PLACE 1 10 left 3"] { _ = send("bo", request) }
+    send_all("bo", ["PLACE 1 70 left", "PLACE 1 10 left 3"])
     expect receive("map").lines() == ["CHANGE 3", `HOUSE 3 "Elm" "Ashby" 1 10 left 11,0`, "END"]
 
     // Its own edit's reply comes before the news of it.
     expect send("map", "SPLIT 1 40").lines().first_items(3) == ["OK 2 3", "CHANGE 4", "GONE 1"]
 
-    _ = send("map", each("UNWATCH", "WATCH 500,0 600,9"))
+    send_all("map", [each("UNWATCH", "WATCH 500,0 600,9")])
     expect send("bo", "REVERSE 2") == "OK 4"
     expect receive("map") == ""
   })
@@ -376,9 +360,8 @@ test "a long view arrives whole, unless the client stops reading it" {
 test "a change that races with WATCH is in the view or the news, and not both" {
   with_server(() => {
     expect send("ann", add_elm) == "OK 1"
-    requests = ["WATCH 0,0 100,0", "PLACE 1 10 left 3", "PLACE 1 70 right 14"]
-    replies = simulate(only: [], () => tasks.map_index(3, i => send("client-{i}", requests[i])))
-    heard = replies[0] + receive("client-0")
+    replies = race(["WATCH 0,0 100,0", "PLACE 1 10 left 3", "PLACE 1 70 right 14"])
+    heard = replies[0] + receive("clerk-0")
     expect heard.count("HOUSE 3 ") == 1 and heard.count("HOUSE 14 ") == 1
   })
 }
@@ -404,11 +387,7 @@ test "an edit that wasn't saved isn't news, and versions carry on after a restar
 fn expect_replies(steps: [(Str, Str)], clerk: Str = "ann") {
   for (request, expected) in steps {
     reply = send(clerk, request)
-    ranges = reply.lines().filter_map(line => match line.words().list()[..] {
-      ["SEGMENT", id, .., left, right, _, _] => some("{id} {left} {right}")
-      else => none
-    })
-
+    ranges = segments_in(reply).map(it => "{it.id} {it.left} {it.right}")
     expect (request, if ranges.is_empty() { reply } else { ranges.join(", ") })
       == (request, "{expected}")
   }
@@ -512,7 +491,7 @@ test "a slip is removed, a house is demolished and rebuilt, and ranges are corre
       ("REMOVE 17 100 left 17", "ERR off_end"),
     ])
 
-    _ = send("map", "WATCH 25,495 35,505")
+    send_all("map", ["WATCH 25,495 35,505"])
     expect_replies([
       ("REMOVE 17 30 left 17", "OK"),
       ("REMOVE 17 30 left 17", "ERR no_house"),
@@ -598,7 +577,7 @@ test "wrong roads are erased and drawn again, and old ids lead only to what's le
       ("ADD Lime Ashby odd:1-19 none 0,700;50,700;1000,700", "OK 23"),
       (add_lime, "ERR drawn"),
     ])
-    _ = send("map", "WATCH 0,690 200,710")
+    send_all("map", ["WATCH 0,690 200,710"])
     expect send("ann", "ERASE 23") == "OK"
     expect only_change() == ["GONE 23"]
     expect_replies([
