@@ -1,5 +1,5 @@
 // These tests reach into the stored map, to do what no edit does.
-import ./desk { ask, build, elm_street, elm_street_after, prepare }
+import ./desk { ask, build, elm_street, numbered_elm_street, prepare }
 import ./replies
 
 fn is_allowed(make_edit: fn(edit Atlas, Spot, House)) -> Bool {
@@ -35,7 +35,7 @@ test "a house can only be removed by a change that does nothing else" {
 }
 
 test "a subscriber whose news has been dropped gets its rectangle afresh, and nothing else" {
-  var map = elm_street_after(["PLACE 1 10 left 3", "PLACE 1 70 right 14"])
+  var map = numbered_elm_street()
 
   // Change 4 repeats change 2, and is the only one that's kept.
   again = map.feed.entries_of(2) else panic("the house was news")

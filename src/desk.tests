@@ -63,6 +63,18 @@ pub fn elm_street_after(lines: [Str]) -> Atlas {
   atlas
 }
 
+// House 3 is 10 meters along on the left, and house 14 is 70 along on the right.
+pub fn numbered_elm_street() -> Atlas {
+  elm_street_after(["PLACE 1 10 left 3", "PLACE 1 70 right 14"])
+}
+
+pub fn elm_street_with_a_lot() -> Atlas {
+  var map = elm_street()
+  expect build(edit map, "1 20 left 5A") == "5A"
+  expect ask(edit map, "DEMOLISH 1 20 left 5A") == "OK"
+  map
+}
+
 // Adds a house, and returns its number or the refusal.
 pub fn build(edit atlas: Atlas, arguments: Str) -> Text {
   reply = ask(edit atlas, "PLACE {arguments}")

@@ -1,18 +1,21 @@
 // Carries out requests, and words the replies. Nothing here uses a port, so it's tested with no
 // fakes.
 import ./atlas { Atlas, Piece }
-import ./edits
 import ./feed { Entry }
 import ./frontage { Listing }
 import ./geometry { Area, Point }
+import ./house_edits
+import ./name_edits
+import ./range_edits
 import ./ranges { Range }
 import ./requests { Command, Query }
+import ./segment_edits
 import ./streets { Street }
 
 pub fn to_command(edit atlas: Atlas, command: Command) -> Text {
   // Only REMOVE takes a house away, and just the one that it names.
   claim if command is :remove(id, place, number) {
-    if succeeds { edits.has_removed(old atlas, atlas, id, place, number) }
+    if succeeds { house_edits.has_removed(old atlas, atlas, id, place, number) }
   } else {
     atlas.keeps_numbers_of(old atlas)
   }
@@ -24,44 +27,44 @@ pub fn to_command(edit atlas: Atlas, command: Command) -> Text {
   // Only ERASE takes road away, and only road that its id had.
   claim if succeeds {
     if command is :erase(id) {
-      edits.has_erased(old atlas, atlas, id)
+      segment_edits.has_erased(old atlas, atlas, id)
     } else {
       atlas.keeps_roads_of(old atlas)
     }
   }
 
   match command {
-    :add(segment) => "OK {edits.add(edit atlas, segment)}\n"
+    :add(segment) => "OK {segment_edits.add(edit atlas, segment)}\n"
     :erase(id) => {
-      edits.erase(edit atlas, id)
+      segment_edits.erase(edit atlas, id)
       "OK\n"
     }
     :split(id, at) => {
-      (first, second) = edits.split(edit atlas, id, at)
+      (first, second) = segment_edits.split(edit atlas, id, at)
       "OK {first} {second}\n"
     }
-    :reverse(id) => "OK {edits.reverse(edit atlas, id).map(piece => "{piece}").join(" ")}\n"
-    :join(first, second) => "OK {edits.join(edit atlas, first, second)}\n"
+    :reverse(id) => "OK {segment_edits.reverse(edit atlas, id).map(piece => "{piece}").join(" ")}\n"
+    :join(first, second) => "OK {segment_edits.join(edit atlas, first, second)}\n"
     :rename(street, name) => {
-      edits.rename(edit atlas, street, name)
+      name_edits.rename(edit atlas, street, name)
       "OK\n"
     }
     :assign(id, street) => {
-      edits.assign(edit atlas, id, street)
+      name_edits.assign(edit atlas, id, street)
       "OK\n"
     }
     :range(id, side, range) => {
-      edits.set_range(edit atlas, id, side, range)
+      range_edits.set_range(edit atlas, id, side, range)
       "OK\n"
     }
     :place(id, place, wanted) =>
-      "OK {house_text(edits.place_house(edit atlas, id, place, wanted))}\n"
+      "OK {house_text(house_edits.place_house(edit atlas, id, place, wanted))}\n"
     :remove(id, place, number) => {
-      edits.remove_house(edit atlas, id, place, number)
+      house_edits.remove_house(edit atlas, id, place, number)
       "OK\n"
     }
     :demolish(id, place, number) => {
-      edits.demolish(edit atlas, id, place, number)
+      house_edits.demolish(edit atlas, id, place, number)
       "OK\n"
     }
   }
@@ -71,7 +74,7 @@ pub fn to_command(edit atlas: Atlas, command: Command) -> Text {
 // before any line.
 pub fn to_query<E>(atlas: Atlas, query: Query, write: fn(Str) fails E) {
   match query {
-    :propose(id, place) => write("OK {house_text(edits.propose_house(atlas, id, place))}\n")
+    :propose(id, place) => write("OK {house_text(house_edits.propose_house(atlas, id, place))}\n")
     :show(id) => {
       for piece in atlas.pieces(id) {
         for entry in frontage.entries(atlas, piece) { write(entry_line(entry)) }

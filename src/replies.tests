@@ -1,4 +1,4 @@
-import ./desk { ask, build, elm_street, elm_street_after }
+import ./desk { ask, build, elm_street, elm_street_after, numbered_elm_street }
 
 // The first two words of each line, as in "SEGMENT 1, HOUSE 7, OK".
 fn outline(text: Str) -> Text {
@@ -8,7 +8,7 @@ fn outline(text: Str) -> Text {
 // ## Viewing
 
 test "a view has the segments that touch a rectangle, and the houses inside it" {
-  var map = elm_street_after(["PLACE 1 10 left 3", "PLACE 1 70 right 14"])
+  var map = numbered_elm_street()
   expect outline(ask(edit map, "VIEW 0,0 100,0")) == "SEGMENT 1, HOUSE 3, HOUSE 14, OK 3"
   expect outline(ask(edit map, "VIEW 80,9 60,-9")) == "SEGMENT 1, HOUSE 14, OK 3"
   expect outline(ask(edit map, "VIEW 100,0 200,9")) == "SEGMENT 1, OK 3"

@@ -73,6 +73,23 @@ fn Atlas.ids_along(self, id: SegmentId, stretch: Stretch) -> List<SegmentId> {
   ids
 }
 
+// The segments that have all of an id's road, and no road that the clerk didn't see.
+pub fn Atlas.own_pieces(self, id: SegmentId) -> List<Piece> {
+  claim if succeeds { @has_pieces(result) }
+  claim if succeeds {
+    every piece in result {
+      every spot: Spot {
+        if piece.segment.route.passes(spot) { @leads_to(id, spot) }
+      }
+    }
+  }
+
+  route = @intact_route(id)
+  pieces = @pieces(id)
+  if not pieces.all(piece => route.covers(piece.segment.route)) { fail Refusal.joined }
+  pieces
+}
+
 // Whether none of this stretch of the id's route has been erased.
 fn Atlas.is_intact(self, id: SegmentId, stretch: Stretch) -> Bool {
   claim every spot: Spot {

@@ -1,6 +1,7 @@
 import random
 import ./desk {
-  ask, build, elm_street, elm_street_after, houses_on, pieces_of, prepare, reply_to, segments_in,
+  ask, build, elm_street, elm_street_after, houses_on, numbered_elm_street, pieces_of, prepare,
+  reply_to, segments_in,
 }
 
 // ## Adding
@@ -108,168 +109,6 @@ test "a segment has at most 200 points, and a street at most 1,000 segments" {
   expect ask(edit map, "ADD Elm Ashby none none 0,0;9,0") == "OK 1001"
 }
 
-// ## Houses
-
-test "a proposal saves nothing, and is the house that would be placed" {
-  var map = elm_street()
-  house = `OK 7 "Elm" "Ashby" 1 35 left 36,0`
-  expect ask(edit map, "PROPOSE 1 35 left") == house
-  expect houses_on(edit map, 1).is_empty()
-  expect ask(edit map, "PLACE 1 35 left") == house
-  expect houses_on(edit map, 1) == ["7 at 1 35 left"]
-}
-
-test "houses fill the numbers between their neighbors, and then take letters" {
-  var map = elm_street()
-  expect build(edit map, "1 10 left 3") == "3"
-  expect build(edit map, "1 30 left 7") == "7"
-  expect build(edit map, "1 15 left") == "5"
-  expect build(edit map, "1 25 left") == "5A"
-  expect build(edit map, "1 20 left") == "5B"
-  expect build(edit map, "1 20 right") == "6"
-}
-
-test "neighbors are found round bends, on lines that run either way" {
-  var map = Atlas()
-  expect ask(edit map, "ADD Elm Ashby odd:19-1 none 10,0;0,0;0,10;-10,10") == "OK 1"
-  prepare(edit map, [
-    "PLACE 1 2 left 17", "PLACE 1 4 left 13", "PLACE 1 25 left 9", "PLACE 1 27 left 3",
-  ])
-  expect build(edit map, "1 15 left") == "11"
-  expect houses_on(edit map, 1)
-    == ["17 at 1 2 left", "13 at 1 4 left", "11 at 1 15 left", "9 at 1 25 left", "3 at 1 27 left"]
-}
-
-test "a house is refused where it can't stand, or with a number that doesn't fit" {
-  var map = elm_street()
-  expect ask(edit map, "ADD Oak Ashby none even:2-8 0,9;9,9") == "OK 2"
-  expect build(edit map, "1 50 left 9") == "9"
-  expect build(edit map, "1 50 left") == "ERR occupied"
-  expect build(edit map, "1 100 left") == "ERR off_end"
-  expect build(edit map, "1 9223372036854775807 left") == "ERR off_end"
-  expect build(edit map, "2 0 left") == "ERR no_range"
-  expect build(edit map, "3 0 left") == "ERR missing"
-  expect build(edit map, "1 60 left {each(7, 10, 21)}") == "ERR unfit"
-  expect build(edit map, "1 60 left 9") == "ERR taken"
-  expect build(edit map, "1 60 left 9c") == "9C"
-}
-
-test "an address is used once in a street, even where two ranges overlap" {
-  var map = elm_street()
-  expect ask(edit map, "ADD elm ASHBY odd:7-7 none 0,9;9,9") == "OK 2"
-  expect ask(edit map, "ADD Elm Barton odd:7-7 none 0,19;9,19") == "OK 3"
-  expect build(edit map, "1 35 left") == "7"
-  expect build(edit map, "2 0 left 7") == "ERR taken"
-  expect build(edit map, "2 0 left") == "7A"
-  expect build(edit map, "3 0 left") == "7"
-}
-
-// Each number has one digit here, so the texts sort as the addresses do.
-fn labels_of(numbers: [Int]) -> List<Text> {
-  numbers.flat_map(number => ["", "A", "B", "C", "D"].map(letter => "{number}{letter}"))
-}
-
-fn fits_at(row: [Text], i: Int, label: Str) -> Bool {
-  row[..i].all(other => other < label) and row[i..].all(other => other > label)
-}
-
-// The proofs of order leave letters out, so this tries every gap in a row of lettered houses.
-test "a new house keeps its side in order, letters and all, if any number would" (seed: u64) {
-  var rng = random.new(seed), map = Atlas()
-  numbers = List.filled_by(1 + rng.below(3), i => 5 + 2 * i)
-  (counts_down, is_reversed) = (rng.below(2) == 0, rng.below(2) == 0)
-  (low, high) = (numbers[0], numbers[numbers.size - 1])
-  range = if counts_down { "odd:{high}-{low}" } else { "odd:{low}-{high}" }
-  expect ask(edit map, "ADD Elm Ashby {range} none 0,0;100,0") == "OK 1"
-
-  // The houses stand on every other meter, from the end that has the low numbers.
-  meters = List.filled_by(100, i => if counts_down { 99 - i } else { i })
-  row = labels_of(numbers).filter(_ => rng.below(2) == 0)
-  for i, label in row {
-    expect build(edit map, "1 {meters[2 * i + 1]} left {label}") == label
-  }
-
-  if is_reversed { expect ask(edit map, "REVERSE 1") == "OK 2" }
-
-  for i in 0..=row.size {
-    offer = ask(edit map, "PROPOSE 1 {meters[2 * i]} left")
-    if labels_of(numbers).any(label => fits_at(row, i, label)) {
-      // One house doesn't show which way a range of one number runs.
-      expect fits_at(row, i, offer.words().list()[1]) or (low == high and row.size == 1)
-    }
-  }
-}
-
-// ## Removing and demolishing
-
-test "a removed house's place and address are free, and no range or other house changes" {
-  var map = elm_street_after(["PLACE 1 10 left 5", "PLACE 1 20 left 5A", "PLACE 1 10 right 4"])
-  expect ask(edit map, "REMOVE 1 10 left 5") == "OK"
-  expect houses_on(edit map, 1) == ["5A at 1 20 left", "4 at 1 10 right"]
-  expect pieces_of(edit map, 1) == ["1 odd:1-19 even:2-20 0,0;100,0"]
-  (at, number) = each((10, "3"), (15, "5"))
-  expect build(edit map, "1 {at} left {number}") == number
-}
-
-test "a removal or a demolition is refused unless that very number is at that place" {
-  var map = elm_street()
-  verb = each("REMOVE", "DEMOLISH")
-  expect ask(edit map, "ADD Oak Ashby none none 0,9;9,9") == "OK 2"
-  expect build(edit map, "1 20 left 5A") == "5A"
-  for house in ["1 20 left 5", "1 20 left 5B", "1 21 left 5A", "1 20 right 5A", "2 0 left 5A"] {
-    expect ask(edit map, "{verb} {house}") == "ERR no_house"
-  }
-
-  expect ask(edit map, "{verb} 1 100 left 5A") == "ERR off_end"
-  expect ask(edit map, "{verb} 3 20 left 5A") == "ERR missing"
-  expect ask(edit map, "{verb} 1 20 left 5a") == "OK"
-  expect ask(edit map, "{verb} 1 20 left 5a") == "ERR no_house"
-}
-
-fn elm_street_with_a_lot() -> Atlas {
-  var map = elm_street()
-  expect build(edit map, "1 20 left 5A") == "5A"
-  expect ask(edit map, "DEMOLISH 1 20 left 5A") == "OK"
-  map
-}
-
-test "a lot is a neighbor, and keeps its address from other houses until it's removed" {
-  var map = elm_street_with_a_lot()
-  expect ask(edit map, "ADD Oak Ashby odd:1-9 none 0,9;9,9") == "OK 2"
-  expect build(edit map, "2 0 left 5A") == "5A"
-  is_removed = each(false, true)
-  if is_removed { expect ask(edit map, "REMOVE 1 20 left 5A") == "OK" }
-
-  (request, refusal) = each(
-    ("PLACE 1 10 left 7", "ERR unfit"),
-    ("PLACE 1 10 left 5A", "ERR taken"),
-    ("RENAME Oak Ashby Elm", "ERR taken"),
-    ("ASSIGN 1 Oak Ashby", "ERR taken"),
-  )
-  expect ask(edit map, request).starts_with(if is_removed { "OK" } else { refusal })
-}
-
-test "a lot follows its road, and stays a lot" {
-  var map = elm_street_with_a_lot()
-  prepare(edit map, [
-    "SPLIT 1 40",
-    "REVERSE 2",
-    "JOIN 4 3",
-    "RENAME Elm Ashby Oak",
-    "ASSIGN 1 Oak Barton",
-  ])
-  expect ask(edit map, "VIEW 21,0 21,0").lines()[1] == `LOT 5A "Oak" "Barton" 5 79 right 21,0`
-}
-
-test "a house is rebuilt with its lot's number and no other, even where a plain one is free" {
-  var map = elm_street_with_a_lot()
-  expect build(edit map, "1 20 left {each("5", "5B", "7", "8")}") == "ERR occupied"
-  expect houses_on(edit map, 1) == ["lot 5A at 1 20 left"]
-  expect build(edit map, each("1 20 left", "1 20 left 5a")) == "5A"
-  expect houses_on(edit map, 1) == ["5A at 1 20 left"]
-  expect build(edit map, each("1 20 left", "1 20 left 5A")) == "ERR occupied"
-}
-
 // ## Splitting
 
 test "a split divides the road and its ranges, and each house stays where it was" {
@@ -329,10 +168,6 @@ test "a new road can be split at each of its meters, just once, however it winds
 }
 
 // ## Reversing
-
-fn numbered_elm_street() -> Atlas {
-  elm_street_after(["PLACE 1 10 left 3", "PLACE 1 70 right 14"])
-}
 
 test "a reversal swaps the names of the sides, and not the houses" {
   var map = numbered_elm_street()
@@ -471,236 +306,6 @@ test "two halves of a ring are joined at the first one's end" {
   expect ask(edit map, "JOIN 1 2") == "OK 3"
   expect pieces_of(edit map, 3) == ["3 odd:1-29 even:2-20 0,0;100,0;50,50;0,0"]
   expect ask(edit map, "SPLIT 2 71") == "OK 4 5"
-}
-
-// ## Setting a range
-
-test "a side can be given numbers, more numbers, or none" {
-  var map = Atlas()
-  expect ask(edit map, "ADD Elm Ashby odd:1-9 none 0,0;100,0") == "OK 1"
-  expect build(edit map, "1 50 left 9") == "9"
-  expect ask(edit map, "RANGE 1 left odd:1-11") == "OK"
-  expect build(edit map, "1 60 left") == "11"
-
-  expect ask(edit map, "RANGE 1 right even:8-2") == "OK"
-  expect pieces_of(edit map, 1) == ["1 odd:1-11 even:8-2 0,0;100,0"]
-  expect ask(edit map, "RANGE 1 right none") == "OK"
-  expect build(edit map, "1 0 right") == "ERR no_range"
-  expect ask(edit map, "RANGE 2 right none") == "ERR missing"
-}
-
-test "a range has to have the side's houses and lots in its order, letters aside" {
-  var map = elm_street_with_a_lot()
-  prepare(edit map, ["PLACE 1 30 left 5", "PLACE 1 60 left 9"])
-  for range in ["none", "odd:7-19", "odd:1-7", "odd:19-1", "even:2-20", "odd:5-5"] {
-    expect ask(edit map, "RANGE 1 left {range}") == "ERR unfit"
-  }
-
-  expect ask(edit map, "RANGE 1 left mixed:5-9") == "OK"
-
-  // With one number left, the range may run either way. The lot alone still holds it to 5.
-  expect ask(edit map, "REMOVE 1 60 left 9") == "OK"
-  expect ask(edit map, "RANGE 1 left {each("odd:19-1", "odd:1-19", "odd:5-5")}") == "OK"
-  expect ask(edit map, "REMOVE 1 30 left 5") == "OK"
-  expect ask(edit map, "RANGE 1 left {each("none", "odd:7-19")}") == "ERR unfit"
-}
-
-test "a late range is shared among the pieces, on the side and in the direction that were meant" {
-  var map = numbered_elm_street()
-  prepare(edit map, ["SPLIT 1 70", "SPLIT 1 40", "REVERSE 5"])
-  expect ask(edit map, "RANGE 1 left odd:1-41") == "OK"
-  expect pieces_of(edit map, 1) == [
-    "4 odd:1-15 even:2-6 0,0;40,0",
-    "6 even:12-8 odd:29-17 70,0;40,0",
-    "3 odd:31-41 even:14-20 70,0;100,0",
-  ]
-}
-
-test "a late range is refused for other road, then for two streets, and then for a house" {
-  var map = numbered_elm_street()
-  prepare(edit map, ["SPLIT 1 40", "ADD Elm Ashby none none 100,0;150,0"])
-  expect ask(edit map, "RANGE 1 left none") == "ERR unfit"
-  expect ask(edit map, "ASSIGN 2 Elm Barton") == "OK"
-  expect ask(edit map, "RANGE 1 left none") == "ERR streets"
-  expect ask(edit map, "JOIN 3 4") == "OK 5"
-  expect ask(edit map, "RANGE {each(1, 3, 4)} left none") == "ERR joined"
-
-  // Once the other road has been split off again, the old id has its own segment.
-  expect ask(edit map, "SPLIT 5 60") == "OK 6 7"
-  expect ask(edit map, "RANGE 3 left none") == "OK"
-}
-
-test "a late range is refused if a segment has the id's road out of its order" {
-  var map = Atlas()
-  expect ask(edit map, "ADD Elm Ashby none none 0,0;100,0;100,50;0,0") == "OK 1"
-  expect ask(edit map, "SPLIT 1 40") == "OK 2 3"
-
-  // The ring is whole again, and may now start at 40,0.
-  (request, reply) = each(("JOIN 2 3", "OK"), ("JOIN 3 2", "ERR joined"))
-  expect ask(edit map, request) == "OK 4"
-  expect ask(edit map, "RANGE 1 left odd:1-9") == reply
-  expect ask(edit map, "RANGE 4 left odd:1-9") == "OK"
-}
-
-test "a road that's split at any of its meters, however it winds, shares a range as SPLIT would" (
-  seed: u64,
-) {
-  var rng = random.new(seed), early = Atlas(), late = Atlas()
-  corners = List.filled_by(2 + rng.below(6), _ => "{5 * rng.below(3)},{7 * rng.below(3)}").join(";")
-  if ask(edit early, "ADD Elm Ashby odd:41-1 none {corners}") != "OK 1" { return }
-  expect ask(edit late, "ADD Elm Ashby mixed:99-1 none {corners}") == "OK 1"
-
-  length = early.intact_route(SegmentId(1)).length()
-  for at in List.filled_by(4, _ => rng.below(length)) {
-    number = build(edit early, "1 {at} left")
-    if number != "ERR occupied" { expect build(edit late, "1 {at} left {number}") == number }
-  }
-
-  for at in List.filled_by(6, _ => rng.below(length)).sorted() {
-    expect ask(edit early, "SPLIT 1 {at}") == ask(edit late, "SPLIT 1 {at}")
-  }
-
-  turned = "REVERSE {1 + rng.below(9)}"
-  expect ask(edit early, turned) == ask(edit late, turned)
-  expect ask(edit late, "RANGE 1 left odd:41-1") == "OK"
-  expect ask(edit late, "SHOW 1") == ask(edit early, "SHOW 1")
-}
-
-// ## Renaming
-
-test "a renamed street takes its segments and houses along, and frees its old addresses" {
-  var map = numbered_elm_street()
-  expect ask(edit map, "SPLIT 1 40") == "OK 2 3"
-  expect ask(edit map, `RENAME elm ashby "Oak Row"`) == "OK"
-  expect ask(edit map, "SHOW 1").count(`"Oak Row" "Ashby"`) == 4
-  expect houses_on(edit map, 1) == ["3 at 2 10 left", "14 at 3 30 right"]
-  expect ask(edit map, "PLACE 1 2 left") == `OK 1 "Oak Row" "Ashby" 2 2 left 3,0`
-
-  expect ask(edit map, "RENAME Elm Ashby Ash") == "ERR missing"
-  expect ask(edit map, "ADD Elm Ashby odd:3-3 none 0,9;9,9") == "OK 4"
-  expect build(edit map, "4 0 left") == "3"
-}
-
-test "a street can't be named with a character that shows as nothing" {
-  var map = elm_street()
-  name = "Elm" + each("\u{2800}", "\u{fff9}", "\u{fffc}", "\u{13441}", "\u{1d159}")
-  request = each(
-    "ADD {name} Ashby none none 0,9;9,9",
-    "ADD Elm {name} none none 0,9;9,9",
-    "ASSIGN 1 {name} Ashby",
-    "RENAME Elm Ashby {name}",
-  )
-  expect ask(edit map, request) == "ERR bad"
-}
-
-test "a street that was saved with such a name can be renamed" {
-  var map = elm_street()
-  rename(edit map, Street { name: "Elm", town: "Ashby" }, "Elm\u{2800}")
-  expect ask(edit map, "RENAME Elm\u{2800} Ashby Elm") == "OK"
-}
-
-// Types a name in any mix of cases, with any apostrophe in place of each.
-fn retyped(edit rng: random.Rng, name: Str) -> Text {
-  var typed = ""
-  for c in name.chars {
-    ways: List<Text> = if c == '\'' { ["'", "‘", "’"] } else { ["{c}", "{c}".upper_ascii()] }
-    typed.add(ways[rng.below(ways.size)])
-  }
-
-  typed
-}
-
-test "every command finds one street and its addresses, however its names are typed" (seed: u64) {
-  var rng = random.new(seed), map = Atlas()
-  names = List.filled_by(4, _ => retyped(edit rng, "'t-o'neil's"))
-  towns = List.filled_by(4, _ => retyped(edit rng, "bishop's"))
-  expect ask(edit map, "ADD {names[0]} {towns[0]} odd:1-3 none 0,0;9,0") == "OK 1"
-  expect build(edit map, "1 0 left 1") == "1"
-
-  // A second segment comes to the street in each way that there is.
-  (drawn_as, move) = each(
-    ("{names[1]} {towns[1]}", ""),
-    ("Oak Ashby", "ASSIGN 2 {names[1]} {towns[1]}"),
-    ("Oak {towns[1]}", "RENAME Oak {towns[2]} {names[1]}"),
-  )
-  expect ask(edit map, "ADD {drawn_as} odd:1-1 none 0,9;9,9") == "OK 2"
-  if not move.is_empty() {
-    var built = copy map
-    expect build(edit built, "2 0 left") == "1" and ask(edit built, move) == "ERR taken"
-    expect ask(edit map, move) == "OK"
-  }
-
-  expect build(edit map, "2 0 left 1") == "ERR taken"
-  expect ask(edit map, "PLACE 2 0 left").starts_with("OK 1A \"{names[0]}\" \"{towns[0]}\" ")
-
-  expect ask(edit map, "RENAME {names[2]} {towns[3]} {names[3]}") == "OK"
-  expect ask(edit map, "VIEW 0,0 9,9").count("\"{names[3]}\" \"{towns[0]}\"") == 4
-}
-
-test "a name with no apostrophe, or with it elsewhere, is another street" {
-  var map = Atlas()
-  for i, name in ["John’s", "Johns", "Johns’", "John’’s"] {
-    expect ask(edit map, "ADD {name} Ashby odd:1-1 none 0,{i};9,{i}") == "OK {i + 1}"
-    expect build(edit map, "{i + 1} 0 left") == "1"
-  }
-}
-
-test "a street's spelling can be corrected" {
-  var map = numbered_elm_street()
-  expect ask(edit map, "RENAME Elm Ashby ELM") == "OK"
-  expect ask(edit map, "SHOW 1").count(`"ELM" "Ashby"`) == 3
-}
-
-test "a town's spelling is corrected by way of a spare street name" {
-  var map = numbered_elm_street()
-  prepare(edit map, ["SPLIT 1 40", "RENAME Elm ASHBY Elm", "ASSIGN 1 Elm ASHBY"])
-  shown = ask(edit map, "SHOW 1")
-  expect shown.count(`"Elm" "Ashby"`) == 4
-  expect ask(edit map, "ASSIGN 2 Spare ASHBY") == "OK"
-  expect ask(edit map, "RENAME Elm Ashby Spare") == "OK"
-  expect ask(edit map, "RENAME Spare Ashby Elm") == "OK"
-  expect ask(edit map, "SHOW 1") == shown.replace("Ashby", "ASHBY")
-}
-
-test "two streets become one, unless two houses would share an address" {
-  var map = numbered_elm_street()
-  expect ask(edit map, "ADD Oak Ashby odd:1-19 none 0,9;9,9") == "OK 2"
-  number = each("3", "3A")
-  expect build(edit map, "2 0 left {number}") == number
-
-  reply = ask(edit map, each("RENAME Oak Ashby elm", "ASSIGN 2 elm ashby"))
-  expect reply == if number == "3" { "ERR taken" } else { "OK" }
-  expect ask(edit map, "SHOW 2").count(if number == "3" { `"Oak"` } else { `"Elm" "Ashby"` }) == 2
-}
-
-test "a late assignment moves each piece, and no more road than the clerk saw" {
-  var map = numbered_elm_street()
-  expect ask(edit map, "SPLIT 1 40") == "OK 2 3"
-  expect ask(edit map, "SPLIT 3 10") == "OK 4 5"
-  expect ask(edit map, "ASSIGN 3 Elm Barton") == "OK"
-  expect ask(edit map, "SHOW 2").count("Ashby") == 2
-  expect ask(edit map, "SHOW 3").count("Barton") == 3
-
-  expect ask(edit map, "JOIN 4 5") == "OK 6"
-  expect ask(edit map, "ASSIGN 4 Oak Barton") == "ERR joined"
-}
-
-test "a merge is refused if the street would have over 1,000 segments" {
-  var map = Atlas()
-  for id in 1..=999 {
-    expect ask(edit map, "ADD Elm Ashby none none 0,{id};9,{id}") == "OK {id}"
-  }
-
-  expect ask(edit map, "ADD Oak Ashby none none 0,0;9,0") == "OK 1000"
-  expect ask(edit map, "SPLIT 1000 4") == "OK 1001 1002"
-  expect ask(edit map, "RENAME Oak Ashby Elm") == "ERR too_big"
-  expect ask(edit map, "ASSIGN 1000 Elm Ashby") == "ERR too_big"
-  expect ask(edit map, "ASSIGN 1001 Elm Ashby") == "OK"
-  expect ask(edit map, "ASSIGN 1002 Elm Ashby") == "ERR too_big"
-
-  // A full street can still be renamed.
-  expect ask(edit map, "RENAME Elm Ashby ELM") == "OK"
-  expect ask(edit map, "RENAME Elm Ashby Ash") == "OK"
 }
 
 // ## Erasing
