@@ -122,9 +122,9 @@ pub fn gap(atlas: Atlas, segment: Segment, side: Side, from: Int, to: Int) -> Ga
 }
 
 // Whether the first house along one side of these routes has a later address than the last.
-pub fn houses_count_down(atlas: Atlas, way: [Route], side: Side) -> Bool {
-  first = way.filter_map(route => first_house(atlas, route, side)).first() else return false
-  last = way.filter_map(route => last_house(atlas, route, side)).last() else return false
+pub fn houses_count_down(atlas: Atlas, road: [Route], side: Side) -> Bool {
+  first = road.filter_map(route => first_house(atlas, route, side)).first() else return false
+  last = road.filter_map(route => last_house(atlas, route, side)).last() else return false
   first > last
 }
 

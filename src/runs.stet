@@ -8,37 +8,26 @@ import ./house_numbers { HouseNumber }
 import ./ranges { Number, Range }
 import ./refusal { Refusal }
 import ./routes { Route, Side }
-import ./segments { Segment, SegmentId }
+import ./segments { SegmentId }
+import ./ways { Way }
 
-// One side of a segment, as it's passed on the way out from a new house. `range` is turned to run
-// that way, and `house` is the first that's met.
-data Leg { piece: Piece, side: Side, runs_outward: Bool, range: Range, house: HouseNumber? }
+// One side of a way that leads out from a new house. `side` and `range` are as the way runs, and
+// `house` is the first that's met.
+data Leg { way: Way, side: Side, range: Range, house: HouseNumber? }
   where house is none or range.has(house?.number else 0)
 
-// Turns a range from the segment's direction to the leg's, or back.
-fn Leg.turned(self, range: Range) -> Range {
-  if @runs_outward { range } else { range.reversed() }
-}
-
-fn Leg.outward_route(self) -> Route {
-  if @runs_outward { @piece.segment.route } else { @piece.segment.route.reversed() }
-}
-
-fn Leg.far_end(self) -> Point {
-  if @runs_outward { @piece.segment.route.end() } else { @piece.segment.route.start() }
-}
+fn Leg.stored_side(self) -> Side { @way.stored_side(@side) }
 
 // The same real side of a segment that meets this leg's far end, with its house not yet looked for.
 // Returns none if that side has no range, or either segment is a loop.
 fn Leg.onto(self, take piece: Piece) -> Leg? {
   onward = piece.segment.route
-  if @piece.segment.route.is_ring() or onward.is_ring() { return none }
+  if @way.piece.segment.route.is_ring() or onward.is_ring() { return none }
 
-  runs_outward = onward.start() == @far_end()
-  side = if runs_outward == @runs_outward { @side } else { @side.other() }
-  range = try piece.segment.range(side)
-  outward_range = if runs_outward { range } else { range.reversed() }
-  Leg { piece, side, runs_outward, range: outward_range, house: none }
+  is_turned = onward.start() != @way.end()
+  way = Way { piece, is_turned }
+  range = try way.range(@side)
+  Leg { way, side: @side, range, house: none }
 }
 
 fn Leg.with_first_house(self, atlas: Atlas) -> Leg {
@@ -46,12 +35,12 @@ fn Leg.with_first_house(self, atlas: Atlas) -> Leg {
   claim result.is_on(atlas)
   claim if atlas.is_sound() { result.has_first_house(atlas) }
 
-  proof if atlas.is_sound() { atlas.side_is_in_order(@piece, @side) }
-  route = @piece.segment.route
-  if @runs_outward {
-    Leg { ..self, house: frontage.first_house(atlas, route, @side) }
+  proof if atlas.is_sound() { atlas.side_is_in_order(@way.piece, @stored_side()) }
+  route = @way.piece.segment.route
+  if @way.is_turned {
+    Leg { ..self, house: frontage.last_house(atlas, route, @stored_side()) }
   } else {
-    Leg { ..self, house: frontage.last_house(atlas, route, @side) }
+    Leg { ..self, house: frontage.first_house(atlas, route, @stored_side()) }
   }
 }
 
@@ -60,7 +49,7 @@ data Exit { id: SegmentId, range: Range }
 
 // They include the way back, so they're the same for each leg of a reach that ends there.
 fn Leg.exits(self, atlas: Atlas) -> List<Exit> {
-  atlas.ids_at(@far_end(), @piece.segment.street)
+  atlas.ids_at(@way.end(), @way.piece.segment.street)
     .filter_map(id => @onto(atlas.piece(id)).map(leg => Exit { id, range: leg.range }))
 }
 
@@ -70,7 +59,7 @@ fn Leg.next(self, atlas: Atlas, exits: [Exit], numbers: Range) -> Leg? {
   claim if result is some(leg) and atlas.is_sound() { leg.has_first_house(atlas) }
 
   onward =
-    exits.filter(exit => exit.id != @piece.id and numbers.carried_on_by(exit.range) is not none)
+    exits.filter(exit => exit.id != @way.piece.id and numbers.carried_on_by(exit.range) is not none)
   [only] = onward[..] else return none
   (try @onto(atlas.piece(only.id))).with_first_house(atlas)
 }
@@ -92,16 +81,16 @@ fn Leg.set_range(self, edit atlas: Atlas, range: Range) {
   claim atlas.has_roads_of(old atlas) and atlas.keeps_ids_of(old atlas)
   claim @has_range(atlas, range)
   claim every id: SegmentId {
-    id == @piece.id or atlas.segment(id) == (old atlas).segment(id)
+    id == @way.piece.id or atlas.segment(id) == (old atlas).segment(id)
   }
 
   claim if (old atlas).is_sound() and @can_have(old atlas, range) { atlas.is_sound() }
 
   proof if atlas.is_sound() and @can_have(atlas, range) {
-    atlas.new_range_keeps_order(@piece, @side, @turned(@range), @turned(range))
+    atlas.new_range_keeps_order(@way.piece, @stored_side(), @way.turn(@range), @way.turn(range))
   }
 
-  atlas.set_range(@piece, @side, @turned(range))
+  @way.set_range(edit atlas, @side, range)
 }
 
 // The run in one direction from a new house: its own segment, and the legs beyond that. `numbers`
@@ -117,19 +106,19 @@ fn follow(atlas: Atlas, own: Leg) -> Reach {
   proved require own.is_on(atlas)
   claim result.own == own and result.is_on(atlas) and result.carries_on()
 
-  var reach = Reach(own), seen = Set.of([own.piece.id])
+  var reach = Reach(own), seen = Set.of([own.way.piece.id])
 
   // A run may come back hundreds of times to a junction of hundreds of segments.
   var junctions = Map<Point, List<Exit>>()
   while reach.neighbor is none or reach.neighbor?.number == reach.numbers.last {
     invariant reach.own == own and reach.is_on(atlas) and reach.carries_on()
-    invariant seen.has(own.piece.id) and every leg in reach.legs { seen.has(leg.piece.id) }
+    invariant seen.has(own.way.piece.id) and every leg in reach.legs { seen.has(leg.way.piece.id) }
 
     last = reach.legs.last() else own
-    exits = junctions.get_or_insert_by(last.far_end(), () => last.exits(atlas))
+    exits = junctions.get_or_insert_by(last.way.end(), () => last.exits(atlas))
     leg = last.next(atlas, exits, reach.numbers) else break
     numbers = reach.numbers.carried_on_by(leg.range) else break
-    if not seen.add(leg.piece.id) { break }
+    if not seen.add(leg.way.piece.id) { break }
     reach.numbers = numbers
     reach.neighbor = reach.neighbor else leg.house
     reach.legs.push(leg)
@@ -151,13 +140,13 @@ fn Reach.move_ranges(self, edit atlas: Atlas, number: Number) {
   // These segments have the same numbers between them, and no other segment changes.
   claim every other: Int { @has_number(atlas, other) == @has_number(old atlas, other) }
   claim every id: SegmentId {
-    id == @own.piece.id
-      or @legs.any(leg => leg.piece.id == id)
+    id == @own.way.piece.id
+      or @legs.any(leg => leg.way.piece.id == id)
       or atlas.segment(id) == (old atlas).segment(id)
   }
 
   grown = Range { ..@own.range, last: number }
-  proof if atlas.is_sound() { atlas.side_is_in_order(@own.piece, @own.side) }
+  proof if atlas.is_sound() { atlas.side_is_in_order(@own.way.piece, @own.stored_side()) }
   @own.set_range(edit atlas, grown)
   for i, leg in @legs {
     invariant if (old atlas).is_sound() { atlas.is_sound() }
@@ -185,11 +174,16 @@ pub fn through(atlas: Atlas, piece: Piece, side: Side, own: Gap) -> Run {
   proved require atlas.segment(piece.id) == piece.segment and piece.segment.range(side) == own.range
   claim result.goes_through(atlas, piece, side, own)
 
-  forward = Leg { piece, side, runs_outward: true, range: own.range, house: own.after.house }
-  backward = Leg {
-    piece,
+  forward = Leg {
+    way: Way { piece, is_turned: false },
     side,
-    runs_outward: false,
+    range: own.range,
+    house: own.after.house,
+  }
+
+  backward = Leg {
+    way: Way { piece, is_turned: true },
+    side: side.other(),
     range: own.range.reversed(),
     house: own.before.house,
   }
@@ -217,9 +211,9 @@ pub fn through(atlas: Atlas, piece: Piece, side: Side, own: Gap) -> Run {
 
 // Each is turned to go the way that the house's own segment does.
 fn routes_along(behind: Reach, ahead: Reach) -> List<Route> {
-  behind.legs.reversed().map(leg => leg.outward_route().reversed())
-    + [ahead.own.outward_route()]
-    + ahead.legs.map(leg => leg.outward_route())
+  behind.legs.reversed().map(leg => leg.way.route().reversed())
+    + [ahead.own.way.route()]
+    + ahead.legs.map(leg => leg.way.route())
 }
 
 // Brings a number into the range of the house's own segment, unless it's there already.
@@ -232,9 +226,9 @@ pub fn Run.make_room(self, edit atlas: Atlas, number: Number) {
   claim atlas.has_roads_of(old atlas) and atlas.keeps_ids_of(old atlas)
   claim if (old atlas).is_sound() { atlas.is_sound() }
   claim if succeeds {
-    atlas.segment(own.piece.id) is some(segment)
+    atlas.segment(own.way.piece.id) is some(segment)
       and segment.range(own.side) is some(range)
-      and segment == own.piece.segment.with_range(own.side, range)
+      and segment == own.way.piece.segment.with_range(own.side, range)
       and range.has_in_order(@behind.own.house?.number else number, number)
       and range.has_in_order(number, own.house?.number else number)
   }
@@ -251,23 +245,24 @@ pub fn Run.make_room(self, edit atlas: Atlas, number: Number) {
 // ## Terms for claims
 
 spec fn Leg.is_on(self, atlas: Atlas) -> Bool {
-  atlas.segment(@piece.id) == @piece.segment and @piece.segment.range(@side) == @turned(@range)
+  atlas.segment(@way.piece.id) == @way.piece.segment
+    and @way.piece.segment.range(@stored_side()) == @way.turn(@range)
 }
 
 // Its segment now has this range, and is otherwise as it was.
 spec fn Leg.has_range(self, atlas: Atlas, range: Range) -> Bool {
-  atlas.segment(@piece.id) == @piece.segment.with_range(@side, @turned(range))
+  atlas.segment(@way.piece.id) == @way.piece.segment.with_range(@stored_side(), @way.turn(range))
 }
 
 spec fn Leg.has_number(self, atlas: Atlas, number: Int) -> Bool {
-  atlas.segment(@piece.id) is some(segment)
-    and segment.range(@side) is some(range)
+  atlas.segment(@way.piece.id) is some(segment)
+    and segment.range(@stored_side()) is some(range)
     and range.has(number)
 }
 
 spec fn Leg.has_first_house(self, atlas: Atlas) -> Bool {
   every at: Int {
-    if atlas.number_at(@piece.segment.route, at, @side) is some(other) {
+    if atlas.number_at(@way.piece.segment.route, at, @stored_side()) is some(other) {
       @house is some(first) and @range.has_in_order(first.number, other.number)
     }
   }
@@ -277,7 +272,9 @@ spec fn Leg.has_first_house(self, atlas: Atlas) -> Bool {
 spec fn Leg.can_have(self, atlas: Atlas, range: Range) -> Bool {
   (@range.has_one_number() or range.has_one_number() or @range.counts_down() == range.counts_down())
     and every at: Int {
-      if atlas.number_at(@piece.segment.route, at, @side) is some(house) { range.has(house.number) }
+      if atlas.number_at(@way.piece.segment.route, at, @stored_side()) is some(house) {
+        range.has(house.number)
+      }
     }
 }
 
@@ -288,12 +285,12 @@ spec fn Reach.has_number(self, atlas: Atlas, number: Int) -> Bool {
 // Each leg is a different segment of the map.
 spec fn Reach.is_on(self, atlas: Atlas) -> Bool {
   @own.is_on(atlas)
-    and (every leg in @legs { leg.is_on(atlas) and leg.piece.id != @own.piece.id })
+    and (every leg in @legs { leg.is_on(atlas) and leg.way.piece.id != @own.way.piece.id })
     and (every leg in @legs {
       if atlas.is_sound() { leg.has_first_house(atlas) }
     })
     and every j in 0..@legs.size {
-      every i in 0..j { @legs[i].piece.id != @legs[j].piece.id }
+      every i in 0..j { @legs[i].way.piece.id != @legs[j].way.piece.id }
     }
 }
 
@@ -328,10 +325,10 @@ spec fn Run.is_on(self, atlas: Atlas) -> Bool {
     and @behind.carries_on()
     and @ahead.is_on(atlas)
     and @ahead.carries_on()
-    and behind.piece == ahead.piece
-    and behind.side == ahead.side
-    and ahead.runs_outward
-    and not behind.runs_outward
+    and behind.way.piece == ahead.way.piece
+    and behind.side == ahead.side.other()
+    and not ahead.way.is_turned
+    and behind.way.is_turned
     and @gap.range.scheme == ahead.range.scheme
     and @gap.range.first == @behind.numbers.last
     and @gap.range.last == @ahead.numbers.last
@@ -342,7 +339,7 @@ spec fn Run.is_on(self, atlas: Atlas) -> Bool {
 
 pub spec fn Run.goes_through(self, atlas: Atlas, piece: Piece, side: Side, own: Gap) -> Bool {
   @is_on(atlas)
-    and @ahead.own.piece == piece
+    and @ahead.own.way.piece == piece
     and @ahead.own.side == side
     and @behind.own.house == own.before.house
     and @ahead.own.house == own.after.house

@@ -6,6 +6,7 @@ import ./ranges { Range }
 import ./refusal { Refusal }
 import ./routes { Place, Route, Side, Spot }
 import ./segments { Segment, SegmentId }
+import ./ways { Way }
 
 pub fn add(edit atlas: Atlas, segment: Segment) -> SegmentId {
   claim if succeeds {
@@ -180,12 +181,13 @@ pub fn join(edit atlas: Atlas, first_id: SegmentId, second_id: SegmentId) -> Seg
   }
 
   (one, other) = away_from_junction(atlas.intact_route(first_id), atlas.intact_route(second_id))
-  (first, second) = (find_arm(atlas, one), find_arm(atlas, other))
+  (first, first_starts_there) = way_out(atlas, one)
+  (second, second_starts_there) = way_out(atlas, other)
   if first.piece.id == second.piece.id { fail Refusal.same }
-  if not (first.ends_there and second.ends_there) { fail Refusal.joined }
+  if not (first_starts_there and second_starts_there) { fail Refusal.joined }
   if atlas.segments_ending_at(one.start()) > 2 { fail Refusal.in_use }
 
-  (behind, ahead) = (first.outward().reversed(), second.outward())
+  (behind, ahead) = (first.segment().reversed(), second.segment())
   joined = behind.followed_by(ahead)
   prove if atlas.is_sound() {
     atlas.is_numbered(joined) and atlas.is_numbered(joined.reversed())
@@ -193,13 +195,13 @@ pub fn join(edit atlas: Atlas, first_id: SegmentId, second_id: SegmentId) -> Seg
     atlas.segment_is_numbered(first.piece)
     atlas.segment_is_numbered(second.piece)
     atlas.reversal_keeps_order(first.piece.segment)
-    atlas.reversal_keeps_order(first.outward())
+    atlas.reversal_keeps_order(first.segment())
     atlas.reversal_keeps_order(second.piece.segment)
     atlas.join_keeps_order(behind, ahead)
     atlas.reversal_keeps_order(joined)
   }
 
-  whole = if first.runs_outward { joined.reversed() } else { joined }
+  whole = if first.is_turned { joined } else { joined.reversed() }
   prove routes.has_road_of(whole.route, first.piece.segment.route, second.piece.segment.route)
   atlas.retire(first.piece)
   atlas.retire(second.piece)
@@ -221,19 +223,13 @@ fn away_from_junction(first: Route, second: Route) -> (Route, Route) {
   fail Refusal.apart
 }
 
-// The segment that now has the first meter of a route out of a junction.
-data Arm { piece: Piece, runs_outward: Bool, ends_there: Bool }
-
-fn find_arm(atlas: Atlas, outward: Route) -> Arm {
-  claim atlas.segment(result.piece.id) == result.piece.segment
+// The way that now has the first meter of a route out of a junction, and whether it starts there.
+fn way_out(atlas: Atlas, outward: Route) -> (Way, Bool) {
+  claim atlas.segment(result.0.piece.id) == result.0.piece.segment
 
   spot = outward.spot(Place { at: 0, side: :left }) else panic("a segment has a first meter")
   (piece, place) = atlas.locate(spot)
-  runs_outward = place.side is :left
-  end_meter = if runs_outward { 0 } else { piece.segment.route.length() - 1 }
-  Arm { piece, runs_outward, ends_there: place.at == end_meter }
-}
-
-fn Arm.outward(self) -> Segment {
-  if @runs_outward { @piece.segment } else { @piece.segment.reversed() }
+  is_turned = place.side is :right
+  first_meter = if is_turned { piece.segment.route.length() - 1 } else { 0 }
+  (Way { piece, is_turned }, place.at == first_meter)
 }

@@ -131,8 +131,8 @@ fn Atlas.houses_between(
 fn Atlas.is_taken(self, house: House, spot: Spot) -> Bool {
   claim if result { @has_address(house.street, house.number) }
   claim every other: Spot {
-    if @house(other) is some(twin) and other != spot and not result {
-      house.number != twin.number or not house.street.is_same_as(twin.street)
+    if @house(other) is some(other_house) and other != spot and not result {
+      house.number != other_house.number or not house.street.is_same_as(other_house.street)
     }
   }
 

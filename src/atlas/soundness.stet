@@ -155,8 +155,10 @@ pub spec fn Atlas.has_address(self, street: Street, number: HouseNumber) -> Bool
 spec fn has_unique_addresses(houses: Houses) -> Bool {
   opaque
   every spot: Spot, other: Spot {
-    if houses.row(spot) is some(house) and houses.row(other) is some(twin) and spot != other {
-      house.number != twin.number or not house.street.is_same_as(twin.street)
+    if houses.row(spot) is some(house)
+        and houses.row(other) is some(other_house)
+        and spot != other {
+      house.number != other_house.number or not house.street.is_same_as(other_house.street)
     }
   }
 }
