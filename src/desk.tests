@@ -1,5 +1,6 @@
 // Helpers for tests that run requests on an Atlas, with no server around it.
 import ./atlas { Atlas }
+import ./feed { Feed }
 import ./replies
 import ./requests
 
@@ -73,6 +74,15 @@ pub fn elm_street_with_a_lot() -> Atlas {
   expect build(edit map, "1 20 left 5A") == "5A"
   expect ask(edit map, "DEMOLISH 1 20 left 5A") == "OK"
   map
+}
+
+// A feed whose changes are all one size.
+pub fn five_changes() -> Feed {
+  entries = elm_street().feed.entries_of(1) else panic("the street was added")
+  var feed = Feed()
+  for _ in 0..5 { feed.publish(copy entries[..]) }
+
+  feed
 }
 
 // Adds a house, and returns its number or the refusal.

@@ -1,9 +1,9 @@
 // The latest changes to the map, which all subscribers read, each at its own pace. They aren't
-// saved, since a subscriber starts afresh after a restart.
+// saved, since a subscriber starts afresh after a restart. subscriptions.stet decides how long
+// each is kept.
 import bytes
 import server/store
 import ./atlas { Piece }
-import ./bookmarks { Position }
 import ./frontage { Listing }
 import ./geometry { Area }
 
@@ -32,6 +32,8 @@ pub Feed is store.Tables
 
 pub fn Feed.new() -> Feed { Feed {} }
 
+pub fn Feed.has(self, version: Int) -> Bool { @changes.has(version) }
+
 // Returns none if the change has been dropped.
 pub fn Feed.entries_of(self, version: Int) -> Frozen<List<Entry>>? {
   @changes.get(version)?.entries
@@ -50,15 +52,6 @@ pub fn Feed.bytes_of(self, first: Int, last: Int) -> Int {
   oldest = @changes.all().from(first).through(last).limit(1).values().first() else return 0
   newest = @changes.get(last) else panic("only the oldest changes are dropped")
   newest.end - oldest.start
-}
-
-// The last change that no subscriber needs. One that has over `room` bytes of changes waiting
-// behind its next has fallen too far behind to count, and will get RESET.
-pub fn Feed.last_stale(self, subscribers: [Position], room: Int) -> Int {
-  keeping_up = subscribers
-    .filter(it => @changes.has(it.seen + 1))
-    .filter(it => it.is_editing or @bytes_of(it.seen + 2, @version) <= room)
-  keeping_up.map(it => it.seen).min() else @version
 }
 
 pub fn Feed.drop_through(edit self, last: Int) {
