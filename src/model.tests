@@ -77,7 +77,7 @@ fn Road.shares_ground(self, meters: [Meter]) -> Bool {
 }
 
 // Each two corners that come one after the other, with the lesser first.
-fn legs_of(corners: [Xy]) -> List<(Xy, Xy)> {
+fn corner_pairs(corners: [Xy]) -> List<(Xy, Xy)> {
   List.filled_by(
     corners.size - 1,
     i => (min(corners[i], corners[i + 1]), max(corners[i], corners[i + 1])),
@@ -190,6 +190,21 @@ fn Picture.find(self, site: Meter) -> (Int, Int, Text) {
   }
 
   panic("a meter of road has gone")
+}
+
+// The segment that has this meter, turned to run the same way.
+fn Picture.road_along(self, meter: Meter) -> Road {
+  (id, _, side) = @find(meter)
+  if side == "left" { @road(id) } else { @road(id).turned() }
+}
+
+fn Picture.has_unique_addresses(self) -> Bool {
+  addresses = @homes.map((_, home) => (home.street, home.number, home.letters))
+  Set.of(addresses).size == addresses.size
+}
+
+fn Picture.has_end_before(self, meter: Meter) -> Bool {
+  @roads.any((_, road) => road.meters.first() == meter or road.meters.last() == meter.turned())
 }
 
 fn view(edit map: Atlas, corners: Str) -> Picture {
@@ -605,21 +620,6 @@ fn split_afresh(road: Road, side: Str, homes: Map<Meter, Home>, ways: [Road]) ->
 
 fn quoted(street: Str) -> Text { street.words().map(word => "\"{word}\"").join(" ") }
 
-// The segment that has this meter, turned to run the same way.
-fn Picture.road_along(self, meter: Meter) -> Road {
-  (id, _, side) = @find(meter)
-  if side == "left" { @road(id) } else { @road(id).turned() }
-}
-
-fn Picture.has_unique_addresses(self) -> Bool {
-  addresses = @homes.map((_, home) => (home.street, home.number, home.letters))
-  Set.of(addresses).size == addresses.size
-}
-
-fn Picture.has_end_before(self, meter: Meter) -> Bool {
-  @roads.any((_, road) => road.meters.first() == meter or road.meters.last() == meter.turned())
-}
-
 // ## The clerks
 
 const whole_town = "-99,-99 99,99"
@@ -629,6 +629,8 @@ fn pick(edit rng: random.Rng, choices: [Str]) -> Text { choices[rng.below(choice
 fn random_street(edit rng: random.Rng) -> Text {
   pick(edit rng, ["Elm Ashby", "Elm Ashby", "Elm Ashby", "Oak Ashby", "Elm Barton"])
 }
+
+fn random_side(edit rng: random.Rng) -> Text { pick(edit rng, ["left", "right"]) }
 
 fn random_corners(edit rng: random.Rng) -> List<Xy> {
   var x = 6 * rng.below(3), y = 6 * rng.below(3), corners: List<Xy> = [(x, y)]
@@ -721,18 +723,27 @@ fn Town.send(edit self, request: Str) -> (Text, Picture) {
   (reply, before)
 }
 
+fn Town.known_road(self, id: Int) -> Road { @known.get(id) else panic("ids count from 1") }
+
 fn Town.has_lost(self, id: Int, meter: Meter) -> Bool {
   @lost.has((id, meter)) or @lost.has((id, meter.turned()))
 }
 
-fn Town.is_whole(self, id: Int) -> Bool {
-  road = @known.get(id) else panic("ids count from 1")
-  not road.meters.any(meter => @has_lost(id, meter))
+fn Town.has_lost_any(self, id: Int) -> Bool {
+  @known_road(id).meters.any(meter => @has_lost(id, meter))
 }
 
-fn Town.expect_missing(edit self, request: Str) -> Text {
-  (reply, _) = @send(request)
-  expect reply == "ERR missing"
+// Sends an edit by an id, and returns its reply. That has to be `missing` if the edit needs road
+// that the id has lost. Otherwise `expect_outcome` is given the pictures before and after, and the
+// reply.
+fn Town.try_edit(
+  edit self,
+  request: Str,
+  is_lost: Bool,
+  expect_outcome: fn(Picture, Picture, Str),
+) -> Text {
+  (reply, before) = @send(request)
+  if is_lost { expect reply == "ERR missing" } else { expect_outcome(before, @picture, reply) }
   reply
 }
 
@@ -748,58 +759,6 @@ fn Town.expect_shown(edit self, id: Int, road: Road) {
   var shown = Picture {}
   shown.read(reply.trim_suffix("OK"))
   expect shown.roads.keys() == Set.of(left.map(meter => @picture.find(meter).0)).keys()
-}
-
-fn Town.erase(edit self, id: Int, road: Road) -> Text {
-  if not @is_whole(id) { return @expect_missing("ERASE {id}") }
-  (reply, before) = @send("ERASE {id}")
-  expect_erased(before, @picture, road, reply)
-  if reply != "OK" { return reply }
-
-  for other, way in @known {
-    @lost.extend(
-      way.meters.filter(meter => road.shares_ground([meter])).map(meter => (other, meter))
-    )
-  }
-
-  reply
-}
-
-// Draws a road on the grid, a short one from where a segment once ended, or part of that segment
-// again.
-fn Town.add_at_random(edit self, near: Road) -> Text {
-  (x, y) = near.corners[0]
-  corners: List<Xy> = match @rng.below(4) {
-    0 => [(x, y), if @rng.below(2) == 0 { (x + 2, y) } else { (x, y + 2) }]
-    1 => copy near.corners[..2]
-    else => random_corners(edit @rng)
-  }
-
-  legs = legs_of(corners)
-  is_drawn = Set.of(legs).size < legs.size or legs.any(leg => @has_any_left_of(leg))
-
-  // The server takes a road that partly overlaps another, but this picture couldn't tell the two
-  // apart.
-  meters = meters_through(corners)
-  if not is_drawn and @picture.roads.any((_, road) => road.shares_ground(meters)) { return "" }
-
-  points = points_of(corners)
-  (reply, _) = @send("ADD {random_street(edit @rng)} {random_ranges(edit @rng)} {points}")
-  if is_drawn {
-    expect reply == "ERR drawn"
-  } else {
-    expect @picture.road(int(reply.trim_prefix("OK "))).corners == corners
-  }
-
-  reply
-}
-
-// Whether any segment has ever had this leg, and hasn't lost all of its road there.
-fn Town.has_any_left_of(self, leg: (Xy, Xy)) -> Bool {
-  meters = meters_through([leg.0, leg.1])
-  @known.any(
-    (id, road) => legs_of(road.corners).has(leg) and meters.any(meter => not @has_lost(id, meter))
-  )
 }
 
 // Usually one whose end meets this road's, since most joins would otherwise be refused as apart.
@@ -819,7 +778,7 @@ fn Town.pick_partner(edit self, road: Road) -> Int {
 
 // A place on this road and a number. They're usually a house's, if the road has any.
 fn Town.pick_house(edit self, road: Road) -> (Int, Text, Text) {
-  side = pick(edit @rng, ["left", "right"])
+  side = random_side(edit @rng)
   homes = @picture.homes_by_site()
   built = List.filled_by(road.meters.size, at => at).filter(at => homes.has(road.site(at, side)))
   if built.is_empty() {
@@ -837,110 +796,175 @@ fn Town.pick_house(edit self, road: Road) -> (Int, Text, Text) {
 fn Town.pick_id(edit self, verb: Verb) -> Int {
   lots = if verb is :rebuild { @picture.lots().keys() } else { [] }
   ids = @known
-    .filter((id, road) => @is_whole(id) and (lots.is_empty() or road.shares_ground(lots)))
+    .filter((id, road) => not @has_lost_any(id) and (lots.is_empty() or road.shares_ground(lots)))
     .keys()
   if ids.is_empty() or @rng.below(6) == 0 { return 1 + @rng.below(@known.size) }
   ids[@rng.below(ids.size)]
 }
 
-// Returns the reply.
+// ## Random edits
+
+// This returns the reply, and so does each edit below.
 fn Town.edit_at_random(edit self, verb: Verb) -> Text {
   id = @pick_id(verb)
-  road = @known.get(id) else panic("ids count from 1")
+  road = @known_road(id)
   at = @rng.below(road.meters.size)
   @expect_shown(id, road)
   match verb {
-    :add => @add_at_random(road)
+    :add => @add(road)
     :erase => @erase(id, road)
-    :place => {
-      side = pick(edit @rng, ["left", "right"])
-      wanted = if @rng.below(3) == 0 { random_label(edit @rng) } else { "" }
-      request = "PLACE {id} {at} {side} {wanted}"
-      if @has_lost(id, road.meters[at]) { return @expect_missing(request) }
-      (reply, before) = @send(request)
-      expect_placed(before, @picture, road.site(at, side), wanted, reply)
-      reply
-    }
-    :remove => {
-      (meter, side, label) = @pick_house(road)
-      request = "REMOVE {id} {meter} {side} {label}"
-      if @has_lost(id, road.meters[meter]) { return @expect_missing(request) }
-      (reply, before) = @send(request)
-      expect_removed(before, @picture, road.site(meter, side), label, reply)
-      reply
-    }
-    :demolish => {
-      (meter, side, label) = @pick_house(road)
-      request = "DEMOLISH {id} {meter} {side} {label}"
-      if @has_lost(id, road.meters[meter]) { return @expect_missing(request) }
-      (reply, before) = @send(request)
-      expect_demolished(before, @picture, road.site(meter, side), label, reply)
-      reply
-    }
-    :rebuild => {
-      (meter, side, label) = @pick_house(road)
-      wanted = if @rng.below(2) == 0 { label } else { "" }
-      request = "PLACE {id} {meter} {side} {wanted}"
-      if @has_lost(id, road.meters[meter]) { return @expect_missing(request) }
-      (reply, before) = @send(request)
-      expect_placed(before, @picture, road.site(meter, side), wanted, reply)
-      if @picture.lots() == before.lots() and reply.starts_with("OK") { "no lot" } else { reply }
-    }
-    :split => {
-      request = "SPLIT {id} {at}"
-      if @has_lost(id, road.meters[at]) { return @expect_missing(request) }
-      (reply, before) = @send(request)
-      if at == 0 {
-        expect reply == "ERR off_end"
-      } else {
-        expect_split(before, @picture, road.meters[at], reply)
-      }
-
-      reply
-    }
-    :reverse => {
-      request = "REVERSE {id}"
-      if not @is_whole(id) { return @expect_missing(request) }
-      (reply, before) = @send(request)
-      expect_reversed(before, @picture, road)
-      expect ask(edit @map, "REVERSE {id}") == reply
-      reply
-    }
-    :join => {
-      partner = @pick_partner(road)
-      request = "JOIN {id} {partner}"
-      if not (@is_whole(id) and @is_whole(partner)) { return @expect_missing(request) }
-      (reply, before) = @send(request)
-      expect_joined(before, @picture, road, @known.get(partner) else panic("it was picked"), reply)
-      reply
-    }
-    :rename => {
-      (street, name) = (random_street(edit @rng), pick(edit @rng, ["Elm", "Oak"]))
-      (reply, before) = @send("RENAME {street} {name}")
-      expect_renamed(before, @picture, street, name, reply)
-      reply
-    }
-    :assign => {
-      street = random_street(edit @rng)
-      request = "ASSIGN {id} {street}"
-      if not @is_whole(id) { return @expect_missing(request) }
-      (reply, before) = @send(request)
-      expect_assigned(before, @picture, road, street, reply)
-      reply
-    }
-    :range => {
-      side = pick(edit @rng, ["left", "right"])
-      range = pick(edit @rng, [
-        "none", "odd:1-21", "odd:21-1", "odd:5-5", "even:2-12", "mixed:1-21", "mixed:11-1",
-      ])
-      request = "RANGE {id} {side} {range}"
-      if not @is_whole(id) { return @expect_missing(request) }
-      (reply, before) = @send(request)
-      expect_range_set(before, @picture, road, side, range, reply)
-      reply
-    }
+    :place => @build(id, road, at)
+    :remove => @take_down("REMOVE", id, road, expect_removed)
+    :demolish => @take_down("DEMOLISH", id, road, expect_demolished)
+    :rebuild => @rebuild(id, road)
+    :split => @split(id, road, at)
+    :reverse => @reverse(id, road)
+    :join => @join(id, road)
+    :rename => @rename()
+    :assign => @assign(id, road)
+    :range => @set_range(id, road)
   }
 }
+
+// Draws a road on the grid, a short one from where a segment once ended, or part of that segment
+// again.
+fn Town.add(edit self, near: Road) -> Text {
+  (x, y) = near.corners[0]
+  corners: List<Xy> = match @rng.below(4) {
+    0 => [(x, y), if @rng.below(2) == 0 { (x + 2, y) } else { (x, y + 2) }]
+    1 => copy near.corners[..2]
+    else => random_corners(edit @rng)
+  }
+
+  pairs = corner_pairs(corners)
+  is_drawn = Set.of(pairs).size < pairs.size or pairs.any(pair => @has_any_left_of(pair))
+
+  // The server takes a road that partly overlaps another, but this picture couldn't tell the two
+  // apart.
+  meters = meters_through(corners)
+  if not is_drawn and @picture.roads.any((_, road) => road.shares_ground(meters)) { return "" }
+
+  points = points_of(corners)
+  (reply, _) = @send("ADD {random_street(edit @rng)} {random_ranges(edit @rng)} {points}")
+  if is_drawn {
+    expect reply == "ERR drawn"
+  } else {
+    expect @picture.road(int(reply.trim_prefix("OK "))).corners == corners
+  }
+
+  reply
+}
+
+// Whether any segment has ever had this pair of corners, and hasn't lost all of its road there.
+fn Town.has_any_left_of(self, pair: (Xy, Xy)) -> Bool {
+  meters = meters_through([pair.0, pair.1])
+  @known.any(
+    (id, road) => corner_pairs(road.corners).has(pair)
+      and meters.any(meter => not @has_lost(id, meter))
+  )
+}
+
+fn Town.erase(edit self, id: Int, road: Road) -> Text {
+  outcome = @try_edit("ERASE {id}", @has_lost_any(id), (before, after, reply) => {
+    expect_erased(before, after, road, reply)
+  })
+
+  if outcome != "OK" { return outcome }
+  for other, way in @known {
+    @lost.extend(
+      way.meters.filter(meter => road.shares_ground([meter])).map(meter => (other, meter))
+    )
+  }
+
+  outcome
+}
+
+fn Town.build(edit self, id: Int, road: Road, at: Int) -> Text {
+  side = random_side(edit @rng)
+  wanted = if @rng.below(3) == 0 { random_label(edit @rng) } else { "" }
+  @place(id, road, at, side, wanted)
+}
+
+// A PLACE where there's likely to be a lot. It only counts as accepted if there was one.
+fn Town.rebuild(edit self, id: Int, road: Road) -> Text {
+  (at, side, label) = @pick_house(road)
+  wanted = if @rng.below(2) == 0 { label } else { "" }
+  lots = @picture.lots()
+  reply = @place(id, road, at, side, wanted)
+  if @picture.lots() == lots and reply.starts_with("OK") { "no lot" } else { reply }
+}
+
+fn Town.place(edit self, id: Int, road: Road, at: Int, side: Str, wanted: Str) -> Text {
+  request = "PLACE {id} {at} {side} {wanted}"
+  @try_edit(request, @has_lost(id, road.meters[at]), (before, after, reply) => {
+    expect_placed(before, after, road.site(at, side), wanted, reply)
+  })
+}
+
+fn Town.take_down(
+  edit self,
+  verb: Str,
+  id: Int,
+  road: Road,
+  expect_outcome: fn(Picture, Picture, Meter, Str, Str),
+) -> Text {
+  (at, side, label) = @pick_house(road)
+  request = "{verb} {id} {at} {side} {label}"
+  @try_edit(request, @has_lost(id, road.meters[at]), (before, after, reply) => {
+    expect_outcome(before, after, road.site(at, side), label, reply)
+  })
+}
+
+fn Town.split(edit self, id: Int, road: Road, at: Int) -> Text {
+  meter = road.meters[at]
+  @try_edit("SPLIT {id} {at}", @has_lost(id, meter), (before, after, reply) => {
+    if at == 0 { expect reply == "ERR off_end" } else { expect_split(before, after, meter, reply) }
+  })
+}
+
+fn Town.reverse(edit self, id: Int, road: Road) -> Text {
+  outcome = @try_edit("REVERSE {id}", @has_lost_any(id), (before, after, _) => {
+    expect_reversed(before, after, road)
+  })
+
+  expect ask(edit @map, "REVERSE {id}") == outcome
+  outcome
+}
+
+fn Town.join(edit self, id: Int, road: Road) -> Text {
+  partner = @pick_partner(road)
+  partner_road = @known_road(partner)
+  is_lost = @has_lost_any(id) or @has_lost_any(partner)
+  @try_edit("JOIN {id} {partner}", is_lost, (before, after, reply) => {
+    expect_joined(before, after, road, partner_road, reply)
+  })
+}
+
+fn Town.rename(edit self) -> Text {
+  (street, name) = (random_street(edit @rng), pick(edit @rng, ["Elm", "Oak"]))
+  (reply, before) = @send("RENAME {street} {name}")
+  expect_renamed(before, @picture, street, name, reply)
+  reply
+}
+
+fn Town.assign(edit self, id: Int, road: Road) -> Text {
+  street = random_street(edit @rng)
+  @try_edit("ASSIGN {id} {street}", @has_lost_any(id), (before, after, reply) => {
+    expect_assigned(before, after, road, street, reply)
+  })
+}
+
+fn Town.set_range(edit self, id: Int, road: Road) -> Text {
+  side = random_side(edit @rng)
+  range = pick(edit @rng, [
+    "none", "odd:1-21", "odd:21-1", "odd:5-5", "even:2-12", "mixed:1-21", "mixed:11-1",
+  ])
+  @try_edit("RANGE {id} {side} {range}", @has_lost_any(id), (before, after, reply) => {
+    expect_range_set(before, after, road, side, range, reply)
+  })
+}
+
+// ## The tests
 
 // A subscriber that applies its news has the same picture as a fresh view, which in turn has just
 // the roads and houses that reach its rectangle.
@@ -968,7 +992,7 @@ fn is_watched(point: Xy) -> Bool { 2 <= point.0 <= 9 and -3 <= point.1 <= 8 }
 // Returns how the edits ended, as in "join OK" and "join ERR same".
 fn run_clerks(seed: u64, edits: Int) -> Set<Text> {
   var town = Town { rng: random.new(seed) }, outcomes = Set<Text>()
-  _ = town.send("ADD Elm Ashby odd:1-9 even:2-8 0,0;6,0;6,6")
+  expect town.send("ADD Elm Ashby odd:1-9 even:2-8 0,0;6,0;6,6").0 == "OK 1"
   for _ in 0..edits {
     verb = verbs[town.rng.below(verbs.size)]
     reply = town.edit_at_random(verb)
