@@ -3,13 +3,15 @@
 
 Each edit waits for the disk, so this can take minutes. After `stet build`:
 
-    PYTHONPATH=test PROGRAM=tmp/main PORT=7000 python3 slow/rebuild.py
+    python3 slow/rebuild.py
 """
-import tempfile
+import sys
+from pathlib import Path
 
-from harness import Client, running_server
+sys.path.append(str(Path(__file__).resolve().parents[1] / "test"))
+from harness import Client, new_server
 
-with tempfile.TemporaryDirectory() as folder, running_server(data=f"{folder}/data", memory="64M"):
+with new_server(memory="64M"):
     clerk = Client()
     clerk.ok("ADD Elm Ashby odd:1-19 none 0,0;100,0")
     clerk.ok("PLACE 1 10 left 3")

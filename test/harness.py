@@ -1,19 +1,37 @@
-"""Starts the built server and talks to it, for the scripts in this folder.
+"""Starts the built server and talks to it, for the scripts in test/ and slow/.
 
-The test runner starts each of those in an empty folder, and sets PROGRAM and PORT.
+The test runner sets PROGRAM and PORT. A script that's run by hand uses what `stet build` wrote, on a
+free port.
 """
 import os
 import socket
 import subprocess
+import tempfile
 from concurrent.futures import ThreadPoolExecutor
 from contextlib import contextmanager
+from pathlib import Path
 
-PORT = int(os.environ["PORT"])
+
+def free_port():
+    with socket.create_server(("127.0.0.1", 0)) as listener:
+        return listener.getsockname()[1]
+
+
+PROGRAM = os.environ.get("PROGRAM") or Path(__file__).resolve().parents[1] / "tmp" / "main"
+PORT = int(os.environ.get("PORT") or free_port())
 
 
 @contextmanager
-def running_server(before_start=None, data="data", memory=None):
-    command = [os.environ["PROGRAM"], "--listen", f"127.0.0.1:{PORT}", "--data", data]
+def data_folder():
+    """Gives a path for a map to be kept in, and removes the map afterward."""
+    with tempfile.TemporaryDirectory() as parent:
+        yield Path(parent) / "data"
+
+
+@contextmanager
+def running_server(data, memory=None, before_start=None):
+    """Runs the server on the map in that folder, and kills it afterward."""
+    command = [PROGRAM, "--listen", f"127.0.0.1:{PORT}", "--data", data]
     env = {**os.environ, "STET_MEMORY": memory} if memory else None
     server = subprocess.Popen(command, stdout=subprocess.PIPE, preexec_fn=before_start, env=env)
     try:
@@ -22,6 +40,13 @@ def running_server(before_start=None, data="data", memory=None):
     finally:
         server.kill()
         server.wait()
+
+
+@contextmanager
+def new_server(**options):
+    """The same, on an empty map."""
+    with data_folder() as data, running_server(data, **options):
+        yield
 
 
 class Client:
@@ -56,3 +81,13 @@ def run_at_once(requests, clerks=50):
 
     with ThreadPoolExecutor(clerks) as pool:
         list(pool.map(work, range(clerks)))
+
+
+def zigzag_road(y, west=0):
+    """The points of a road that goes 19,900 meters east. There are 200, which is the limit."""
+    return ";".join(f"{west + 100 * i},{y + i % 2}" for i in range(200))
+
+
+def straight_road(y, west=0):
+    """The points of a road that goes 199 meters east, with one at each meter."""
+    return ";".join(f"{west + i},{y}" for i in range(200))

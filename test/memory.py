@@ -2,7 +2,7 @@
 """Checks that edits which add no house or id never use up the built server's memory."""
 from concurrent.futures import ThreadPoolExecutor
 
-from harness import Client, run_at_once, running_server
+from harness import Client, data_folder, new_server, run_at_once, running_server, zigzag_road
 
 
 def long_names(n):
@@ -29,16 +29,12 @@ def assign_it_over_and_over():
         assert subscriber.read_until("END")[0] == f"CHANGE {9002 + n}"
 
 
-def winding_road(y):
-    return ";".join(f"{100 * i},{y + i % 2}" for i in range(200))
-
-
 def repeat_each_edit():
     """Twenty clerks make each edit that adds no house or id, over and over, and then the others."""
     def work(n):
         clerk = Client()
         street, town = long_names(n).split()
-        [road] = clerk.ok(f"ADD {street} {town} odd:1-9 none {winding_road(5 * n)}")
+        [road] = clerk.ok(f"ADD {street} {town} odd:1-9 none {zigzag_road(5 * n)}")
         clerk.ok(f"PLACE {road} 0 left 1")
         for there_and_back in [
             [f"DEMOLISH {road} 0 left 1", f"PLACE {road} 0 left"],
@@ -59,7 +55,7 @@ def repeat_each_edit():
 def fill_the_memory():
     clerk = Client()
     for n in range(1, 20_000):
-        if (reply := clerk.ask(f"ADD Fill{n} Ashby none none {winding_road(-5 * n)}")) != [f"OK {n}"]:
+        if (reply := clerk.ask(f"ADD Fill{n} Ashby none none {zigzag_road(-5 * n)}")) != [f"OK {n}"]:
             break
     assert reply == ["ERR unsaved"]
 
@@ -100,12 +96,13 @@ def assign_while_watching():
 
 
 for check in [assign_it_over_and_over, assign_past_a_stalled_subscriber, assign_while_watching]:
-    with running_server(data=check.__name__, memory="128M"):
+    with new_server(memory="128M"):
         check()
 
 # This map leaves only a few megabytes free.
-with running_server(data="full", memory="32M"):
-    fill_the_memory()
+with data_folder() as full_map:
+    with running_server(full_map, memory="32M"):
+        fill_the_memory()
 
-with running_server(data="full", memory="36M"):
-    repeat_each_edit()
+    with running_server(full_map, memory="36M"):
+        repeat_each_edit()

@@ -1,13 +1,13 @@
 #!/usr/bin/env python3
 """Tries the built server with older maps, many clerks at once, a kill, the largest street, the
 longest run, the busiest junction, the most widely shared range, the largest erasure and too many
-clients.
+clients. Each check has a map of its own, so they can run in any order.
 """
-import os
 import resource
 import tarfile
+from pathlib import Path
 
-from harness import Client, run_at_once, running_server
+from harness import Client, data_folder, new_server, run_at_once, running_server, straight_road, zigzag_road
 
 WHOLE_MAP = "-100000000,-100000000 100000000,100000000"
 
@@ -39,22 +39,6 @@ def crowd_one_street():
         assert subscriber.read_until("END")[0] == f"CHANGE {expected}"
 
 
-def fill_the_largest_street():
-    """Returns the id of a segment with 200 points and 10,000 houses, on a street of 1,000."""
-    def zigzag(y):
-        return ";".join(f"{99_000_000 + 100 * i},{y + i % 2}" for i in range(200))
-
-    clerk = Client()
-    [busy] = clerk.ok(f"ADD Long Ashby mixed:1-1 none {zigzag(90_000_000)}")
-    run_at_once([f"ADD Long Ashby none none {zigzag(90_000_000 + 5 * i)}" for i in range(1, 1000)])
-    run_at_once([f"PLACE {busy} {at} left {label}" for at, label in enumerate(labels_of_one(9_999))])
-    clerk.ok(f"PLACE {busy} 19000 left")
-    assert clerk.ask(f"PLACE {busy} 19001 left") == ["ERR too_big"]
-    assert clerk.ask(f"PROPOSE {busy} 19001 left") == ["ERR too_big"]
-    assert clerk.ask(f"SPLIT {busy} 5000") == ["ERR too_big"]
-    return busy
-
-
 def labels_of_one(count):
     """1A, 1B, and so on."""
     def letters(n):
@@ -63,8 +47,33 @@ def labels_of_one(count):
     return [f"1{letters(n)}" for n in range(1, count + 1)]
 
 
-def correct_the_largest_street(busy):
+def add_the_fullest_segment(street):
+    """Returns the id of a segment with 200 points, and 10,000 houses on its left."""
+    clerk = Client()
+    [busy] = clerk.ok(f"ADD {street} mixed:1-1 none {zigzag_road(90_000_000, west=99_000_000)}")
+    run_at_once([f"PLACE {busy} {at} left {label}" for at, label in enumerate(labels_of_one(9_999))])
+    clerk.ok(f"PLACE {busy} 19000 left")
+    return busy
+
+
+def add_the_largest_street():
+    """Gives Long, in Ashby, 1,000 segments of 200 points. Returns the one that has all the houses."""
+    roads = [zigzag_road(90_000_000 + 5 * i, west=99_000_000) for i in range(1, 1000)]
+    run_at_once([f"ADD Long Ashby none none {road}" for road in roads])
+    return add_the_fullest_segment("Long Ashby")
+
+
+def refuse_to_grow_the_largest_street():
+    busy = add_the_largest_street()
+    clerk = Client()
+    assert clerk.ask(f"PLACE {busy} 19001 left") == ["ERR too_big"]
+    assert clerk.ask(f"PROPOSE {busy} 19001 left") == ["ERR too_big"]
+    assert clerk.ask(f"SPLIT {busy} 5000") == ["ERR too_big"]
+
+
+def correct_the_largest_street():
     """A lot counts toward the street's limit, and can be rebuilt though the street is full."""
+    busy = add_the_largest_street()
     clerk = Client()
     clerk.ok(f"DEMOLISH {busy} 0 left 1A")
     assert clerk.ask(f"PLACE {busy} 19001 left") == ["ERR too_big"]
@@ -75,8 +84,12 @@ def correct_the_largest_street(busy):
     assert clerk.ask(f"ERASE {busy}") == ["ERR occupied"]
 
 
-def edit_the_largest_street(busy):
+def edit_the_largest_street():
+    busy = add_the_largest_street()
     clerk, stalled = Client(), Client()
+    [elm] = clerk.ok("ADD Elm Ashby odd:1-199 none 0,0;1000,0")
+    run_at_once([f"PLACE {elm} {at} left" for at in range(1_000)])
+
     stalled.ok(f"WATCH {WHOLE_MAP}")
     for old, new in zip(["Long", "A", "B", "C", "D", "E"], ["A", "B", "C", "D", "E", "Wide"]):
         clerk.ok(f"RENAME {old} Ashby {new}")
@@ -86,14 +99,15 @@ def edit_the_largest_street(busy):
     clerk.ok(f"JOIN {first} {second}")
     assert len(houses(clerk.ask(f"SHOW {busy}"))) == 10_000
 
-    # The subscriber held nobody up, and now gets a fresh view in place of what it missed.
+    # The subscriber held nobody up, and now gets a fresh view in place of what it missed. That has
+    # Elm's houses too, though no edit touched them.
     while (news := stalled.read_until("END"))[0].startswith("CHANGE"):
         pass
-    assert news[0].startswith("RESET") and len(houses(news)) == 11_000
+    assert news[0].startswith("RESET") and len(houses(news)) == 10_000 + 1_000
 
 
 def refuse_one_house_too_many():
-    """High, in Barton, has 10,000 houses on one segment."""
+    add_the_fullest_segment("High Barton")
     clerk = Client()
     [whole] = clerk.ok("ADD Low Barton even:2-8 none 0,50;100,50")
     built, empty = clerk.ok(f"SPLIT {whole} 50")
@@ -105,9 +119,11 @@ def refuse_one_house_too_many():
     clerk.ok(f"ASSIGN {empty} High Barton")
 
 
-def refuse_to_reverse_too_many_houses(busy):
-    """The largest street's houses and one more, all on road that was once one segment."""
+def refuse_to_reverse_too_many_houses():
+    """10,001 houses are on road that was once one segment. They count though it's turned already."""
+    busy = add_the_fullest_segment("High Barton")
     clerk = Client()
+    clerk.ok(f"REVERSE {busy}")
     built, empty = clerk.ok(f"SPLIT {busy} 19500")
     clerk.ok(f"ASSIGN {empty} Tail Barton")
     clerk.ok(f"PLACE {empty} 0 right")
@@ -115,14 +131,19 @@ def refuse_to_reverse_too_many_houses(busy):
     clerk.ok(f"REVERSE {built}")
 
 
+def add_a_run(roads):
+    """Returns the segments' ids. Their left sides have 1 to 9, 10 to 18 and so on."""
+    clerk = Client()
+    return [
+        clerk.ok(f"ADD Run Ashby mixed:{9 * i + 1}-{9 * i + 9} none {road}")[0]
+        for i, road in enumerate(roads)
+    ]
+
+
 def move_the_longest_run():
     """1,000 segments of 200 points, whose ranges all move for one house."""
-    def road(i):
-        return ";".join(f"{199 * i + x},-1000" for x in range(200))
-
-    clerk = Client()
-    ids = [clerk.ok(f"ADD Run Ashby mixed:{9 * i + 1}-{9 * i + 9} none {road(i)}")[0] for i in range(1000)]
-    subscriber = Client()
+    ids = add_a_run([straight_road(-1000, west=199 * i) for i in range(1000)])
+    clerk, subscriber = Client(), Client()
     subscriber.ok("WATCH 0,-1000 199000,-1000")
     assert clerk.ask(f"PLACE {ids[0]} 0 left 9001") == ["ERR unfit"]
     clerk.ok(f"PLACE {ids[0]} 0 left 9000")
@@ -139,8 +160,8 @@ def cross_the_busiest_junction():
         points = ["0,-5000", *bends, f"{1000 * (i // 2) + 198},-5003"]
         return ";".join(reversed(points) if i % 2 else points)
 
+    ids = add_a_run([road(i) for i in range(1000)])
     clerk = Client()
-    ids = [clerk.ok(f"ADD Hub Ashby mixed:{9 * i + 1}-{9 * i + 9} none {road(i)}")[0] for i in range(1000)]
     assert clerk.ask(f"PLACE {ids[0]} 0 left 9001") == ["ERR unfit"]
     clerk.ok(f"PLACE {ids[0]} 0 left 9000")
     assert clerk.ask(f"SHOW {ids[-1]}")[0].split()[4] == "mixed:9000-9000"
@@ -149,7 +170,7 @@ def cross_the_busiest_junction():
 def share_the_widest_range():
     """A road of 200 points is in 1,000 segments, with 10,000 houses on one side and none on the other."""
     clerk = Client()
-    road = ";".join(f"{100 * i},{-2000 - i % 2}" for i in range(200))
+    road = zigzag_road(-2001)
     [whole] = clerk.ok(f"ADD Cut Ashby mixed:1-10000 even:2-999998 {road}")
     run_at_once([f"PLACE {whole} {at} left {at + 1}" for at in range(10_000)])
     for junction in range(1, 1000):
@@ -175,7 +196,7 @@ def share_the_widest_range():
 def erase_the_most_pieces():
     """A road of 200 points is in 2,000 segments, which fill two streets."""
     clerk = Client()
-    road = ";".join(f"{100 * i},{-3000 - i % 2}" for i in range(200))
+    road = zigzag_road(-3001)
     [whole] = clerk.ok(f"ADD Slip Ashby odd:1-9 none {road}")
     near, far = clerk.ok(f"SPLIT {whole} 9950")
     clerk.ok(f"ASSIGN {far} Slip Barton")
@@ -209,44 +230,45 @@ def turn_away_one_client_too_many():
     assert all(client.read_until("END")[0].startswith("CHANGE") for client in subscribers)
 
 
-def unpack(name, folder):
-    with tarfile.open(os.path.join(os.path.dirname(__file__), "data", name)) as archive:
-        archive.extractall(folder)
+def unpack(name, data):
+    """Each archive holds one folder, which is named data."""
+    with tarfile.open(Path(__file__).parent / "data" / name) as archive:
+        archive.extractall(data.parent)
 
 
-def open_an_older_map():
+def open_an_older_map(data):
     """An older build saved John's Way with house 1, and John’s Way with houses 1 and 3."""
-    unpack("both_apostrophes.tar.gz", "older")
+    unpack("both_apostrophes.tar.gz", data)
 
     def addresses():
         lines = Client().ask(f"VIEW {WHOLE_MAP}")
         return sorted(line.split(' "Ashby"')[0] for line in lines if line.startswith(("HOUSE", "LOT")))
 
-    with running_server(data="older/data"):
+    with running_server(data):
         assert addresses() == ['HOUSE 1 "John\'s Way"', 'HOUSE 1 "John’s Way"', 'HOUSE 3 "John’s Way"']
         clerk = Client()
         assert clerk.ask("PLACE 1 20 left 3") == ["ERR taken"]
         assert clerk.ask('RENAME "John’s Way" Ashby "John\'s Way"') == ["ERR taken"]
         clerk.ok('RENAME "John’s Way" Ashby Mews')
 
-    with running_server(data="older/data"):
+    with running_server(data):
         assert addresses() == ['HOUSE 1 "John\'s Way"', 'HOUSE 1 "Mews"', 'HOUSE 3 "Mews"']
         Client().ok("DEMOLISH 1 10 left 1")
 
-    with running_server(data="older/data"):
+    with running_server(data):
         assert addresses() == ['HOUSE 1 "Mews"', 'HOUSE 3 "Mews"', 'LOT 1 "John\'s Way"']
         clerk = Client()
         clerk.ok("REMOVE 1 10 left 1")
         clerk.ok("ERASE 1")
 
-    with running_server(data="older/data"):
+    with running_server(data):
         assert Client().ask("SHOW 1") == ["ERR missing"]
 
 
-def open_a_doubled_road():
+def open_a_doubled_road(data):
     """An older build saved 6 and 7 on 40,0;100,0, each with a house. It had split 0,0;40,0 in two."""
-    unpack("doubled_road.tar.gz", "doubled")
-    with running_server(data="doubled/data"):
+    unpack("doubled_road.tar.gz", data)
+    with running_server(data):
         clerk = Client()
         assert clerk.ask("VIEW 41,0 100,0") == [
             'SEGMENT 6 "Elm" "Ashby" odd:9-19 none 40,0;100,0 60',
@@ -261,26 +283,36 @@ def open_a_doubled_road():
         assert clerk.ask("ADD Elm Ashby none none 40,0;100,0") == ["ERR drawn"]
 
 
-open_an_older_map()
-open_a_doubled_road()
+def check_and_restart(check):
+    """Runs a check on an empty map, and expects all that it made to survive a kill."""
+    with data_folder() as data:
+        with running_server(data):
+            check()
+            before_kill = Client().ask(f"VIEW {WHOLE_MAP}")
 
-with running_server():
-    crowd_one_street()
-    busy = fill_the_largest_street()
-    correct_the_largest_street(busy)
-    edit_the_largest_street(busy)
-    refuse_one_house_too_many()
-    refuse_to_reverse_too_many_houses(busy)
-    move_the_longest_run()
-    cross_the_busiest_junction()
-    share_the_widest_range()
-    erase_the_most_pieces()
-    before_kill = Client().ask(f"VIEW {WHOLE_MAP}")
+        with running_server(data) as restarted:
+            assert Client().ask(f"VIEW {WHOLE_MAP}") == before_kill, check.__name__
+            restarted.terminate()
+            assert restarted.wait(timeout=30) == 0
 
-with running_server() as restarted:
-    assert Client().ask(f"VIEW {WHOLE_MAP}") == before_kill
-    restarted.terminate()
-    assert restarted.wait(timeout=30) == 0
 
-with running_server(allow_few_files):
+for check in [open_an_older_map, open_a_doubled_road]:
+    with data_folder() as folder:
+        check(folder)
+
+for check in [
+    crowd_one_street,
+    refuse_to_grow_the_largest_street,
+    correct_the_largest_street,
+    edit_the_largest_street,
+    refuse_one_house_too_many,
+    refuse_to_reverse_too_many_houses,
+    move_the_longest_run,
+    cross_the_busiest_junction,
+    share_the_widest_range,
+    erase_the_most_pieces,
+]:
+    check_and_restart(check)
+
+with new_server(before_start=allow_few_files):
     turn_away_one_client_too_many()
