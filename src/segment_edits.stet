@@ -193,12 +193,10 @@ pub fn join(edit atlas: Atlas, first_id: SegmentId, second_id: SegmentId) -> Seg
     atlas.is_numbered(joined) and atlas.is_numbered(joined.reversed())
   } by {
     atlas.segment_is_numbered(first.piece)
-    atlas.segment_is_numbered(second.piece)
     atlas.reversal_keeps_order(first.piece.segment)
     atlas.reversal_keeps_order(first.segment())
     atlas.reversal_keeps_order(second.piece.segment)
     atlas.join_keeps_order(behind, ahead)
-    atlas.reversal_keeps_order(joined)
   }
 
   whole = if first.is_turned { joined } else { joined.reversed() }
