@@ -41,8 +41,8 @@ fn Stretch.overlaps(self, other: Stretch) -> Bool {
   @line == other.line and max(@low(), other.low()) < min(@high(), other.high())
 }
 
-// Whether other stretches of this line have all of its meters. `stretch_at` finds the one that has
-// a meter, and is asked just once for each of them.
+// Whether each of this stretch's meters is in some other stretch of its line. `stretch_at` finds
+// the one that has a meter, and the search then skips to its end.
 pub inline fn Stretch.is_covered(self, stretch_at: pure fn(Offset) -> Stretch?) -> Bool {
   claim every spot: Spot {
     if result and @has(spot) {

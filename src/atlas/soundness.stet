@@ -31,7 +31,8 @@ spec fn has_issued_each_id(segments: Segments, retired: Retired, last_id: Int) -
   }
 }
 
-// The route that an id names, even if it has been retired.
+// The route that an id names, even if it has been retired or erased. This is the term for claims,
+// and code calls `route_even_if_erased`.
 pub spec fn Atlas.route_of(self, id: SegmentId) -> Route? {
   if @segments.row(id) is some(segment) { segment.route } else { @retired.row(id) }
 }
