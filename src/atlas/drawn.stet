@@ -70,7 +70,7 @@ RetiredIndexes is store.Indexes<SegmentId, Route> {
 }
 
 fn Atlas.has_cut_between(self, start: Point, end: Point) -> Bool {
-  @segments.all_by(it => it.cut).under((start, end)).count() > 0
+  not @segments.all_by(it => it.cut).under((start, end)).limit(1).keys().is_empty()
 }
 
 // Any number of ids may have had one cut. This asks only the newest, since an older one can't have
